@@ -1,0 +1,61 @@
+// The description of an interface: its operations, and the named types that they share. Data nests
+// by naming a type, which may be the type that it's in.
+import json { Json }
+
+const name_chars = ascii_set_where(c => c is 'a'..='z' | 'A'..='Z' | '0'..='9' | '_' | '-' | '.')
+
+// An operation's or a type's name. It's safe to use as one segment of a URL's path.
+pub type Name = Text
+  where is_name(it), "must be a letter followed by up to 99 letters, digits, _, - or ."
+
+// A field's name, or a value of an enum.
+pub type Label = Text where 1 <= it.size <= 100
+
+pub type Method = Text
+  where it is "GET" | "HEAD" | "POST" | "PUT" | "PATCH" | "DELETE" | "OPTIONS",
+    "must be an HTTP method, in capitals"
+
+pub type RoutePath = Text
+  where it.starts_with("/") and it.size <= 1_000, "must start with / and have up to 1,000 bytes"
+
+// "[]" for a list and "{}" for a map with text keys, innermost first.
+pub type Containers = Text
+  where it.size <= 100 and it.bytes.chunks(2).all(pair => pair == "[]" or pair == `{}`)
+
+// The type of a value, written as in "string", "Order" or "Order[]".
+pub data Type { name: Name, containers: Containers = "" }
+
+pub Type is Shown {
+  fn text(self) -> Text { "{@name}{@containers}" }
+}
+
+pub Type is FromText {
+  misfit = "must be a type, such as string, Order or Order[]"
+
+  fn read(text: Str) -> Type? {
+    end = text.skip(0, name_chars)
+    name = try Name.of(try text.slice(0, end))
+    Type { name, containers: try Containers.of(try text.slice(end, text.size)) }
+  }
+}
+
+pub data Field { type: Type, required: Bool = false, doc: Text? = none }
+pub type Definition = fields(Map<Label, Field>) | values(Set<Label>)
+
+pub data Operation {
+  method: Method,
+  path: RoutePath,
+  input: Type = Type { name: "empty" },
+  output: Type = Type { name: "empty" },
+  doc: Text? = none,
+}
+
+// Everything is in a Map or a Set, so two descriptions that differ only in order are equal.
+pub data Description is Json {
+  operations: Map<Name, Operation>,
+  types: Map<Name, Definition> = Map(),
+}
+
+fn is_name(text: Str) -> Bool {
+  1 <= text.size <= 100 and text[0].is_letter() and text.skip(0, name_chars) == text.size
+}
