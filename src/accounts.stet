@@ -1,12 +1,16 @@
-// Signing up, logging in and leaving.
+// Signing up, logging in, giving out roles and leaving.
+import error
+import json { Json }
 import server/account
 import server/http { Anyone, NoLimit, Request, Response, SignedIn }
 import server/members
 import server/verbs { Verbs }
+import ./access { Admin, Role }
 import ./state { database }
 
 pub fn add_routes(edit router: http.Router<Text>) {
   router.write("POST /logout", log_out)
+  router.write("PUT /members/:name/role", set_role)
 
   // These hash a password, so they get a longer time limit.
   router.with(members.slow, group => {
@@ -27,6 +31,17 @@ fn log_in(_: Anyone<NoLimit>, request: Request) -> Response {
 
 fn log_out(caller: SignedIn<Text>, request: Request) -> Response {
   members.log_out(request, caller, database)
+}
+
+data Appointment is Json { role: Role }
+
+fn set_role(caller: Admin, request: Request, name: Str, appointment: Appointment) -> Response {
+  permission = members.as_staff(caller)
+  database.write(request, caller, (_, tx) => {
+    member = error.found(tx.members.by_name(name))
+    members.set_role(edit tx, member.id, appointment.role.rank, permission, database)
+    http.empty(204)
+  })
 }
 
 // Ten minutes after logging in, a member has to send their password to do this.
