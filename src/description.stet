@@ -56,6 +56,35 @@ pub data Description is Json {
   types: Map<Name, Definition> = Map(),
 }
 
+// "empty" is a record with no fields, and the others are single values.
+const built_in_types: List<Text> = ["string", "integer", "number", "boolean", "empty"]
+
+pub type NameProblem = unknown_type | built_in_name
+pub data BadName { path: Text, reason: NameProblem }
+
+// Fails if a type is used and not defined, or if a built-in one is defined again.
+pub fn Description.check_names(self) {
+  for name, operation in @operations {
+    @check_defined(operation.input, "operations.{name}.input")
+    @check_defined(operation.output, "operations.{name}.output")
+  }
+
+  for name, definition in @types {
+    if built_in_types.has(name) {
+      fail BadName { path: "types.{name}", reason: :built_in_name }
+    }
+
+    :fields(fields) = definition else continue
+    for label, field in fields { @check_defined(field.type, "types.{name}.fields.{label}") }
+  }
+}
+
+fn Description.check_defined(self, used: Type, path: Str) {
+  if not (built_in_types.has(used.name) or @types.has(used.name)) {
+    fail BadName { path, reason: :unknown_type }
+  }
+}
+
 fn is_name(text: Str) -> Bool {
   1 <= text.size <= 100 and text[0].is_letter() and text.skip(0, name_chars) == text.size
 }

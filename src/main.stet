@@ -10,11 +10,13 @@ import server/members
 import server/saved_state
 import ./access { Role }
 import ./accounts
+import ./drafts
 import ./editions
 import ./state { database }
 
 fn add_routes(edit router: http.Router<Text>) {
   accounts.add_routes(edit router)
+  drafts.add_routes(edit router)
   editions.add_routes(edit router)
   router.health("/healthz", () => true)
 }

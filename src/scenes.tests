@@ -1,6 +1,6 @@
 // Helpers for the tests that run the real server on a simulated network, disk and clock.
 import json
-import server/scenarios { TestClient, anonymous, as_user }
+import server/scenarios { Reply, TestClient, anonymous, as_user }
 import ./main
 
 pub fn with_server(scene: fn()) {
@@ -27,4 +27,15 @@ pub fn hire(name: Str, role: Str) -> TestClient {
   appointment = json.object().put("role", role).finish()
   expect admin().put("/members/{name}/role", appointment).status() == 204
   client
+}
+
+pub fn draft_body(description: Str) -> Text { `{"title":"Next","description":` + description + "}" }
+
+// Returns the new draft's path.
+pub fn add_draft(engineer: TestClient, description: Str) -> Text {
+  "/drafts/{engineer.post("/drafts", draft_body(description)).text_at("id")}"
+}
+
+pub fn revise_draft(engineer: TestClient, draft: Str, revision: Int, description: Str) -> Reply {
+  engineer.put(draft, "\{\"revision\":{revision}," + draft_body(description).trim_prefix(`{`))
 }

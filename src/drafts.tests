@@ -1,0 +1,53 @@
+import tasks
+import server/scenarios { anonymous, kill, start }
+import ./samples { edited, parse, shop }
+import ./scenes { add_draft, admin, draft_body, hire, revise_draft, sign_up, with_server }
+
+with scenarios
+
+test "a draft is saved, revised and discarded" {
+  with_server(() => {
+    eve = hire("eve", "engineer")
+    draft = add_draft(eve, shop)
+    renamed = edited(shop, "zip", "postcode")
+    expect revise_draft(eve, draft, 1, renamed).int_at("revision") == 2
+
+    kill()
+    start([])
+    expect parse(eve.get(draft).json_at("description")) == parse(renamed)
+    expect eve.get("/drafts").int_at("drafts.0.revision") == 2
+    expect eve.delete(draft).status() == 204
+    expect eve.get(draft).status() == 404
+  })
+}
+
+test "a draft that names an unknown type is refused, and told where" {
+  with_server(() => {
+    reply = hire("eve", "engineer").post("/drafts", draft_body(edited(shop, "Line[]", "Item[]")))
+    expect reply.status() == 400 and reply.text_at("error") == "unknown_type"
+    expect reply.text_at("field") == "description.types.NewOrder.fields.lines"
+  })
+}
+
+test "of two revisions that are made at once, only one is saved" {
+  with_server(() => {
+    eve = hire("eve", "engineer")
+    draft = add_draft(eve, shop)
+    statuses = simulate(only: [], () => {
+      tasks.map_index(2, _ => revise_draft(eve, draft, 1, shop).status())
+    })
+
+    expect statuses.sorted() == [200, 409]
+  })
+}
+
+test "only current staff see a draft" {
+  with_server(() => {
+    eve = hire("eve", "engineer")
+    draft = add_draft(eve, shop)
+    expect anonymous().get(draft).status() == 401
+    expect sign_up("ann").get(draft).status() == 403
+    expect admin().put("/members/eve/role", `{"role":"partner"}`).status() == 204
+    expect eve.get(draft).status() == 403
+  })
+}
