@@ -40,7 +40,8 @@ pub Type is FromText {
 }
 
 pub data Field { type: Type, required: Bool = false, doc: Text? = none }
-pub type Definition = fields(Map<Label, Field>) | values(Set<Label>)
+pub type Fields = Map<Label, Field>
+pub type Definition = fields(Fields) | values(Set<Label>)
 
 pub data Operation {
   method: Method,
@@ -50,6 +51,8 @@ pub data Operation {
   doc: Text? = none,
 }
 
+pub fn Operation.route(self) -> Text { "{@method} {@path}" }
+
 // Everything is in a Map or a Set, so two descriptions that differ only in order are equal.
 pub data Description is Json {
   operations: Map<Name, Operation>,
@@ -58,6 +61,14 @@ pub data Description is Json {
 
 // "empty" is a record with no fields, and the others are single values.
 const built_in_types: List<Text> = ["string", "integer", "number", "boolean", "empty"]
+const empty_record: Definition = :fields(Map())
+
+// Returns none for a single value, such as a string.
+pub fn Description.definition(self, name: Str) -> read Definition? {
+  from self
+
+  if name == "empty" { empty_record } else { @types.get(name) }
+}
 
 pub type NameProblem = unknown_type | built_in_name
 pub data BadName { path: Text, reason: NameProblem }

@@ -1,0 +1,211 @@
+// What counts as a difference, and whether it breaks callers. This module looks at one level of
+// nesting at a time, and comparison.stet follows it to every depth.
+//
+// Types are compared by their structure and not by their names, so renaming, splitting or merging
+// them makes no difference by itself.
+import ./description { Description, Field, Fields, Label, Operation, Type }
+
+pub type Side = input | output
+
+// A live type, and the draft's type for the same value.
+pub data Pair { side: Side, live: Text, draft: Text }
+
+// Something that the live edition and the draft may differ at.
+pub type Place = operation(Text) | types(Pair)
+
+pub table Kind         | is_breaking: Bool {
+  operation_added      | false
+  operation_removed    | true
+  route_changed        | true
+  optional_input_added | false
+  required_input_added | true
+  input_removed        | true  // Callers who send it expect it to have an effect.
+  input_now_optional   | false
+  input_now_required   | true
+  input_type_widened   | false
+  input_type_changed   | true
+  input_value_added    | false
+  input_value_removed  | true
+  output_added         | false
+  output_removed       | true
+  output_now_optional  | true
+  output_now_required  | false
+  output_type_narrowed | false
+  output_type_changed  | true
+  output_value_added   | true  // Callers may handle only the values that they know.
+  output_value_removed | false
+}
+
+// `member` is a field or an enum's value. For an operation, it's "input" or "output".
+pub data Difference { kind: Kind, member: Text? = none, before: Text? = none, after: Text? = none }
+
+// What differs at one place, and the places that are nested directly inside it, by member.
+pub data Findings { differences: Set<Difference> = Set(), nested: Map<Text, Place> = Map() }
+
+pub fn examine(live: Description, draft: Description, place: Place) -> Findings {
+  match place {
+    :operation(name) => match (live.operations.get(name), draft.operations.get(name)) {
+      (some(before), some(after)) => compare_operations(live, draft, before, after)
+      (some(_), none) => only(:operation_removed)
+      (none, some(_)) => only(:operation_added)
+      (none, none) => Findings {}
+    }
+    :types(pair) => match (live.definition(pair.live), draft.definition(pair.draft)) {
+      (some(:fields(before)), some(:fields(after))) =>
+        compare_records(live, draft, pair.side, before, after)
+      (some(:values(before)), some(:values(after))) => compare_enums(pair.side, before, after)
+      else => panic("only two records or two enums are paired")
+    }
+  }
+}
+
+fn only(kind: Kind) -> Findings { Findings { differences: Set.of([Difference { kind }]) } }
+
+fn compare_operations(
+  live: Description,
+  draft: Description,
+  before: Operation,
+  after: Operation,
+) -> Findings {
+  var findings = Findings {}
+  if before.method != after.method or before.path != after.path {
+    findings.differences.put(Difference {
+      kind: :route_changed,
+      before: before.route(),
+      after: after.route(),
+    })
+  }
+
+  findings.compare_types(live, draft, :input, "input", before.input, after.input)
+  findings.compare_types(live, draft, :output, "output", before.output, after.output)
+  findings
+}
+
+// ## Records
+
+type Presence = absent | optional | required
+
+fn presence(field: Field) -> Presence {
+  if field.required { :required } else { :optional }
+}
+
+table presence_change(side: Side, before: Presence, after: Presence) -> Kind? {
+  :input  | :absent                | :optional              => :optional_input_added
+  :input  | :absent                | :required              => :required_input_added
+  :input  | :optional or :required | :absent                => :input_removed
+  :input  | :required              | :optional              => :input_now_optional
+  :input  | :optional              | :required              => :input_now_required
+  :output | :absent                | :optional or :required => :output_added
+  :output | :optional or :required | :absent                => :output_removed
+  :output | :required              | :optional              => :output_now_optional
+  :output | :optional              | :required              => :output_now_required
+  _       | _                      | _                      => none
+}
+
+fn compare_records(
+  live: Description,
+  draft: Description,
+  side: Side,
+  before: Fields,
+  after: Fields,
+) -> Findings {
+  var findings = Findings {}
+  for label, field in before {
+    if after.get(label) is some(drafted) {
+      findings.add(presence_change(side, presence(field), presence(drafted)), label)
+      findings.compare_types(live, draft, side, label, field.type, drafted.type)
+    } else {
+      findings.add(presence_change(side, presence(field), :absent), label)
+    }
+  }
+
+  for label, field in after {
+    if not before.has(label) {
+      findings.add(presence_change(side, :absent, presence(field)), label)
+    }
+  }
+
+  findings
+}
+
+fn Findings.add(edit self, change: Kind?, member: Str) {
+  if change is some(kind) { @differences.put(Difference { kind, member }) }
+}
+
+// ## Enums
+
+fn compare_enums(side: Side, before: Set<Label>, after: Set<Label>) -> Findings {
+  (added, removed) = match side {
+    :input => (Kind.input_value_added, Kind.input_value_removed)
+    :output => (Kind.output_value_added, Kind.output_value_removed)
+  }
+
+  var findings = Findings {}
+  for value in before {
+    if not after.has(value) { findings.add(removed, value) }
+  }
+
+  for value in after {
+    if not before.has(value) { findings.add(added, value) }
+  }
+
+  findings
+}
+
+// ## The type of one member
+
+fn Findings.compare_types(
+  edit self,
+  live: Description,
+  draft: Description,
+  side: Side,
+  member: Str,
+  live_type: Type,
+  draft_type: Type,
+) {
+  (before, after) = (outline(live, live_type), outline(draft, draft_type))
+  if before != after {
+    kind = type_change(side, before, after)
+    @differences.put(Difference { kind, member, before: before.text(), after: after.text() })
+  }
+
+  if before.item == after.item and before.item is not :single(_) {
+    @nested[member] = :types(Pair { side, live: live_type.name, draft: draft_type.name })
+  }
+}
+
+// A type, without the name or the contents of its record or enum.
+data Outline { item: Item, containers: Text }
+type Item = single(Text) | record | enum
+
+fn outline(description: Description, of: Type) -> Outline {
+  item: Item = match description.definition(of.name) {
+    some(:fields(_)) => :record
+    some(:values(_)) => :enum
+    none => :single(of.name)
+  }
+
+  Outline { item, containers: of.containers }
+}
+
+fn Outline.text(self) -> Text {
+  match @item {
+    :single(name) => "{name}{@containers}"
+    :record => "record{@containers}"
+    :enum => "enum{@containers}"
+  }
+}
+
+// Callers still work if they may send more than before, or are sent less.
+fn type_change(side: Side, before: Outline, after: Outline) -> Kind {
+  match side {
+    :input => if is_narrower(before, after) { :input_type_widened } else { :input_type_changed }
+    :output => if is_narrower(after, before) { :output_type_narrowed } else { :output_type_changed }
+  }
+}
+
+fn is_narrower(narrow: Outline, wide: Outline) -> Bool {
+  narrow.containers == wide.containers
+    and (narrow.item, wide.item) is (:single("integer"), :single("number"))
+      | (:enum, :single("string"))
+}
