@@ -12,3 +12,13 @@ pub fn edited(text: Str, before: Str, after: Str) -> Text {
   expect text.count(before) == 1
   text.replace(before, after)
 }
+
+// One operation takes and returns T0, whose `next` is a T1, and so on around to T0.
+pub fn ring(size: Int) -> Text {
+  types = List.filled_by(size, i => {
+    `"T#":{"fields":{"next":{"type":"T+"}}}`.replace("#", "{i}").replace("+", "{(i + 1) % size}")
+  })
+
+  operation = `"echo":{"method":"POST","path":"/echo","input":"T0","output":"T0"}`
+  `{"operations":{` + operation + `},"types":{` + types.join(",") + "}}"
+}

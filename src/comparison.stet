@@ -1,0 +1,47 @@
+// Compares a draft with the live edition, at every depth.
+//
+// A recursive type has endless paths through it, but they meet only so many pairs of a live type
+// and a drafted one. So a comparison is a graph, in which each pair is examined once.
+import ./budget { Budget }
+import ./description { Description }
+import ./differences { examine, Findings, Place }
+
+// It has every operation of either description, and every place that's nested in one.
+pub data Comparison { places: Map<Place, Findings> }
+
+// A unit is a field or a value that's compared.
+const max_work = 1_000_000
+const work_per_place = 10
+
+pub fn compare(live: Description, draft: Description, limit: Size = max_work) -> Comparison {
+  var places = Map<Place, Findings>(), pending = List<Place>(), budget = Budget { left: limit }
+  for name, _ in live.operations { pending.push(:operation(name)) }
+  for name, _ in draft.operations { pending.push(:operation(name)) }
+
+  while pending.pop() is some(place) {
+    if places.has(place) { continue }
+    budget.spend(work_at(live, draft, place))
+    findings = examine(live, draft, place)
+    pending.append(findings.nested.values())
+    places[place] = findings
+  }
+
+  Comparison { places }
+}
+
+fn work_at(live: Description, draft: Description, place: Place) -> Int {
+  :types(pair) = place else return work_per_place
+  work_per_place + member_count(live, pair.live) + member_count(draft, pair.draft)
+}
+
+fn member_count(description: Description, name: Str) -> Int {
+  match description.definition(name) {
+    some(:fields(fields)) => fields.size
+    some(:values(values)) => values.size
+    none => 0
+  }
+}
+
+pub fn Comparison.is_breaking(self) -> Bool {
+  @places.any((_, findings) => findings.differences.any(difference => difference.kind.is_breaking))
+}

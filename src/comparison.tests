@@ -1,0 +1,49 @@
+import error
+import ./differences { Kind }
+import ./samples { edited, parse, ring, shop }
+
+fn kinds(live: Str, draft: Str) -> List<Kind> {
+  compare(parse(live), parse(draft)).places
+    .values()
+    .flat_map(findings => findings.differences.map(difference => difference.kind))
+    .sorted_by(kind => kind.name)
+}
+
+test "a shared type is judged as an input and as an output" {
+  draft = edited(shop, `"zip": {"type": "string"}`, `"zip": {"type": "string", "required": true}`)
+  expect kinds(shop, draft) == [:input_now_required, :output_now_required]
+  expect compare(parse(shop), parse(draft)).is_breaking()
+}
+
+test "an optional field breaks nobody" {
+  draft = edited(shop, `"zip":`, `"city": {"type": "string"}, "zip":`)
+  expect kinds(shop, draft) == [:optional_input_added, :output_added]
+  expect not compare(parse(shop), parse(draft)).is_breaking()
+}
+
+test "renaming a type, or adding one that nothing uses, is no change" {
+  expect kinds(shop, shop.replace("Address", "Location")) == []
+  expect kinds(shop, edited(shop, `"Line":`, `"Spare": {"values": []}, "Line":`)) == []
+}
+
+test "an operation that took nothing may start to take optional fields, but not required ones" {
+  route = `"path": "/categories"`
+  expect kinds(shop, edited(shop, route, route + `, "input": "Customer"`))
+    == [:optional_input_added]
+  expect kinds(shop, edited(shop, route, route + `, "input": "Receipt"`)) == [:required_input_added]
+}
+
+test "unrolling a recursive type is no change" { expect kinds(ring(2), ring(3)) == [] }
+
+test "a change is found 2,000 levels down" {
+  draft = edited(ring(2_000), `{"next":{"type":"T0"}}`, `{"key":{"type":"string","required":true}}`)
+  expect kinds(ring(2_000), draft)
+    == [:input_removed, :output_added, :output_removed, :required_input_added]
+}
+
+test "a comparison that's too much work is refused, and not cut short" {
+  expect compare(parse(ring(7)), parse(ring(11)), limit: 1_000) fails error.Error {
+    status: 422,
+    ..,
+  }
+}
