@@ -12,12 +12,14 @@ import ./access { Role }
 import ./accounts
 import ./drafts
 import ./editions
+import ./review
 import ./state { database }
 
 fn add_routes(edit router: http.Router<Text>) {
   accounts.add_routes(edit router)
   drafts.add_routes(edit router)
   editions.add_routes(edit router)
+  review.add_routes(edit router)
   router.health("/healthz", () => true)
 }
 

@@ -24,6 +24,11 @@ pub const database = saved_state.Database<State>.new()
 // The number of the live edition, or 0 if nothing has been published.
 pub fn State.live_number(self) -> Int { @editions.size() }
 
+// Before the first edition, there are no operations.
+pub fn State.live_description(self) -> Frozen<Description> {
+  @editions.get(@live_number())?.description else Frozen.of(Description { operations: Map() })
+}
+
 // Returns a draft, unless it has been revised since the caller read it.
 pub fn State.draft_at(self, id: Str, revision: Int) -> Draft {
   draft = error.found(@drafts.get(id))

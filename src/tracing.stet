@@ -1,0 +1,112 @@
+// Turns a comparison into a list of changes, each traced to the operations that it affects.
+import json { Json }
+import ./budget { Budget }
+import ./comparison { Comparison }
+import ./differences { Difference, Kind, Place }
+
+// `path` is a shortest way from the operation to the type that changed, as in "input.customer". A
+// change to the operation itself has none.
+pub data Affected { operation: Text, path: Text? = none }
+
+// `type` is the name that the live edition gives to the type that changed.
+pub data Change is Json {
+  kind: Kind,
+  breaking: Bool,
+  type: Text?,
+  member: Text?,
+  before: Text?,
+  after: Text?,
+  affects: List<Affected>,
+}
+
+// A unit is a link that's followed, or about a byte of the result.
+const max_work = 30_000_000
+const bytes_per_change = 200
+const bytes_per_operation = 40
+
+// The breaking changes come first.
+pub fn changes_in(comparison: Comparison, limit: Size = max_work) -> List<Change> {
+  holders = holders_by_position(comparison)
+  var changes = List<Change>(), budget = Budget { left: limit }
+  for position in 0..comparison.places.size {
+    differences = comparison.places.value_at(position).differences
+    if differences.is_empty() { continue }
+
+    affects = operations_reaching(comparison, holders, position, edit budget)
+    type_name = live_type(comparison.places.key_at(position))
+    size = bytes_per_change + affects.sum(affected => affected.byte_count())
+    for Difference { kind, member, before, after } in differences {
+      budget.spend(size)
+      breaking = kind.is_breaking
+      changes.push(Change { kind, breaking, type: type_name, member, before, after, affects })
+    }
+  }
+
+  changes.sort_by(change => not change.breaking)
+  changes
+}
+
+fn live_type(place: Place) -> Text? {
+  if place is :types(pair) { pair.live } else { none }
+}
+
+fn Affected.byte_count(self) -> Int { bytes_per_operation + @operation.size + (@path?.size else 0) }
+
+// One end of a link between two places, as a position in `Comparison.places`.
+data Link { position: Int, member: Str }
+
+// For each place, the places that it's nested directly inside.
+fn holders_by_position(comparison: Comparison) -> List<List<Link>> {
+  places = comparison.places
+  var holders = List.filled(places.size, List<Link>())
+  for position in 0..places.size {
+    for member, inner in places.value_at(position).nested {
+      inner_position = places.position(inner) else panic("a comparison has every nested place")
+      holders[inner_position].push(Link { position, member })
+    }
+  }
+
+  holders
+}
+
+// Searches outward from `target`, breadth first, and returns the operations in order of name.
+fn operations_reaching(
+  comparison: Comparison,
+  holders: [List<Link>],
+  target: Int,
+  edit budget: Budget,
+) -> List<Affected> {
+  // Each place that has been reached, and its first step toward the target. A Map keeps its order,
+  // so this is also the search's queue.
+  var steps = Map<Int, Link?>(), affected = List<Affected>(), done = 0
+  steps[target] = none
+  while done < steps.size {
+    position = steps.key_at(done)
+    done += 1
+    if comparison.places.key_at(position) is :operation(operation) {
+      path = path_from(steps, position)
+      budget.spend(path?.size else 0)
+      affected.push(Affected { operation, path })
+    }
+
+    budget.spend(holders[position].size)
+    for holder in holders[position] {
+      if not steps.has(holder.position) {
+        steps[holder.position] = Link { position, member: holder.member }
+      }
+    }
+  }
+
+  affected.sort_by(it => it.operation[..])
+  affected
+}
+
+fn path_from(steps: Map<Int, Link?>, start: Int) -> Text? {
+  var members = List<Str>(), position = start
+  while steps[position] is some(step) {
+    members.push(step.member)
+    position = step.position
+  }
+
+  if members.is_empty() { none } else { members.join(".") }
+}

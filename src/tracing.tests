@@ -1,0 +1,43 @@
+import error
+import ./comparison { compare }
+import ./samples { edited, parse, ring, shop }
+
+fn report(live: Str, draft: Str) -> List<Text> {
+  changes_in(compare(parse(live), parse(draft))).map(change => {
+    uses = change.affects.map(it => "{it.operation} {it.path else "itself"}").join(", ")
+    "{change.kind} {change.type else ""}.{change.member else ""}: {uses}"
+  })
+}
+
+test "a change to a shared type is traced to each operation that uses it" {
+  expect report(
+    shop,
+    edited(shop, `"zip":`, `"city": {"type": "string", "required": true}, "zip":`),
+  )
+    == [
+      "required_input_added Address.city: placeOrder input.customer.address",
+      "output_added Address.city: getOrder output.buyer.address",
+    ]
+}
+
+test "a change is listed once, however many operations it affects" {
+  live = edited(shop, `"output": "Receipt"`, `"output": "Customer"`)
+  expect report(live, edited(live, `"zip": {"type": "string"},`, ""))
+    .has("output_removed Address.zip: getOrder output.buyer.address, placeOrder output.address")
+}
+
+test "a change to a recursive type is listed once, by its shortest path" {
+  expect report(shop, edited(shop, `"name": {"type": "string", "required": true},`, ""))
+    == ["output_removed Category.name: listCategories output"]
+}
+
+test "a change to an operation affects only that one" {
+  expect report(shop, edited(shop, "POST", "PUT")) == ["route_changed .: placeOrder itself"]
+}
+
+test "a report that's too large is refused, and not cut short" {
+  comparison =
+    compare(parse(ring(20)), parse(ring(20).replace(`"next":{`, `"next":{"required":true,`)))
+  expect changes_in(comparison).size == 40
+  expect changes_in(comparison, limit: 5_000) fails error.Error { status: 422, .. }
+}
