@@ -1,5 +1,6 @@
 import error
 import ./comparison { compare }
+import ./model { differences_by_path, Edit, Sketch }
 import ./samples { edited, parse, ring, shop }
 
 fn report(live: Str, draft: Str) -> List<Text> {
@@ -40,4 +41,26 @@ test "a report that's too large is refused, and not cut short" {
     compare(parse(ring(20)), parse(ring(20).replace(`"next":{`, `"next":{"required":true,`)))
   expect changes_in(comparison).size == 40
   expect changes_in(comparison, limit: 5_000) fails error.Error { status: 422, .. }
+}
+
+// Turns the model's "op0.input.f1.f0 input_removed" into "op0 f0 input_removed".
+fn without_path(line: Str) -> Text { "{line.cut('.').0} {line.cut_last('.').1 else ""}" }
+
+test "the changes agree with a walk down every path" (live: Sketch, edits: List<Edit>) {
+  draft = live.after(edits)
+  expected = differences_by_path(live, draft)
+  var reported = Set<Text>()
+  for change in changes_in(compare(live.description(), draft.description("Renamed"))) {
+    for affected in change.affects {
+      line = "{affected.operation}.{try affected.path}.{try change.member} {change.kind}"
+      expect expected.get(line) == change.breaking
+      reported.add(without_path(line))
+    }
+  }
+
+  expect reported == Set.of(expected.keys().map(line => without_path(line)))
+}
+
+test "reordering fields and operations reports no change" (sketch: Sketch) {
+  expect changes_in(compare(sketch.description(), sketch.description(is_reversed: true))) == []
 }
