@@ -5,8 +5,13 @@ import server/http { Anyone }
 import server/verbs { Verbs }
 import ./description { Description }
 import ./state { Edition, database, State }
+import ./tracing { Change }
 
-pub fn add_routes(edit router: http.Router<Text>) { router.read("GET /reference", show_live) }
+pub fn add_routes(edit router: http.Router<Text>) {
+  router.read("GET /reference", show_live)
+  router.read("GET /editions/:number", show)
+  router.read("GET /editions/:number/changes", list_changes)
+}
 
 data EditionResponse is Json {
   edition: Int,
@@ -19,7 +24,15 @@ fn show_live(_: Anyone) -> EditionResponse {
   edition_response(state, state.live_number())
 }
 
+fn show(_: Anyone, number: Int) -> EditionResponse { edition_response(database.state(), number) }
+
 fn edition_response(state: State, number: Int) -> EditionResponse {
-  Edition { description, published_at } = error.found(state.editions.get(number))
+  Edition { description, published_at, .. } = error.found(state.editions.get(number))
   EditionResponse { edition: number, published_at, description }
+}
+
+data Changelog is Json { changes: Frozen<List<Change>> }
+
+fn list_changes(_: Anyone, number: Int) -> Changelog {
+  Changelog { changes: error.found(database.state().editions.get(number)).changes }
 }

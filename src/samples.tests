@@ -13,6 +13,14 @@ pub fn edited(text: Str, before: Str, after: Str) -> Text {
   text.replace(before, after)
 }
 
+// A safe change, to placeOrder's input and getOrder's output.
+pub fn with_city(text: Str) -> Text {
+  edited(text, `"street":`, `"city": {"type": "string"}, "street":`)
+}
+
+// A breaking change to the same two.
+pub fn without_zip(text: Str) -> Text { edited(text, `"zip": {"type": "string"},`, "") }
+
 // One operation takes and returns T0, whose `next` is a T1, and so on around to T0.
 pub fn ring(size: Int) -> Text {
   types = List.filled_by(size, i => {

@@ -2,6 +2,7 @@
 import json
 import server/scenarios { Reply, TestClient, anonymous, as_user }
 import ./main
+import ./samples { shop }
 
 pub fn with_server(scene: fn()) {
   settings = ["ADMIN_NAME=root", "ADMIN_PASSWORD=root's password"]
@@ -38,4 +39,25 @@ pub fn add_draft(engineer: TestClient, description: Str) -> Text {
 
 pub fn revise_draft(engineer: TestClient, draft: Str, revision: Int, description: Str) -> Reply {
   engineer.put(draft, "\{\"revision\":{revision}," + draft_body(description).trim_prefix(`{`))
+}
+
+// The body that says which revision a maintainer has reviewed, and against which edition.
+pub fn reviewed(revision: Int, live_edition: Int) -> Text {
+  json.object().put("revision", revision).put("live_edition", live_edition).finish()
+}
+
+// Reviews a draft as it is now, and asks to publish it.
+pub fn publish_draft(maintainer: TestClient, draft: Str) -> Reply {
+  review = maintainer.get("{draft}/changes")
+  body = reviewed(review.int_at("revision"), review.int_at("live_edition"))
+  maintainer.post("{draft}/publish", body)
+}
+
+// Runs a scene with a maintainer, who has published the sample shop as edition 1.
+pub fn with_live_shop(scene: fn(TestClient)) {
+  with_server(() => {
+    mia = hire("mia", "maintainer")
+    expect publish_draft(mia, add_draft(mia, shop)).status() == 201
+    scene(mia)
+  })
 }

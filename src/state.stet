@@ -4,8 +4,14 @@ import server/saved_state { Tx }
 import server/store
 import ./access { Role }
 import ./description { Description }
+import ./tracing { Change }
 
-pub data Edition { description: Frozen<Description>, published_at: Moment }
+// `changes` are those since the edition before.
+pub data Edition {
+  description: Frozen<Description>,
+  changes: Frozen<List<Change>>,
+  published_at: Moment,
+}
 
 pub type Title = Text where 1 <= it.char_count() <= 200
 
@@ -47,6 +53,10 @@ pub State is saved_state.Stored {
 
     editions_are_fixed = editions.all_old_rows(before.editions, _ => false)
     tx.guard_rule("a published edition never changes", editions_are_fixed)
+
+    only_maintainers =
+      editions.all_changes(before.editions, (_, _, _) => tx.role >= Role.maintainer.rank)
+    tx.guard_rule("only maintainers publish", only_maintainers)
 
     only_engineers = drafts.all_changes(before.drafts, (_, _, _) => tx.role >= Role.engineer.rank)
     tx.guard_rule("only staff change drafts", only_engineers)

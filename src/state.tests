@@ -10,7 +10,11 @@ fn is_allowed(before: State, role: Role, make_edit: fn(edit State)) -> Bool {
 }
 
 fn edition_of(description: Str) -> Edition {
-  Edition { description: Frozen.of(parse(description)), published_at: Moment.epoch() }
+  Edition {
+    description: Frozen.of(parse(description)),
+    changes: Frozen.of(List<Change>()),
+    published_at: Moment.epoch(),
+  }
 }
 
 fn draft_of(description: Str) -> Draft {
@@ -28,6 +32,11 @@ test "a published edition never changes" {
   expect is_allowed(live_shop(), :admin, state => state.editions.put(2, other))
   expect not is_allowed(live_shop(), :admin, state => state.editions.put(1, other))
   expect not is_allowed(live_shop(), :admin, state => state.editions.remove(1))
+}
+
+test "only maintainers publish" {
+  expect is_allowed(State {}, :maintainer, state => state.editions.put(1, edition_of(shop)))
+  expect not is_allowed(State {}, :engineer, state => state.editions.put(1, edition_of(shop)))
 }
 
 test "only staff change drafts" {

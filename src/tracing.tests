@@ -1,7 +1,7 @@
 import error
 import ./comparison { compare }
 import ./model { differences_by_path, Edit, Sketch }
-import ./samples { edited, parse, ring, shop }
+import ./samples { edited, parse, ring, shop, without_zip }
 
 fn report(live: Str, draft: Str) -> List<Text> {
   changes_in(compare(parse(live), parse(draft))).map(change => {
@@ -23,7 +23,7 @@ test "a change to a shared type is traced to each operation that uses it" {
 
 test "a change is listed once, however many operations it affects" {
   live = edited(shop, `"output": "Receipt"`, `"output": "Customer"`)
-  expect report(live, edited(live, `"zip": {"type": "string"},`, ""))
+  expect report(live, without_zip(live))
     .has("output_removed Address.zip: getOrder output.buyer.address, placeOrder output.address")
 }
 
