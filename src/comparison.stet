@@ -42,6 +42,15 @@ fn member_count(description: Description, name: Str) -> Int {
   }
 }
 
+const no_findings = Findings {}
+
+// A path that leads nowhere has no findings.
+pub fn Comparison.at(self, place: Place?) -> read Findings {
+  from self
+
+  if place is some(known) and @places.get(known) is some(findings) { findings } else { no_findings }
+}
+
 pub fn Comparison.is_breaking(self) -> Bool {
   @places.any((_, findings) => findings.differences.any(difference => difference.kind.is_breaking))
 }

@@ -1,0 +1,40 @@
+// Decides whether what was announced still covers a draft.
+//
+// While a notice runs, its draft may be revised, and other editions may rename, merge or reuse
+// types. So a change can't be recognized by its type's name. It's recognized as a caller would meet
+// it, by the operation and the path of fields, and every path to it has to have been announced.
+import ./budget { Budget }
+import ./comparison { Comparison }
+import ./differences { Place }
+
+// Where one path leads in each comparison. `announced` is none if that one has no such path.
+data Stop { current: Place, announced: Place? }
+
+// A unit is a difference or a link. This is enough for any comparison to cover itself.
+const max_work = 2_000_000
+const work_per_stop = 10
+
+pub fn covers(announced: Comparison, current: Comparison) -> Bool {
+  var seen = Set<Stop>(), pending = List<Stop>(), budget = Budget { left: max_work }
+  for place, _ in current.places {
+    if place is :operation(_) { pending.push(Stop { current: place, announced: place }) }
+  }
+
+  while pending.pop() is some(stop) {
+    if seen.has(stop) { continue }
+    found = current.at(stop.current)
+    known = announced.at(stop.announced)
+    budget.spend(work_per_stop + found.differences.size + found.nested.size)
+    if found.differences.any(it => it.kind.is_breaking and not known.differences.has(it)) {
+      return false
+    }
+
+    for member, inner in found.nested {
+      pending.push(Stop { current: inner, announced: known.nested.get(member) })
+    }
+
+    seen.add(stop)
+  }
+
+  true
+}
