@@ -72,6 +72,10 @@ fn revise(engineer: Engineer, request: Request, id: Str, new: Revised) -> Respon
 fn discard(engineer: Engineer, request: Request, id: Str) -> Response {
   database.write(request, engineer.caller, (state, _) => {
     if not state.drafts.has(id) { fail error.not_found() }
+    if not state.notices_of(id).is_empty() {
+      fail error.conflict("A maintainer has to withdraw its notices first.", code: "has_notices")
+    }
+
     state.drafts.remove(id)
     http.empty(204)
   })

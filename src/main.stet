@@ -12,6 +12,8 @@ import ./access { Role }
 import ./accounts
 import ./drafts
 import ./editions
+import ./notices
+import ./retirement
 import ./review
 import ./state { database }
 
@@ -19,6 +21,7 @@ fn add_routes(edit router: http.Router<Text>) {
   accounts.add_routes(edit router)
   drafts.add_routes(edit router)
   editions.add_routes(edit router)
+  notices.add_routes(edit router)
   review.add_routes(edit router)
   router.health("/healthz", () => true)
 }
@@ -32,6 +35,7 @@ fn main() {
   system.private_file_modes()  // so that this machine's other users can't read what it saves
   host = settings.host("HOST") else "127.0.0.1"
   port = settings.port("PORT") else 8080
+  policy = notices.Policy { min_days: settings.int("NOTICE_DAYS", 1, retirement.max_days) else 30 }
 
   http_config = http.Config {
     max_body: 65_536,
@@ -41,7 +45,7 @@ fn main() {
 
   // Check the settings first, since opening the data may upgrade it, and that can't be undone.
   http_config.validate(host)
-  with saved_state.Store = database.open() {
+  with saved_state.Store = database.open(), settings.Given = settings.give(policy) {
     members.add_admin_from_env("ADMIN_NAME", "ADMIN_PASSWORD", database, role: Role.admin.rank)
     cores.each(config.core_count(port), _ => {
       http.serve(

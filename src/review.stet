@@ -5,12 +5,14 @@ import server/http { Created, Reply, Request, Response }
 import server/verbs { Verbs }
 import ./access { Engineer, Maintainer }
 import ./comparison { compare }
-import ./state { database, Draft, Edition, State }
+import ./state { database, Edition }
 import ./tracing { Change, changes_in }
 
+// For the routes that compare descriptions. Their budgets stop them well within this time.
+pub const comparing: http.Options = http.Options { cpu: 10s }
+
 pub fn add_routes(edit router: http.Router<Text>) {
-  // These compare descriptions, and their budgets limit how long that takes.
-  router.with(http.Options { cpu: 10s }, group => {
+  router.with(comparing, group => {
     group.read("GET /drafts/:id/changes", review)
     group.write("POST /drafts/:id/publish", publish)
   })
@@ -33,22 +35,11 @@ fn review(_: Engineer, request: Request, id: Str) -> Review {
 // Says which Review a maintainer is acting on.
 data Reviewed is Json { revision: Int, live_edition: Int }
 
-// Fails if the draft's changes may no longer be the ones that were reviewed. Otherwise an old draft
-// could quietly undo a newer edition.
-fn reviewed_draft(state: State, id: Str, reviewed: Reviewed) -> Draft {
-  draft = state.draft_at(id, reviewed.revision)
-  if reviewed.live_edition != state.live_number() {
-    fail error.conflict("The live edition is now {state.live_number()}.", code: "edition_changed")
-  }
-
-  draft
-}
-
 data Published is Json { edition: Int }
 
 fn publish(maintainer: Maintainer, request: Request, id: Str, reviewed: Reviewed) -> Response {
   database.write(request, maintainer.caller, (state, tx) => {
-    description = reviewed_draft(state, id, reviewed).description
+    description = state.reviewed_draft(id, reviewed.revision, reviewed.live_edition).description
     comparison = compare(state.live_description(), description)
     if comparison.is_breaking() {
       fail error.conflict("Give notice of this draft's breaking changes.", code: "needs_notice")
@@ -58,6 +49,10 @@ fn publish(maintainer: Maintainer, request: Request, id: Str, reviewed: Reviewed
     changes = Frozen.of(changes_in(comparison))
     state.editions.insert(number, Edition { description, changes, published_at: tx.now })
     state.drafts.remove(id)
+    for notice_id in state.notices.all_with_key(it => it.draft, id).keys() {
+      state.notices.remove(notice_id)
+    }
+
     Created(Published { edition: number }).respond()
   })
 }

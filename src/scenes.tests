@@ -53,6 +53,17 @@ pub fn publish_draft(maintainer: TestClient, draft: Str) -> Reply {
   maintainer.post("{draft}/publish", body)
 }
 
+// Reviews a draft as it is now, and gives notice of it.
+pub fn give_notice(maintainer: TestClient, draft: Str, days: Int? = none) -> Reply {
+  review = maintainer.get("{draft}/changes")
+  body = json.object()
+    .put("revision", review.int_at("revision"))
+    .put("live_edition", review.int_at("live_edition"))
+    .put("message", "Please move on.")
+    .put("days", days)
+  maintainer.post("{draft}/notices", body.finish())
+}
+
 // Runs a scene with a maintainer, who has published the sample shop as edition 1.
 pub fn with_live_shop(scene: fn(TestClient)) {
   with_server(() => {

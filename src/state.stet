@@ -4,6 +4,7 @@ import server/saved_state { Tx }
 import server/store
 import ./access { Role }
 import ./description { Description }
+import ./retirement { Notice }
 import ./tracing { Change }
 
 // `changes` are those since the edition before.
@@ -18,9 +19,16 @@ pub type Title = Text where 1 <= it.char_count() <= 200
 // `revision` goes up with each edit.
 pub data Draft { title: Title, revision: Int, description: Frozen<Description> }
 
+pub data NoticeIndexes { draft: store.Index<Text> }
+
+pub NoticeIndexes is store.Indexes<Text, Notice> {
+  fn add_keys(edit self, _id: Text, notice: Notice) { @draft.add(notice.draft_id) }
+}
+
 pub type State {
   pub editions: store.Table<Int, Edition> = store.Table(),  // by number, from 1
   pub drafts: store.Table<Text, Draft> = store.Table(),
+  pub notices: store.Table<Text, Notice, store.InMemory, NoticeIndexes> = store.Table(),
 }
 
 pub State is store.Tables
@@ -45,18 +53,45 @@ pub fn State.draft_at(self, id: Str, revision: Int) -> Draft {
   draft
 }
 
+// The same, but it also fails if another edition has been published since the caller reviewed the
+// draft's changes. Otherwise an old draft could quietly undo that edition.
+pub fn State.reviewed_draft(self, id: Str, revision: Int, live_edition: Int) -> Draft {
+  draft = @draft_at(id, revision)
+  if live_edition != @live_number() {
+    fail error.conflict("The live edition is now {@live_number()}.", code: "edition_changed")
+  }
+
+  draft
+}
+
+pub fn State.notices_of(self, draft_id: Str) -> List<Notice> {
+  @notices.all_with_key(it => it.draft, draft_id).values()
+}
+
 pub State is saved_state.Stored {
   keeps_members = true
 
   fn rules(before: State, after: State, edit tx: Tx) {
-    State { editions, drafts } = after  // A new table won't compile until it's listed here.
+    // A new table won't compile until it's listed here.
+    State { editions, drafts, notices } = after
 
     editions_are_fixed = editions.all_old_rows(before.editions, _ => false)
     tx.guard_rule("a published edition never changes", editions_are_fixed)
 
-    only_maintainers =
-      editions.all_changes(before.editions, (_, _, _) => tx.role >= Role.maintainer.rank)
-    tx.guard_rule("only maintainers publish", only_maintainers)
+    notices_are_fixed = notices.all_changes(before.notices, (_, old_notice, new_notice) => {
+      if new_notice is some(notice) {
+        old_notice is none and notice.given_at == tx.now
+      } else {
+        true
+      }
+    })
+
+    tx.guard_rule("a notice is never backdated or edited", notices_are_fixed)
+
+    is_maintainer = tx.role >= Role.maintainer.rank
+    only_maintainers = editions.all_changes(before.editions, (_, _, _) => is_maintainer)
+      and notices.all_changes(before.notices, (_, _, _) => is_maintainer)
+    tx.guard_rule("only maintainers publish editions and notices", only_maintainers)
 
     only_engineers = drafts.all_changes(before.drafts, (_, _, _) => tx.role >= Role.engineer.rank)
     tx.guard_rule("only staff change drafts", only_engineers)
@@ -65,6 +100,17 @@ pub State is saved_state.Stored {
       "there are at most 200 drafts",
       drafts.size() <= 200,
       message: "There are too many drafts. Publish or discard one first.",
+    )
+
+    few_notices = notices.all_new_values(
+      before.notices,
+      notice => notice.draft_id,
+      id => notices.count_by(it => it.draft, id) <= 10,
+    )
+    tx.guard_rule(
+      "a draft has at most 10 notices",
+      few_notices,
+      message: "This draft has too many notices. Withdraw one first.",
     )
   }
 }

@@ -1,6 +1,7 @@
 // These tests break each rule in `State.rules` on purpose. The routes never do, so nothing else
 // would notice if a rule were weakened or removed.
-import ./samples { edited, parse, shop }
+import ./comparison { compare }
+import ./samples { edited, parse, shop, without_zip }
 
 fn is_allowed(before: State, role: Role, make_edit: fn(edit State)) -> Bool {
   var after = copy before, tx = saved_state.fake_tx("ann", Moment.epoch(), role.rank)
@@ -21,6 +22,19 @@ fn draft_of(description: Str) -> Draft {
   Draft { title: "Next", revision: 1, description: Frozen.of(parse(description)) }
 }
 
+// A notice of 30 days that draft "d" removes the shop's zip.
+fn zip_notice(given_at: Moment = Moment.epoch()) -> Notice {
+  Notice {
+    draft_id: "d",
+    edition: 1,
+    message: "No more zips.",
+    given_at,
+    days: 30,
+    comparison: Frozen.of(compare(parse(shop), parse(without_zip(shop)))),
+    changes: Frozen.of(List<Change>()),
+  }
+}
+
 fn live_shop() -> State {
   var state = State {}
   state.editions.insert(1, edition_of(shop))
@@ -34,7 +48,20 @@ test "a published edition never changes" {
   expect not is_allowed(live_shop(), :admin, state => state.editions.remove(1))
 }
 
-test "only maintainers publish" {
+test "a notice is never backdated or edited" {
+  var before = live_shop()
+  backdated = zip_notice(Moment.epoch() - 1ms)
+  expect not is_allowed(before, :admin, state => state.notices.put("n", backdated))
+
+  before.notices.put("n", zip_notice())
+  shortened = Notice { ..zip_notice(), days: 1 }
+  expect not is_allowed(before, :admin, state => state.notices.put("n", shortened))
+  expect is_allowed(before, :admin, state => state.notices.remove("n"))
+}
+
+test "only maintainers publish editions and notices" {
+  expect is_allowed(State {}, :maintainer, state => state.notices.put("n", zip_notice()))
+  expect not is_allowed(State {}, :engineer, state => state.notices.put("n", zip_notice()))
   expect is_allowed(State {}, :maintainer, state => state.editions.put(1, edition_of(shop)))
   expect not is_allowed(State {}, :engineer, state => state.editions.put(1, edition_of(shop)))
 }
@@ -50,4 +77,12 @@ test "there are at most 200 drafts" {
   fits =
     is_allowed(State {}, :engineer, state => for i in 0..count { state.drafts.put("{i}", draft) })
   expect fits == (count == 200)
+}
+
+test "a draft has at most 10 notices" {
+  notice = zip_notice()
+  count = each(10, 11)
+  fits =
+    is_allowed(State {}, :admin, state => for i in 0..count { state.notices.put("{i}", notice) })
+  expect fits == (count == 10)
 }
