@@ -1,5 +1,6 @@
-// Retirement notices, which announce a draft's breaking changes.
+// Retirement notices, which announce a draft's breaking changes, and when they let it be published.
 import ./comparison { Comparison }
+import ./coverage { covers }
 import ./tracing { Change }
 
 pub const max_days = 3_650
@@ -21,3 +22,14 @@ pub data Notice {
 }
 
 pub fn Notice.ends_at(self) -> Moment { @given_at + 24h * @days }
+
+pub type Readiness = ready | needs_notice | waiting(until: Moment)
+
+// `notices` are the draft's own. One of them has to cover all of its breaking changes. And all of
+// them have to have run, since partners may have planned for the date on any one.
+pub fn readiness(comparison: Comparison, notices: [Notice], now: Moment) -> Readiness {
+  if not comparison.is_breaking() { return :ready }
+  last = notices.max_by(notice => notice.ends_at()) else return :needs_notice
+  if not notices.any(notice => covers(notice.comparison, comparison)) { return :needs_notice }
+  if now < last.ends_at() { :waiting(until: last.ends_at()) } else { :ready }
+}

@@ -5,7 +5,8 @@ import server/http { Created, Reply, Request, Response }
 import server/verbs { Verbs }
 import ./access { Engineer, Maintainer }
 import ./comparison { compare }
-import ./state { database, Edition }
+import ./retirement { readiness }
+import ./state { Draft, database, Edition }
 import ./tracing { Change, changes_in }
 
 // For the routes that compare descriptions. Their budgets stop them well within this time.
@@ -18,17 +19,29 @@ pub fn add_routes(edit router: http.Router<Text>) {
   })
 }
 
-data Review is Json { revision: Int, live_edition: Int, changes: List<Change> }
+type Status = ready | needs_notice | waiting
+
+data Review is Json {
+  revision: Int,
+  live_edition: Int,
+  status: Status,
+  ready_at: Moment?,
+  changes: List<Change>,
+}
 
 fn review(_: Engineer, request: Request, id: Str) -> Review {
+  now = Clock.now()
   database.read(request, state => {
-    draft = error.found(state.drafts.get(id))
-    comparison = compare(state.live_description(), draft.description)
-    Review {
-      revision: draft.revision,
-      live_edition: state.live_number(),
-      changes: changes_in(comparison),
+    Draft { revision, description, .. } = error.found(state.drafts.get(id))
+    comparison = compare(state.live_description(), description)
+    (status, ready_at): (Status, Moment?) = match readiness(comparison, state.notices_of(id), now) {
+      :waiting(until) => (:waiting, until)
+      :needs_notice => (:needs_notice, none)
+      :ready => (:ready, none)
     }
+
+    changes = changes_in(comparison)
+    Review { revision, live_edition: state.live_number(), status, ready_at, changes }
   })
 }
 
@@ -41,18 +54,15 @@ fn publish(maintainer: Maintainer, request: Request, id: Str, reviewed: Reviewed
   database.write(request, maintainer.caller, (state, tx) => {
     description = state.reviewed_draft(id, reviewed.revision, reviewed.live_edition).description
     comparison = compare(state.live_description(), description)
-    if comparison.is_breaking() {
-      fail error.conflict("Give notice of this draft's breaking changes.", code: "needs_notice")
+    match readiness(comparison, state.notices_of(id), tx.now) {
+      :ready => {}
+      :needs_notice =>
+        fail error.conflict("Give notice of this draft's breaking changes.", code: "needs_notice")
+      :waiting(until) => fail error.conflict("Its notice runs until {until}.", code: "waiting")
     }
 
-    number = state.live_number() + 1
     changes = Frozen.of(changes_in(comparison))
-    state.editions.insert(number, Edition { description, changes, published_at: tx.now })
-    state.drafts.remove(id)
-    for notice_id in state.notices.all_with_key(it => it.draft, id).keys() {
-      state.notices.remove(notice_id)
-    }
-
+    number = state.publish(Edition { draft_id: id, description, changes, published_at: tx.now })
     Created(Published { edition: number }).respond()
   })
 }

@@ -1,8 +1,9 @@
 import tasks
-import server/scenarios { anonymous }
+import server/scenarios { anonymous, day, move_clock, power_loss, start }
 import ./samples { edited, parse, shop, with_city, without_zip }
 import ./scenes {
-  add_draft, hire, publish_draft, reviewed, revise_draft, with_live_shop, with_server,
+  add_draft, give_notice, hire, log_in, publish_draft, reviewed, revise_draft, with_live_shop,
+  with_server,
 }
 
 with scenarios
@@ -73,5 +74,72 @@ test "whatever fails, an acknowledged edition is kept and a retry doesn't publis
 
     expect client.post(path, reviewed(1, 1)).status() == 201
     expect anonymous().get("/reference").int_at("edition") == 2
+  })
+}
+
+// ## Notice periods
+
+// Returns the maintainer's new session, since one lasts for only 30 days.
+fn let_pass(time: Duration) -> scenarios.TestClient {
+  move_clock(time)
+  log_in("mia")
+}
+
+test "a breaking draft is published once its notice has run, even across a power failure" {
+  with_live_shop(mia => {
+    draft = add_draft(mia, without_zip(shop))
+    ends_at = give_notice(mia, draft).text_at("ends_at")
+    power_loss()
+    start([])
+    expect mia.get("{draft}/changes").text_at("ready_at") == ends_at
+    expect publish_draft(let_pass(day * 30 - 1m), draft).text_at("error") == "waiting"
+    expect publish_draft(let_pass(1m), draft).status() == 201
+    expect anonymous().get("/notices").int_at("notices.size") == 0
+  })
+}
+
+test "a breaking change that's added after the notice needs a period of its own" {
+  with_live_shop(mia => {
+    draft = add_draft(mia, without_zip(shop))
+    _ = give_notice(mia, draft)
+    _ = revise_draft(mia, draft, 1, edited(without_zip(shop), "POST", "PUT"))
+    later = let_pass(day * 30)
+    expect publish_draft(later, draft).text_at("error") == "needs_notice"
+
+    _ = give_notice(later, draft)
+    expect publish_draft(later, draft).text_at("error") == "waiting"
+    expect publish_draft(let_pass(day * 30), draft).status() == 201
+  })
+}
+
+test "a notice keeps running while safe editions are published" {
+  with_live_shop(mia => {
+    draft = add_draft(mia, without_zip(shop))
+    _ = give_notice(mia, draft)
+    expect publish_draft(mia, add_draft(mia, with_city(shop))).status() == 201
+
+    // As it stands, the draft would now remove the city too.
+    later = let_pass(day * 30)
+    expect publish_draft(later, draft).text_at("error") == "needs_notice"
+    _ = revise_draft(later, draft, 1, without_zip(with_city(shop)))
+    expect publish_draft(later, draft).int_at("edition") == 3
+  })
+}
+
+test "a shorter notice doesn't cut a longer one short" {
+  with_live_shop(mia => {
+    draft = add_draft(mia, without_zip(shop))
+    for days in each([90, 30], [30, 90]) { _ = give_notice(mia, draft, days: days) }
+    expect publish_draft(let_pass(day * 89), draft).text_at("error") == "waiting"
+    expect publish_draft(let_pass(day), draft).status() == 201
+  })
+}
+
+test "a withdrawn notice, or another draft's, doesn't count" {
+  with_live_shop(mia => {
+    (draft, twin) = (add_draft(mia, without_zip(shop)), add_draft(mia, without_zip(shop)))
+    _ = give_notice(mia, twin)
+    expect mia.delete("/notices/{give_notice(mia, draft).text_at("id")}").status() == 204
+    expect publish_draft(let_pass(day * 30), draft).text_at("error") == "needs_notice"
   })
 }

@@ -3,12 +3,14 @@ import error
 import server/saved_state { Tx }
 import server/store
 import ./access { Role }
+import ./comparison { compare }
 import ./description { Description }
-import ./retirement { Notice }
+import ./retirement { Notice, readiness }
 import ./tracing { Change }
 
 // `changes` are those since the edition before.
 pub data Edition {
+  draft_id: Text,
   description: Frozen<Description>,
   changes: Frozen<List<Change>>,
   published_at: Moment,
@@ -68,6 +70,23 @@ pub fn State.notices_of(self, draft_id: Str) -> List<Notice> {
   @notices.all_with_key(it => it.draft, draft_id).values()
 }
 
+// Makes an edition live, closes its draft and notices, and returns its number.
+pub fn State.publish(edit self, take edition: Edition) -> Int {
+  @drafts.remove(edition.draft_id)
+  for id in @notices.all_with_key(it => it.draft, edition.draft_id).keys() { @notices.remove(id) }
+
+  number = @live_number() + 1
+  @editions.insert(number, edition)
+  number
+}
+
+fn State.is_due(self, edition: Edition, now: Moment) -> Bool {
+  // What's too complex to compare isn't known to be safe.
+  comparison = compare(@live_description(), edition.description) catch _ { return false }
+  status = readiness(comparison, @notices_of(edition.draft_id), now) catch _ { return false }
+  status is :ready
+}
+
 pub State is saved_state.Stored {
   keeps_members = true
 
@@ -77,6 +96,16 @@ pub State is saved_state.Stored {
 
     editions_are_fixed = editions.all_old_rows(before.editions, _ => false)
     tx.guard_rule("a published edition never changes", editions_are_fixed)
+
+    only_when_due = editions.all_changes(before.editions, (number, _, added) => {
+      if added is some(edition) {
+        number == before.live_number() + 1 and before.is_due(edition, tx.now)
+      } else {
+        true
+      }
+    })
+
+    tx.guard_rule("a breaking change waits for its notice period", only_when_due)
 
     notices_are_fixed = notices.all_changes(before.notices, (_, old_notice, new_notice) => {
       if new_notice is some(notice) {

@@ -12,6 +12,7 @@ fn is_allowed(before: State, role: Role, make_edit: fn(edit State)) -> Bool {
 
 fn edition_of(description: Str) -> Edition {
   Edition {
+    draft_id: "d",
     description: Frozen.of(parse(description)),
     changes: Frozen.of(List<Change>()),
     published_at: Moment.epoch(),
@@ -46,6 +47,19 @@ test "a published edition never changes" {
   expect is_allowed(live_shop(), :admin, state => state.editions.put(2, other))
   expect not is_allowed(live_shop(), :admin, state => state.editions.put(1, other))
   expect not is_allowed(live_shop(), :admin, state => state.editions.remove(1))
+}
+
+test "a breaking change waits for its notice period" {
+  breaking = edition_of(without_zip(shop))
+  var before = live_shop()
+  expect not is_allowed(before, :admin, state => state.editions.put(2, breaking))
+
+  before.notices.put("n", zip_notice(Moment.epoch() - 720h + 1ms))
+  expect not is_allowed(before, :admin, state => state.editions.put(2, breaking))
+
+  before.notices.put("n", zip_notice(Moment.epoch() - 720h))
+  expect is_allowed(before, :admin, state => state.editions.put(2, breaking))
+  expect not is_allowed(before, :admin, state => state.editions.put(3, breaking))
 }
 
 test "a notice is never backdated or edited" {
