@@ -7,21 +7,27 @@ import server/auth
 import server/config
 import server/http
 import server/members
+import server/private_rows
 import server/saved_state
 import ./access { Role }
 import ./accounts
 import ./drafts
 import ./editions
 import ./notices
+import ./partners
 import ./retirement
 import ./review
 import ./state { database }
+
+// With the claims in access.stet, this says that registrations are only read for their owner.
+claim never uses private_rows.read_as except [access.viewer_for, access.writer_for]
 
 fn add_routes(edit router: http.Router<Text>) {
   accounts.add_routes(edit router)
   drafts.add_routes(edit router)
   editions.add_routes(edit router)
   notices.add_routes(edit router)
+  partners.add_routes(edit router)
   review.add_routes(edit router)
   router.health("/healthz", () => true)
 }

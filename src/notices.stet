@@ -9,7 +9,7 @@ import ./access { Maintainer }
 import ./comparison { compare }
 import ./retirement { Days, Message, Notice }
 import ./review
-import ./state { database }
+import ./state { database, State }
 import ./tracing { Change, changes_in }
 
 pub data Policy { min_days: Days }
@@ -20,7 +20,7 @@ pub fn add_routes(edit router: http.Router<Text>) {
   router.with(review.comparing, group => group.write("POST /drafts/:id/notices", give))
 }
 
-data NoticeResponse is Json {
+pub data NoticeResponse is Json {
   id: Text,
   edition: Int,
   message: Text,
@@ -34,18 +34,22 @@ fn response_for(id: Str, notice: Notice, take changes: List<Change>) -> NoticeRe
   NoticeResponse { id, edition, message, given_at, ends_at: notice.ends_at(), changes }
 }
 
-type PageSize = Int where 1 <= it <= 200
-data Wanted is http.Query { from: Text = "", limit: PageSize = 50 }
-data NoticePage is Json { notices: List<NoticeResponse>, next: Text? }
+pub type PageSize = Int where 1 <= it <= 200
+pub data Wanted is http.Query { from: Text = "", limit: PageSize = 50 }
+pub data NoticePage is Json { notices: List<NoticeResponse>, next: Text? }
+
+// Shows the changes that `select` returns for each notice, and skips a notice that has none.
+pub fn page_of(state: State, wanted: Wanted, select: fn([Change]) -> List<Change>) -> NoticePage {
+  page = state.notices.all().page<NoticeResponse>(wanted.from, wanted.limit, (id, notice) => {
+    changes = select(notice.changes.value)
+    if changes.is_empty() { none } else { response_for(id, notice, changes) }
+  })
+
+  NoticePage { notices: page.items, next: page.next }
+}
 
 fn list(_: Anyone, request: Request, wanted: Wanted) -> NoticePage {
-  database.read(request, state => {
-    page = state.notices.all().page(wanted.from, wanted.limit, (id, notice) => {
-      response_for(id, notice, notice.changes.value)
-    })
-
-    NoticePage { notices: page.items, next: page.next }
-  })
+  database.read(request, state => page_of(state, wanted, changes => changes))
 }
 
 // `revision` and `live_edition` come from the review that the maintainer is acting on.

@@ -1,8 +1,9 @@
 // The stored data, and the rules that every change to it follows.
 import error
+import server/private_rows { Private }
 import server/saved_state { Tx }
 import server/store
-import ./access { Role }
+import ./access { Role, Viewer }
 import ./comparison { compare }
 import ./description { Description }
 import ./retirement { Notice, readiness }
@@ -31,6 +32,9 @@ pub type State {
   pub editions: store.Table<Int, Edition> = store.Table(),  // by number, from 1
   pub drafts: store.Table<Text, Draft> = store.Table(),
   pub notices: store.Table<Text, Notice, store.InMemory, NoticeIndexes> = store.Table(),
+
+  // The names of the operations that a partner calls, by member id.
+  pub registrations: store.Table<Text, Private<Set<Text>>> = store.Table(),
 }
 
 pub State is store.Tables
@@ -87,12 +91,22 @@ fn State.is_due(self, edition: Edition, now: Moment) -> Bool {
   status is :ready
 }
 
+pub fn State.registered_by(self, viewer: Viewer) -> Set<Text> {
+  row = @registrations.get(viewer.id()) else return Set()
+  viewer.read(row) else panic("registrations are saved under their owner's id")
+}
+
+// The library calls this as a member who has left. Drafts, notices and editions are the team's.
+pub fn State.remove_member(edit self, edit tx: Tx, _member_id: Str) {
+  @registrations.remove(tx.user_id)
+}
+
 pub State is saved_state.Stored {
   keeps_members = true
 
   fn rules(before: State, after: State, edit tx: Tx) {
     // A new table won't compile until it's listed here.
-    State { editions, drafts, notices } = after
+    State { editions, drafts, notices, registrations } = after
 
     editions_are_fixed = editions.all_old_rows(before.editions, _ => false)
     tx.guard_rule("a published edition never changes", editions_are_fixed)
@@ -124,6 +138,14 @@ pub State is saved_state.Stored {
 
     only_engineers = drafts.all_changes(before.drafts, (_, _, _) => tx.role >= Role.engineer.rank)
     tx.guard_rule("only staff change drafts", only_engineers)
+
+    only_own = registrations.all_changes(before.registrations, (id, _, _) => id == tx.user_id)
+      and registrations.all_new_values(
+        before.registrations,
+        row => row.owner,
+        id => id == tx.user_id,
+      )
+    tx.guard_rule("a partner changes only their own registrations", only_own)
 
     tx.guard_rule(
       "there are at most 200 drafts",

@@ -100,3 +100,10 @@ test "a draft has at most 10 notices" {
     is_allowed(State {}, :admin, state => for i in 0..count { state.notices.put("{i}", notice) })
   expect fits == (count == 10)
 }
+
+test "a partner changes only their own registrations" {
+  (id, owner) = (each("ann", "bo"), each("ann", "bo"))
+  row = Private(owner, Set<Text>())
+  expect is_allowed(State {}, :admin, state => state.registrations.put(id, row))
+    == (id == "ann" and owner == "ann")
+}

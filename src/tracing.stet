@@ -46,6 +46,17 @@ pub fn changes_in(comparison: Comparison, limit: Size = max_work) -> List<Change
   changes
 }
 
+// The changes that affect any of these operations, each listing only those.
+pub fn narrowed_to(changes: [Change], operations: Set<Text>) -> List<Change> {
+  var narrowed = List<Change>()
+  for change in changes {
+    affects = change.affects.filter(it => operations.has(it.operation))
+    if not affects.is_empty() { narrowed.push(Change { ..change, affects }) }
+  }
+
+  narrowed
+}
+
 fn live_type(place: Place) -> Text? {
   if place is :types(pair) { pair.live } else { none }
 }

@@ -1,0 +1,74 @@
+import tasks
+import server/scenarios { TestClient, stored_rows, becomes_true }
+import ./samples { edited, shop, without_zip }
+import ./scenes { add_draft, give_notice, sign_up, with_live_shop }
+
+with scenarios
+
+fn partner_calling(name: Str, operation: Str) -> TestClient {
+  partner = sign_up(name)
+  expect partner.put("/registrations/{operation}", "").status() == 204
+  partner
+}
+
+test "a partner is warned about just the operations that they've registered" {
+  with_live_shop(mia => {
+    (ann, bo) = (partner_calling("ann", "getOrder"), partner_calling("bo", "listCategories"))
+    draft = add_draft(mia, without_zip(shop))
+    expect ann.get("/warnings").int_at("notices.size") == 0
+
+    _ = give_notice(mia, draft)
+    expect ann.get("/warnings").json_at("notices.0.changes")
+      == `[{"kind":"output_removed","breaking":true,"type":"Address","member":"zip",`
+        + `"affects":[{"operation":"getOrder","path":"output.buyer.address"}]}]`
+    expect bo.get("/warnings").int_at("notices.size") == 0
+  })
+}
+
+test "warnings follow registrations that change after the notice" {
+  with_live_shop(mia => {
+    _ = give_notice(mia, add_draft(mia, edited(shop, "getOrder", "showOrder")))
+    ann = partner_calling("ann", "getOrder")
+    expect ann.get("/warnings").text_at("notices.0.changes.0.kind") == "operation_removed"
+    expect ann.delete("/registrations/getOrder").status() == 204
+    expect ann.get("/warnings").int_at("notices.size") == 0
+  })
+}
+
+test "pages of warnings skip the notices about other operations" {
+  with_live_shop(mia => {
+    for description in [without_zip(shop), edited(shop, "POST", "PUT"), without_zip(shop)] {
+      _ = give_notice(mia, add_draft(mia, description))
+    }
+
+    ann = partner_calling("ann", "getOrder")
+    first = ann.get("/warnings?limit=1")
+    rest = ann.get("/warnings?from={first.text_at("next")}")
+    expect rest.int_at("notices.size") == 1
+    expect rest.text_at("notices.0.id") != first.text_at("notices.0.id")
+  })
+}
+
+test "an operation that's only drafted can't be registered" {
+  with_live_shop(mia => {
+    _ = add_draft(mia, edited(shop, "getOrder", "showOrder"))
+    expect sign_up("ann").put("/registrations/showOrder", "").status() == 404
+  })
+}
+
+test "registrations that are made at once are all kept" {
+  with_live_shop(_ => {
+    (ann, names) = (sign_up("ann"), ["placeOrder", "getOrder"])
+    _ = simulate(only: [], () => tasks.map_index(2, i => ann.put("/registrations/{names[i]}", "")))
+    expect ann.get("/registrations").json_at("operations") == `["getOrder","placeOrder"]`
+  })
+}
+
+test "a partner's registrations are deleted with their account, and nobody else's are" {
+  with_live_shop(_ => {
+    (ann, bo) = (partner_calling("ann", "getOrder"), partner_calling("bo", "getOrder"))
+    expect ann.delete("/me").status() == 204
+    expect becomes_true(1m, () => stored_rows("registrations").size == 1)
+    expect bo.get("/registrations").int_at("operations.size") == 1
+  })
+}
