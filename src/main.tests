@@ -1,0 +1,76 @@
+// These tests find every route by themselves, including any that's added later.
+import server/access_test { Customer }
+import server/request_search
+import server/scenarios { TestClient, anonymous }
+import server/two_worlds
+import ./samples { shop, without_zip }
+import ./scenes {
+  add_draft, admin, draft_body, give_notice, hire, log_in, revise_draft, sign_up, with_live_shop,
+}
+
+with scenarios
+
+// The draft and its notice are the team's, so they aren't made in a partner's set-up.
+fn with_staff(scene: fn()) {
+  with_live_shop(mia => {
+    draft = add_draft(hire("eve", "engineer"), shop)
+    _ = revise_draft(mia, draft, 1, without_zip(shop))
+    _ = give_notice(mia, draft)
+    scene()
+  })
+}
+
+fn set_up_partner(name: Str) -> Customer {
+  (partner, spare) = (sign_up(name), log_in(name))
+  _ = partner.put("/registrations/getOrder", "")
+
+  (mia, eve) = (log_in("mia"), log_in("eve"))
+  Customer {
+    people: [partner],
+    staff: [admin(), mia, eve],
+    staff_only: ["/drafts/*", "DELETE /notices/:id", "/members/*"],
+    refused: [
+      (eve, "POST /drafts/:id/*"),
+      (eve, "DELETE /notices/:id"),
+      (eve, "/members/*"),
+      (mia, "/members/*"),
+    ],
+    leavers: [(spare, spare.new_request("POST", "/logout", ""))],
+  }
+}
+
+test "each route keeps partners apart, and refuses the roles that it isn't for" {
+  set_time_limit(5m)
+  access_test.run(with_staff, set_up_partner, [:shared("/editions/*")])  // Editions are public.
+}
+
+test "no sequence of requests breaks a rule" (seed: request_search.Seed) {
+  set_time_limit(5m)
+  request_search.run(with_staff, seed, set_up_partner)
+}
+
+// two_worlds can't find an id for this route by itself.
+fn try_to_withdraw(outsiders: [TestClient]) {
+  id = anonymous().get("/notices").text_at("notices.0.id")
+  for outsider in outsiders { _ = outsider.delete("/notices/{id}") }
+}
+
+test "nobody else can tell what a partner has registered" {
+  set_time_limit(5m)
+  two_worlds.run(with_staff, worlds => {
+    ann = set_up_partner("ann").people[0]
+    outsiders = [set_up_partner("bo").people[0], log_in("eve"), anonymous()]
+    _ = worlds.secretly(ann, outsiders, () => ann.put("/registrations/placeOrder", ""))
+    try_to_withdraw(outsiders)
+  })
+}
+
+test "nobody outside the team can tell that there's a draft" {
+  set_time_limit(5m)
+  two_worlds.run(with_staff, worlds => {
+    eve = log_in("eve")
+    outsiders = [set_up_partner("ann").people[0], anonymous()]
+    _ = worlds.secretly(eve, outsiders, () => eve.post("/drafts", draft_body(shop)))
+    try_to_withdraw(outsiders)
+  })
+}
