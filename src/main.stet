@@ -15,6 +15,7 @@ import ./drafts
 import ./editions
 import ./notices
 import ./partners
+import ./reference_page
 import ./retirement
 import ./review
 import ./state { database }
@@ -28,6 +29,7 @@ fn add_routes(edit router: http.Router<Text>) {
   editions.add_routes(edit router)
   notices.add_routes(edit router)
   partners.add_routes(edit router)
+  reference_page.add_routes(edit router)
   review.add_routes(edit router)
   router.health("/healthz", () => true)
 }
