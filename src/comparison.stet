@@ -12,6 +12,7 @@ pub data Comparison { places: Map<Place, Findings> }
 // A unit is a field or a value that's compared.
 const max_work = 1_000_000
 const work_per_place = 10
+const work_per_link = 4  // A link keeps three names, so links take most of the memory.
 
 pub fn compare(live: Description, draft: Description, limit: Size = max_work) -> Comparison {
   var places = Map<Place, Findings>(), pending = List<Place>(), budget = Budget { left: limit }
@@ -22,6 +23,7 @@ pub fn compare(live: Description, draft: Description, limit: Size = max_work) ->
     if places.has(place) { continue }
     budget.spend(work_at(live, draft, place))
     findings = examine(live, draft, place)
+    budget.spend(work_per_link * findings.nested.size)
     pending.append(findings.nested.values())
     places[place] = findings
   }

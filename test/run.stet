@@ -1,37 +1,130 @@
-// Tries the built server, for what a simulation can't show: real sockets and files, and speed.
+// Tries the built server, for what a simulation can't show: real sockets and files, and
+// descriptions of nearly the largest size.
 import exec
 import json { Json }
 import settings
 import unix
 import web
 
-data Login is Json { name: Text, password: Text }
-data Joined is Json { token: Text }
+data Session is Json { token: Text }
+data Saved is Json { id: Text }
+data Published is Json { edition: Int }
+data Affected { operation: Text }
+data Change { affects: List<Affected> }
+data Review is Json { status: Text, changes: List<Change> }
 
 // Starts the server, and waits until it says that it's ready.
-fn start() -> exec.Child {
+fn start(folder: Str) -> exec.Child {
   program = settings.program("PROGRAM") else panic("PROGRAM isn't set")
-  options = exec.Start { output: :pipe, error: :inherit, overrides: exec.any_environment() }
+  options = exec.Start {
+    output: :pipe,
+    error: :inherit,
+    env: [
+      exec.Variable { name: "DATA", value: folder },
+      exec.Variable { name: "ADMIN_NAME", value: "root" },
+      exec.Variable { name: "ADMIN_PASSWORD", value: "a long password" },
+    ],
+    overrides: exec.any_environment(),
+  }
+
   :started(server) = exec.start(program, options) else panic("the server didn't start")
   if Exec.stream(server, :output)?.next() is none { panic("the server didn't start") }
   server
 }
 
-fn main() {
+data Field { type: Text }
+data Record { fields: Map<Text, Field> }
+data Operation { method: Text = "POST", path: Text, input: Text, output: Text }
+data Description { operations: Map<Text, Operation> = Map(), types: Map<Text, Record> = Map() }
+data Draft is Json { title: Text = "Large", description: Description }
+
+// 1,000 operations share 1,500 types, each of which leads to all of the others.
+fn tangled_interface() -> Description {
+  var built = Description {}
+  for i in 0..1_000 {
+    built.operations["call{i}"] = Operation { path: "/{i}", input: "Type{i}", output: "Type{i}" }
+  }
+
+  for i in 0..1_500 {
+    fields = List.filled_by(21, j => {
+      ("field{j}", Field { type: if j < 5 { "Type{(i * 7 + j) % 1_500}" } else { "string" } })
+    })
+
+    built.types["Type{i}"] = Record { fields: Map.of_pairs(fields) }
+  }
+
+  built
+}
+
+// A cycle of wide records with the longest names. Two of different sizes pair up in very many ways.
+fn ring_of_long_names(size: Int) -> Description {
+  var built = Description {}
+  built.operations["echo"] = Operation { path: "/", input: long_name(0), output: long_name(0) }
+  for i in 0..size {
+    fields = List.filled_by(80, j => (long_name(j), Field { type: long_name((i + 1) % size) }))
+    built.types[long_name(i)] = Record { fields: Map.of_pairs(fields) }
+  }
+
+  built
+}
+
+fn long_name(number: Int) -> Text { "T{number}".pad_end(100, 'x') }
+
+fn add_draft(api: web.Client, take description: Description) -> Text {
+  api.post_json<Saved>("/drafts", json.encode(Draft { description })).id
+}
+
+// Logs in to a new server, and publishes its first edition.
+fn set_up(take description: Description) -> web.Client {
   url = settings.url("URL") else panic("URL isn't set")
-  var api = web.Client { site: web.site(url) }, server = start()
-  login = Login { name: "ann", password: "a long password" }
-  token = api.post_json<Joined>("/join", json.encode(login)).token
+  var api = web.Client { site: web.site(url) }
+  token = api.post_json<Session>("/login", `{"name":"root","password":"a long password"}`).token
   api.auth = web.bearer_from_secret(copy token, url)
+  id = add_draft(api, description)
+  _ = api.post_json<Published>("/drafts/{id}/publish", `{"revision":1,"live_edition":0}`)
+  api
+}
 
-  // The session is really on the disk.
-  _ = exec.stop(server, :kill, 0s)
-  server = start()
-  _ = api.request("/logout", web.Request { method: "POST" })
-
+fn stop(server: exec.Child) {
   // On Windows, :term is a kill.
   stopped = exec.stop(server, :term, 10s)
   if stopped is not :exited(0) and Process.system() is not :windows {
     panic("the server didn't stop cleanly")
   }
+}
+
+fn a_large_notice_outlasts_a_kill() {
+  var server = start("tangled"), description = tangled_interface()
+  api = set_up(description)
+  for i in 0..20 { description.types["Type{i}"].fields.swap_remove("field20") }
+  id = add_draft(api, description)
+  _ = api.post_json<Saved>(
+    "/drafts/{id}/notices",
+    `{"revision":1,"live_edition":1,"message":"Bye"}`,
+  )
+
+  _ = exec.stop(server, :kill, 0s)
+  server = start("tangled")
+  review = api.get_json<Review>("/drafts/{id}/changes")
+  if review.status != "waiting" { panic("the notice is lost") }
+  if review.changes.map(change => change.affects.size) != List.filled(40, 1_000) {
+    panic("each field should be missed as an input and as an output, by every operation")
+  }
+
+  stop(server)
+}
+
+fn a_huge_comparison_is_refused_before_memory_runs_out() {
+  server = start("rings")
+  api = set_up(ring_of_long_names(53))
+  id = add_draft(api, ring_of_long_names(54))
+  status = api.send("/drafts/{id}/changes", web.Request {}).status()
+  if status != 422 { panic("the comparison should be refused as too complex") }
+
+  stop(server)
+}
+
+fn main() {
+  a_large_notice_outlasts_a_kill()
+  a_huge_comparison_is_refused_before_memory_runs_out()
 }
