@@ -2,9 +2,11 @@
 //
 // A recursive type has endless paths through it, but they meet only so many pairs of a live type
 // and a drafted one. So a comparison is a graph, in which each pair is examined once.
+part proofs/comparison
+
 import ./budget { Budget }
-import ./description { Description }
-import ./differences { examine, Findings, Place }
+import ./description { Description, Type }
+import ./differences { examine, Findings, Pair, Place, Side }
 
 // It has every operation of either description, and every place that's nested in one.
 pub data Comparison { places: Map<Place, Findings> }
@@ -15,11 +17,19 @@ const work_per_place = 10
 const work_per_link = 4  // A link keeps three names, so links take most of the memory.
 
 pub fn compare(live: Description, draft: Description, limit: Size = max_work) -> Comparison {
+  claim if succeeds { result.is_complete(live, draft) }
+
   var places = Map<Place, Findings>(), pending = List<Place>(), budget = Budget { left: limit }
   for name, _ in live.operations { pending.push(:operation(name)) }
   for name, _ in draft.operations { pending.push(:operation(name)) }
 
   while pending.pop() is some(place) {
+    invariant every name, _ in live.operations { is_known(places, pending, :operation(name)) }
+    invariant every done, found in places {
+      (not found.is_safe() or found.vouches_for(live, draft, done))
+        and every _, inner in found.nested { is_known(places, pending, inner) }
+    }
+
     if places.has(place) { continue }
     budget.spend(work_at(live, draft, place))
     findings = examine(live, draft, place)
@@ -54,5 +64,7 @@ pub fn Comparison.at(self, place: Place?) -> read Findings {
 }
 
 pub fn Comparison.is_breaking(self) -> Bool {
+  claim result == not @is_safe()
+
   @places.any((_, findings) => findings.differences.any(difference => difference.kind.is_breaking))
 }

@@ -70,6 +70,26 @@ pub fn Description.definition(self, name: Str) -> read Definition? {
   if name == "empty" { empty_record } else { @types.get(name) }
 }
 
+pub spec fn Description.is_record(self, name: Str) -> Bool {
+  name == "empty" or @types.get(name) is some(:fields(_))
+}
+
+// Returns none unless the type is a record that has this field.
+pub spec fn Description.field(self, type_name: Str, label: Str) -> Field? {
+  if type_name != "empty" and @types.get(type_name) is some(:fields(fields)) {
+    fields.get(label)
+  } else {
+    none
+  }
+}
+
+// The type that a path of fields leads to from `root`, or none if there's no such path.
+pub spec fn Description.type_at(self, root: Type, path: [Text]) -> Type? {
+  label = path.last() else return root
+  parent = try @type_at(root, path[..path.size - 1])
+  @field(parent.name, label)?.type
+}
+
 pub type NameProblem = unknown_type | built_in_name
 pub data BadName { path: Text, reason: NameProblem }
 

@@ -3,6 +3,8 @@
 //
 // Types are compared by their structure and not by their names, so renaming, splitting or merging
 // them makes no difference by itself.
+part proofs/differences
+
 import ./description { Description, Field, Fields, Label, Operation, Type }
 
 pub type Side = input | output
@@ -43,6 +45,8 @@ pub data Difference { kind: Kind, member: Text? = none, before: Text? = none, af
 pub data Findings { differences: Set<Difference> = Set(), nested: Map<Text, Place> = Map() }
 
 pub fn examine(live: Description, draft: Description, place: Place) -> Findings {
+  claim if result.is_safe() { result.vouches_for(live, draft, place) }
+
   match place {
     :operation(name) => match (live.operations.get(name), draft.operations.get(name)) {
       (some(before), some(after)) => compare_operations(live, draft, before, after)
@@ -67,6 +71,8 @@ fn compare_operations(
   before: Operation,
   after: Operation,
 ) -> Findings {
+  claim if result.is_safe() { result.follows_operation(live, draft, before, after) }
+
   var findings = Findings {}
   if before.method != after.method or before.path != after.path {
     findings.differences.put(Difference {
@@ -109,8 +115,20 @@ fn compare_records(
   before: Fields,
   after: Fields,
 ) -> Findings {
+  claim if result.is_safe() {
+    (every label, field in before {
+      result.keeps(live, draft, side, label, field, after.get(label))
+    }) and every label, field in after { before.has(label) or may_be_added(side, field) }
+  }
+
   var findings = Findings {}
   for label, field in before {
+    invariant if findings.is_safe() {
+      every done, was in before {
+        _rest.has(done) or findings.keeps(live, draft, side, done, was, after.get(done))
+      }
+    }
+
     if after.get(label) is some(drafted) {
       findings.add(presence_change(side, presence(field), presence(drafted)), label)
       findings.compare_types(live, draft, side, label, field.type, drafted.type)
@@ -163,6 +181,14 @@ fn Findings.compare_types(
   live_type: Type,
   draft_type: Type,
 ) {
+  claim if @is_safe() {
+    (old self).is_safe() and @follows(live, draft, side, member, live_type, draft_type)
+  }
+
+  claim every other: Text {
+    other == member or @nested.get(other) == (old @nested).get(other)
+  }
+
   (before, after) = (outline(live, live_type), outline(draft, draft_type))
   if before != after {
     kind = type_change(side, before, after)

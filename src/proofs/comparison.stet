@@ -1,0 +1,96 @@
+// The spec's promises about a comparison, stated for a path of any length.
+part of comparison
+
+// A field that an operation returns, at any depth, is in the draft too, or else it's breaking.
+pub proof fn a_removed_output_is_breaking(
+  live: Description,
+  draft: Description,
+  name: Text,
+  path: [Text],
+) {
+  require live.operations.get(name) is some(before)
+    and live.type_at(before.output, path) is not none
+  require if draft.operations.get(name) is some(after) { draft.type_at(after.output, path) is none }
+  claim if compare(live, draft) returns comparison { comparison.is_breaking() }
+
+  if compare(live, draft) returns comparison and comparison.is_safe() {
+    prove comparison.places.has(:operation(name))
+    (before, after) = (live.operations[name], draft.operations[name])
+    paths_are_compared(comparison, live, draft, :output, before.output, after.output, path)
+  }
+}
+
+// `path` leads to a value that the operation accepts now, in which the draft requires a field that
+// was optional or didn't exist.
+pub proof fn a_new_required_input_is_breaking(
+  live: Description,
+  draft: Description,
+  name: Text,
+  path: [Text],
+  label: Text,
+) {
+  require live.operations.get(name) is some(before)
+    and live.type_at(before.input, path) is some(accepted)
+    and live.field(accepted.name, label)?.required != true
+  require draft.operations.get(name) is some(after)
+    and draft.type_at(after.input, path) is some(drafted)
+    and draft.field(drafted.name, label)?.required == true
+  claim if compare(live, draft) returns comparison { comparison.is_breaking() }
+
+  if compare(live, draft) returns comparison and comparison.is_safe() {
+    prove comparison.places.has(:operation(name))
+    (before, after) = (live.operations[name], draft.operations[name])
+    paths_are_compared(comparison, live, draft, :input, before.input, after.input, path)
+  }
+}
+
+// In a safe comparison, each live path is in the draft too, and the records there were compared.
+proof fn paths_are_compared(
+  comparison: Comparison,
+  live: Description,
+  draft: Description,
+  side: Side,
+  live_root: Type,
+  draft_root: Type,
+  path: [Text],
+) {
+  require comparison.is_complete(live, draft), comparison.is_safe()
+  require comparison.has_pair(live, draft, side, live_root, draft_root)
+  claim if live.type_at(live_root, path) is some(before) {
+    draft.type_at(draft_root, path) is some(after)
+      and comparison.has_pair(live, draft, side, before, after)
+  }
+
+  if path.size > 0 {
+    paths_are_compared(comparison, live, draft, side, live_root, draft_root, path[..path.size - 1])
+  }
+}
+
+spec fn Comparison.has_pair(
+  self,
+  live: Description,
+  draft: Description,
+  side: Side,
+  before: Type,
+  after: Type,
+) -> Bool {
+  if not live.is_record(before.name) and not draft.is_record(after.name) { return true }
+  @places.has(:types(Pair { side, live: before.name, draft: after.name }))
+}
+
+pub spec fn Comparison.is_safe(self) -> Bool {
+  every _, findings in @places { findings.is_safe() }
+}
+
+// Every live operation was examined, and so was everything that's nested in one.
+pub spec fn Comparison.is_complete(self, live: Description, draft: Description) -> Bool {
+  (every name, _ in live.operations { @places.has(:operation(name)) })
+    and every place, findings in @places {
+      (not findings.is_safe() or findings.vouches_for(live, draft, place))
+        and every _, inner in findings.nested { @places.has(inner) }
+    }
+}
+
+spec fn is_known(places: Map<Place, Findings>, pending: [Place], place: Place) -> Bool {
+  places.has(place) or pending.has(place)
+}

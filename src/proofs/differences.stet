@@ -1,0 +1,73 @@
+// The terms in which differences.stet says what a place is like if nothing breaking is found there.
+part of differences
+
+pub spec fn Findings.is_safe(self) -> Bool {
+  every difference in @differences { not difference.kind.is_breaking }
+}
+
+// If either type is a record, the two are to be compared in their turn.
+pub spec fn Findings.follows(
+  self,
+  live: Description,
+  draft: Description,
+  side: Side,
+  member: Str,
+  before: Type,
+  after: Type,
+) -> Bool {
+  if not live.is_record(before.name) and not draft.is_record(after.name) { return true }
+  @nested.get(member) is some(:types(pair))
+    and pair == Pair { side, live: before.name, draft: after.name }
+    and live.is_record(before.name)
+    and draft.is_record(after.name)
+}
+
+pub spec fn Findings.follows_operation(
+  self,
+  live: Description,
+  draft: Description,
+  before: Operation,
+  after: Operation,
+) -> Bool {
+  @follows(live, draft, :input, "input", before.input, after.input)
+    and @follows(live, draft, :output, "output", before.output, after.output)
+}
+
+// A live field is still in the draft, and hasn't become a required input.
+pub spec fn Findings.keeps(
+  self,
+  live: Description,
+  draft: Description,
+  side: Side,
+  label: Str,
+  before: Field,
+  drafted: Field?,
+) -> Bool {
+  drafted is some(after)
+    and (before.required or may_be_added(side, after))
+    and @follows(live, draft, side, label, before.type, after.type)
+}
+
+pub spec fn may_be_added(side: Side, field: Field) -> Bool { side == :output or not field.required }
+
+pub spec fn Findings.vouches_for(
+  self,
+  live: Description,
+  draft: Description,
+  place: Place,
+) -> Bool {
+  match place {
+    :operation(name) => if live.operations.get(name) is some(before) {
+      draft.operations.get(name) is some(after) and @follows_operation(live, draft, before, after)
+    } else {
+      true
+    }
+    :types(pair) => every label: Text {
+      match (live.field(pair.live, label), draft.field(pair.draft, label)) {
+        (some(before), drafted) => @keeps(live, draft, pair.side, label, before, drafted)
+        (none, some(added)) => may_be_added(pair.side, added)
+        (none, none) => true
+      }
+    }
+  }
+}
