@@ -19,11 +19,21 @@ const work_per_link = 4  // A link keeps three names, so links take most of the 
 pub fn compare(live: Description, draft: Description, limit: Size = max_work) -> Comparison {
   claim if succeeds { result.is_complete(live, draft) }
 
+  // Reordering is no change, since `==` ignores the order of fields, values, types and operations.
+  claim if succeeds and live == draft {
+    every _, findings in result.places { findings.differences.is_empty() }
+  }
+
   var places = Map<Place, Findings>(), pending = List<Place>(), budget = Budget { left: limit }
   for name, _ in live.operations { pending.push(:operation(name)) }
   for name, _ in draft.operations { pending.push(:operation(name)) }
 
   while pending.pop() is some(place) {
+    invariant if live == draft {
+      (every next in pending { next.is_mirrored() })
+        and every _, found in places { found.is_unchanged() }
+    }
+
     invariant every name, _ in live.operations { is_known(places, pending, :operation(name)) }
     invariant every done, found in places {
       (not found.is_safe() or found.vouches_for(live, draft, done))

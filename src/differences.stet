@@ -46,6 +46,7 @@ pub data Findings { differences: Set<Difference> = Set(), nested: Map<Text, Plac
 
 pub fn examine(live: Description, draft: Description, place: Place) -> Findings {
   claim if result.is_safe() { result.vouches_for(live, draft, place) }
+  claim if live == draft and place.is_mirrored() { result.is_unchanged() }
 
   match place {
     :operation(name) => match (live.operations.get(name), draft.operations.get(name)) {
@@ -72,6 +73,7 @@ fn compare_operations(
   after: Operation,
 ) -> Findings {
   claim if result.is_safe() { result.follows_operation(live, draft, before, after) }
+  claim if live == draft and before == after { result.is_unchanged() }
 
   var findings = Findings {}
   if before.method != after.method or before.path != after.path {
@@ -121,8 +123,11 @@ fn compare_records(
     }) and every label, field in after { before.has(label) or may_be_added(side, field) }
   }
 
+  claim if live == draft and before == after { result.is_unchanged() }
+
   var findings = Findings {}
   for label, field in before {
+    invariant if live == draft and before == after { findings.is_unchanged() }
     invariant if findings.is_safe() {
       every done, was in before {
         _rest.has(done) or findings.keeps(live, draft, side, done, was, after.get(done))
@@ -153,6 +158,8 @@ fn Findings.add(edit self, change: Kind?, member: Str) {
 // ## Enums
 
 fn compare_enums(side: Side, before: Set<Label>, after: Set<Label>) -> Findings {
+  claim if before == after { result.is_unchanged() }
+
   (added, removed) = match side {
     :input => (Kind.input_value_added, Kind.input_value_removed)
     :output => (Kind.output_value_added, Kind.output_value_removed)
@@ -187,6 +194,10 @@ fn Findings.compare_types(
 
   claim every other: Text {
     other == member or @nested.get(other) == (old @nested).get(other)
+  }
+
+  claim if live == draft and live_type == draft_type and (old self).is_unchanged() {
+    @is_unchanged()
   }
 
   (before, after) = (outline(live, live_type), outline(draft, draft_type))

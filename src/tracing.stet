@@ -26,9 +26,21 @@ const bytes_per_operation = 40
 
 // The breaking changes come first.
 pub fn changes_in(comparison: Comparison, limit: Size = max_work) -> List<Change> {
+  claim if succeeds
+      and (every _, findings in comparison.places { findings.differences.is_empty() }) {
+    result.is_empty()
+  }
+
+  claim if succeeds and not comparison.is_safe() {
+    any change in result { change.breaking }
+  }
+
   holders = holders_by_position(comparison)
   var changes = List<Change>(), budget = Budget { left: limit }
   for position in 0..comparison.places.size {
+    invariant (any change in changes { change.breaking })
+      or every done in 0..position { comparison.places.value_at(done).is_safe() }
+
     differences = comparison.places.value_at(position).differences
     if differences.is_empty() { continue }
 

@@ -1,4 +1,4 @@
-// The terms in which differences.stet says what a place is like if nothing breaking is found there.
+// The terms in which differences.stet says what its findings mean.
 part of differences
 
 pub spec fn Findings.is_safe(self) -> Bool {
@@ -50,6 +50,7 @@ pub spec fn Findings.keeps(
 
 pub spec fn may_be_added(side: Side, field: Field) -> Bool { side == :output or not field.required }
 
+// What's true of a place at which nothing breaking was found.
 pub spec fn Findings.vouches_for(
   self,
   live: Description,
@@ -70,4 +71,13 @@ pub spec fn Findings.vouches_for(
       }
     }
   }
+}
+
+// It has the same name in the live edition and the draft.
+pub spec fn Place.is_mirrored(self) -> Bool {
+  if self is :types(pair) { pair.live == pair.draft } else { true }
+}
+
+pub spec fn Findings.is_unchanged(self) -> Bool {
+  @differences.is_empty() and every _, inner in @nested { inner.is_mirrored() }
 }
