@@ -3,9 +3,11 @@
 // While a notice runs, its draft may be revised, and other editions may rename, merge or reuse
 // types. So a change can't be recognized by its type's name. It's recognized as a caller would meet
 // it, by the operation and the path of fields, and every path to it has to have been announced.
+part proofs/coverage
+
 import ./budget { Budget }
 import ./comparison { Comparison }
-import ./differences { Place }
+import ./differences { Findings, Place }
 
 // Where one path leads in each comparison. `announced` is none if that one has no such path.
 data Stop { current: Place, announced: Place? }
@@ -15,12 +17,16 @@ const max_work = 2_000_000
 const work_per_stop = 10
 
 pub fn covers(announced: Comparison, current: Comparison) -> Bool {
+  claim if succeeds and result { is_announced(announced, current) }
+
   var seen = Set<Stop>(), pending = List<Stop>(), budget = Budget { left: max_work }
   for place, _ in current.places {
     if place is :operation(_) { pending.push(Stop { current: place, announced: place }) }
   }
 
   while pending.pop() is some(stop) {
+    invariant is_checked(announced, current, seen, pending)
+
     if seen.has(stop) { continue }
     found = current.at(stop.current)
     known = announced.at(stop.announced)
@@ -29,12 +35,18 @@ pub fn covers(announced: Comparison, current: Comparison) -> Bool {
       return false
     }
 
-    for member, inner in found.nested {
-      pending.push(Stop { current: inner, announced: known.nested.get(member) })
-    }
-
+    pending.append(next_stops(found, known))
     seen.add(stop)
   }
 
+  proof checked_stops_cover_every_path(announced, current, seen)
   true
+}
+
+fn next_stops(found: Findings, known: Findings) -> List<Stop> {
+  claim every member, inner in found.nested {
+    result.has(Stop { current: inner, announced: known.nested.get(member) })
+  }
+
+  found.nested.map((member, inner) => Stop { current: inner, announced: known.nested.get(member) })
 }

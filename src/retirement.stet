@@ -1,6 +1,6 @@
 // Retirement notices, which announce a draft's breaking changes, and when they let it be published.
 import ./comparison { Comparison }
-import ./coverage { covers }
+import ./coverage { covers, is_announced }
 import ./tracing { Change }
 
 pub const max_days = 3_650
@@ -28,6 +28,19 @@ pub type Readiness = ready | needs_notice | waiting(until: Moment)
 // `notices` are the draft's own. One of them has to cover all of its breaking changes. And all of
 // them have to have run, since partners may have planned for the date on any one.
 pub fn readiness(comparison: Comparison, notices: [Notice], now: Moment) -> Readiness {
+  claim if comparison.is_safe() { succeeds and result == :ready }
+
+  // Nobody's calls break unannounced, or before a date that they were given.
+  claim if succeeds and result == :ready and not comparison.is_safe() {
+    (any notice in notices { is_announced(notice.comparison, comparison) })
+      and every notice in notices { now >= notice.given_at + 24h * notice.days }
+  }
+
+  // And a draft never waits for longer than its notices say.
+  claim if succeeds and result is :waiting(until) {
+    now < until and any notice in notices { until == notice.ends_at() }
+  }
+
   if not comparison.is_breaking() { return :ready }
   last = notices.max_by(notice => notice.ends_at()) else return :needs_notice
   if not notices.any(notice => covers(notice.comparison, comparison)) { return :needs_notice }

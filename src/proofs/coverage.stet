@@ -1,0 +1,88 @@
+// Why visiting each pair of places once is enough to cover the endless paths through them.
+part of coverage
+
+// Each breaking difference, by each path that leads to it, is in the announcement at that path.
+pub spec fn is_announced(announced: Comparison, current: Comparison) -> Bool {
+  every operation: Text, path: List<Text> {
+    is_told(
+      announced,
+      current,
+      place_at(announced, operation, path),
+      place_at(current, operation, path),
+    )
+  }
+}
+
+spec fn is_told(announced: Comparison, current: Comparison, there: Place?, here: Place?) -> Bool {
+  every difference in current.at(here).differences {
+    not difference.kind.is_breaking or announced.at(there).differences.has(difference)
+  }
+}
+
+// Where a path such as ["output", "buyer"] leads from an operation.
+spec fn place_at(comparison: Comparison, operation: Text, path: [Text]) -> Place? {
+  member = path.last() else return :operation(operation)
+  comparison.at(place_at(comparison, operation, path[..path.size - 1])).nested.get(member)
+}
+
+// The stops that were seen are covered, and the operations and the next stops are seen or pending.
+spec fn is_checked(
+  announced: Comparison,
+  current: Comparison,
+  seen: Set<Stop>,
+  pending: [Stop],
+) -> Bool {
+  (every place, _ in current.places {
+    place is not :operation(_) or is_known(seen, pending, Stop { current: place, announced: place })
+  })
+    and every stop in seen {
+      is_told(announced, current, stop.announced, stop.current)
+        and every member, inner in current.at(stop.current).nested {
+          is_known(seen, pending, Stop {
+            current: inner,
+            announced: announced.at(stop.announced).nested.get(member),
+          })
+        }
+    }
+}
+
+spec fn is_known(seen: Set<Stop>, pending: [Stop], stop: Stop) -> Bool {
+  seen.has(stop) or pending.has(stop)
+}
+
+proof fn checked_stops_cover_every_path(
+  announced: Comparison,
+  current: Comparison,
+  seen: Set<Stop>,
+) {
+  require is_checked(announced, current, seen, [])
+  claim is_announced(announced, current)
+
+  prove every operation: Text, path: List<Text> {
+    is_told(
+      announced,
+      current,
+      place_at(announced, operation, path),
+      place_at(current, operation, path),
+    )
+  } by {
+    path_ends_at_a_seen_stop(announced, current, seen, operation, path)
+  }
+}
+
+proof fn path_ends_at_a_seen_stop(
+  announced: Comparison,
+  current: Comparison,
+  seen: Set<Stop>,
+  operation: Text,
+  path: [Text],
+) {
+  require is_checked(announced, current, seen, [])
+  claim if place_at(current, operation, path) is some(here) and current.places.has(here) {
+    seen.has(Stop { current: here, announced: place_at(announced, operation, path) })
+  }
+
+  if path.size > 0 {
+    path_ends_at_a_seen_stop(announced, current, seen, operation, path[..path.size - 1])
+  }
+}
