@@ -71,6 +71,11 @@ pub fn State.reviewed_draft(self, id: Str, revision: Int, live_edition: Int) -> 
 }
 
 pub fn State.notices_of(self, draft_id: Str) -> List<Notice> {
+  claim every notice in result { notice.draft_id == draft_id }
+  claim every id: Text {
+    if @notices.row(id) is some(notice) and notice.draft_id == draft_id { result.has(notice) }
+  }
+
   @notices.all_with_key(it => it.draft, draft_id).values()
 }
 
@@ -109,7 +114,8 @@ pub State is saved_state.Stored {
     State { editions, drafts, notices, registrations } = after
 
     editions_are_fixed = editions.all_old_rows(before.editions, _ => false)
-    tx.guard_rule("a published edition never changes", editions_are_fixed)
+    kept_editions_are_fixed = tx.keeps_rule("a published edition never changes", editions_are_fixed)
+    proved require kept_editions_are_fixed
 
     only_when_due = editions.all_changes(before.editions, (number, _, added) => {
       if added is some(edition) {
@@ -119,7 +125,9 @@ pub State is saved_state.Stored {
       }
     })
 
-    tx.guard_rule("a breaking change waits for its notice period", only_when_due)
+    kept_only_when_due =
+      tx.keeps_rule("a breaking change waits for its notice period", only_when_due)
+    proved require kept_only_when_due
 
     notices_are_fixed = notices.all_changes(before.notices, (_, old_notice, new_notice) => {
       if new_notice is some(notice) {
@@ -129,8 +137,11 @@ pub State is saved_state.Stored {
       }
     })
 
-    tx.guard_rule("a notice is never backdated or edited", notices_are_fixed)
+    kept_notices_are_fixed =
+      tx.keeps_rule("a notice is never backdated or edited", notices_are_fixed)
+    proved require kept_notices_are_fixed
 
+    // The router admits each role before a handler runs, which a proof can't see.
     is_maintainer = tx.role >= Role.maintainer.rank
     only_maintainers = editions.all_changes(before.editions, (_, _, _) => is_maintainer)
       and notices.all_changes(before.notices, (_, _, _) => is_maintainer)
@@ -145,7 +156,8 @@ pub State is saved_state.Stored {
         row => row.owner,
         id => id == tx.user_id,
       )
-    tx.guard_rule("a partner changes only their own registrations", only_own)
+    kept_only_own = tx.keeps_rule("a partner changes only their own registrations", only_own)
+    proved require kept_only_own
 
     tx.guard_rule(
       "there are at most 200 drafts",
