@@ -60,13 +60,30 @@ pub fn changes_in(comparison: Comparison, limit: Size = max_work) -> List<Change
 
 // The changes that affect any of these operations, each listing only those.
 pub fn narrowed_to(changes: [Change], operations: Set<Text>) -> List<Change> {
+  claim every shown in result {
+    not shown.affects.is_empty()
+      and every affected in shown.affects { operations.has(affected.operation) }
+  }
+
+  claim every change in changes { is_shown(change, operations, result) }
+
   var narrowed = List<Change>()
-  for change in changes {
+  for done, change in changes {
+    invariant every earlier in changes[..done] { is_shown(earlier, operations, narrowed) }
+
     affects = change.affects.filter(it => operations.has(it.operation))
     if not affects.is_empty() { narrowed.push(Change { ..change, affects }) }
   }
 
   narrowed
+}
+
+spec fn is_shown(change: Change, operations: Set<Text>, narrowed: [Change]) -> Bool {
+  every affected in change.affects {
+    not operations.has(affected.operation) or any shown in narrowed {
+      shown.kind == change.kind and shown.member == change.member and shown.affects.has(affected)
+    }
+  }
 }
 
 fn live_type(place: Place) -> Text? {
