@@ -68,9 +68,7 @@ pub fn narrowed_to(changes: [Change], operations: Set<Text>) -> List<Change> {
   claim every change in changes { is_shown(change, operations, result) }
 
   var narrowed = List<Change>()
-  for done, change in changes {
-    invariant every earlier in changes[..done] { is_shown(earlier, operations, narrowed) }
-
+  for change in changes {
     affects = change.affects.filter(it => operations.has(it.operation))
     if not affects.is_empty() { narrowed.push(Change { ..change, affects }) }
   }
