@@ -18,3 +18,26 @@
 5. I'm warned about every operation that I've registered, and about no other.
 6. Only staff see drafts, only maintainers publish, and nobody else sees what I've registered.
 7. A published edition never changes, and nor does what a notice says.
+
+## Other rules
+- A server publishes one interface.
+- One notice has to cover all of a draft's breaking changes. A notice for another draft doesn't count.
+- A notice keeps running through revisions of its draft and through other editions. The draft needs
+  a new one if it would now break something else, even the same field by a new path or operation.
+- A notice names a new required field, but doesn't fix its type. One about a change of type says
+  "record" or "enum", and doesn't fix that type's contents.
+- A breaking draft waits for all of its open notices, so a shorter one never cuts a longer one short.
+- A draft that breaks nothing can't be given a notice. A draft with open notices can't be discarded.
+- A notice and its warnings are deleted once it's withdrawn or its draft is published.
+- A draft isn't merged with later editions. What it would undo shows among its changes.
+- Renaming an operation or a field is a removal and an addition. Renaming a parameter in a path
+  changes the path.
+- An output's enum may lose a value without notice. Only a field counts as a removed output.
+- A change to a type that no operation uses isn't reported.
+- A change shows one shortest path for each operation, though there may be others.
+- Only a live operation can be registered. The registration stays if the operation is removed.
+- An admin can't change an admin's role.
+- A draft's request may have 1 MiB. There may be 200 drafts, and 10 open notices for each, of 1 to
+  3,650 days.
+- A comparison of more than about a million fields (fewer if they nest), or a list of changes of
+  about 30 MB, is refused with 422 `too_complex`. Such a draft can't be published.

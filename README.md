@@ -2,3 +2,106 @@
 
 An HTTP service that publishes the description of a team's programming interface, and works out
 which drafted changes would break existing callers.
+
+Engineers draft revisions, and see each difference from the live edition marked as safe or breaking
+and traced to the operations that it affects. A maintainer can publish a safe draft at once. A
+breaking one needs a retirement notice, and waits until that has run. Meanwhile, partners see
+warnings for the operations that they've registered.
+
+## Running it
+
+    stet build
+    ADMIN_NAME=root ADMIN_PASSWORD='a long password' tmp/main
+
+It serves http://127.0.0.1:8080 (set `HOST` and `PORT`), and keeps its data in data/ (set `DATA`).
+`NOTICE_DAYS` is the shortest notice period, which is 30 by default.
+
+This publishes [a small interface](examples/shop.json), and then tries to remove a nested field:
+
+```sh
+api() { url=127.0.0.1:8080$1; shift; curl -s -w '\n' "$url" -H "Authorization: Bearer $token" "$@"; }
+field() { sed "s/.*\"$1\":\"\([^\"]*\)\".*/\1/"; }
+token=$(curl -s 127.0.0.1:8080/login --json '{"name":"root","password":"a long password"}' | field token)
+
+id=$(api /drafts --json "{\"title\":\"First\",\"description\":$(cat examples/shop.json)}" | field id)
+api /drafts/$id/publish --json '{"revision":1,"live_edition":0}'
+api /registrations/getOrder -X PUT
+
+id=$(api /drafts --json "{\"title\":\"No zip\",\"description\":$(grep -v zip examples/shop.json)}" | field id)
+api /drafts/$id/changes
+api /drafts/$id/notices --json '{"revision":1,"live_edition":1,"message":"Addresses will lose their zip."}'
+api /drafts/$id/publish --json '{"revision":1,"live_edition":1}'  # refused for the next 30 days
+api /warnings
+```
+
+The warning has this change:
+
+    {"kind":"output_removed","breaking":true,"type":"Address","member":"zip",
+     "affects":[{"operation":"getOrder","path":"output.buyer.address"}]}
+
+## Routes
+
+Whoever signs up is a partner, and each role may also do what those above it in this table may.
+
+| Who | Route | What it does |
+|-|-|-|
+| Anyone | `GET /`, `GET /reference` | The live edition, as a web page or as JSON |
+| | `GET /editions/:number`, `GET /editions/:number/changes` | Any edition, and what it changed |
+| | `GET /notices` | The open notices |
+| | `POST /join`, `POST /login` | Take `name` and `password`, and return a bearer `token` |
+| Partner | `GET /registrations`, `PUT` or `DELETE /registrations/:operation` | The operations that they call |
+| | `GET /warnings` | The open notices, narrowed to those operations |
+| | `POST /logout`, `DELETE /me` | End the session, or the account |
+| Engineer | `GET /drafts`, `POST /drafts` | A new draft has a `title` and a whole `description` |
+| | `GET`, `PUT` or `DELETE /drafts/:id` | A PUT also names the `revision` that it replaces |
+| | `GET /drafts/:id/changes` | Its changes, and its `status`: `ready`, `needs_notice`, or `waiting` until `ready_at` |
+| Maintainer | `POST /drafts/:id/notices` | Gives notice, with a `message` and optionally more `days` |
+| | `DELETE /notices/:id` | Withdraws a notice |
+| | `POST /drafts/:id/publish` | Makes the draft the live edition, and closes its notices |
+| Admin | `PUT /members/:name/role` | Sets `role` to `partner`, `engineer`, `maintainer` or `admin` |
+
+To give notice or to publish, send the `revision` and `live_edition` from the changes that you
+reviewed. You get 409 if either has moved on. Notices and warnings come in pages: pass a reply's
+`next` as `?from=`. An error is `{"error": code, "message": text}`.
+
+## Descriptions
+
+An operation has a `method`, a `path`, and optionally an `input` type, an `output` type and a `doc`.
+A named type has either `fields` or, for an enum, `values`. A field has a `type`, and optionally
+`required` and a `doc`. A type is `string`, `integer`, `number`, `boolean`, `empty` or a name of your
+own, followed by `[]` for a list or `{}` for a map. There are no unions or nulls.
+
+| Difference | In an input | In an output |
+|-|-|-|
+| A required field is added, or a field becomes required | **breaking** | safe |
+| An optional field is added | safe | safe |
+| A field is removed | **breaking** | **breaking** |
+| A field becomes optional | safe | **breaking** |
+| An enum gains a value, or becomes a `string`, or an `integer` becomes a `number` | safe | **breaking** |
+| The reverse of one of those three | **breaking** | safe |
+| Any other change of type | **breaking** | **breaking** |
+
+Adding an operation is safe. Removing one, or changing its method or path, is breaking. Order, docs
+and the names of types make no difference.
+
+## What's proved, and what's tested
+
+Proved, for any comparison that isn't refused as too complex:
+- A draft is breaking if it drops a field from an output, or newly requires one in a record that an
+  operation already accepts, at any depth and through recursive types. Its list of changes then has
+  a breaking one.
+- A draft that differs from the live edition only in order has no changes.
+- No route publishes a breaking draft unless all of its open notices have run, and one of them was
+  given for each of its breaking changes, on every path where a caller could meet it.
+- No route changes a published edition, or edits or backdates a notice.
+- Narrowing a notice's changes to a partner's operations keeps all of those, and no others.
+- A partner's registrations are read and changed only for that partner.
+
+These trust the server library's store and sign-in, and the machine's clock.
+
+Checked on every request, and tested: the roles, the shortest notice period, and the quotas.
+
+Only tested: the rest of the table of differences, and the name and kind of each reported change.
+So is tracing a change to its operations, which decides what a notice shows and whom it warns. It's
+compared with a model that walks every path. That a notice outlasts harmless edits, that drafts stay
+hidden, and that data survives crashes are only tested too.

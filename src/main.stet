@@ -1,4 +1,12 @@
-// A server that publishes the reference for a programming interface.
+// A server that publishes the reference for a programming interface. NOTES.md lists the rules that
+// must always hold.
+//
+// The core is pure. description.stet has what's published, and differences.stet and comparison.stet
+// compare two descriptions. tracing.stet finds the operations that a change affects, and
+// coverage.stet and retirement.stet decide when notices let a draft be published.
+//
+// state.stet has the stored data and the rules for changing it, access.stet has the roles, and the
+// other modules have routes.
 
 import cores
 import settings
