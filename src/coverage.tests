@@ -1,5 +1,5 @@
 import ./comparison { compare }
-import ./model { differences_by_path, Edit, Sketch }
+import ./model { differences_by_path, Edit, every_slot, Sketch, Slot, with_field }
 import ./samples { edited, parse, ring, shop, with_city, without_zip }
 
 fn between(live: Str, draft: Str) -> Comparison { compare(parse(live), parse(draft)) }
@@ -53,8 +53,29 @@ test "what's covered was announced on every path" (live: Sketch, planned: List<E
   announced = compare(live.description(), live.after(planned).description())
   if covers(announced, compare(later.description(), later.after(planned).description())) {
     told = differences_by_path(live, live.after(planned))
-    for line, is_breaking in differences_by_path(later, later.after(planned)) {
-      if is_breaking { expect told.has(line) }
+    for met, _ in differences_by_path(later, later.after(planned)) {
+      if met.breaking { expect told.has(met) }
+    }
+  }
+}
+
+test "a notice about one field covers just the drafts that break it in the same way" {
+  live = with_field(
+    each(
+      none,
+      some(Slot { value: :bare(:integer), is_required: true }),
+      some(Slot { value: :bare(:colors), is_required: false }),
+      some(Slot { value: :many(1, :map), is_required: true }),
+    )
+  )
+
+  drafts = every_slot().map(slot => with_field(slot))
+  comparisons = drafts.map(draft => compare(live.description(), draft.description()))
+  found = drafts.map(draft => differences_by_path(live, draft))
+  for planned, announced in comparisons {
+    for revised, current in comparisons {
+      is_told = found[revised].all((met, _) => not met.breaking or found[planned].has(met))
+      expect covers(announced, current) == is_told
     }
   }
 }

@@ -1,110 +1,284 @@
 // A slow, plain model of the comparison, which walks every path through a very small interface. It
-// calls none of the code that it checks.
-import ./description { Description, Field, Fields, Operation, Type }
+// follows the table in README.md, and calls none of the code that it checks.
+import ./description { Description, Field, Fields, Label, Operation, Type }
 
 type Record = Int where 0 <= it < 3
 type Position = Int where 0 <= it < 2
-type Value = flag | one(Record) | many(Record)
-data Slot { value: Value, is_required: Bool }
 
-// Two operations, and three records with up to two fields each.
-pub data Sketch { inputs: [Record; 2], outputs: [Record; 2], records: [[Slot?; 2]; 3] }
+pub type Leaf = string | integer | number | boolean | empty | colors | sizes
+pub type Item = record(Record) | leaf(Leaf)
+
+pub table Wrapping | suffix: Str {
+  bare             | ""
+  list             | "[]"
+  map              | `{}`
+  map_of_lists     | `[]{}`
+}
+
+// Most values are records, so that paths run deep.
+pub type Value = one(Record) | many(Record, Wrapping) | bare(Leaf) | wrapped(Item, Wrapping)
+
+pub data Slot { value: Value, is_required: Bool }
+pub data Call { is_put: Bool = false, is_moved: Bool = false, input: Value, output: Value }
+
+// Up to three operations, three records with up to two fields each, and the two enums in Leaf, with
+// up to two values each.
+pub data Sketch { calls: [Call?; 3], records: [[Slot?; 2]; 3], enums: [[Bool; 2]; 2] }
+
+type CallNumber = Int where 0 <= it < 3
 
 pub type Edit =
   | set_field(Record, Position, Slot?)
-  | set_input(Position, Record)
-  | set_output(Position, Record)
+  | flip_required(Record, Position)
+  | flip_value(Position, Position)
+  | set_call(CallNumber, Call?)
+  | set_input(CallNumber, Value)
+  | set_output(CallNumber, Value)
+  | move(CallNumber)
 
 pub fn Sketch.after(self, edits: [Edit]) -> Sketch {
   var next = self
   for one in edits {
     match one {
-      :set_field(record, position, slot) => next.records[record][position] = slot
-      :set_input(operation, record) => next.inputs[operation] = record
-      :set_output(operation, record) => next.outputs[operation] = record
+      :set_field(record, i, slot) => next.records[record][i] = slot
+      :flip_required(record, i) => if edit next.records[record][i] is some(slot) {
+        slot.is_required = not slot.is_required
+      }
+      :flip_value(choice, i) => next.enums[choice][i] = not next.enums[choice][i]
+      :set_call(i, call) => next.calls[i] = call
+      :set_input(i, value) => if edit next.calls[i] is some(call) { call.input = value }
+      :set_output(i, value) => if edit next.calls[i] is some(call) { call.output = value }
+      :move(i) => if edit next.calls[i] is some(call) { call.is_moved = not call.is_moved }
     }
   }
 
   next
 }
 
-pub fn Sketch.description(self, type_prefix: Str = "T", is_reversed: Bool = false) -> Description {
-  var built = Description { operations: Map() }
-  order = if is_reversed { [1, 0] } else { [0, 1] }
-  for i in order {
-    input = Type { name: "{type_prefix}{@inputs[i]}" }
-    output = Type { name: "{type_prefix}{@outputs[i]}" }
-    built.operations["op{i}"] = Operation { method: "POST", path: "/{i}", input, output }
+fn Value.parts(self) -> (Item, Wrapping) {
+  match self {
+    :one(record) => (:record(record), :bare)
+    :many(record, wrapping) => (:record(record), wrapping)
+    :bare(leaf) => (:leaf(leaf), :bare)
+    :wrapped(item, wrapping) => (item, wrapping)
+  }
+}
+
+fn Call.method(self) -> Text {
+  if @is_put { "PUT" } else { "POST" }
+}
+
+fn Call.path(self) -> Text {
+  if @is_moved { "/new" } else { "/old" }
+}
+
+// ## A world that's small enough to try all of
+
+pub const echo = Call { input: :one(0), output: :one(0) }
+
+// Two operations take and return a record that has just this field.
+pub fn with_field(slot: Slot?) -> Sketch {
+  key = Slot { value: :bare(:string), is_required: true }
+  Sketch {
+    calls: [echo, none, echo],
+    records: [[slot, none], [key, none], [none, key]],
+    enums: [[true, false], [false, true]],
+  }
+}
+
+// All that the field can be, without making its record recursive.
+pub fn every_slot() -> List<Slot?> {
+  var slots: List<Slot?> = [none]
+  for item in Leaf.all.map(leaf => Item.leaf(leaf)) + [:record(1), :record(2)] {
+    for wrapping in Wrapping.all {
+      for is_required in [false, true] {
+        slots.push(Slot { value: :wrapped(item, wrapping), is_required })
+      }
+    }
   }
 
-  for record, slots in @records {
+  slots
+}
+
+// ## As a description
+
+// `prefix` starts the name of each record and enum.
+pub fn Sketch.description(self, prefix: Str = "T", is_reversed: Bool = false) -> Description {
+  var built = Description { operations: Map() }
+  for i in positions(3, is_reversed) {
+    call = @calls[i] else continue
+    built.operations["op{i}"] = Operation {
+      method: call.method(),
+      path: call.path(),
+      input: call.input.as_type(prefix),
+      output: call.output.as_type(prefix),
+    }
+  }
+
+  for record in positions(3, is_reversed) {
     var fields: Fields = Map()
-    for i in order {
-      slot = slots[i] else continue
-      fields["f{i}"] = Field { type: type_of(slot.value, type_prefix), required: slot.is_required }
+    for i in positions(2, is_reversed) {
+      slot = @records[record][i] else continue
+      fields["f{i}"] = Field { type: slot.value.as_type(prefix), required: slot.is_required }
     }
 
-    built.types["{type_prefix}{record}"] = :fields(fields)
+    built.types["{prefix}{record}"] = :fields(fields)
+  }
+
+  for choice in positions(2, is_reversed) {
+    var values = Set<Label>()
+    for i in positions(2, is_reversed) {
+      if @enums[choice][i] { values.add("v{i}") }
+    }
+
+    built.types["{prefix}{["colors", "sizes"][choice]}"] = :values(values)
   }
 
   built
 }
 
-fn type_of(value: Value, prefix: Str) -> Type {
-  match value {
-    :flag => Type { name: "boolean" }
-    :one(record) => Type { name: "{prefix}{record}" }
-    :many(record) => Type { name: "{prefix}{record}", containers: "[]" }
+fn positions(count: Int, is_reversed: Bool) -> List<Int> {
+  List.filled_by(count, i => if is_reversed { count - 1 - i } else { i })
+}
+
+fn Value.as_type(self, prefix: Str) -> Type {
+  (item, wrapping) = @parts()
+  Type { name: item.type_name(prefix), containers: wrapping.suffix }
+}
+
+fn Item.type_name(self, prefix: Str) -> Text {
+  match self {
+    :record(record) => "{prefix}{record}"
+    :leaf(leaf) if leaf is :colors | :sizes => "{prefix}{leaf}"
+    :leaf(leaf) => "{leaf}"
   }
 }
 
-// The records pair up in nine ways, so no shortest path to a pair is longer than this.
-const max_path = 9
+// ## The differences
 
-// Every difference along every path, as in "op0.input.f1.f0 input_removed", and whether it's
-// breaking.
-pub fn differences_by_path(live: Sketch, draft: Sketch) -> Map<Text, Bool> {
+// A difference as a caller meets it. `path` leads from the operation to the record or the enum.
+pub data Met {
+  operation: Text,
+  path: Text? = none,
+  kind: Text,
+  breaking: Bool,
+  member: Text? = none,
+  before: Text? = none,
+  after: Text? = none,
+}
+
+// The names of the live type and the drafted one, in which a difference was found.
+pub data Between { live: Text, draft: Text }
+
+// The records pair up in nine ways, and then a path may go on to an enum or to `empty`. So no
+// shortest path to a pair is longer than this.
+const max_path = 10
+
+// Every difference along every path. One in an operation itself is between no types.
+pub fn differences_by_path(live: Sketch, draft: Sketch) -> Map<Met, Between?> {
   var walk = Walk { live, draft }
-  for i in 0..2 {
-    walk.visit("input", "op{i}.input", live.inputs[i], draft.inputs[i], max_path)
-    walk.visit("output", "op{i}.output", live.outputs[i], draft.outputs[i], max_path)
+  for i in 0..3 {
+    at = Spot { operation: "op{i}" }
+    match (live.calls[i], draft.calls[i]) {
+      (none, none) => {}
+      (none, some(_)) => walk.note(at, "operation_added", false)
+      (some(_), none) => walk.note(at, "operation_removed", true)
+      (some(was), some(now)) => {
+        (before, after) = ("{was.method()} {was.path()}", "{now.method()} {now.path()}")
+        if before != after {
+          walk.note(at, "route_changed", true, before: before, after: after)
+        }
+
+        walk.visit_member(at, "input", "input", was.input, now.input)
+        walk.visit_member(at, "output", "output", was.output, now.output)
+      }
+    }
   }
 
   walk.found
 }
 
-type Walk { live: Sketch, draft: Sketch, found: Map<Text, Bool> = Map() }
+data Spot { operation: Text, path: Text? = none, depth: Int = 0, between: Between? = none }
+type Walk { live: Sketch, draft: Sketch, found: Map<Met, Between?> = Map() }
 
-fn Walk.visit(edit self, side: Str, parent: Str, live: Record, draft: Record, depth: Int) {
-  if depth == 0 { return }
-  is_input = side == "input"
+fn Walk.note(
+  edit self,
+  at: Spot,
+  kind: Str,
+  breaking: Bool,
+  member: Text? = none,
+  before: Text? = none,
+  after: Text? = none,
+) {
+  met = Met { operation: at.operation, path: at.path, kind, breaking, member, before, after }
+  @found[met] = at.between
+}
+
+fn Walk.visit_member(edit self, at: Spot, side: Str, member: Str, was: Value, now: Value) {
+  ((live, live_wrapping), (draft, draft_wrapping)) = (was.parts(), now.parts())
+  before = live.sort() + live_wrapping.suffix
+  after = draft.sort() + draft_wrapping.suffix
+  if before != after {
+    (sent, understood) = if side == "input" { (live, draft) } else { (draft, live) }
+    fits = live_wrapping == draft_wrapping
+      and (sent.sort()[..], understood.sort()[..]) is ("integer", "number") | ("enum", "string")
+    verb = if not fits { "changed" } else if side == "input" { "widened" } else { "narrowed" }
+    @note(at, "{side}_type_{verb}", not fits, member, before, after)
+  }
+
+  if live.sort() != draft.sort() or at.depth == max_path { return }
+  inside = Spot {
+    operation: at.operation,
+    path: if at.path is some(path) { "{path}.{member}" } else { member },
+    depth: at.depth + 1,
+    between: Between { live: live.type_name("T"), draft: draft.type_name("T") },
+  }
+
   for i in 0..2 {
-    path = "{parent}.f{i}"
-    match (@live.records[live][i], @draft.records[draft][i]) {
-      (none, none) => {}
-      (some(_), none) => @found["{path} {side}_removed"] = true
-      (none, some(_)) if not is_input => @found["{path} output_added"] = false
-      (none, some(slot)) if slot.is_required => @found["{path} required_input_added"] = true
-      (none, some(_)) => @found["{path} optional_input_added"] = false
-      (some(was), some(now)) => {
-        if now.is_required and not was.is_required {
-          @found["{path} {side}_now_required"] = is_input
-        }
-
-        if was.is_required and not now.is_required {
-          @found["{path} {side}_now_optional"] = not is_input
-        }
-
-        if (was.value, now.value) is not (:flag, :flag)
-            | (:one(_), :one(_))
-            | (:many(_), :many(_)) {
-          @found["{path} {side}_type_changed"] = true
-        }
-
-        if (was.value, now.value) is (:one(a) | :many(a), :one(b) | :many(b)) {
-          @visit(side, path, a, b, depth - 1)
-        }
-      }
+    @visit_field(inside, side, "f{i}", @live.field(live, i), @draft.field(draft, i))
+    match (@live.has_value(live, i), @draft.has_value(draft, i)) {
+      (false, true) => @note(inside, "{side}_value_added", side == "output", "v{i}")
+      (true, false) => @note(inside, "{side}_value_removed", side == "input", "v{i}")
+      else => {}
     }
+  }
+}
+
+fn Walk.visit_field(edit self, at: Spot, side: Str, label: Str, live: Slot?, draft: Slot?) {
+  match (live, draft) {
+    (none, none) => {}
+    (some(_), none) => @note(at, "{side}_removed", true, label)
+    (none, some(_)) if side == "output" => @note(at, "output_added", false, label)
+    (none, some(slot)) if slot.is_required => @note(at, "required_input_added", true, label)
+    (none, some(_)) => @note(at, "optional_input_added", false, label)
+    (some(was), some(now)) => {
+      match (was.is_required, now.is_required) {
+        (false, true) => @note(at, "{side}_now_required", side == "input", label)
+        (true, false) => @note(at, "{side}_now_optional", side == "output", label)
+        else => {}
+      }
+
+      @visit_member(at, side, label, was.value, now.value)
+    }
+  }
+}
+
+fn Item.sort(self) -> Text {
+  match self {
+    :record(_) | :leaf(:empty) => "record"
+    :leaf(:colors | :sizes) => "enum"
+    :leaf(leaf) => "{leaf}"
+  }
+}
+
+fn Sketch.field(self, item: Item, i: Int) -> Slot? {
+  if item is :record(record) { @records[record][i] } else { none }
+}
+
+fn Sketch.has_value(self, item: Item, i: Int) -> Bool {
+  match item {
+    :leaf(:colors) => @enums[0][i]
+    :leaf(:sizes) => @enums[1][i]
+    else => false
   }
 }

@@ -1,6 +1,6 @@
 import error
 import ./comparison { compare }
-import ./model { differences_by_path, Edit, Sketch }
+import ./model { Between, differences_by_path, echo, Edit, every_slot, Met, Sketch, with_field }
 import ./samples { edited, parse, ring, shop, without_zip }
 
 fn report(live: Str, draft: Str) -> List<Text> {
@@ -43,24 +43,57 @@ test "a report that's too large is refused, and not cut short" {
   expect changes_in(comparison, limit: 5_000) fails error.Error { status: 422, .. }
 }
 
-// Turns the model's "op0.input.f1.f0 input_removed" into "op0 f0 input_removed".
-fn without_path(line: Str) -> Text { "{line.cut('.').0} {line.cut_last('.').1 else ""}" }
+// ## Against the model
 
-test "the changes agree with a walk down every path" (live: Sketch, edits: List<Edit>) {
-  draft = live.after(edits)
+// Checks that each change is true of the path that it shows, and that each operation has all of its
+// differences, once for each pair of types and by a shortest path. Returns the changes.
+fn checked_changes(live: Sketch, draft: Sketch) -> List<Change> {
   expected = differences_by_path(live, draft)
-  var reported = Set<Text>()
-  for change in changes_in(compare(live.description(), draft.description("Renamed"))) {
-    for affected in change.affects {
-      line = "{affected.operation}.{try affected.path}.{try change.member} {change.kind}"
-      expect expected.get(line) == change.breaking
-      reported.add(without_path(line))
+  var shortest = Map<(Met, Between?), Int>(), reported = Map<(Met, Between?), Int>()
+  for met, between in expected {
+    edit depth = shortest.get_or_insert((Met { ..met, path: none }, between), depth_of(met))
+    depth = min(depth, depth_of(met))
+  }
+
+  changes = changes_in(compare(live.description(), draft.description("Renamed")))
+  for Change { kind, breaking, type, member, before, after, affects } in changes {
+    expect not affects.is_empty()
+    for Affected { operation, path } in affects {
+      met = Met { operation, path, kind: kind.name, breaking, member, before, after }
+      expect expected.has(met)
+      expect type == expected[met]?.live
+      expect reported.put((Met { ..met, path: none }, expected[met]), depth_of(met)) is none
     }
   }
 
-  expect reported == Set.of(expected.keys().map(line => without_path(line)))
+  expect reported == shortest
+  changes
 }
 
-test "reordering fields and operations reports no change" (sketch: Sketch) {
+fn depth_of(met: Met) -> Int { met.path?.count(".") else 0 }
+
+test "the changes agree with a walk down every path" (live: Sketch, edits: List<Edit>) {
+  _ = checked_changes(live, live.after(edits))
+}
+
+test "they agree for two unrelated interfaces too" (live: Sketch, draft: Sketch) {
+  _ = checked_changes(live, draft)
+}
+
+// Drawn interfaces seldom hit a case such as a map of integers that becomes a map of numbers.
+test "they agree for every change to one field, and that meets every kind of change" {
+  var kinds = Set<Kind>()
+  for was in every_slot() {
+    for now in every_slot() {
+      // One operation is moved, one is added and one is removed.
+      draft = with_field(now).after([:move(0), :set_call(1, echo), :set_call(2, none)])
+      kinds.extend(checked_changes(with_field(was), draft).map(change => change.kind))
+    }
+  }
+
+  expect kinds == Set.of(Kind.all)
+}
+
+test "reordering fields, values, types and operations reports no change" (sketch: Sketch) {
   expect changes_in(compare(sketch.description(), sketch.description(is_reversed: true))) == []
 }
