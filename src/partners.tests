@@ -25,6 +25,18 @@ test "a partner is warned about just the operations that they've registered" {
   })
 }
 
+test "a warning says what its change is from and to" {
+  with_live_shop(mia => {
+    ann = partner_calling("ann", "placeOrder")
+    draft = edited(shop, `"zip": {"type": "string"}`, `"zip": {"type": "integer[]"}`)
+    _ = give_notice(mia, add_draft(mia, draft))
+    expect ann.get("/warnings").json_at("notices.0.changes")
+      == `[{"kind":"input_type_changed","breaking":true,"type":"Address","member":"zip",`
+        + `"before":"string","after":"integer[]",`
+        + `"affects":[{"operation":"placeOrder","path":"input.customer.address"}]}]`
+  })
+}
+
 test "warnings follow registrations that change after the notice" {
   with_live_shop(mia => {
     _ = give_notice(mia, add_draft(mia, edited(shop, "getOrder", "showOrder")))

@@ -60,12 +60,17 @@ pub fn changes_in(comparison: Comparison, limit: Size = max_work) -> List<Change
 
 // The changes that affect any of these operations, each listing only those.
 pub fn narrowed_to(changes: [Change], operations: Set<Text>) -> List<Change> {
+  // Each warning is one of the changes, whole, and is about a registered operation.
   claim every shown in result {
-    not shown.affects.is_empty()
-      and every affected in shown.affects { operations.has(affected.operation) }
+    not shown.affects.is_empty() and any change in changes { shown.narrows(change, operations) }
   }
 
-  claim every change in changes { is_shown(change, operations, result) }
+  // Each change to a registered operation has a warning, and there are no more than that.
+  claim every change in changes {
+    not change.touches(operations) or any shown in result { shown.narrows(change, operations) }
+  }
+
+  claim result.size == changes.count(change => change.touches(operations))
 
   var narrowed = List<Change>()
   for change in changes {
@@ -76,12 +81,15 @@ pub fn narrowed_to(changes: [Change], operations: Set<Text>) -> List<Change> {
   narrowed
 }
 
-spec fn is_shown(change: Change, operations: Set<Text>, narrowed: [Change]) -> Bool {
-  every affected in change.affects {
-    not operations.has(affected.operation) or any shown in narrowed {
-      shown.kind == change.kind and shown.member == change.member and shown.affects.has(affected)
-    }
-  }
+spec fn Change.touches(self, operations: Set<Text>) -> Bool {
+  any affected in @affects { operations.has(affected.operation) }
+}
+
+// It's `whole` in every field, but that it lists just these of its operations.
+spec fn Change.narrows(self, whole: Change, operations: Set<Text>) -> Bool {
+  Change { ..self, affects: whole.affects } == whole
+    and (every it in @affects { operations.has(it.operation) and whole.affects.has(it) })
+    and every it in whole.affects { not operations.has(it.operation) or @affects.has(it) }
 }
 
 fn live_type(place: Place) -> Text? {
