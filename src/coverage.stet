@@ -6,7 +6,7 @@
 part proofs/coverage
 
 import ./budget { Budget }
-import ./comparison { Comparison }
+import ./comparison { Comparison, Trail }
 import ./differences { Findings, Place }
 
 // Where one path leads in each comparison. `announced` is none if that one has no such path.

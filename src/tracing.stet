@@ -1,7 +1,9 @@
 // Turns a comparison into a list of changes, each traced to the operations that it affects.
+part proofs/tracing
+
 import json { Json }
 import ./budget { Budget }
-import ./comparison { Comparison }
+import ./comparison { Comparison, Trail }
 import ./differences { Difference, Kind, Place }
 
 // `path` is a shortest way from the operation to the type that changed, as in "input.customer". A
@@ -35,11 +37,27 @@ pub fn changes_in(comparison: Comparison, limit: Size = max_work) -> List<Change
     any change in result { change.breaking }
   }
 
+  // Whatever differs on any path from an operation is listed for that operation.
+  claim every operation: Text, trail: Trail {
+    if succeeds {
+      every difference in comparison.at(comparison.place_at(operation, trail.members)).differences {
+        shows(result, operation, difference)
+      }
+    }
+  }
+
+  // And a change lists only operations that meet it, each by a path that leads to it.
+  claim if succeeds {
+    every change in result { change.is_true_of(comparison) }
+  }
+
   holders = holders_by_position(comparison)
   var changes = List<Change>(), budget = Budget { left: limit }
   for position in 0..comparison.places.size {
     invariant (any change in changes { change.breaking })
       or every done in 0..position { comparison.places.value_at(done).is_safe() }
+    invariant every change in changes { change.is_true_of(comparison) }
+    invariant every done in 0..position { lists_place(changes, comparison, done) }
 
     differences = comparison.places.value_at(position).differences
     if differences.is_empty() { continue }
@@ -47,7 +65,15 @@ pub fn changes_in(comparison: Comparison, limit: Size = max_work) -> List<Change
     affects = operations_reaching(comparison, holders, position, edit budget)
     type_name = live_type(comparison.places.key_at(position))
     size = bytes_per_change + affects.sum(affected => affected.byte_count())
+    spec earlier = changes
     for Difference { kind, member, before, after } in differences {
+      invariant every change in changes { change.is_true_of(comparison) }
+      invariant every change in earlier { changes.has(change) }
+      invariant every difference in differences {
+        _rest.has(difference)
+          or lists(changes, comparison, comparison.places.key_at(position), difference)
+      }
+
       budget.spend(size)
       breaking = kind.is_breaking
       changes.push(Change { kind, breaking, type: type_name, member, before, after, affects })
@@ -103,10 +129,22 @@ data Link { position: Int, member: Str }
 
 // For each place, the places that it's nested directly inside.
 fn holders_by_position(comparison: Comparison) -> List<List<Link>> {
+  claim are_holders(comparison, result)
+
   places = comparison.places
   var holders = List.filled(places.size, List<Link>())
   for position in 0..places.size {
-    for member, inner in places.value_at(position).nested {
+    invariant holders.size == places.size and are_links(comparison, holders)
+    invariant every done in 0..position { has_links_from(comparison, holders, done) }
+
+    nested = places.value_at(position).nested
+    for member, inner in nested {
+      invariant holders.size == places.size and are_links(comparison, holders)
+      invariant every done in 0..position { has_links_from(comparison, holders, done) }
+      invariant every label, place in nested {
+        _rest.has(label) or is_held(comparison, holders, position, place)
+      }
+
       inner_position = places.position(inner) else panic("a comparison has every nested place")
       holders[inner_position].push(Link { position, member })
     }
@@ -122,21 +160,45 @@ fn operations_reaching(
   target: Int,
   edit budget: Budget,
 ) -> List<Affected> {
+  proved require are_holders(comparison, holders) and 0 <= target < comparison.places.size
+  claim if succeeds { traces(comparison, comparison.places.key_at(target), result) }
+
   // Each place that has been reached, and its first step toward the target. A Map keeps its order,
   // so this is also the search's queue.
   var steps = Map<Int, Link?>(), affected = List<Affected>(), done = 0
   steps[target] = none
   while done < steps.size {
+    invariant 0 <= done <= steps.size and steps.has(target) and are_steps(comparison, steps, target)
+    invariant every it in affected { it.leads_to(comparison, comparison.places.key_at(target)) }
+    invariant every i in 0..done { is_listed(comparison, steps.key_at(i), affected) }
+    invariant every i in 0..done { is_expanded(holders, steps, steps.key_at(i)) }
+
     position = steps.key_at(done)
     done += 1
     if comparison.places.key_at(position) is :operation(operation) {
       path = path_from(steps, position)
+      prove every trail: Trail {
+        if followed(steps, position, trail.members) == target {
+          comparison.place_at(operation, trail.members) == comparison.places.key_at(target)
+        }
+      } by {
+        steps_follow_links(comparison, steps, target, operation, position, trail.members)
+      }
+
+      prove Affected { operation, path }.leads_to(comparison, comparison.places.key_at(target))
       budget.spend(path?.size else 0)
       affected.push(Affected { operation, path })
     }
 
     budget.spend(holders[position].size)
-    for holder in holders[position] {
+    spec earlier = steps
+    for at, holder in holders[position] {
+      invariant steps.has(target) and are_steps(comparison, steps, target)
+      invariant earlier.size <= steps.size
+      invariant every i in 0..earlier.size { steps.key_at(i) == earlier.key_at(i) }
+      invariant every known, _ in earlier { steps.has(known) }
+      invariant every i in 0..at { steps.has(holders[position][i].position) }
+
       if not steps.has(holder.position) {
         steps[holder.position] = Link { position, member: holder.member }
       }
@@ -144,12 +206,23 @@ fn operations_reaching(
   }
 
   affected.sort_by(it => it.operation[..])
+  proof search_is_complete(comparison, holders, steps, target, affected)
   affected
 }
 
 fn path_from(steps: Map<Int, Link?>, start: Int) -> Text? {
+  claim any trail: Trail {
+    followed(steps, start, trail.members) is some(end)
+      and steps.get(end) is some(none)
+      and is_spelled(trail.members, result)
+  }
+
   var members = List<Str>(), position = start
+  spec var trail = Trail { members: [] }
   while steps[position] is some(step) {
+    invariant followed(steps, start, trail.members) == position and trail.members == members
+
+    spec trail = Trail { members: trail.members + [step.member] }
     members.push(step.member)
     position = step.position
   }

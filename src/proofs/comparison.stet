@@ -78,6 +78,15 @@ spec fn Comparison.has_pair(
   @places.has(:types(Pair { side, live: before.name, draft: after.name }))
 }
 
+// A path from an operation, such as ["output", "buyer"]. Unlike a List, it can have any length.
+pub spec data Trail { members: List<Text> }
+
+// Where a path leads from an operation.
+pub spec fn Comparison.place_at(self, operation: Text, path: [Text]) -> Place? {
+  member = path.last() else return :operation(operation)
+  @at(@place_at(operation, path[..path.size - 1])).nested.get(member)
+}
+
 pub spec fn Comparison.is_safe(self) -> Bool {
   every _, findings in @places { findings.is_safe() }
 }

@@ -3,12 +3,12 @@ part of coverage
 
 // Each breaking difference, by each path that leads to it, is in the announcement at that path.
 pub spec fn is_announced(announced: Comparison, current: Comparison) -> Bool {
-  every operation: Text, path: List<Text> {
+  every operation: Text, trail: Trail {
     is_told(
       announced,
       current,
-      place_at(announced, operation, path),
-      place_at(current, operation, path),
+      announced.place_at(operation, trail.members),
+      current.place_at(operation, trail.members),
     )
   }
 }
@@ -17,12 +17,6 @@ spec fn is_told(announced: Comparison, current: Comparison, there: Place?, here:
   every difference in current.at(here).differences {
     not difference.kind.is_breaking or announced.at(there).differences.has(difference)
   }
-}
-
-// Where a path such as ["output", "buyer"] leads from an operation.
-spec fn place_at(comparison: Comparison, operation: Text, path: [Text]) -> Place? {
-  member = path.last() else return :operation(operation)
-  comparison.at(place_at(comparison, operation, path[..path.size - 1])).nested.get(member)
 }
 
 // The stops that were seen are covered, and the operations and the next stops are seen or pending.
@@ -58,15 +52,15 @@ proof fn checked_stops_cover_every_path(
   require is_checked(announced, current, seen, [])
   claim is_announced(announced, current)
 
-  prove every operation: Text, path: List<Text> {
+  prove every operation: Text, trail: Trail {
     is_told(
       announced,
       current,
-      place_at(announced, operation, path),
-      place_at(current, operation, path),
+      announced.place_at(operation, trail.members),
+      current.place_at(operation, trail.members),
     )
   } by {
-    path_ends_at_a_seen_stop(announced, current, seen, operation, path)
+    path_ends_at_a_seen_stop(announced, current, seen, operation, trail.members)
   }
 }
 
@@ -78,8 +72,8 @@ proof fn path_ends_at_a_seen_stop(
   path: [Text],
 ) {
   require is_checked(announced, current, seen, [])
-  claim if place_at(current, operation, path) is some(here) and current.places.has(here) {
-    seen.has(Stop { current: here, announced: place_at(announced, operation, path) })
+  claim if current.place_at(operation, path) is some(here) and current.places.has(here) {
+    seen.has(Stop { current: here, announced: announced.place_at(operation, path) })
   }
 
   if path.size > 0 {
