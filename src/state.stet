@@ -7,7 +7,7 @@ import ./access { Role, Viewer }
 import ./comparison { compare }
 import ./description { Description }
 import ./retirement { Notice, readiness }
-import ./tracing { Change }
+import ./tracing { Change, changes_in }
 
 // `changes` are those since the edition before.
 pub data Edition {
@@ -46,6 +46,8 @@ pub fn State.live_number(self) -> Int { @editions.size() }
 
 // Before the first edition, there are no operations.
 pub fn State.live_description(self) -> Frozen<Description> {
+  claim if @editions.row(@editions.size()) is some(last) { identical(result, last.description) }
+
   @editions.get(@live_number())?.description else Frozen.of(Description { operations: Map() })
 }
 
@@ -96,6 +98,20 @@ fn State.is_due(self, edition: Edition, now: Moment) -> Bool {
   status is :ready
 }
 
+// The edition is its draft as that stood, and is dated now.
+fn State.has_draft_of(self, edition: Edition, now: Moment) -> Bool {
+  @drafts.get(edition.draft_id) is some(draft)
+    and edition.description == draft.description
+    and edition.published_at == now
+}
+
+// The edition lists just what it changes in the live one.
+fn State.agrees_with_edition(self, edition: Edition) -> Bool {
+  comparison = compare(@live_description(), edition.description) catch _ { return false }
+  changes = changes_in(comparison) catch _ { return false }
+  edition.changes.value == changes
+}
+
 pub fn State.registered_by(self, viewer: Viewer) -> Set<Text> {
   row = @registrations.get(viewer.id()) else return Set()
   viewer.read(row) else panic("registrations are saved under their owner's id")
@@ -128,6 +144,13 @@ pub State is saved_state.Stored {
     kept_only_when_due =
       tx.keeps_rule("a breaking change waits for its notice period", only_when_due)
     proved require kept_only_when_due
+
+    from_drafts = editions.all_changes(before.editions, (_, _, added) => {
+      if added is some(edition) { before.has_draft_of(edition, tx.now) } else { true }
+    })
+
+    kept_from_drafts = tx.keeps_rule("a new edition is its draft, dated now", from_drafts)
+    proved require kept_from_drafts
 
     notices_are_fixed = notices.all_changes(before.notices, (_, old_notice, new_notice) => {
       if new_notice is some(notice) {
@@ -175,5 +198,15 @@ pub State is saved_state.Stored {
       few_notices,
       message: "This draft has too many notices. Withdraw one first.",
     )
+
+    // These are proved, and never run. Tracing a large draft takes half of the second that a change
+    // may last, so it can't be done twice.
+    if not tx.skips_proof {
+      proved require every number: Int {
+        if editions.row(number) is some(edition) and before.editions.row(number) is none {
+          before.agrees_with_edition(edition)
+        }
+      }
+    }
   }
 }

@@ -1,13 +1,18 @@
 // These tests break each rule in `State.rules` on purpose. The routes never do, so nothing else
 // would notice if a rule were weakened or removed.
 import ./comparison { compare }
-import ./samples { edited, parse, shop, without_zip }
+import ./samples { edited, parse, shop, with_city, without_zip }
 
-fn is_allowed(before: State, role: Role, make_edit: fn(edit State)) -> Bool {
+// The first rule that an edit breaks. Rules overlap, so a test says which one it means.
+fn broken_rule(before: State, role: Role, make_edit: fn(edit State)) -> Text? {
   var after = copy before, tx = saved_state.fake_tx("ann", Moment.epoch(), role.rank)
   make_edit(edit after)
   saved_state.run_rules(before, after, edit tx)
-  tx.broken_rule is none
+  tx.broken_rule.map(broken => "{broken}")
+}
+
+fn is_allowed(before: State, role: Role, make_edit: fn(edit State)) -> Bool {
+  broken_rule(before, role, make_edit) is none
 }
 
 fn edition_of(description: Str) -> Edition {
@@ -36,48 +41,87 @@ fn zip_notice(given_at: Moment = Moment.epoch()) -> Notice {
   }
 }
 
-fn live_shop() -> State {
+// The shop is live, and this is draft "d".
+fn live_shop(draft: Str) -> State {
   var state = State {}
   state.editions.insert(1, edition_of(shop))
+  state.drafts.insert("d", draft_of(draft))
   state
 }
 
 test "a published edition never changes" {
-  other = edition_of(edited(shop, "Shows one order.", "Shows an order."))
-  expect is_allowed(live_shop(), :admin, state => state.editions.put(2, other))
-  expect not is_allowed(live_shop(), :admin, state => state.editions.put(1, other))
-  expect not is_allowed(live_shop(), :admin, state => state.editions.remove(1))
+  reworded = edited(shop, "Shows one order.", "Shows an order.")
+  (before, other) = (live_shop(reworded), edition_of(reworded))
+  rule = "a published edition never changes"
+  expect is_allowed(before, :admin, state => state.editions.put(2, other))
+  expect broken_rule(before, :admin, state => state.editions.put(1, other)) == rule
+  expect broken_rule(before, :admin, state => state.editions.remove(1)) == rule
 }
 
 test "a breaking change waits for its notice period" {
   breaking = edition_of(without_zip(shop))
-  var before = live_shop()
-  expect not is_allowed(before, :admin, state => state.editions.put(2, breaking))
+  rule = "a breaking change waits for its notice period"
+  var before = live_shop(without_zip(shop))
+  expect broken_rule(before, :admin, state => state.editions.put(2, breaking)) == rule
 
   before.notices.put("n", zip_notice(Moment.epoch() - 720h + 1ms))
-  expect not is_allowed(before, :admin, state => state.editions.put(2, breaking))
+  expect broken_rule(before, :admin, state => state.editions.put(2, breaking)) == rule
 
   before.notices.put("n", zip_notice(Moment.epoch() - 720h))
   expect is_allowed(before, :admin, state => state.editions.put(2, breaking))
-  expect not is_allowed(before, :admin, state => state.editions.put(3, breaking))
+  expect broken_rule(before, :admin, state => state.editions.put(3, breaking)) == rule
+}
+
+test "a new edition is its draft, dated now" {
+  (before, drafted) = (live_shop(with_city(shop)), edition_of(with_city(shop)))
+  expect is_allowed(before, :admin, state => state.editions.put(2, drafted))
+
+  other = each(
+    edition_of(shop),
+    Edition { ..drafted, draft_id: "missing" },
+    Edition { ..drafted, published_at: Moment.epoch() - 1ms },
+  )
+  expect broken_rule(before, :admin, state => state.editions.put(2, other))
+    == "a new edition is its draft, dated now"
+}
+
+fn changes_between(live: Str, draft: Str) -> List<Change> {
+  changes_in(compare(parse(live), parse(draft)))
+}
+
+test "a new edition lists just what it changes" {
+  draft = without_zip(with_city(shop))
+  changes = changes_between(shop, draft)
+  listed = each(
+    changes,
+    List<Change>(),
+    changes.filter(change => change.breaking),
+    changes + changes,
+    changes_between(with_city(shop), draft),
+  )
+  edition = Edition { ..edition_of(draft), changes: Frozen.of(listed) }
+  expect live_shop(draft).agrees_with_edition(edition) == (listed == changes)
 }
 
 test "a notice is never backdated or edited" {
-  var before = live_shop()
+  rule = "a notice is never backdated or edited"
+  var before = live_shop(without_zip(shop))
   backdated = zip_notice(Moment.epoch() - 1ms)
-  expect not is_allowed(before, :admin, state => state.notices.put("n", backdated))
+  expect broken_rule(before, :admin, state => state.notices.put("n", backdated)) == rule
 
   before.notices.put("n", zip_notice())
   shortened = Notice { ..zip_notice(), days: 1 }
-  expect not is_allowed(before, :admin, state => state.notices.put("n", shortened))
+  expect broken_rule(before, :admin, state => state.notices.put("n", shortened)) == rule
   expect is_allowed(before, :admin, state => state.notices.remove("n"))
 }
 
 test "only maintainers publish editions and notices" {
-  expect is_allowed(State {}, :maintainer, state => state.notices.put("n", zip_notice()))
-  expect not is_allowed(State {}, :engineer, state => state.notices.put("n", zip_notice()))
-  expect is_allowed(State {}, :maintainer, state => state.editions.put(1, edition_of(shop)))
-  expect not is_allowed(State {}, :engineer, state => state.editions.put(1, edition_of(shop)))
+  role = each(Role.engineer, :maintainer)
+  (breaking, safe) = (live_shop(without_zip(shop)), live_shop(shop))
+  expect is_allowed(breaking, role, state => state.notices.put("n", zip_notice()))
+    == (role == :maintainer)
+  expect is_allowed(safe, role, state => state.editions.put(2, edition_of(shop)))
+    == (role == :maintainer)
 }
 
 test "only staff change drafts" {
