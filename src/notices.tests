@@ -1,5 +1,5 @@
 import server/scenarios { anonymous, day, kill, start }
-import ./samples { shop, with_city, without_zip }
+import ./samples { edited, shop, with_city, without_zip }
 import ./scenes { add_draft, give_notice, hire, with_live_shop }
 
 with scenarios
@@ -16,6 +16,16 @@ test "anyone can read a notice, which shows only a draft's breaking changes" {
     listed = anonymous().get("/notices")
     expect listed.int_at("notices.0.changes.size") == 2
     expect listed.contains("zip") and not listed.contains("city")
+  })
+}
+
+test "a notice shows a new required input, and a new value of an output" {
+  with_live_shop(mia => {
+    draft = edited(shop, `"sku":`, `"depot": {"type": "string", "required": true}, "sku":`)
+    _ = give_notice(mia, add_draft(mia, edited(draft, `"shipped"`, `"shipped", "lost"`)))
+    shown = json.decode<List<Change>>(anonymous().get("/notices").json_at("notices.0.changes"))
+    expect shown.map(change => "{change.kind} {change.member else ""}").sorted()
+      == ["output_value_added lost", "required_input_added depot"]
   })
 }
 

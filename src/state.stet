@@ -112,6 +112,16 @@ fn State.agrees_with_edition(self, edition: Edition) -> Bool {
   edition.changes.value == changes
 }
 
+// The notice compares its own draft with the live edition, and shows just the breaking changes.
+fn State.agrees_with_notice(self, notice: Notice) -> Bool {
+  draft = @drafts.get(notice.draft_id) else return false
+  comparison = compare(@live_description(), draft.description) catch _ { return false }
+  changes = changes_in(comparison) catch _ { return false }
+  notice.edition == @live_number()
+    and notice.comparison.value == comparison
+    and notice.changes.value == changes.filter(change => change.breaking)
+}
+
 pub fn State.registered_by(self, viewer: Viewer) -> Set<Text> {
   row = @registrations.get(viewer.id()) else return Set()
   viewer.read(row) else panic("registrations are saved under their owner's id")
@@ -205,6 +215,12 @@ pub State is saved_state.Stored {
       proved require every number: Int {
         if editions.row(number) is some(edition) and before.editions.row(number) is none {
           before.agrees_with_edition(edition)
+        }
+      }
+
+      proved require every id: Text {
+        if notices.row(id) is some(notice) and before.notices.row(id) is none {
+          before.agrees_with_notice(notice)
         }
       }
     }

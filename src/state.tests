@@ -15,6 +15,10 @@ fn is_allowed(before: State, role: Role, make_edit: fn(edit State)) -> Bool {
   broken_rule(before, role, make_edit) is none
 }
 
+fn changes_between(live: Str, draft: Str) -> List<Change> {
+  changes_in(compare(parse(live), parse(draft)))
+}
+
 fn edition_of(description: Str) -> Edition {
   Edition {
     draft_id: "d",
@@ -37,7 +41,7 @@ fn zip_notice(given_at: Moment = Moment.epoch()) -> Notice {
     given_at,
     days: 30,
     comparison: Frozen.of(compare(parse(shop), parse(without_zip(shop)))),
-    changes: Frozen.of(List<Change>()),
+    changes: Frozen.of(changes_between(shop, without_zip(shop))),
   }
 }
 
@@ -85,10 +89,6 @@ test "a new edition is its draft, dated now" {
     == "a new edition is its draft, dated now"
 }
 
-fn changes_between(live: Str, draft: Str) -> List<Change> {
-  changes_in(compare(parse(live), parse(draft)))
-}
-
 test "a new edition lists just what it changes" {
   draft = without_zip(with_city(shop))
   changes = changes_between(shop, draft)
@@ -101,6 +101,25 @@ test "a new edition lists just what it changes" {
   )
   edition = Edition { ..edition_of(draft), changes: Frozen.of(listed) }
   expect live_shop(draft).agrees_with_edition(edition) == (listed == changes)
+}
+
+test "a new notice is about its own draft and the live edition, and shows just what breaks" {
+  draft = without_zip(with_city(shop))
+  var before = live_shop(draft)
+  before.drafts.insert("other", draft_of(edited(shop, "POST", "PUT")))
+  notice = Notice { ..zip_notice(), comparison: Frozen.of(compare(parse(shop), parse(draft))) }
+  expect before.agrees_with_notice(notice)
+
+  expect not before.agrees_with_notice(
+    each(
+      Notice { ..notice, draft_id: "other" },
+      Notice { ..notice, draft_id: "missing" },
+      Notice { ..notice, edition: 2 },
+      Notice { ..notice, comparison: zip_notice().comparison },
+      Notice { ..notice, changes: Frozen.of(copy notice.changes.value[1..]) },
+      Notice { ..notice, changes: Frozen.of(changes_between(shop, draft)) },
+    )
+  )
 }
 
 test "a notice is never backdated or edited" {
