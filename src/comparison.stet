@@ -6,7 +6,7 @@ part proofs/comparison
 
 import ./budget { Budget }
 import ./description { Description, Type }
-import ./differences { examine, Findings, Pair, Place, Side }
+import ./differences { Difference, examine, Findings, Pair, Place, Side }
 
 // It has every operation of either description, and every place that's nested in one.
 pub data Comparison { places: Map<Place, Findings> }

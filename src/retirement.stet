@@ -1,7 +1,7 @@
 // Retirement notices, which announce a draft's breaking changes, and when they let it be published.
-import ./comparison { Comparison }
+import ./comparison { Comparison, Trail }
 import ./coverage { covers, is_announced }
-import ./tracing { Change }
+import ./tracing { Change, shows }
 
 pub const max_days = 3_650
 
@@ -23,6 +23,29 @@ pub data Notice {
 
 pub fn Notice.ends_at(self) -> Moment { @given_at + 24h * @days }
 
+// Whatever its comparison lets through is among the changes that partners read.
+pub spec fn Notice.hides_nothing(self) -> Bool {
+  opaque
+  every operation: Text, trail: Trail {
+    every difference in @comparison.differences_at(operation, trail.members) {
+      not difference.kind.is_breaking or shows(@changes.value, operation, difference)
+    }
+  }
+}
+
+// Whatever breaks an operation, at any depth, is shown for that operation by a notice that has run.
+pub spec fn has_warned(notices: [Notice], comparison: Comparison, now: Moment) -> Bool {
+  opaque
+  every operation: Text, trail: Trail {
+    every difference in comparison.differences_at(operation, trail.members) {
+      not difference.kind.is_breaking or any notice in notices {
+        shows(notice.changes.value, operation, difference)
+          and now >= notice.given_at + 24h * notice.days
+      }
+    }
+  }
+}
+
 pub type Readiness = ready | needs_notice | waiting(until: Moment)
 
 // `notices` are the draft's own. One of them has to cover all of its breaking changes. And all of
@@ -34,6 +57,10 @@ pub fn readiness(comparison: Comparison, notices: [Notice], now: Moment) -> Read
   claim if succeeds and result == :ready and not comparison.is_safe() {
     (any notice in notices { is_announced(notice.comparison, comparison) })
       and every notice in notices { now >= notice.given_at + 24h * notice.days }
+  }
+
+  claim if succeeds and result == :ready and (every notice in notices { notice.hides_nothing() }) {
+    has_warned(notices, comparison, now)
   }
 
   // And a draft never waits for longer than its notices say.

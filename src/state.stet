@@ -6,7 +6,7 @@ import server/store
 import ./access { Role, Viewer }
 import ./comparison { compare }
 import ./description { Description }
-import ./retirement { Notice, readiness }
+import ./retirement { has_warned, Notice, readiness }
 import ./tracing { Change, changes_in }
 
 // `changes` are those since the edition before.
@@ -73,9 +73,16 @@ pub fn State.reviewed_draft(self, id: Str, revision: Int, live_edition: Int) -> 
 }
 
 pub fn State.notices_of(self, draft_id: Str) -> List<Notice> {
-  claim every notice in result { notice.draft_id == draft_id }
+  claim every notice in result {
+    notice.draft_id == draft_id and any id: Text { @notices.row(id) == notice }
+  }
+
   claim every id: Text {
     if @notices.row(id) is some(notice) and notice.draft_id == draft_id { result.has(notice) }
+  }
+
+  claim if @is_valid() {
+    every notice in result { notice.hides_nothing() }
   }
 
   @notices.all_with_key(it => it.draft, draft_id).values()
@@ -121,6 +128,15 @@ fn State.agrees_with_notice(self, notice: Notice) -> Bool {
     and notice.comparison.value == comparison
     and notice.changes.value == changes.filter(change => change.breaking)
 }
+
+// Every change is proved to keep this true, and nothing checks it as the server runs.
+spec fn State.is_valid(self) -> Bool {
+  every id: Text {
+    if @notices.row(id) is some(notice) { notice.hides_nothing() }
+  }
+}
+
+pub proof fn new_state_is_valid() { claim State {}.is_valid() }
 
 pub fn State.registered_by(self, viewer: Viewer) -> Set<Text> {
   row = @registrations.get(viewer.id()) else return Set()
@@ -221,6 +237,17 @@ pub State is saved_state.Stored {
       proved require every id: Text {
         if notices.row(id) is some(notice) and before.notices.row(id) is none {
           before.agrees_with_notice(notice)
+        }
+      }
+
+      // No edition breaks an operation unless a notice that has run told that operation's callers.
+      proved require if before.is_valid() { after.is_valid() }
+      proved require every number: Int {
+        if before.is_valid()
+            and editions.row(number) is some(edition)
+            and before.editions.row(number) is none {
+          compare(before.live_description(), edition.description) returns comparison
+            and has_warned(before.notices_of(edition.draft_id), comparison, tx.now)
         }
       }
     }

@@ -40,7 +40,7 @@ pub fn changes_in(comparison: Comparison, limit: Size = max_work) -> List<Change
   // Whatever differs on any path from an operation is listed for that operation.
   claim every operation: Text, trail: Trail {
     if succeeds {
-      every difference in comparison.at(comparison.place_at(operation, trail.members)).differences {
+      every difference in comparison.differences_at(operation, trail.members) {
         shows(result, operation, difference)
       }
     }
@@ -97,6 +97,12 @@ pub fn narrowed_to(changes: [Change], operations: Set<Text>) -> List<Change> {
   }
 
   claim result.size == changes.count(change => change.touches(operations))
+
+  // So a partner sees just what the notice shows for the operations that they've registered.
+  claim every operation: Text, difference: Difference {
+    shows(result, operation, difference)
+      == (operations.has(operation) and shows(changes, operation, difference))
+  }
 
   var narrowed = List<Change>()
   for change in changes {

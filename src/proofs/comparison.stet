@@ -87,6 +87,10 @@ pub spec fn Comparison.place_at(self, operation: Text, path: [Text]) -> Place? {
   @at(@place_at(operation, path[..path.size - 1])).nested.get(member)
 }
 
+pub spec fn Comparison.differences_at(self, operation: Text, path: [Text]) -> Set<Difference> {
+  @at(@place_at(operation, path)).differences
+}
+
 pub spec fn Comparison.is_safe(self) -> Bool {
   every _, findings in @places { findings.is_safe() }
 }
