@@ -18,6 +18,7 @@ const work_per_link = 4  // A link keeps three names, so links take most of the 
 
 pub fn compare(live: Description, draft: Description, limit: Size = max_work) -> Comparison {
   claim if succeeds { result.is_complete(live, draft) }
+  claim if succeeds { result.is_examination_of(live, draft) }
 
   // Reordering is no change, since `==` ignores the order of fields, values, types and operations.
   claim if succeeds and live == draft {
@@ -35,6 +36,8 @@ pub fn compare(live: Description, draft: Description, limit: Size = max_work) ->
     }
 
     invariant every name, _ in live.operations { is_known(places, pending, :operation(name)) }
+    invariant every name, _ in draft.operations { is_known(places, pending, :operation(name)) }
+    invariant every done, found in places { is_found_at(found, live, draft, done) }
     invariant every done, found in places {
       (not found.is_safe() or found.vouches_for(live, draft, done))
         and every _, inner in found.nested { is_known(places, pending, inner) }

@@ -74,6 +74,10 @@ pub spec fn Description.is_record(self, name: Str) -> Bool {
   name == "empty" or @types.get(name) is some(:fields(_))
 }
 
+pub spec fn Description.is_enum(self, name: Str) -> Bool {
+  name != "empty" and @types.get(name) is some(:values(_))
+}
+
 // Returns none unless the type is a record that has this field.
 pub spec fn Description.field(self, type_name: Str, label: Str) -> Field? {
   if type_name != "empty" and @types.get(type_name) is some(:fields(fields)) {

@@ -47,6 +47,9 @@ pub data Findings { differences: Set<Difference> = Set(), nested: Map<Text, Plac
 pub fn examine(live: Description, draft: Description, place: Place) -> Findings {
   claim if result.is_safe() { result.vouches_for(live, draft, place) }
   claim if live == draft and place.is_mirrored() { result.is_unchanged() }
+  claim every member: Text {
+    result.nested.get(member) == place.inner(live, draft, member)
+  }
 
   match place {
     :operation(name) => match (live.operations.get(name), draft.operations.get(name)) {
@@ -124,9 +127,22 @@ fn compare_records(
   }
 
   claim if live == draft and before == after { result.is_unchanged() }
+  claim every label: Text {
+    result.nested.get(label)
+      == field_pairing(live, draft, side, before.get(label), after.get(label))
+  }
 
   var findings = Findings {}
   for label, field in before {
+    invariant every done: Text {
+      findings.nested.get(done)
+        == if _rest.has(done) {
+          none
+        } else {
+          field_pairing(live, draft, side, before.get(done), after.get(done))
+        }
+    }
+
     invariant if live == draft and before == after { findings.is_unchanged() }
     invariant if findings.is_safe() {
       every done, was in before {
@@ -159,6 +175,7 @@ fn Findings.add(edit self, change: Kind?, member: Str) {
 
 fn compare_enums(side: Side, before: Set<Label>, after: Set<Label>) -> Findings {
   claim if before == after { result.is_unchanged() }
+  claim result.nested.is_empty()
 
   (added, removed) = match side {
     :input => (Kind.input_value_added, Kind.input_value_removed)
@@ -192,6 +209,8 @@ fn Findings.compare_types(
     (old self).is_safe() and @follows(live, draft, side, member, live_type, draft_type)
   }
 
+  claim @nested.get(member)
+    == (pairing(live, draft, side, live_type, draft_type) else (old @nested).get(member))
   claim every other: Text {
     other == member or @nested.get(other) == (old @nested).get(other)
   }

@@ -78,6 +78,63 @@ spec fn Comparison.has_pair(
   @places.has(:types(Pair { side, live: before.name, draft: after.name }))
 }
 
+// On any path from any operation, a comparison has just the differences that `examine` finds where
+// that path leads in the two descriptions.
+pub proof fn a_comparison_follows_both_descriptions(
+  live: Description,
+  draft: Description,
+  operation: Text,
+  path: [Text],
+) {
+  claim if compare(live, draft) returns comparison {
+    found = comparison.differences_at(operation, path)
+    comparison.place_at(operation, path) == place_in(live, draft, operation, path)
+      and if place_in(live, draft, operation, path) is some(place) {
+        if examine(live, draft, place) returns findings { found == findings.differences }
+      } else {
+        found.is_empty()
+      }
+  }
+
+  if compare(live, draft) returns comparison {
+    places_agree(comparison, live, draft, operation, path)
+  }
+}
+
+proof fn places_agree(
+  comparison: Comparison,
+  live: Description,
+  draft: Description,
+  operation: Text,
+  path: [Text],
+) {
+  require comparison.is_complete(live, draft), comparison.is_examination_of(live, draft)
+  claim comparison.place_at(operation, path) == place_in(live, draft, operation, path)
+  claim if path.size > 0 and comparison.place_at(operation, path) is some(place) {
+    comparison.places.has(place)
+  }
+
+  if path.size > 0 {
+    places_agree(comparison, live, draft, operation, path[..path.size - 1])
+  }
+}
+
+spec fn place_in(live: Description, draft: Description, operation: Text, path: [Text]) -> Place? {
+  member = path.last() else return :operation(operation)
+  (try place_in(live, draft, operation, path[..path.size - 1])).inner(live, draft, member)
+}
+
+pub spec fn Comparison.is_examination_of(self, live: Description, draft: Description) -> Bool {
+  (every name, _ in draft.operations { @places.has(:operation(name)) })
+    and every place, findings in @places { is_found_at(findings, live, draft, place) }
+}
+
+spec fn is_found_at(found: Findings, live: Description, draft: Description, place: Place) -> Bool {
+  opaque
+  (if examine(live, draft, place) returns findings { found.differences == findings.differences })
+    and every member: Text { found.nested.get(member) == place.inner(live, draft, member) }
+}
+
 // A path from an operation, such as ["output", "buyer"]. Unlike a List, it can have any length.
 pub spec data Trail { members: List<Text> }
 

@@ -73,6 +73,47 @@ pub spec fn Findings.vouches_for(
   }
 }
 
+// Where a member of this place leads, going by the two descriptions alone.
+pub spec fn Place.inner(self, live: Description, draft: Description, member: Str) -> Place? {
+  match self {
+    :operation(name) => {
+      (before, after) = (try live.operations.get(name), try draft.operations.get(name))
+      match member {
+        "input" => pairing(live, draft, :input, before.input, after.input)
+        "output" => pairing(live, draft, :output, before.output, after.output)
+        else => none
+      }
+    }
+    :types(pair) => {
+      (before, after) = (try live.field(pair.live, member), try draft.field(pair.draft, member))
+      pairing(live, draft, pair.side, before.type, after.type)
+    }
+  }
+}
+
+// Only two records or two enums have insides to compare.
+pub spec fn pairing(
+  live: Description,
+  draft: Description,
+  side: Side,
+  before: Type,
+  after: Type,
+) -> Place? {
+  are_alike = (live.is_record(before.name) and draft.is_record(after.name))
+    or (live.is_enum(before.name) and draft.is_enum(after.name))
+  if are_alike { :types(Pair { side, live: before.name, draft: after.name }) } else { none }
+}
+
+spec fn field_pairing(
+  live: Description,
+  draft: Description,
+  side: Side,
+  before: Field?,
+  after: Field?,
+) -> Place? {
+  pairing(live, draft, side, (try before).type, (try after).type)
+}
+
 // It has the same name in the live edition and the draft.
 pub spec fn Place.is_mirrored(self) -> Bool {
   if self is :types(pair) { pair.live == pair.draft } else { true }
