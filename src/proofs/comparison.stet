@@ -11,12 +11,14 @@ pub proof fn a_removed_output_is_breaking(
   require live.operations.get(name) is some(before)
     and live.type_at(before.output, path) is not none
   require if draft.operations.get(name) is some(after) { draft.type_at(after.output, path) is none }
-  claim if compare(live, draft) returns comparison { comparison.is_breaking() }
+  claim if compare(live, draft) returns comparison {
+    comparison.is_breaking() and comparison.breaks(name)
+  }
 
-  if compare(live, draft) returns comparison and comparison.is_safe() {
-    prove comparison.places.has(:operation(name))
+  if compare(live, draft) returns comparison and not comparison.breaks(name) {
+    operation_is_compared(comparison, live, draft, name)
     (before, after) = (live.operations[name], draft.operations[name])
-    paths_are_compared(comparison, live, draft, :output, before.output, after.output, path)
+    paths_are_compared(comparison, live, draft, name, :output, before.output, after.output, path)
   }
 }
 
@@ -35,34 +37,105 @@ pub proof fn a_new_required_input_is_breaking(
   require draft.operations.get(name) is some(after)
     and draft.type_at(after.input, path) is some(drafted)
     and draft.field(drafted.name, label)?.required == true
-  claim if compare(live, draft) returns comparison { comparison.is_breaking() }
+  claim if compare(live, draft) returns comparison {
+    comparison.is_breaking() and comparison.breaks(name)
+  }
 
-  if compare(live, draft) returns comparison and comparison.is_safe() {
-    prove comparison.places.has(:operation(name))
+  if compare(live, draft) returns comparison and not comparison.breaks(name) {
+    operation_is_compared(comparison, live, draft, name)
     (before, after) = (live.operations[name], draft.operations[name])
-    paths_are_compared(comparison, live, draft, :input, before.input, after.input, path)
+    paths_are_compared(comparison, live, draft, name, :input, before.input, after.input, path)
+    if (live.type_at(before.input, path), draft.type_at(after.input, path))
+        is (some(was), some(now)) {
+      reached_place_is_safe(comparison, live, draft, name, :types(Pair {
+        side: :input,
+        live: was.name,
+        draft: now.name,
+      }))
+    }
   }
 }
 
-// In a safe comparison, each live path is in the draft too, and the records there were compared.
+proof fn operation_is_compared(
+  comparison: Comparison,
+  live: Description,
+  draft: Description,
+  name: Text,
+) {
+  require comparison.is_complete(live, draft), not comparison.breaks(name)
+  claim if live.operations.get(name) is some(before) {
+    draft.operations.get(name) is some(after)
+      and comparison.has_pair(live, draft, name, :input, before.input, after.input)
+      and comparison.has_pair(live, draft, name, :output, before.output, after.output)
+  }
+
+  prove comparison.place_at(name, Trail { members: [] }.members) == :operation(name)
+
+  if live.operations.has(name) {
+    reached_place_is_safe(comparison, live, draft, name, :operation(name))
+  }
+}
+
+proof fn reached_place_is_safe(
+  comparison: Comparison,
+  live: Description,
+  draft: Description,
+  name: Text,
+  place: Place,
+) {
+  require comparison.is_complete(live, draft),
+    not comparison.breaks(name),
+    comparison.reaches(name, place)
+  claim comparison.at(place).vouches_for(live, draft, place)
+  claim every member, inner in comparison.at(place).nested { comparison.reaches(name, inner) } by {
+    prove every trail: Trail {
+      if comparison.place_at(name, trail.members) == place {
+        comparison.place_at(name, Trail { members: trail.members + [member] }.members) == inner
+      }
+    }
+  }
+}
+
+// If nothing breaks an operation, each of its live paths is in the draft too, and the records there
+// were compared.
 proof fn paths_are_compared(
   comparison: Comparison,
   live: Description,
   draft: Description,
+  name: Text,
   side: Side,
   live_root: Type,
   draft_root: Type,
   path: [Text],
 ) {
-  require comparison.is_complete(live, draft), comparison.is_safe()
-  require comparison.has_pair(live, draft, side, live_root, draft_root)
+  require comparison.is_complete(live, draft), not comparison.breaks(name)
+  require comparison.has_pair(live, draft, name, side, live_root, draft_root)
   claim if live.type_at(live_root, path) is some(before) {
     draft.type_at(draft_root, path) is some(after)
-      and comparison.has_pair(live, draft, side, before, after)
+      and comparison.has_pair(live, draft, name, side, before, after)
   }
 
   if path.size > 0 {
-    paths_are_compared(comparison, live, draft, side, live_root, draft_root, path[..path.size - 1])
+    paths_are_compared(
+      comparison,
+      live,
+      draft,
+      name,
+      side,
+      live_root,
+      draft_root,
+      path[..path.size - 1],
+    )
+    parent = path[..path.size - 1]
+    if live.type_at(live_root, parent) is some(before)
+        and live.is_record(before.name)
+        and draft.type_at(draft_root, parent) is some(after) {
+      reached_place_is_safe(comparison, live, draft, name, :types(Pair {
+        side,
+        live: before.name,
+        draft: after.name,
+      }))
+    }
   }
 }
 
@@ -70,12 +143,24 @@ spec fn Comparison.has_pair(
   self,
   live: Description,
   draft: Description,
+  name: Text,
   side: Side,
   before: Type,
   after: Type,
 ) -> Bool {
   if not live.is_record(before.name) and not draft.is_record(after.name) { return true }
-  @places.has(:types(Pair { side, live: before.name, draft: after.name }))
+  @reaches(name, :types(Pair { side, live: before.name, draft: after.name }))
+}
+
+spec fn Comparison.reaches(self, operation: Text, place: Place) -> Bool {
+  @places.has(place) and any trail: Trail { @place_at(operation, trail.members) == place }
+}
+
+// A breaking difference lies on some path from this operation.
+pub spec fn Comparison.breaks(self, operation: Text) -> Bool {
+  any trail: Trail {
+    any difference in @differences_at(operation, trail.members) { difference.kind.is_breaking }
+  }
 }
 
 // On any path from any operation, a comparison has just the differences that `examine` finds where
