@@ -5,8 +5,8 @@
 part proofs/comparison
 
 import ./budget { Budget }
-import ./description { Description, Type }
-import ./differences { Difference, examine, Findings, Pair, Place, Side }
+import ./description { Description, Operation, Type }
+import ./differences { Difference, examine, Findings, Pair, pairing, Place, Side, values_fit }
 
 // It has every operation of either description, and every place that's nested in one.
 pub data Comparison { places: Map<Place, Findings> }

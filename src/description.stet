@@ -94,6 +94,24 @@ pub spec fn Description.type_at(self, root: Type, path: [Text]) -> Type? {
   @field(parent.name, label)?.type
 }
 
+// A value on the wire, inside its lists and maps and without its fields.
+pub type Value = text(Text) | whole_number | fraction | boolean | object
+
+pub spec fn Description.allows(self, type_name: Str, value: Value) -> Bool {
+  if @is_record(type_name) { return value == :object }
+  if @types.get(type_name) is some(:values(values)) {
+    return value is :text(text) and values.has(text)
+  }
+
+  match value {
+    :text(_) => type_name == "string"
+    :whole_number => type_name == "integer" or type_name == "number"
+    :fraction => type_name == "number"
+    :boolean => type_name == "boolean"
+    :object => false
+  }
+}
+
 pub type NameProblem = unknown_type | built_in_name
 pub data BadName { path: Text, reason: NameProblem }
 

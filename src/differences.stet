@@ -5,7 +5,7 @@
 // them makes no difference by itself.
 part proofs/differences
 
-import ./description { Description, Field, Fields, Label, Operation, Type }
+import ./description { Description, Field, Fields, Label, Operation, Type, Value }
 
 pub type Side = input | output
 
@@ -176,6 +176,13 @@ fn Findings.add(edit self, change: Kind?, member: Str) {
 fn compare_enums(side: Side, before: Set<Label>, after: Set<Label>) -> Findings {
   claim if before == after { result.is_unchanged() }
   claim result.nested.is_empty()
+  claim if result.is_safe() {
+    if side == :input {
+      every value in before { after.has(value) }
+    } else {
+      every value in after { before.has(value) }
+    }
+  }
 
   (added, removed) = match side {
     :input => (Kind.input_value_added, Kind.input_value_removed)

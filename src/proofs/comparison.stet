@@ -56,6 +56,65 @@ pub proof fn a_new_required_input_is_breaking(
   }
 }
 
+// From a caller's side, without the table of differences: if no change to an operation is breaking,
+// then it's where it was, whatever could be sent to it still can, and its replies hold no
+// surprises.
+pub proof fn a_safe_change_breaks_no_call(
+  live: Description,
+  draft: Description,
+  name: Text,
+  side: Side,
+  path: [Text],
+) {
+  claim if compare(live, draft) returns comparison {
+    if not comparison.breaks(name) and live.operations.get(name) is some(before) {
+      draft.operations.get(name) is some(after)
+        and after.method == before.method
+        and after.path == before.path
+        and if live.type_at(root_of(before, side), path) is some(was) {
+          draft.type_at(root_of(after, side), path) is some(now)
+            and still_serves(live, draft, side, was, now)
+        } else {
+          true
+        }
+    }
+  }
+
+  if compare(live, draft) returns comparison
+      and not comparison.breaks(name)
+      and live.operations.has(name) {
+    operation_is_compared(comparison, live, draft, name)
+    (before, after) = (root_of(live.operations[name], side), root_of(draft.operations[name], side))
+    paths_are_compared(comparison, live, draft, name, side, before, after, path)
+    if (live.type_at(before, path), draft.type_at(after, path)) is (some(was), some(now))
+        and pairing(live, draft, side, was, now) is some(place) {
+      reached_place_is_safe(comparison, live, draft, name, place)
+    }
+  }
+}
+
+spec fn root_of(operation: Operation, side: Side) -> Type {
+  if side == :input { operation.input } else { operation.output }
+}
+
+// The value has the same lists and maps around it. An input requires no field that it didn't, and
+// an output still has each one that it always had.
+spec fn still_serves(
+  live: Description,
+  draft: Description,
+  side: Side,
+  was: Type,
+  now: Type,
+) -> Bool {
+  was.containers == now.containers
+    and values_fit(live, draft, side, was.name, now.name)
+    and every label: Text {
+      was_required = live.field(was.name, label)?.required == true
+      is_required = draft.field(now.name, label)?.required == true
+      if side == :input { was_required or not is_required } else { is_required or not was_required }
+    }
+}
+
 proof fn operation_is_compared(
   comparison: Comparison,
   live: Description,
@@ -65,6 +124,8 @@ proof fn operation_is_compared(
   require comparison.is_complete(live, draft), not comparison.breaks(name)
   claim if live.operations.get(name) is some(before) {
     draft.operations.get(name) is some(after)
+      and after.method == before.method
+      and after.path == before.path
       and comparison.has_pair(live, draft, name, :input, before.input, after.input)
       and comparison.has_pair(live, draft, name, :output, before.output, after.output)
   }
@@ -148,8 +209,14 @@ spec fn Comparison.has_pair(
   before: Type,
   after: Type,
 ) -> Bool {
-  if not live.is_record(before.name) and not draft.is_record(after.name) { return true }
-  @reaches(name, :types(Pair { side, live: before.name, draft: after.name }))
+  before.containers == after.containers
+    and if pairing(live, draft, side, before, after) is some(place) {
+      @reaches(name, place)
+    } else {
+      not live.is_record(before.name)
+        and not draft.is_record(after.name)
+        and values_fit(live, draft, side, before.name, after.name)
+    }
 }
 
 spec fn Comparison.reaches(self, operation: Text, place: Place) -> Bool {

@@ -5,7 +5,7 @@ pub spec fn Findings.is_safe(self) -> Bool {
   every difference in @differences { not difference.kind.is_breaking }
 }
 
-// If either type is a record, the two are to be compared in their turn.
+// Two records or two enums are to be compared in their turn. Any other two types fit as they are.
 pub spec fn Findings.follows(
   self,
   live: Description,
@@ -15,11 +15,30 @@ pub spec fn Findings.follows(
   before: Type,
   after: Type,
 ) -> Bool {
-  if not live.is_record(before.name) and not draft.is_record(after.name) { return true }
-  @nested.get(member) is some(:types(pair))
-    and pair == Pair { side, live: before.name, draft: after.name }
-    and live.is_record(before.name)
-    and draft.is_record(after.name)
+  before.containers == after.containers
+    and if pairing(live, draft, side, before, after) is some(place) {
+      @nested.get(member) == place
+    } else {
+      not live.is_record(before.name)
+        and not draft.is_record(after.name)
+        and values_fit(live, draft, side, before.name, after.name)
+    }
+}
+
+// Callers may still send all that they could, and are sent nothing that they couldn't be.
+pub spec fn values_fit(
+  live: Description,
+  draft: Description,
+  side: Side,
+  before: Str,
+  after: Str,
+) -> Bool {
+  every value: Value {
+    match side {
+      :input => not live.allows(before, value) or draft.allows(after, value)
+      :output => not draft.allows(after, value) or live.allows(before, value)
+    }
+  }
 }
 
 pub spec fn Findings.follows_operation(
@@ -29,11 +48,13 @@ pub spec fn Findings.follows_operation(
   before: Operation,
   after: Operation,
 ) -> Bool {
-  @follows(live, draft, :input, "input", before.input, after.input)
+  before.method == after.method
+    and before.path == after.path
+    and @follows(live, draft, :input, "input", before.input, after.input)
     and @follows(live, draft, :output, "output", before.output, after.output)
 }
 
-// A live field is still in the draft, and hasn't become a required input.
+// A live field is still in the draft, and hasn't become a required input or an optional output.
 pub spec fn Findings.keeps(
   self,
   live: Description,
@@ -45,6 +66,7 @@ pub spec fn Findings.keeps(
 ) -> Bool {
   drafted is some(after)
     and (before.required or may_be_added(side, after))
+    and (side == :input or after.required or not before.required)
     and @follows(live, draft, side, label, before.type, after.type)
 }
 
@@ -63,13 +85,14 @@ pub spec fn Findings.vouches_for(
     } else {
       true
     }
-    :types(pair) => every label: Text {
-      match (live.field(pair.live, label), draft.field(pair.draft, label)) {
-        (some(before), drafted) => @keeps(live, draft, pair.side, label, before, drafted)
-        (none, some(added)) => may_be_added(pair.side, added)
-        (none, none) => true
+    :types(pair) => values_fit(live, draft, pair.side, pair.live, pair.draft)
+      and every label: Text {
+        match (live.field(pair.live, label), draft.field(pair.draft, label)) {
+          (some(before), drafted) => @keeps(live, draft, pair.side, label, before, drafted)
+          (none, some(added)) => may_be_added(pair.side, added)
+          (none, none) => true
+        }
       }
-    }
   }
 }
 
