@@ -17,15 +17,22 @@ const max_work = 2_000_000
 const work_per_stop = 10
 
 pub fn covers(announced: Comparison, current: Comparison) -> Bool {
-  claim if succeeds and result { is_announced(announced, current) }
+  claim if succeeds { result == is_announced(announced, current) }
 
   var seen = Set<Stop>(), pending = List<Stop>(), budget = Budget { left: max_work }
   for place, _ in current.places {
+    invariant every stop in pending { stop.is_on_a_path(announced, current) }
+
+    prove if place is :operation(name) {
+      current.place_at(name, Trail { members: [] }.members) == place
+    }
+
     if place is :operation(_) { pending.push(Stop { current: place, announced: place }) }
   }
 
   while pending.pop() is some(stop) {
     invariant is_checked(announced, current, seen, pending)
+    invariant every next in pending { next.is_on_a_path(announced, current) }
 
     if seen.has(stop) { continue }
     found = current.at(stop.current)
@@ -35,6 +42,7 @@ pub fn covers(announced: Comparison, current: Comparison) -> Bool {
       return false
     }
 
+    proof paths_go_on(announced, current, stop)
     pending.append(next_stops(found, known))
     seen.add(stop)
   }
@@ -46,6 +54,12 @@ pub fn covers(announced: Comparison, current: Comparison) -> Bool {
 fn next_stops(found: Findings, known: Findings) -> List<Stop> {
   claim every member, inner in found.nested {
     result.has(Stop { current: inner, announced: known.nested.get(member) })
+  }
+
+  claim every stop in result {
+    any member, inner in found.nested {
+      stop == Stop { current: inner, announced: known.nested.get(member) }
+    }
   }
 
   found.nested.map((member, inner) => Stop { current: inner, announced: known.nested.get(member) })

@@ -63,6 +63,11 @@ pub fn readiness(comparison: Comparison, notices: [Notice], now: Moment) -> Read
     has_warned(notices, comparison, now)
   }
 
+  // A draft is never sent back for a notice that it already has.
+  claim if succeeds and result == :needs_notice {
+    every notice in notices { not is_announced(notice.comparison, comparison) }
+  }
+
   // And a draft never waits for longer than its notices say.
   claim if succeeds and result is :waiting(until) {
     now < until and any notice in notices { until == notice.ends_at() }

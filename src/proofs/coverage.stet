@@ -80,3 +80,31 @@ proof fn path_ends_at_a_seen_stop(
     path_ends_at_a_seen_stop(announced, current, seen, operation, path[..path.size - 1])
   }
 }
+
+// The search only stops where a caller could be, so it refuses nothing that was announced.
+spec fn Stop.is_on_a_path(self, announced: Comparison, current: Comparison) -> Bool {
+  any operation: Text, trail: Trail {
+    current.place_at(operation, trail.members) == @current
+      and announced.place_at(operation, trail.members) == @announced
+  }
+}
+
+proof fn paths_go_on(announced: Comparison, current: Comparison, stop: Stop) {
+  require stop.is_on_a_path(announced, current)
+  claim every member, inner in current.at(stop.current).nested {
+    Stop {
+      current: inner,
+      announced: announced.at(stop.announced).nested.get(member),
+    }.is_on_a_path(announced, current)
+  } by {
+    prove every operation: Text, trail: Trail {
+      longer = Trail { members: trail.members + [member] }
+      if current.place_at(operation, trail.members) == stop.current
+          and announced.place_at(operation, trail.members) == stop.announced {
+        current.place_at(operation, longer.members) == inner
+          and announced.place_at(operation, longer.members)
+            == announced.at(stop.announced).nested.get(member)
+      }
+    }
+  }
+}
