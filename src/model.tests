@@ -25,7 +25,7 @@ pub data Call { is_put: Bool = false, is_moved: Bool = false, input: Value, outp
 // up to two values each.
 pub data Sketch { calls: [Call?; 3], records: [[Slot?; 2]; 3], enums: [[Bool; 2]; 2] }
 
-type CallNumber = Int where 0 <= it < 3
+pub type CallNumber = Int where 0 <= it < 3
 
 pub type Edit =
   | set_field(Record, Position, Slot?)

@@ -1,0 +1,189 @@
+// Plays drawn histories on the real server and on a plain model, from the draft to the warning. The
+// proofs stop short of the routes' replies, and this reads them.
+import json { Json }
+import server/scenarios { TestClient, anonymous, day, move_clock }
+import ./model { Call, CallNumber, differences_by_path, Edit, Met, Sketch, Slot }
+import ./samples { parse }
+import ./scenes {
+  add_draft, give_notice, hire, log_in, publish_draft, revise_draft, sign_up, with_server,
+}
+
+with scenarios
+
+type Which = Int where 0 <= it < 2
+
+type Action =
+  | revise(Which, Edit)
+  | announce(Which, is_long: Bool)
+  | withdraw_oldest
+  | wait_20_days
+  | publish(Which)
+  | flip_registration(Which, CallNumber)
+
+type Actions = List<Action> where it.size <= 12
+
+data Drafted { path: Text, revision: Int = 1, sketch: Sketch }
+data Given { id: Text, draft: Which, told: List<Met>, ends_on: Int }
+data Partner { name: Text, client: TestClient, registered: Set<Text> = Set() }
+
+type World {
+  maintainer: TestClient,
+  partners: List<Partner>,
+  live: Sketch,
+  drafts: List<Drafted>,
+  notices: List<Given> = [],
+  today: Int = 0,
+}
+
+fn optional(value: model.Value) -> Slot? { Slot { value, is_required: false } }
+
+// Publishes three operations that share a recursive record and both enums, and opens two drafts.
+fn World.new() -> World {
+  live = Sketch {
+    calls: [
+      Call { input: :one(0), output: :one(1) },
+      Call { input: :bare(:empty), output: :many(2, :list) },
+      Call { input: :one(2), output: :bare(:sizes) },
+    ],
+    records: [
+      [optional(:one(1)), optional(:bare(:integer))],
+      [optional(:many(1, :map)), optional(:one(2))],
+      [optional(:bare(:colors)), none],
+    ],
+    enums: [[true, false], [true, false]],
+  }
+
+  maintainer = hire("mia", "maintainer")
+  expect publish_draft(maintainer, draft_of(maintainer, live).path).status() == 201
+  World {
+    maintainer,
+    partners: ["ann", "bo"].map(name => Partner { name, client: sign_up(name) }),
+    live,
+    drafts: List.filled_by(2, _ => draft_of(maintainer, live)),
+  }
+}
+
+fn draft_of(engineer: TestClient, sketch: Sketch) -> Drafted {
+  Drafted { path: add_draft(engineer, json.encode(sketch.description())), sketch }
+}
+
+fn World.broken_by(self, which: Which) -> List<Met> {
+  differences_by_path(@live, @drafts[which].sketch).keys().filter(met => met.breaking)
+}
+
+// Takes one action in both, and then compares all that partners can read.
+fn World.play(edit self, action: Action) {
+  match action {
+    :revise(which, change) => {
+      edit draft = @drafts[which]
+      draft.sketch = draft.sketch.after([change])
+      description = json.encode(draft.sketch.description())
+      expect revise_draft(@maintainer, draft.path, draft.revision, description).status() == 200
+      draft.revision += 1
+    }
+    :announce(which, is_long) => @announce(which, if is_long { 50 } else { 30 })
+    :withdraw_oldest => if not @notices.is_empty() {
+      expect @maintainer.delete("/notices/{@notices.remove(0).id}").status() == 204
+    }
+    :wait_20_days => {
+      move_clock(day * 20)
+      @today += 20
+      @maintainer = log_in("mia")  // A session lasts for only 30 days.
+      for edit partner in @partners { partner.client = log_in(partner.name) }
+    }
+    :publish(which) => @publish(which)
+    :flip_registration(which, number) => @flip_registration(which, number)
+  }
+
+  @check_pages(anonymous(), "/notices", Set.of(["op0", "op1", "op2"]))
+  for partner in @partners {
+    @check_pages(partner.client, "/warnings", partner.registered)
+  }
+}
+
+fn World.announce(edit self, which: Which, days: Int) {
+  told = @broken_by(which)
+  reply = give_notice(@maintainer, @drafts[which].path, days: days)
+  if told.is_empty() or @notices.count(notice => notice.draft == which) == 10 {
+    expect reply.status() == 409
+  } else {
+    @notices.push(Given { id: reply.text_at("id"), draft: which, told, ends_on: @today + days })
+  }
+}
+
+fn World.publish(edit self, which: Which) {
+  (broken, own) = (@broken_by(which), @notices.filter(notice => notice.draft == which))
+  reply = publish_draft(@maintainer, @drafts[which].path)
+  if not broken.is_empty() and not own.any(notice => Set.of(notice.told).has_all(Set.of(broken))) {
+    expect reply.text_at("error") == "needs_notice"
+  } else if not broken.is_empty() and own.any(notice => @today < notice.ends_on) {
+    expect reply.text_at("error") == "waiting"
+  } else {
+    expect reply.status() == 201
+    @live = @drafts[which].sketch
+    @drafts[which] = draft_of(@maintainer, @live)
+    @notices.retain(notice => notice.draft != which)
+  }
+
+  expect parse(anonymous().get("/reference").json_at("description")) == @live.description()
+}
+
+fn World.flip_registration(edit self, which: Which, number: CallNumber) {
+  is_live = @live.calls[number] is not none
+  edit partner = @partners[which]
+  path = "/registrations/op{number}"
+  if partner.registered.swap_remove("op{number}") {
+    expect partner.client.delete(path).status() == 204
+  } else {
+    expect partner.client.put(path, "").status() == if is_live { 204 } else { 404 }
+    if is_live { partner.registered.add("op{number}") }
+  }
+}
+
+data Shown { id: Text, changes: List<Change> }
+data Page is Json { notices: List<Shown>, next: Text? }
+
+// Reads a list one notice at a time. It has to show all that was told of these operations, and no
+// more.
+fn World.check_pages(self, client: TestClient, route: Str, operations: Set<Text>) {
+  var shown = List<Shown>(), from: Text? = ""
+  while from is some(cursor) {
+    page = json.decode<Page>(client.get("{route}?limit=1&from={cursor}").body)
+    shown.extend(page.notices)
+    from = page.next
+  }
+
+  wanted = @notices.filter(notice => notice.told.any(met => operations.has(met.operation)))
+  expect shown.map(notice => notice.id) == wanted.map(notice => notice.id)
+  for i, notice in wanted {
+    expected = notice.told.filter(met => operations.has(met.operation))
+    listed = shown[i].changes.flat_map(change => as_met(change))
+    expect Set.of(expected).has_all(Set.of(listed))
+    expect without_paths(listed) == without_paths(expected)
+  }
+}
+
+fn as_met(change: Change) -> List<Met> {
+  Change { kind, breaking, member, before, after, .. } = change
+  change.affects.map(it => {
+    Met { operation: it.operation, path: it.path, kind: kind.name, breaking, member, before, after }
+  })
+}
+
+fn without_paths(all: [Met]) -> Set<Met> { Set.of(all.map(met => Met { ..met, path: none })) }
+
+// Few drawn histories would get from an edit to its publication, so each is put inside one that
+// does.
+test "warnings and publishing agree with a plain model" (
+  first: Edit,
+  number: CallNumber,
+  actions: Actions,
+) {
+  set_time_limit(5m)
+  with_server(() => {
+    var world = World()
+    opening: List<Action> = [:flip_registration(0, number), :revise(0, first), :announce(0, false)]
+    closing: List<Action> = [:wait_20_days, :publish(0), :wait_20_days, :publish(0), :publish(1)]
+    for action in opening + actions + closing { world.play(action) }
+  })
+}
