@@ -3,7 +3,7 @@ import server/access_test { Customer }
 import server/request_search
 import server/scenarios { TestClient, anonymous }
 import server/two_worlds
-import ./samples { shop, without_zip }
+import ./samples { edited, shop, with_city, without_zip }
 import ./scenes {
   add_draft, admin, draft_body, give_notice, hire, log_in, revise_draft, sign_up, with_live_shop,
 }
@@ -59,10 +59,16 @@ test "nobody else can tell what a partner has registered" {
   set_time_limit(5m)
   two_worlds.run(with_staff, worlds => {
     ann = set_up_partner("ann").people[0]
-    outsiders = [set_up_partner("bo").people[0], log_in("eve"), anonymous()]
+    outsiders = [set_up_partner("bo").people[0], log_in("eve"), log_in("mia"), admin(), anonymous()]
     _ = worlds.secretly(ann, outsiders, () => ann.put("/registrations/placeOrder", ""))
     try_to_withdraw(outsiders)
   })
+}
+
+// Adds an operation that outsiders mustn't hear of yet.
+fn with_launch(text: Str) -> Text {
+  launch = `"launch": {"method": "POST", "path": "/launch", "input": "Address"},`
+  edited(text, `"getOrder":`, launch + `"getOrder":`)
 }
 
 test "nobody outside the team can tell that there's a draft" {
@@ -70,7 +76,26 @@ test "nobody outside the team can tell that there's a draft" {
   two_worlds.run(with_staff, worlds => {
     eve = log_in("eve")
     outsiders = [set_up_partner("ann").people[0], anonymous()]
-    _ = worlds.secretly(eve, outsiders, () => eve.post("/drafts", draft_body(shop)))
+    _ = worlds.secretly(eve, outsiders, () => eve.post("/drafts", draft_body(with_launch(shop))))
+    _ = outsiders[0].put("/registrations/launch", "")
+    try_to_withdraw(outsiders)
+  })
+}
+
+test "a notice gives away none of its draft's safe changes" {
+  set_time_limit(5m)
+  two_worlds.run(with_staff, worlds => {
+    eve = log_in("eve")
+    outsiders = [set_up_partner("ann").people[0], anonymous()]
+    draft = add_draft(eve, shop)
+    _ = worlds.secretly_either(
+      eve,
+      outsiders,
+      () => revise_draft(eve, draft, 1, without_zip(shop)),
+      () => revise_draft(eve, draft, 1, with_launch(with_city(without_zip(shop)))),
+    )
+
+    expect give_notice(log_in("mia"), draft).status() == 201
     try_to_withdraw(outsiders)
   })
 }
