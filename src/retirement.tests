@@ -1,5 +1,6 @@
 // Plays drawn histories on the real server and on a plain model, from the draft to the warning. The
 // proofs stop short of the routes' replies, and this reads them.
+import format
 import json { Json }
 import server/scenarios { TestClient, anonymous, day, move_clock }
 import ./model { Call, CallNumber, differences_by_path, Edit, Met, Sketch, Slot }
@@ -23,7 +24,8 @@ type Action =
 type Actions = List<Action> where it.size <= 12
 
 data Drafted { path: Text, revision: Int = 1, sketch: Sketch }
-data Given { id: Text, draft: Which, told: List<Met>, ends_on: Int }
+data Given { id: Text, draft: Which, told: List<Met>, heading: Heading, ends_on: Int }
+data Heading { edition: Int, message: Text, given_at: Moment, ends_at: Moment }
 data Partner { name: Text, client: TestClient, registered: Set<Text> = Set() }
 
 type World {
@@ -32,6 +34,7 @@ type World {
   live: Sketch,
   drafts: List<Drafted>,
   notices: List<Given> = [],
+  edition: Int = 1,
   today: Int = 0,
 }
 
@@ -107,7 +110,22 @@ fn World.announce(edit self, which: Which, days: Int) {
   if told.is_empty() or @notices.count(notice => notice.draft == which) == 10 {
     expect reply.status() == 409
   } else {
-    @notices.push(Given { id: reply.text_at("id"), draft: which, told, ends_on: @today + days })
+    given_at = json.decode<Moment>(reply.json_at("given_at"))
+    expect Clock.now() - 1m < given_at <= Clock.now()
+    heading = Heading {
+      edition: @edition,
+      message: "Please move on.",
+      given_at,
+      ends_at: given_at + day * days,
+    }
+
+    @notices.push(Given {
+      id: reply.text_at("id"),
+      draft: which,
+      told,
+      heading,
+      ends_on: @today + days,
+    })
   }
 }
 
@@ -119,7 +137,8 @@ fn World.publish(edit self, which: Which) {
   } else if not broken.is_empty() and own.any(notice => @today < notice.ends_on) {
     expect reply.text_at("error") == "waiting"
   } else {
-    expect reply.status() == 201
+    @edition += 1
+    expect reply.int_at("edition") == @edition
     @live = @drafts[which].sketch
     @drafts[which] = draft_of(@maintainer, @live)
     @notices.retain(notice => notice.draft != which)
@@ -140,7 +159,7 @@ fn World.flip_registration(edit self, which: Which, number: CallNumber) {
   }
 }
 
-data Shown { id: Text, changes: List<Change> }
+data Shown { id: Text, heading: format.Flat<Heading>, changes: List<Change> }
 data Page is Json { notices: List<Shown>, next: Text? }
 
 // Reads a list one notice at a time. It has to show all that was told of these operations, and no
@@ -156,6 +175,7 @@ fn World.check_pages(self, client: TestClient, route: Str, operations: Set<Text>
   wanted = @notices.filter(notice => notice.told.any(met => operations.has(met.operation)))
   expect shown.map(notice => notice.id) == wanted.map(notice => notice.id)
   for i, notice in wanted {
+    expect shown[i].heading.value == notice.heading
     expected = notice.told.filter(met => operations.has(met.operation))
     listed = shown[i].changes.flat_map(change => as_met(change))
     expect Set.of(expected).has_all(Set.of(listed))
