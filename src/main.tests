@@ -60,7 +60,13 @@ test "nobody else can tell what a partner has registered" {
   two_worlds.run(with_staff, worlds => {
     ann = set_up_partner("ann").people[0]
     outsiders = [set_up_partner("bo").people[0], log_in("eve"), log_in("mia"), admin(), anonymous()]
-    _ = worlds.secretly(ann, outsiders, () => ann.put("/registrations/placeOrder", ""))
+    newcomer = sign_up("cy")
+    _ = worlds.secretly(ann, outsiders, () => {
+      // A first one adds a row, which could be counted.
+      _ = newcomer.put("/registrations/placeOrder", "")
+      ann.put("/registrations/placeOrder", "")
+    })
+
     try_to_withdraw(outsiders)
   })
 }
