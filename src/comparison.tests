@@ -47,3 +47,12 @@ test "a comparison that's too much work is refused, and not cut short" {
     ..,
   }
 }
+
+test "comparing costs what NOTES.md says" {
+  cost = (10 + 4 + 4) + 2 * (10 + 1 + 1 + 4)  // The operation, and then its type on each side.
+  expect compare(parse(ring(1)), parse(ring(1)), limit: cost) succeeds
+  expect compare(parse(ring(1)), parse(ring(1)), limit: cost - 1) fails error.Error {
+    status: 422,
+    ..,
+  }
+}

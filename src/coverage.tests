@@ -1,3 +1,4 @@
+import error
 import ./comparison { compare }
 import ./model { differences_by_path, Edit, every_slot, Sketch, Slot, with_field }
 import ./samples { edited, parse, ring, shop, with_city, without_zip }
@@ -78,4 +79,10 @@ test "a notice about one field covers just the drafts that break it in the same 
       expect covers(announced, current) == is_told
     }
   }
+}
+
+test "a notice that's too much work to check is refused, and not taken to cover the draft" {
+  required = `{"key":{"type":"string","required":true},"next":`
+  drafts = [500, 501].map(size => between(ring(1), ring(size).replace(`{"next":`, required)))
+  expect covers(drafts[0], drafts[1]) fails error.Error { status: 422, .. }
 }

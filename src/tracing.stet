@@ -21,7 +21,8 @@ pub data Change is Json {
   affects: List<Affected>,
 }
 
-// A unit is a link that's followed, or about a byte of the result.
+// A unit is a link that's followed, a byte of a path that's built, or about a byte of the result.
+// Searching can use them all, so this isn't a size that a result may reach. NOTES.md has examples.
 const max_work = 30_000_000
 const bytes_per_change = 200
 const bytes_per_operation = 40

@@ -43,6 +43,15 @@ test "a report that's too large is refused, and not cut short" {
   expect changes_in(comparison, limit: 5_000) fails error.Error { status: 422, .. }
 }
 
+test "tracing costs what NOTES.md says" {
+  comparison = compare(parse(shop), parse(without_zip(shop)))
+  (input, output) = ("input.customer.address".size, "output.buyer.address".size)
+  cost = (3 + input + 200 + 40 + "placeOrder".size + input)
+    + (3 + output + 200 + 40 + "getOrder".size + output)
+  expect changes_in(comparison, limit: cost).size == 2
+  expect changes_in(comparison, limit: cost - 1) fails error.Error { status: 422, .. }
+}
+
 // ## Against the model
 
 // Checks that each change is true of the path that it shows, and that each operation has all of its

@@ -38,16 +38,16 @@ data Operation { method: Text = "POST", path: Text, input: Text, output: Text }
 data Description { operations: Map<Text, Operation> = Map(), types: Map<Text, Record> = Map() }
 data Draft is Json { title: Text = "Large", description: Description }
 
-// 1,000 operations share 1,500 types, each of which leads to all of the others.
-fn tangled_interface() -> Description {
+// The operations share 1,500 types of 21 fields, each of which leads to all of the others.
+fn tangled_interface(operations: Int = 1_000, links: Int = 5) -> Description {
   var built = Description {}
-  for i in 0..1_000 {
+  for i in 0..operations {
     built.operations["call{i}"] = Operation { path: "/{i}", input: "Type{i}", output: "Type{i}" }
   }
 
   for i in 0..1_500 {
     fields = List.filled_by(21, j => {
-      ("field{j}", Field { type: if j < 5 { "Type{(i * 7 + j) % 1_500}" } else { "string" } })
+      ("field{j}", Field { type: if j < links { "Type{(i * 7 + j) % 1_500}" } else { "string" } })
     })
 
     built.types["Type{i}"] = Record { fields: Map.of_pairs(fields) }
@@ -124,7 +124,28 @@ fn a_huge_comparison_is_refused_before_memory_runs_out() {
   stop(server)
 }
 
+// Adds an optional field to this many types, and returns the status of that draft's review.
+fn review_of_additions(api: web.Client, take description: Description, count: Int) -> u16? {
+  for i in 0..count {
+    description.types["Type{i}"].fields["extra"] = Field { type: "string" }
+  }
+
+  api.send("/drafts/{add_draft(api, description)}/changes", web.Request {}).status()
+}
+
+// These are the examples in NOTES.md.
+fn tracing_stops_between(fitting: Int, refused: Int, description: Description) {
+  server = start("limit{fitting}")
+  api = set_up(description)
+  if review_of_additions(api, description, fitting) != 200 { panic("this draft should fit") }
+  if review_of_additions(api, description, refused) != 422 { panic("this draft shouldn't fit") }
+
+  stop(server)
+}
+
 fn main() {
   a_large_notice_outlasts_a_kill()
   a_huge_comparison_is_refused_before_memory_runs_out()
+  tracing_stops_between(100, 120, tangled_interface())
+  tracing_stops_between(450, 500, tangled_interface(operations: 1, links: 21))
 }
