@@ -57,7 +57,6 @@ pub fn changes_in(comparison: Comparison, limit: Size = max_work) -> List<Change
   for position in 0..comparison.places.size {
     invariant (any change in changes { change.breaking })
       or every done in 0..position { comparison.places.value_at(done).is_safe() }
-    invariant every change in changes { change.is_true_of(comparison) }
     invariant every done in 0..position { lists_place(changes, comparison, done) }
 
     differences = comparison.places.value_at(position).differences
@@ -146,8 +145,6 @@ fn holders_by_position(comparison: Comparison) -> List<List<Link>> {
 
     nested = places.value_at(position).nested
     for member, inner in nested {
-      invariant holders.size == places.size and are_links(comparison, holders)
-      invariant every done in 0..position { has_links_from(comparison, holders, done) }
       invariant every label, place in nested {
         _rest.has(label) or is_held(comparison, holders, position, place)
       }

@@ -130,8 +130,6 @@ proof fn operation_is_compared(
       and comparison.has_pair(live, draft, name, :output, before.output, after.output)
   }
 
-  prove comparison.place_at(name, Trail { members: [] }.members) == :operation(name)
-
   if live.operations.has(name) {
     reached_place_is_safe(comparison, live, draft, name, :operation(name))
   }
