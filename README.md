@@ -86,22 +86,43 @@ and the names of types make no difference.
 
 ## What's proved, and what's tested
 
-Proved, for any comparison that isn't refused as too complex:
-- A draft is breaking if it drops a field from an output, or newly requires one in a record that an
-  operation already accepts, at any depth and through recursive types. Its list of changes then has
-  a breaking one.
+Proved, for any draft that isn't refused as too complex:
+- If a draft drops a field from an operation's output, or newly requires one in a record that the
+  operation already accepts, its list of changes has a breaking one that names that operation. That
+  holds at any depth, and through recursive types.
+- If no breaking change names an operation, it keeps its method and path. It accepts all that it
+  did. Its replies keep their fields, the required ones stay required, and none can hold a new
+  value, though fields may be added.
 - A draft that differs from the live edition only in order has no changes.
+- A change lists every operation from which a path leads to it in both descriptions, and no other.
+  The path that it shows is such a path.
+- A notice is made from its own draft and the edition that's live, and shows all of the breaking
+  changes between them, and nothing else.
 - No route publishes a breaking draft unless all of its open notices have run, and one of them was
-  given for each of its breaking changes, on every path where a caller could meet it.
+  given for each of its breaking changes, on every path where a caller could meet it. Each of those
+  changes is among what such a notice shows, for every operation that it breaks.
+- A draft that a notice covers is never told that it needs another.
+- A new edition is its draft's description, and lists just what it changed in the one before.
 - No route changes a published edition, or edits or backdates a notice.
-- Narrowing a notice's changes to a partner's operations keeps all of those, and no others.
+- Narrowing a notice to a partner's operations keeps each change to one of those, whole. It adds
+  nothing, and names no other operation.
 - A partner's registrations are read and changed only for that partner.
 
-These trust the server library's store and sign-in, and the machine's clock.
+The proofs trust the server library's store and sign-in, and the machine's clock. They end at what's
+saved and what's worked out, and don't cover a route's reply. Those about a notice's contents and an
+edition's list of changes are about what this code saves. Nothing checks those rows again as the
+server runs, since that would trace each draft twice.
 
 Checked on every request, and tested: the roles, the shortest notice period, and the quotas.
 
-Only tested: the rest of the table of differences, and the name and kind of each reported change.
-So is tracing a change to its operations, which decides what a notice shows and whom it warns. It's
-compared with a model that walks every path. That a notice outlasts harmless edits, that drafts stay
-hidden, and that data survives crashes are only tested too.
+Only tested:
+- The kind, `member`, `before` and `after` of each difference, and that what the table calls safe
+  isn't reported as breaking. So is that a path is a shortest one, and that nothing is listed twice.
+  These are compared with a model that walks every path, on drawn interfaces and on every change to
+  one field.
+- What `/notices` and `/warnings` send, with their dates and pages, and that a draft which is due
+  does get published. Drawn histories run on the server and on a model.
+- That no reply to an outsider depends on a draft, or on the safe changes in one that has a notice,
+  and that no reply to anyone else depends on a partner's registrations.
+- That a notice outlasts harmless edits, where the limits in NOTES.md fall, the web page, and that
+  data survives crashes.
