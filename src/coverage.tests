@@ -1,7 +1,7 @@
 import error
 import ./comparison { compare }
 import ./model { differences_by_path, Edit, every_slot, Sketch, Slot, with_field }
-import ./samples { edited, parse, ring, shop, with_city, without_zip }
+import ./samples { edited, keyed_ring, parse, ring, shop, with_city, without_zip }
 
 fn between(live: Str, draft: Str) -> Comparison { compare(parse(live), parse(draft)) }
 
@@ -82,7 +82,6 @@ test "a notice about one field covers just the drafts that break it in the same 
 }
 
 test "a notice that's too much work to check is refused, and not taken to cover the draft" {
-  required = `{"key":{"type":"string","required":true},"next":`
-  drafts = [500, 501].map(size => between(ring(1), ring(size).replace(`{"next":`, required)))
+  drafts = [500, 501].map(size => between(ring(1), keyed_ring(size)))
   expect covers(drafts[0], drafts[1]) fails error.Error { status: 422, .. }
 }

@@ -1,6 +1,6 @@
 import tasks
 import server/scenarios { anonymous, day, move_clock, power_loss, start }
-import ./samples { edited, parse, shop, with_city, without_zip }
+import ./samples { edited, keyed_ring, parse, ring, shop, with_city, without_zip }
 import ./scenes {
   add_draft, give_notice, hire, log_in, publish_draft, reviewed, revise_draft, with_live_shop,
   with_server,
@@ -141,5 +141,22 @@ test "a withdrawn notice, or another draft's, doesn't count" {
     _ = give_notice(mia, twin)
     expect mia.delete("/notices/{give_notice(mia, draft).text_at("id")}").status() == 204
     expect publish_draft(let_pass(day * 30), draft).text_at("error") == "needs_notice"
+  })
+}
+
+test "a new notice lets a draft through when its old one is too much work to check" {
+  set_time_limit(5m)
+  with_server(() => {
+    mia = hire("mia", "maintainer")
+    _ = publish_draft(mia, add_draft(mia, ring(1)))
+    draft = add_draft(mia, keyed_ring(500))
+    _ = give_notice(mia, draft, days: 60)
+    _ = revise_draft(mia, draft, 1, keyed_ring(501))
+    expect mia.post("{draft}/publish", reviewed(2, 1)).text_at("error") == "needs_notice"
+
+    // The old notice's date still holds.
+    expect give_notice(mia, draft).status() == 201
+    expect publish_draft(let_pass(day * 30), draft).text_at("error") == "waiting"
+    expect publish_draft(let_pass(day * 30), draft).status() == 201
   })
 }

@@ -30,3 +30,8 @@ pub fn ring(size: Int) -> Text {
   operation = `"echo":{"method":"POST","path":"/echo","input":"T0","output":"T0"}`
   `{"operations":{` + operation + `},"types":{` + types.join(",") + "}}"
 }
+
+// The same, but each type requires a key. That breaks any ring's callers, whatever its size.
+pub fn keyed_ring(size: Int) -> Text {
+  ring(size).replace(`{"next":`, `{"key":{"type":"string","required":true},"next":`)
+}
