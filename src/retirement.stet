@@ -51,6 +51,8 @@ pub type Readiness = ready | needs_notice | waiting(until: Moment)
 // `notices` are the draft's own. One of them has to cover all of its breaking changes. And all of
 // them have to have run, since partners may have planned for the date on any one.
 pub fn readiness(comparison: Comparison, notices: [Notice], now: Moment) -> Readiness {
+  // No notice can leave its draft without a status.
+  claim succeeds
   claim if comparison.is_safe() { succeeds and result == :ready }
 
   // Nobody's calls break unannounced, or before a date that they were given.
