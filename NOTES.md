@@ -52,4 +52,4 @@
   fewer if names or paths are longer. With one operation and 21 links from each type, it's about 450
   types, which is under 150 KB.
 - Checking a notice against a draft whose recursive types have since been reshaped can be too
-  complex as well. That notice then has to be withdrawn.
+  complex as well. The draft then needs a new notice, and still waits for the old one's date.

@@ -101,7 +101,8 @@ Proved, for any draft that isn't refused as too complex:
 - No route publishes a breaking draft unless all of its open notices have run, and one of them was
   given for each of its breaking changes, on every path where a caller could meet it. Each of those
   changes is among what such a notice shows, for every operation that it breaks.
-- A draft that a notice covers is never told that it needs another.
+- A draft that a notice covers is never told that it needs another, unless that notice is too
+  complex to check. Whatever its notices are, a draft has a status.
 - A new edition is its draft's description, and lists just what it changed in the one before.
 - No route changes a published edition, or edits or backdates a notice.
 - Narrowing a notice to a partner's operations keeps each change to one of those, whole. It adds

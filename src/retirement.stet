@@ -48,35 +48,49 @@ pub spec fn has_warned(notices: [Notice], comparison: Comparison, now: Moment) -
 
 pub type Readiness = ready | needs_notice | waiting(until: Moment)
 
-// `notices` are the draft's own. One of them has to cover all of its breaking changes. And all of
-// them have to have run, since partners may have planned for the date on any one.
+// `notices` are the draft's own, oldest first. One of them has to cover all of its breaking
+// changes. And all of them have to have run, since partners may have planned for the date on any
+// one.
 pub fn readiness(comparison: Comparison, notices: [Notice], now: Moment) -> Readiness {
   // No notice can leave its draft without a status.
   claim succeeds
-  claim if comparison.is_safe() { succeeds and result == :ready }
+  claim if comparison.is_safe() { result == :ready }
 
   // Nobody's calls break unannounced, or before a date that they were given.
-  claim if succeeds and result == :ready and not comparison.is_safe() {
+  claim if result == :ready and not comparison.is_safe() {
     (any notice in notices { is_announced(notice.comparison, comparison) })
       and every notice in notices { now >= notice.given_at + 24h * notice.days }
   }
 
-  claim if succeeds and result == :ready and (every notice in notices { notice.hides_nothing() }) {
+  claim if result == :ready and (every notice in notices { notice.hides_nothing() }) {
     has_warned(notices, comparison, now)
   }
 
-  // A draft is never sent back for a notice that it already has.
-  claim if succeeds and result == :needs_notice {
-    every notice in notices { not is_announced(notice.comparison, comparison) }
+  // A draft is never sent back for a notice that it already has, if that one can be checked.
+  claim if result == :needs_notice {
+    every notice in notices {
+      if covers(notice.comparison, comparison) returns _ {
+        not is_announced(notice.comparison, comparison)
+      }
+    }
   }
 
   // And a draft never waits for longer than its notices say.
-  claim if succeeds and result is :waiting(until) {
+  claim if result is :waiting(until) {
     now < until and any notice in notices { until == notice.ends_at() }
   }
 
   if not comparison.is_breaking() { return :ready }
   last = notices.max_by(notice => notice.ends_at()) else return :needs_notice
-  if not notices.any(notice => covers(notice.comparison, comparison)) { return :needs_notice }
-  if now < last.ends_at() { :waiting(until: last.ends_at()) } else { :ready }
+
+  // Start with the newest, since a publication may have no time for ten that are hard to check.
+  for notice in reverse notices {
+    // One that's too much work to check doesn't count. A new one always can be checked.
+    is_covered = covers(notice.comparison, comparison) catch _ { false }
+    if is_covered {
+      return if now < last.ends_at() { :waiting(until: last.ends_at()) } else { :ready }
+    }
+  }
+
+  :needs_notice
 }

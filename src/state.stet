@@ -101,8 +101,7 @@ pub fn State.publish(edit self, take edition: Edition) -> Int {
 fn State.is_due(self, edition: Edition, now: Moment) -> Bool {
   // What's too complex to compare isn't known to be safe.
   comparison = compare(@live_description(), edition.description) catch _ { return false }
-  status = readiness(comparison, @notices_of(edition.draft_id), now) catch _ { return false }
-  status is :ready
+  readiness(comparison, @notices_of(edition.draft_id), now) is :ready
 }
 
 // The edition is its draft as that stood, and is dated now.
