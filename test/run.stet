@@ -114,6 +114,21 @@ fn a_large_notice_outlasts_a_kill() {
   stop(server)
 }
 
+data Reference is Json { description: json.RawJson }
+data Copied is Json { title: Text = "Copy", description: json.RawJson }
+
+fn the_live_edition_can_be_the_start_of_a_draft() {
+  server = start("copied")
+  api = set_up(tangled_interface())
+  copied = Copied { description: api.get_json<Reference>("/reference").description }
+  id = api.post_json<Saved>("/drafts", json.encode(copied)).id
+  if not api.get_json<Review>("/drafts/{id}/changes").changes.is_empty() {
+    panic("a copy should have no changes")
+  }
+
+  stop(server)
+}
+
 fn a_huge_comparison_is_refused_before_memory_runs_out() {
   server = start("rings")
   api = set_up(ring_of_long_names(53))
@@ -145,6 +160,7 @@ fn tracing_stops_between(fitting: Int, refused: Int, description: Description) {
 
 fn main() {
   a_large_notice_outlasts_a_kill()
+  the_live_edition_can_be_the_start_of_a_draft()
   a_huge_comparison_is_refused_before_memory_runs_out()
   tracing_stops_between(100, 120, tangled_interface())
   tracing_stops_between(450, 500, tangled_interface(operations: 1, links: 21))
