@@ -1,5 +1,6 @@
 import tasks
 import server/scenarios { anonymous, kill, start }
+import ./model { Sketch }
 import ./samples { edited, parse, shop }
 import ./scenes { add_draft, admin, draft_body, hire, revise_draft, sign_up, with_server }
 
@@ -49,5 +50,28 @@ test "only current staff see a draft" {
     expect sign_up("ann").get(draft).status() == 403
     expect admin().put("/members/eve/role", `{"role":"partner"}`).status() == 204
     expect eve.get(draft).status() == 403
+  })
+}
+
+// The sketch's JSON with no defaults in it, and a doc that brings it to this size.
+fn padded(sketch: Sketch, size: Int) -> Text {
+  pad = `"pad":{"method":"GET","path":"/","doc":"#"}`
+    + if sketch.calls.any(it => it is not none) { "," } else { "" }
+  var text = edited(json.encode(sketch.description()), `"operations":{`, `"operations":{` + pad)
+  for spelled in [`,"required":false`, `,"input":"empty"`, `,"output":"empty"`] {
+    text = text.replace(spelled, "")
+  }
+
+  edited(text, "#", "x".repeat(size - text.size + 1))
+}
+
+test "a description that was saved can be sent back as it's shown" (sketch: Sketch) {
+  set_time_limit(5m)
+  with_server(() => {
+    eve = admin()
+    draft = add_draft(eve, padded(sketch, (1 << 20) - draft_body("").size))
+    shown = eve.get(draft).json_at("description")
+    expect revise_draft(eve, draft, 1, shown).status() == 200
+    expect eve.post("/drafts", draft_body(shown)).status() == 201
   })
 }
