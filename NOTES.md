@@ -37,8 +37,9 @@
 - A change shows one shortest path for each operation, though there may be others.
 - Only a live operation can be registered. The registration stays if the operation is removed.
 - An admin can't change an admin's role.
-- A draft's request may have 1 MiB. There may be 200 drafts, and 10 open notices for each, of 1 to
-  3,650 days.
+- A description may have 1 MiB, not counting spaces or fields that are at their defaults, and its
+  request may have 4 MiB. So whatever the server shows can be sent back.
+- There may be 200 drafts, and 10 open notices for each, of 1 to 3,650 days.
 - A draft that's too much work to compare or to trace gets 422 `too_complex`. It can't be reviewed,
   announced or published, even if it's safe, so it has to be split.
 - Comparing may take a million units. An operation costs 10, and so does each pair of a live type

@@ -59,6 +59,17 @@ pub data Description is Json {
   types: Map<Name, Definition> = Map(),
 }
 
+// The limit on a description's `byte_count`.
+pub const max_bytes = 1 << 20
+
+// The size of its JSON without spaces or defaults, so that it doesn't matter how it was written.
+pub fn Description.byte_count(self) -> Int {
+  // These can't appear inside a string, where a quote is escaped.
+  defaults = [`,"required":false`, `,"input":"empty"`, `,"output":"empty"`]
+  text = json.encode(self)
+  text.size - defaults.sum(spelled => text.count(spelled) * spelled.size)
+}
+
 // "empty" is a record with no fields, and the others are single values.
 const built_in_types: List<Text> = ["string", "integer", "number", "boolean", "empty"]
 const empty_record: Definition = :fields(Map())

@@ -4,16 +4,18 @@ import json { Json }
 import server/http { Created, Reply, Request, Response }
 import server/verbs { Verbs }
 import ./access { Engineer }
-import ./description { Description }
+import ./description { Description, max_bytes }
 import ./state { database, Draft, Title }
 
-const max_draft_bytes = 1 << 20
+// A reply spells out every default, which can double a description's size. This leaves room to send
+// that back, and usually to indent it.
+const saving: http.Options = http.Options { max_body: 4 * max_bytes, cpu: 2s }
 
 pub fn add_routes(edit router: http.Router<Text>) {
   router.read("GET /drafts", list)
   router.read("GET /drafts/:id", show)
   router.write("DELETE /drafts/:id", discard)
-  router.with(http.Options { max_body: max_draft_bytes }, group => {
+  router.with(saving, group => {
     group.write("POST /drafts", create)
     group.write("PUT /drafts/:id", revise)
   })
@@ -47,7 +49,7 @@ fn show(_: Engineer, id: Str) -> DraftResponse {
 data NewDraft is Json { title: Title, description: Frozen<Description> }
 
 fn create(engineer: Engineer, request: Request, new: NewDraft) -> Response {
-  check_names(new.description)
+  check_description(new.description)
   database.write(request, engineer.caller, (state, tx) => {
     id = tx.new_id()
     draft = Draft { title: new.title, revision: 1, description: new.description }
@@ -60,7 +62,7 @@ fn create(engineer: Engineer, request: Request, new: NewDraft) -> Response {
 data Revised is Json { title: Title, revision: Int, description: Frozen<Description> }
 
 fn revise(engineer: Engineer, request: Request, id: Str, new: Revised) -> Response {
-  check_names(new.description)
+  check_description(new.description)
   database.write(request, engineer.caller, (state, _) => {
     revision = state.draft_at(id, new.revision).revision + 1
     draft = Draft { title: new.title, revision, description: new.description }
@@ -81,7 +83,11 @@ fn discard(engineer: Engineer, request: Request, id: Str) -> Response {
   })
 }
 
-fn check_names(description: Description) {
+fn check_description(description: Description) {
+  if description.byte_count() > max_bytes {
+    fail error.new(413, "A description may have 1 MiB.", code: "too_large")
+  }
+
   description.check_names() catch e {
     fail error.with_field(error.bad_request(code: "{e.reason}"), "description.{e.path}")
   }

@@ -75,3 +75,14 @@ test "a description that was saved can be sent back as it's shown" (sketch: Sket
     expect eve.post("/drafts", draft_body(shown)).status() == 201
   })
 }
+
+test "a description may have 1 MiB" (sketch: Sketch) {
+  set_time_limit(5m)
+  with_server(() => {
+    eve = admin()
+    draft = add_draft(eve, padded(sketch, 1 << 20))
+    too_large = padded(sketch, (1 << 20) + 1)
+    expect eve.post("/drafts", draft_body(too_large)).status() == 413
+    expect revise_draft(eve, draft, 1, too_large).status() == 413
+  })
+}
