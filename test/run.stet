@@ -139,6 +139,42 @@ fn a_huge_comparison_is_refused_before_memory_runs_out() {
   stop(server)
 }
 
+// Ten operations return a chain of 200 records, linked by names that are all escapes in JSON. The
+// last record has this many fields.
+fn chain_of_escapes(width: Int) -> Description {
+  var built = Description {}
+  for i in 0..10 {
+    built.operations["call{i}"] = Operation { path: "/{i}", input: "empty", output: "Type0" }
+  }
+
+  for i in 0..200 {
+    link = ("\u{1}".repeat(100), Field { type: "Type{i + 1}" })
+    built.types["Type{i}"] = Record { fields: Map.of_pairs([link]) }
+  }
+
+  fields = List.filled_by(width, i => ("field{i}", Field { type: "string" }))
+  built.types["Type200"] = Record { fields: Map.of_pairs(fields) }
+  built
+}
+
+fn a_notice_is_given_only_if_it_can_be_read() {
+  server = start("escapes")
+  api = set_up(chain_of_escapes(140))
+  max_body = 200_000_000
+  for (removed, expected) in [(140, 422), (20, 201)] {
+    id = add_draft(api, chain_of_escapes(140 - removed))
+    body: web.Body = :json(`{"revision":1,"live_edition":1,"message":"Bye"}`)
+    given = api.send("/drafts/{id}/notices", web.Request { method: "POST", body, max_body })
+    if api.send("/notices", web.Request { max_body }).status() != 200 {
+      panic("the notices can't be read")
+    }
+
+    if given.status() != u16(expected) { panic("only the smaller notice should be given") }
+  }
+
+  stop(server)
+}
+
 // Adds an optional field to this many types, and returns the status of that draft's review.
 fn review_of_additions(api: web.Client, take description: Description, count: Int) -> u16? {
   for i in 0..count {
@@ -162,6 +198,7 @@ fn main() {
   a_large_notice_outlasts_a_kill()
   the_live_edition_can_be_the_start_of_a_draft()
   a_huge_comparison_is_refused_before_memory_runs_out()
+  a_notice_is_given_only_if_it_can_be_read()
   tracing_stops_between(100, 120, tangled_interface())
   tracing_stops_between(450, 500, tangled_interface(operations: 1, links: 21))
 }
