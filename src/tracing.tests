@@ -1,5 +1,6 @@
 import error
 import ./comparison { compare }
+import ./description { Label }
 import ./model { Between, differences_by_path, echo, Edit, every_slot, Met, Sketch, with_field }
 import ./samples { edited, parse, ring, shop, without_zip }
 
@@ -50,6 +51,25 @@ test "tracing costs what NOTES.md says" {
     + (3 + output + 200 + 40 + "getOrder".size + output)
   expect changes_in(comparison, limit: cost).size == 2
   expect changes_in(comparison, limit: cost - 1) fails error.Error { status: 422, .. }
+}
+
+test "a list of changes is never longer than its limit" (word: Label) {
+  text = word.repeat(100).first_bytes(100)
+  with_long_member = edited(shop, `"zip"`, json.quote(text))
+  with_long_path = edited(shop, `"address"`, json.quote(text))
+  with_long_type = shop.replace("Address", "A".repeat(100))
+  with_long_route = edited(shop, `"/orders"`, json.quote("/" + text.repeat(9)))
+  (live, draft) = each(
+    (with_long_member, without_zip(shop)),
+    (with_long_path, without_zip(with_long_path)),
+    (with_long_type, without_zip(shop)),
+    (with_long_route, shop),
+    (shop, with_long_route),
+  )
+
+  comparison = compare(parse(live), parse(draft))
+  size = json.encode(changes_in(comparison)).size
+  expect changes_in(comparison, limit: size - 1) fails error.Error { status: 422, .. }
 }
 
 // ## Against the model
