@@ -1,7 +1,7 @@
 // The routes for published editions, which anyone may read.
 import error
 import json { Json }
-import server/http { Anyone }
+import server/http { Anyone, Request, Response }
 import server/verbs { Verbs }
 import ./description { Description }
 import ./state { Edition, database, State }
@@ -33,6 +33,9 @@ fn edition_response(state: State, number: Int) -> EditionResponse {
 
 data Changelog is Json { changes: Frozen<List<Change>> }
 
-fn list_changes(_: Anyone, number: Int) -> Changelog {
-  Changelog { changes: error.found(database.state().editions.get(number)).changes }
+// The list can be long, so it's encoded inside the read, where it holds up no other request.
+fn list_changes(_: Anyone, request: Request, number: Int) -> Response {
+  database.read(request, state => {
+    http.json_of(200, Changelog { changes: error.found(state.editions.get(number)).changes })
+  })
 }

@@ -20,7 +20,7 @@ pub fn add_routes(edit router: http.Router<Text>) {
   router.with(review.comparing, group => group.write("POST /drafts/:id/notices", give))
 }
 
-pub data NoticeResponse is Json {
+data NoticeResponse is Json {
   id: Text,
   edition: Int,
   message: Text,
@@ -36,19 +36,20 @@ fn response_for(id: Str, notice: Notice, take changes: List<Change>) -> NoticeRe
 
 pub type PageSize = Int where 1 <= it <= 200
 pub data Wanted is http.Query { from: Text = "", limit: PageSize = 50 }
-pub data NoticePage is Json { notices: List<NoticeResponse>, next: Text? }
+data NoticePage is Json { notices: List<NoticeResponse>, next: Text? }
 
-// Shows the changes that `select` returns for each notice, and skips a notice that has none.
-pub fn page_of(state: State, wanted: Wanted, select: fn([Change]) -> List<Change>) -> NoticePage {
+// Shows the changes that `select` returns for each notice, and skips a notice that has none. A page
+// can be long, so it's encoded here, inside the caller's `database.read`.
+pub fn page_of(state: State, wanted: Wanted, select: fn([Change]) -> List<Change>) -> Response {
   page = state.notices.all().page<NoticeResponse>(wanted.from, wanted.limit, (id, notice) => {
     changes = select(notice.changes.value)
     if changes.is_empty() { none } else { response_for(id, notice, changes) }
   })
 
-  NoticePage { notices: page.items, next: page.next }
+  http.json_of(200, NoticePage { notices: page.items, next: page.next })
 }
 
-fn list(_: Anyone, request: Request, wanted: Wanted) -> NoticePage {
+fn list(_: Anyone, request: Request, wanted: Wanted) -> Response {
   database.read(request, state => page_of(state, wanted, changes => changes))
 }
 

@@ -5,7 +5,7 @@ import server/http { Request, Response, SignedIn }
 import server/private_rows { Private }
 import server/verbs { Verbs }
 import ./access
-import ./notices { NoticePage, Wanted }
+import ./notices { Wanted }
 import ./state { database }
 import ./tracing { narrowed_to }
 
@@ -47,7 +47,7 @@ fn unregister(caller: SignedIn<Text>, request: Request, operation: Str) -> Respo
 
 // Warnings are worked out when they're read, so registering after a notice was given still shows
 // it.
-fn list_warnings(caller: SignedIn<Text>, request: Request, wanted: Wanted) -> NoticePage {
+fn list_warnings(caller: SignedIn<Text>, request: Request, wanted: Wanted) -> Response {
   database.read(request, state => {
     registered = state.registered_by(access.viewer_for(caller))
     notices.page_of(state, wanted, changes => narrowed_to(changes, registered))

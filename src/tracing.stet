@@ -21,8 +21,8 @@ pub data Change is Json {
   affects: List<Affected>,
 }
 
-// A unit is a link that's followed, a byte of a path that's built, or about a byte of the result.
-// Searching can use them all, so this isn't a size that a result may reach. NOTES.md has examples.
+// A unit is a link that's followed, a byte of a path that's built, or about a byte of the result's
+// JSON. Searching can use them all, so a much smaller result may be refused. NOTES.md has examples.
 const max_work = 30_000_000
 const bytes_per_change = 200
 const bytes_per_operation = 40
@@ -74,7 +74,9 @@ pub fn changes_in(comparison: Comparison, limit: Size = max_work) -> List<Change
           or lists(changes, comparison, comparison.places.key_at(position), difference)
       }
 
-      budget.spend(size)
+      budget.spend(
+        size + json_size(type_name) + json_size(member) + json_size(before) + json_size(after)
+      )
       breaking = kind.is_breaking
       changes.push(Change { kind, breaking, type: type_name, member, before, after, affects })
     }
@@ -128,7 +130,12 @@ fn live_type(place: Place) -> Text? {
   if place is :types(pair) { pair.live } else { none }
 }
 
-fn Affected.byte_count(self) -> Int { bytes_per_operation + @operation.size + (@path?.size else 0) }
+fn Affected.byte_count(self) -> Int { bytes_per_operation + @operation.size + json_size(@path) }
+
+// Escapes can make a text six times as long.
+fn json_size(text: Text?) -> Int {
+  if text is some(written) { json.quote(written).size } else { 0 }
+}
 
 // One end of a link between two places, as a position in `Comparison.places`.
 data Link { position: Int, member: Str }
