@@ -1,4 +1,5 @@
 import error
+import ./description { Field, Fields, Label, max_bytes }
 import ./differences { Kind }
 import ./samples { edited, parse, ring, shop }
 
@@ -55,4 +56,22 @@ test "comparing costs what NOTES.md says" {
     status: 422,
     ..,
   }
+}
+
+// Values of one character are the most work for their size.
+test "the densest description that can be saved can be compared with itself" {
+  set_time_limit(120s)
+  var values = Set<Label>(), fields: Fields = Map(), dense = parse(ring(1))
+  for code in 32..127 {
+    if code != 34 and code != 92 { values.add("{Char(u8(code))}") }  // Those two need escapes.
+  }
+
+  for i in 0..2_520 {
+    dense.types["E{i}"] = :values(values)
+    fields["{i}"] = Field { type: Type { name: "E{i}" } }
+  }
+
+  dense.types["T0"] = :fields(fields)
+  expect dense.byte_count() <= max_bytes
+  expect not compare(dense, dense).is_breaking()
 }
