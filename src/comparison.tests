@@ -1,6 +1,7 @@
 import error
 import ./description { Field, Fields, Label, max_bytes }
 import ./differences { Kind }
+import ./model { Sketch }
 import ./samples { edited, parse, ring, shop }
 
 fn kinds(live: Str, draft: Str) -> List<Kind> {
@@ -74,4 +75,12 @@ test "the densest description that can be saved can be compared with itself" {
   dense.types["T0"] = :fields(fields)
   expect dense.byte_count() <= max_bytes
   expect not compare(dense, dense).is_breaking()
+}
+
+test "comparing any description with itself takes at most a unit a byte, which fits" (
+  sketch: Sketch,
+) {
+  description = sketch.description()
+  expect compare(description, description, limit: description.byte_count()) succeeds
+  expect max_bytes <= max_work
 }
