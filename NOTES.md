@@ -42,8 +42,9 @@
 - There may be 200 drafts, and 10 open notices for each, of 1 to 3,650 days.
 - A draft that's too much work to compare or to trace gets 422 `too_complex`. It can't be reviewed,
   announced or published, even if it's safe, so it has to be split.
-- Comparing may take a million units. An operation costs 10, and so does each pair of a live type
-  and a drafted one, plus 1 for each field or value of either. A link to a nested type costs 4.
+- Comparing may take 1,048,576 units, which is enough for any description and a copy of it. An
+  operation costs 10, and so does each pair of a live type and a drafted one, plus 1 for each field
+  or value of either. A link to a nested type costs 4.
 - Tracing may take 30 million units. A changed type costs 1 for each link that leads to it, however
   indirectly, and 1 for each byte of its operations' paths. Then each of its changes costs 200
   and the bytes of its `type`, `member`, `before` and `after`, plus, for each operation, 40 and the

@@ -5,14 +5,15 @@
 part proofs/comparison
 
 import ./budget { Budget }
-import ./description { Description, Operation, Type }
+import ./description { Description, max_bytes, Operation, Type }
 import ./differences { Difference, examine, Findings, Pair, pairing, Place, Side, values_fit }
 
 // It has every operation of either description, and every place that's nested in one.
 pub data Comparison { places: Map<Place, Findings> }
 
-// A unit is a field or a value that's compared.
-const max_work = 1_000_000
+// A unit is a field or a value that's compared. Comparing a description with itself takes at most
+// one for each byte, so no edition is too complex to be revised.
+const max_work = max_bytes
 const work_per_place = 10
 const work_per_link = 4  // A link keeps three names, so links take most of the memory.
 
