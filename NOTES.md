@@ -46,10 +46,10 @@
   operation costs 10, and so does each pair of a live type and a drafted one, plus 1 for each field
   or value of either. A link to a nested type costs 4.
 - Tracing may take 30 million units. A changed type costs 1 for each link that leads to it, however
-  indirectly, and 1 for each byte of its operations' paths. Then each of its changes costs 200
-  and the bytes of its `type`, `member`, `before` and `after`, plus, for each operation, 40 and the
-  bytes of its name and path. Those of a change and of its paths include JSON's quotes and escapes,
-  so no list is over 30 MB. In both limits, a type that's an input and an output counts twice.
+  indirectly, and 1 for each byte of its operations' paths. Then each of its changes costs 200,
+  or its JSON's bytes without `affects` if that's more, plus, for each operation, 40 and the bytes
+  of its name and escaped path. So no list is over 30 MB. In both limits, a type that's an input
+  and an output counts twice.
 - So no size of list is sure to fit. Among 1,500 types that all lead to each other, with 1,000
   operations, a draft can add a field to about 100 types, which is a list of 12 to 16 MB, and to
   fewer if names or paths are longer. With one operation and 21 links from each type, it's about 450

@@ -64,7 +64,7 @@ pub fn changes_in(comparison: Comparison, limit: Size = max_work) -> List<Change
 
     affects = operations_reaching(comparison, holders, position, edit budget)
     type_name = live_type(comparison.places.key_at(position))
-    size = bytes_per_change + affects.sum(affected => affected.byte_count())
+    affects_size = affects.sum(affected => affected.byte_count())
     spec earlier = changes
     for Difference { kind, member, before, after } in differences {
       invariant every change in changes { change.is_true_of(comparison) }
@@ -74,11 +74,10 @@ pub fn changes_in(comparison: Comparison, limit: Size = max_work) -> List<Change
           or lists(changes, comparison, comparison.places.key_at(position), difference)
       }
 
-      budget.spend(
-        size + json_size(type_name) + json_size(member) + json_size(before) + json_size(after)
-      )
       breaking = kind.is_breaking
-      changes.push(Change { kind, breaking, type: type_name, member, before, after, affects })
+      untraced = Change { kind, breaking, type: type_name, member, before, after, affects: [] }
+      budget.spend(max(bytes_per_change, json.encode(untraced).size) + affects_size)
+      changes.push(Change { ..untraced, affects })
     }
   }
 
@@ -130,11 +129,10 @@ fn live_type(place: Place) -> Text? {
   if place is :types(pair) { pair.live } else { none }
 }
 
-fn Affected.byte_count(self) -> Int { bytes_per_operation + @operation.size + json_size(@path) }
-
-// Escapes can make a text six times as long.
-fn json_size(text: Text?) -> Int {
-  if text is some(written) { json.quote(written).size } else { 0 }
+// JSON's escapes can make a path six times as long.
+fn Affected.byte_count(self) -> Int {
+  escaped_size = if @path is some(path) { json.quote(path).size - 2 } else { 0 }
+  bytes_per_operation + @operation.size + escaped_size
 }
 
 // One end of a link between two places, as a position in `Comparison.places`.

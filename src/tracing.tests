@@ -47,9 +47,8 @@ test "a report that's too large is refused, and not cut short" {
 test "tracing costs what NOTES.md says" {
   comparison = compare(parse(shop), parse(without_zip(shop)))
   (input, output) = ("input.customer.address".size, "output.buyer.address".size)
-  change = 200 + `"Address"`.size + `"zip"`.size
-  cost = (3 + input + change + 40 + "placeOrder".size + input + 2)
-    + (3 + output + change + 40 + "getOrder".size + output + 2)
+  cost = (3 + input + 200 + 40 + "placeOrder".size + input)
+    + (3 + output + 200 + 40 + "getOrder".size + output)
   expect changes_in(comparison, limit: cost).size == 2
   expect changes_in(comparison, limit: cost - 1) fails error.Error { status: 422, .. }
 }
