@@ -9,6 +9,21 @@
   is 30 days by default, and a maintainer may give a longer one.
 - **Who may read a notice?** Notices are "published", so anyone may. It's a partner's warnings that
   are narrowed to the operations that they've registered.
+- **Should a notice show and fix the type of a new required input?** It only names the field. So
+  `depot` can be announced as a string, and be published as a list of records on the day that the
+  notice ends. Showing its structure would make more of the draft public.
+- **Should a notice of a new required input survive publishing that field as optional?** That's how
+  partners can get ready, but today the draft then needs a new notice and a new period.
+- **Should a warning list every field that a change reaches?** It shows one path for each operation.
+  So the notice reads the same whether just `buyer` loses its address, or `seller` does too.
+- **May one draft's short notice undercut another's long one?** It does today: a change that was
+  announced for a year ahead can be published after 30 days, under a second draft's notice.
+- **May two operations have the same method and path?** They may, and adding the second counts as
+  safe, even if it requires other inputs. That suits RPC, but elsewhere it could hide a break.
+- **Who can remove an admin?** Nobody but that admin, and no password can be changed. So an admin
+  who leaves the company, or whose password leaks, keeps the role.
+- **Should a safe draft that's too large to trace be published without its list of changes?** Today
+  it has to be split.
 
 ## Rules that must always hold
 1. A new required input or a removed output always counts as breaking, however deeply it's nested.
@@ -26,17 +41,21 @@
   a new one if it would now break something else, even the same field by a new path or operation.
 - A notice names a new required field, but doesn't fix its type. One about a change of type says
   "record" or "enum", and doesn't fix that type's contents.
-- A breaking draft waits for all of its open notices, so a shorter one never cuts a longer one short.
+- A breaking draft waits for all of its own open notices, even if a shorter one covers it.
 - A draft that breaks nothing can't be given a notice. A draft with open notices can't be discarded.
-- A notice and its warnings are deleted once it's withdrawn or its draft is published.
-- A draft isn't merged with later editions. What it would undo shows among its changes.
+- A notice and its warnings are deleted once it's withdrawn or its draft is published. They stay if
+  another draft makes the same change.
+- A draft isn't merged with later editions. What it would undo shows among its changes, except for
+  docs, the names of types and unused types, which it replaces without a word.
 - Renaming an operation or a field is a removal and an addition. Renaming a parameter in a path
   changes the path.
 - An output's enum may lose a value without notice. Only a field counts as a removed output.
 - A change to a type that no operation uses isn't reported.
-- A change shows one shortest path for each operation, though there may be others.
+- A change shows one shortest path for each operation, though there may be others. A dot in a
+  field's name isn't escaped there.
 - Only a live operation can be registered. The registration stays if the operation is removed.
-- An admin can't change an admin's role.
+- An admin can't change an admin's role. The last admin can delete their own account, and the server
+  then has to be started with a new `ADMIN_NAME`.
 - A description may have 1 MiB, not counting spaces or fields that are at their defaults, and its
   request may have 4 MiB. So whatever the server shows can be sent back.
 - There may be 200 drafts, and 10 open notices for each, of 1 to 3,650 days.

@@ -39,6 +39,8 @@ The warning has this change:
     {"kind":"output_removed","breaking":true,"type":"Address","member":"zip",
      "affects":[{"operation":"getOrder","path":"output.buyer.address"}]}
 
+Its `path` is one example. The change may reach any other `Address` in that operation too.
+
 ## Routes
 
 Whoever signs up is a partner, and each role may also do what those above it in this table may.
@@ -84,6 +86,9 @@ own, followed by `[]` for a list or `{}` for a map. There are no unions or nulls
 Adding an operation is safe. Removing one, or changing its method or path, is breaking. Order, docs
 and the names of types make no difference.
 
+A notice doesn't show the type of a new required input. So publish the field as optional first, and
+only then give notice that it will be required.
+
 ## What's proved, and what's tested
 
 Proved, for any draft that isn't refused as too complex:
@@ -100,7 +105,8 @@ Proved, for any draft that isn't refused as too complex:
   changes between them, and nothing else.
 - No route publishes a breaking draft unless all of its open notices have run, and one of them was
   given for each of its breaking changes, on every path where a caller could meet it. Each of those
-  changes is among what such a notice shows, for every operation that it breaks.
+  changes is among what such a notice shows, for every operation that it breaks. That doesn't fix
+  the type of a new required field, or what's inside a record or an enum that replaces another type.
 - A draft that a notice covers is never told that it needs another, unless that notice is too
   complex to check. Whatever its notices are, a draft has a status.
 - A new edition is its draft's description, and lists just what it changed in the one before.
@@ -125,5 +131,7 @@ Only tested:
   does get published. Drawn histories run on the server and on a model.
 - That no reply to an outsider depends on a draft, or on the safe changes in one that has a notice,
   and that no reply to anyone else depends on a partner's registrations.
-- That a notice outlasts harmless edits, where the limits in NOTES.md fall, the web page, and that
-  data survives crashes.
+- That a notice outlasts added optional fields and renamed types, and that a new notice can always
+  be checked.
+- Where the limits in NOTES.md fall, that a description can be sent back as it's shown, the web
+  page, and that data survives crashes.
