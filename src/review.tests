@@ -1,6 +1,6 @@
 import tasks
 import server/scenarios { anonymous, day, move_clock, power_loss, start }
-import ./samples { edited, keyed_ring, parse, ring, shop, with_city, without_zip }
+import ./samples { edited, keyed_ring, parse, ring, shop, with_city, with_depot, without_zip }
 import ./scenes {
   add_draft, give_notice, hire, log_in, publish_draft, reviewed, revise_draft, with_live_shop,
   with_server,
@@ -158,5 +158,25 @@ test "a new notice lets a draft through when its old one is too much work to che
     expect give_notice(mia, draft).status() == 201
     expect publish_draft(let_pass(day * 30), draft).text_at("error") == "waiting"
     expect publish_draft(let_pass(day * 30), draft).status() == 201
+  })
+}
+
+// ## The types that a notice promises
+
+fn status_of(engineer: scenarios.TestClient, draft: Str) -> Text {
+  engineer.get("{draft}/changes").text_at("status")
+}
+
+test "a new required input is published only with the type that was announced" {
+  with_live_shop(mia => {
+    draft = add_draft(mia, with_depot(shop, "string"))
+    _ = give_notice(mia, draft)
+    _ = revise_draft(mia, draft, 1, with_depot(shop, "Address[]"))
+    later = let_pass(day * 30)
+    refused = publish_draft(later, draft)
+    expect refused.status() == 409 and refused.text_at("error") == "needs_notice"
+
+    _ = revise_draft(later, draft, 2, with_depot(shop, "string"))
+    expect status_of(later, draft) == "ready"
   })
 }

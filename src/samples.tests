@@ -35,3 +35,13 @@ pub fn ring(size: Int) -> Text {
 pub fn keyed_ring(size: Int) -> Text {
   ring(size).replace(`{"next":`, `{"key":{"type":"string","required":true},"next":`)
 }
+
+// Adds a field to NewOrder, which only placeOrder's input has.
+pub fn with_order_field(text: Str, label: Str, type_name: Str, is_required: Bool) -> Text {
+  field = json.object().put("type", type_name).put("required", is_required).finish()
+  edited(text, `"lines":`, "\"{label}\": {field}, \"lines\":")
+}
+
+pub fn with_depot(text: Str, type_name: Str, is_required: Bool = true) -> Text {
+  with_order_field(text, "depot", type_name, is_required)
+}
