@@ -282,3 +282,70 @@ fn Sketch.has_value(self, item: Item, i: Int) -> Bool {
     else => false
   }
 }
+
+// ## Notices
+
+// A draft and the edition that's live. A notice is the Plan at the time that it was given.
+pub data Plan { live: Sketch, draft: Sketch }
+
+pub fn Plan.breaks(self) -> List<Met> {
+  differences_by_path(@live, @draft).keys().filter(met => met.breaking)
+}
+
+// `notices` are the draft's own, oldest first. One has to have told of every break, and the draft
+// has to keep to the types in that one and in any later one.
+pub fn Plan.is_covered_by(self, notices: [Plan]) -> Bool {
+  broken = @breaks()
+  for notice in reverse notices {
+    if not @keeps_types_of(notice) { return false }
+    told = Set.of(notice.breaks())
+    if broken.all(met => told.has(met)) { return true }
+  }
+
+  false
+}
+
+// The kinds of change that have to keep to the type in an announced one.
+fn kinds_bound_by(announced: Str) -> List<Text> {
+  match announced {
+    "required_input_added" => ["required_input_added", "optional_input_added"]
+    "input_type_changed" => ["input_type_changed"]
+    "output_type_changed" => ["output_type_changed"]
+    else => []
+  }
+}
+
+fn Met.without_outlines(self) -> Met { Met { ..self, breaking: true, before: none, after: none } }
+
+fn Plan.keeps_types_of(self, notice: Plan) -> Bool {
+  made = Set.of(differences_by_path(@live, @draft).keys().map(met => met.without_outlines()))
+  var promises = Set<(Text, Value, Value)>()
+  for told in notice.breaks() {
+    if kinds_bound_by(told.kind).any(kind => made.has(Met { ..told.without_outlines(), kind })) {
+      side = if told.kind.starts_with("output") { "output" } else { "input" }
+      promises.add((side, notice.draft.value_of(told), @draft.value_of(told)))
+    }
+  }
+
+  var walk = Walk { live: notice.draft, draft: @draft }
+  for (side, promised, drafted) in promises {
+    walk.visit_member(Spot { operation: "" }, side, "promised", promised, drafted)
+  }
+
+  not walk.found.any((met, _) => met.breaking)
+}
+
+// The value of the member that a difference is about.
+fn Sketch.value_of(self, met: Met) -> Value {
+  steps = "{met.path else ""}.{met.member else ""}".trim_prefix(".").split('.').map(it => copy it)
+  call = @calls[number_in(met.operation)] else panic("no such operation")
+  var value = if steps[0] == "input" { call.input } else { call.output }
+  for label in steps[1..] {
+    value = @field(value.parts().0, number_in(label))?.value else panic("no such field")
+  }
+
+  value
+}
+
+// The number in a name such as "op2" or "f0".
+fn number_in(name: Str) -> Int { name.last_bytes(1).to_int() else panic("it has no number") }

@@ -3,11 +3,13 @@
 import format
 import json { Json }
 import server/scenarios { TestClient, anonymous, day, move_clock }
-import ./model { Call, CallNumber, differences_by_path, Edit, Met, Sketch, Slot }
+import ./comparison { compare }
+import ./model { Call, CallNumber, Edit, every_slot, Met, Plan, Sketch, Slot, with_field }
 import ./samples { parse }
 import ./scenes {
   add_draft, give_notice, hire, log_in, publish_draft, revise_draft, sign_up, with_server,
 }
+import ./tracing { changes_in }
 
 with scenarios
 
@@ -24,7 +26,7 @@ type Action =
 type Actions = List<Action> where it.size <= 12
 
 data Drafted { path: Text, revision: Int = 1, sketch: Sketch }
-data Given { id: Text, draft: Which, told: List<Met>, heading: Heading, ends_on: Int }
+data Given { id: Text, draft: Which, plan: Plan, told: List<Met>, heading: Heading, ends_on: Int }
 data Heading { edition: Int, message: Text, given_at: Moment, ends_at: Moment }
 data Partner { name: Text, client: TestClient, registered: Set<Text> = Set() }
 
@@ -70,9 +72,7 @@ fn draft_of(engineer: TestClient, sketch: Sketch) -> Drafted {
   Drafted { path: add_draft(engineer, json.encode(sketch.description())), sketch }
 }
 
-fn World.broken_by(self, which: Which) -> List<Met> {
-  differences_by_path(@live, @drafts[which].sketch).keys().filter(met => met.breaking)
-}
+fn World.plan(self, which: Which) -> Plan { Plan { live: @live, draft: @drafts[which].sketch } }
 
 // Takes one action in both, and then compares all that partners can read.
 fn World.play(edit self, action: Action) {
@@ -105,7 +105,7 @@ fn World.play(edit self, action: Action) {
 }
 
 fn World.announce(edit self, which: Which, days: Int) {
-  told = @broken_by(which)
+  told = @plan(which).breaks()
   reply = give_notice(@maintainer, @drafts[which].path, days: days)
   if told.is_empty() or @notices.count(notice => notice.draft == which) == 10 {
     expect reply.status() == 409
@@ -122,6 +122,7 @@ fn World.announce(edit self, which: Which, days: Int) {
     @notices.push(Given {
       id: reply.text_at("id"),
       draft: which,
+      plan: @plan(which),
       told,
       heading,
       ends_on: @today + days,
@@ -130,9 +131,9 @@ fn World.announce(edit self, which: Which, days: Int) {
 }
 
 fn World.publish(edit self, which: Which) {
-  (broken, own) = (@broken_by(which), @notices.filter(notice => notice.draft == which))
+  (broken, own) = (@plan(which).breaks(), @notices.filter(notice => notice.draft == which))
   reply = publish_draft(@maintainer, @drafts[which].path)
-  if not broken.is_empty() and not own.any(notice => Set.of(notice.told).has_all(Set.of(broken))) {
+  if not broken.is_empty() and not @plan(which).is_covered_by(own.map(notice => notice.plan)) {
     expect reply.text_at("error") == "needs_notice"
   } else if not broken.is_empty() and own.any(notice => @today < notice.ends_on) {
     expect reply.text_at("error") == "waiting"
@@ -206,4 +207,51 @@ test "warnings and publishing agree with a plain model" (
     closing: List<Action> = [:wait_20_days, :publish(0), :wait_20_days, :publish(0), :publish(1)]
     for action in opening + actions + closing { world.play(action) }
   })
+}
+
+// ## Without the server, which is quick enough to try many more drafts
+
+fn notice_of(plan: Plan) -> Notice {
+  comparison = compare(plan.live.description(), plan.draft.description("Announced"))
+  Notice {
+    draft_id: "d",
+    edition: 1,
+    message: "Please move on.",
+    given_at: Moment.epoch(),
+    days: 30,
+    comparison: Frozen.of(comparison),
+    changes: Frozen.of(changes_in(comparison).filter(change => change.breaking)),
+  }
+}
+
+// Checks that once these notices have run, the draft is ready just if the model says so.
+fn check_cover(plan: Plan, given: [Plan]) {
+  comparison = compare(plan.live.description(), plan.draft.description("Renamed"))
+  status = readiness(comparison, given.map(it => notice_of(it)), Moment.epoch() + day * 30)
+  is_covered = plan.breaks().is_empty() or plan.is_covered_by(given)
+  expect status == if is_covered { Readiness.ready } else { :needs_notice }
+}
+
+test "a notice about one field covers just the drafts that keep to its type" {
+  set_time_limit(5m)
+  live = with_field(each(none, optional(:bare(:boolean))))
+  for announced in every_slot() {
+    given = Plan { live, draft: with_field(announced) }
+    for revised in every_slot() {
+      check_cover(Plan { live, draft: with_field(revised) }, [given])
+    }
+  }
+}
+
+// Two unrelated interfaces differ in many types, which each revision then edits at any depth.
+test "notices cover just the drafts that keep to their types, at any depth" (
+  live: Sketch,
+  first: Sketch,
+  revisions: [Edit; 2],
+) {
+  drafts = [first, first.after(revisions[..1]), first.after(revisions)]
+  plans = drafts.map(draft => Plan { live, draft })
+  for plan in plans {
+    for count in 1..=2 { check_cover(plan, plans[..count]) }
+  }
 }
