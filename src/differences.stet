@@ -38,11 +38,32 @@ pub table Kind         | is_breaking: Bool {
   output_value_removed | false
 }
 
+// Whether callers have to know the member's new type to get ready for the change.
+pub fn Kind.shows_type(self) -> Bool {
+  self is :required_input_added | :input_type_changed | :output_type_changed
+}
+
 // `member` is a field or an enum's value. For an operation, it's "input" or "output".
 pub data Difference { kind: Kind, member: Text? = none, before: Text? = none, after: Text? = none }
 
 // What differs at one place, and the places that are nested directly inside it, by member.
 pub data Findings { differences: Set<Difference> = Set(), nested: Map<Text, Place> = Map() }
+
+// The type that the draft gives to a member of this place, or none if it has no such member.
+pub fn Place.drafted_type(self, draft: Description, member: Text?) -> Type? {
+  label = try member
+  match self {
+    :operation(name) => match label {
+      "input" => draft.operations.get(name)?.input
+      "output" => draft.operations.get(name)?.output
+      else => none
+    }
+    :types(pair) => match draft.definition(pair.draft) {
+      some(:fields(fields)) => fields.get(label)?.type
+      else => none
+    }
+  }
+}
 
 pub fn examine(live: Description, draft: Description, place: Place) -> Findings {
   claim if result.is_safe() { result.vouches_for(live, draft, place) }

@@ -335,6 +335,11 @@ fn Plan.keeps_types_of(self, notice: Plan) -> Bool {
   not walk.found.any((met, _) => met.breaking)
 }
 
+// The type that a change to this draft shows. `prefix` is as in `description`.
+pub fn Sketch.new_type(self, met: Met, prefix: Str = "T") -> Type? {
+  if kinds_bound_by(met.kind).is_empty() { none } else { @value_of(met).as_type(prefix) }
+}
+
 // The value of the member that a difference is about.
 fn Sketch.value_of(self, met: Met) -> Value {
   steps = "{met.path else ""}.{met.member else ""}".trim_prefix(".").split('.').map(it => copy it)

@@ -70,7 +70,7 @@ fn give(maintainer: Maintainer, request: Request, id: Str, new: NewNotice) -> Re
       fail error.conflict("This draft breaks nothing, so it needs no notice.", code: "not_breaking")
     }
 
-    changes = changes_in(comparison).filter(change => change.breaking)
+    changes = changes_in(comparison, draft.description).filter(change => change.breaking)
     notice = Notice {
       draft_id: id,
       edition: state.live_number(),

@@ -32,7 +32,7 @@ test "a warning says what its change is from and to" {
     _ = give_notice(mia, add_draft(mia, draft))
     expect ann.get("/warnings").json_at("notices.0.changes")
       == `[{"kind":"input_type_changed","breaking":true,"type":"Address","member":"zip",`
-        + `"before":"string","after":"integer[]",`
+        + `"before":"string","after":"integer[]","new_type":"integer[]",`
         + `"affects":[{"operation":"placeOrder","path":"input.customer.address"}]}]`
   })
 }

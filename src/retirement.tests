@@ -212,7 +212,8 @@ test "warnings and publishing agree with a plain model" (
 // ## Without the server, which is quick enough to try many more drafts
 
 fn notice_of(plan: Plan) -> Notice {
-  comparison = compare(plan.live.description(), plan.draft.description("Announced"))
+  draft = plan.draft.description("Announced")
+  comparison = compare(plan.live.description(), draft)
   Notice {
     draft_id: "d",
     edition: 1,
@@ -220,7 +221,7 @@ fn notice_of(plan: Plan) -> Notice {
     given_at: Moment.epoch(),
     days: 30,
     comparison: Frozen.of(comparison),
-    changes: Frozen.of(changes_in(comparison).filter(change => change.breaking)),
+    changes: Frozen.of(changes_in(comparison, draft).filter(change => change.breaking)),
   }
 }
 

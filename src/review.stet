@@ -40,7 +40,7 @@ fn review(_: Engineer, request: Request, id: Str) -> Review {
       :ready => (:ready, none)
     }
 
-    changes = changes_in(comparison)
+    changes = changes_in(comparison, description)
     Review { revision, live_edition: state.live_number(), status, ready_at, changes }
   })
 }
@@ -61,7 +61,7 @@ fn publish(maintainer: Maintainer, request: Request, id: Str, reviewed: Reviewed
       :waiting(until) => fail error.conflict("Its notice runs until {until}.", code: "waiting")
     }
 
-    changes = Frozen.of(changes_in(comparison))
+    changes = Frozen.of(changes_in(comparison, description))
     number = state.publish(Edition { draft_id: id, description, changes, published_at: tx.now })
     Created(Published { edition: number }).respond()
   })

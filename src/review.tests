@@ -167,6 +167,17 @@ fn status_of(engineer: scenarios.TestClient, draft: Str) -> Text {
   engineer.get("{draft}/changes").text_at("status")
 }
 
+test "a review and an edition spell a change's new type as the draft does" {
+  with_live_shop(mia => {
+    draft = add_draft(mia, with_depot(shop, "Address[]"))
+    expect mia.get("{draft}/changes").text_at("changes.0.new_type") == "Address[]"
+
+    _ = give_notice(mia, draft)
+    expect publish_draft(let_pass(day * 30), draft).status() == 201
+    expect anonymous().get("/editions/2/changes").text_at("changes.0.new_type") == "Address[]"
+  })
+}
+
 test "a new required input is published only with the type that was announced" {
   with_live_shop(mia => {
     draft = add_draft(mia, with_depot(shop, "string"))

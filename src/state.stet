@@ -114,7 +114,7 @@ fn State.has_draft_of(self, edition: Edition, now: Moment) -> Bool {
 // The edition lists just what it changes in the live one.
 fn State.agrees_with_edition(self, edition: Edition) -> Bool {
   comparison = compare(@live_description(), edition.description) catch _ { return false }
-  changes = changes_in(comparison) catch _ { return false }
+  changes = changes_in(comparison, edition.description) catch _ { return false }
   edition.changes.value == changes
 }
 
@@ -122,7 +122,7 @@ fn State.agrees_with_edition(self, edition: Edition) -> Bool {
 fn State.agrees_with_notice(self, notice: Notice) -> Bool {
   draft = @drafts.get(notice.draft_id) else return false
   comparison = compare(@live_description(), draft.description) catch _ { return false }
-  changes = changes_in(comparison) catch _ { return false }
+  changes = changes_in(comparison, draft.description) catch _ { return false }
   notice.edition == @live_number()
     and notice.comparison.value == comparison
     and notice.changes.value == changes.filter(change => change.breaking)

@@ -16,7 +16,7 @@ fn is_allowed(before: State, role: Role, make_edit: fn(edit State)) -> Bool {
 }
 
 fn changes_between(live: Str, draft: Str) -> List<Change> {
-  changes_in(compare(parse(live), parse(draft)))
+  changes_in(compare(parse(live), parse(draft)), parse(draft))
 }
 
 fn edition_of(description: Str) -> Edition {

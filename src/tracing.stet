@@ -4,13 +4,15 @@ part proofs/tracing
 import json { Json }
 import ./budget { Budget }
 import ./comparison { Comparison, Trail }
+import ./description { Description, Type }
 import ./differences { Difference, Kind, Place }
 
 // `path` is a shortest way from the operation to the type that changed, as in "input.customer". A
 // change to the operation itself has none.
 pub data Affected { operation: Text, path: Text? = none }
 
-// `type` is the name that the live edition gives to the type that changed.
+// `type` is the name that the live edition gives to the type that changed. `new_type` is the
+// member's type in the draft, for the kinds that show one. Early releases saved none.
 pub data Change is Json {
   kind: Kind,
   breaking: Bool,
@@ -18,6 +20,7 @@ pub data Change is Json {
   member: Text?,
   before: Text?,
   after: Text?,
+  new_type: Type? = none,
   affects: List<Affected>,
 }
 
@@ -27,8 +30,12 @@ const max_work = 30_000_000
 const bytes_per_change = 200
 const bytes_per_operation = 40
 
-// The breaking changes come first.
-pub fn changes_in(comparison: Comparison, limit: Size = max_work) -> List<Change> {
+// `draft` is the one that was compared. The breaking changes come first.
+pub fn changes_in(
+  comparison: Comparison,
+  draft: Description,
+  limit: Size = max_work,
+) -> List<Change> {
   claim if succeeds
       and (every _, findings in comparison.places { findings.differences.is_empty() }) {
     result.is_empty()
@@ -63,19 +70,30 @@ pub fn changes_in(comparison: Comparison, limit: Size = max_work) -> List<Change
     if differences.is_empty() { continue }
 
     affects = operations_reaching(comparison, holders, position, edit budget)
-    type_name = live_type(comparison.places.key_at(position))
+    place = comparison.places.key_at(position)
+    type_name = live_type(place)
     affects_size = affects.sum(affected => affected.byte_count())
     spec earlier = changes
     for Difference { kind, member, before, after } in differences {
       invariant every change in changes { change.is_true_of(comparison) }
       invariant every change in earlier { changes.has(change) }
       invariant every difference in differences {
-        _rest.has(difference)
-          or lists(changes, comparison, comparison.places.key_at(position), difference)
+        _rest.has(difference) or lists(changes, comparison, place, difference)
       }
 
       breaking = kind.is_breaking
-      untraced = Change { kind, breaking, type: type_name, member, before, after, affects: [] }
+      new_type = if kind.shows_type() { place.drafted_type(draft, member) } else { none }
+      untraced = Change {
+        kind,
+        breaking,
+        type: type_name,
+        member,
+        before,
+        after,
+        new_type,
+        affects: [],
+      }
+
       budget.spend(max(bytes_per_change, json.encode(untraced).size) + affects_size)
       changes.push(Change { ..untraced, affects })
     }

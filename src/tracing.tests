@@ -2,10 +2,14 @@ import error
 import ./comparison { compare }
 import ./description { Label }
 import ./model { Between, differences_by_path, echo, Edit, every_slot, Met, Sketch, with_field }
-import ./samples { edited, parse, ring, shop, without_zip }
+import ./samples { edited, parse, ring, shop, with_depot, without_zip }
+
+fn changes_between(live: Description, draft: Description, limit: Size = max_work) -> List<Change> {
+  changes_in(compare(live, draft), draft, limit)
+}
 
 fn report(live: Str, draft: Str) -> List<Text> {
-  changes_in(compare(parse(live), parse(draft))).map(change => {
+  changes_between(parse(live), parse(draft)).map(change => {
     uses = change.affects.map(it => "{it.operation} {it.path else "itself"}").join(", ")
     "{change.kind} {change.type else ""}.{change.member else ""}: {uses}"
   })
@@ -38,19 +42,19 @@ test "a change to an operation affects only that one" {
 }
 
 test "a report that's too large is refused, and not cut short" {
-  comparison =
-    compare(parse(ring(20)), parse(ring(20).replace(`"next":{`, `"next":{"required":true,`)))
-  expect changes_in(comparison).size == 40
-  expect changes_in(comparison, limit: 5_000) fails error.Error { status: 422, .. }
+  live = parse(ring(20))
+  draft = parse(ring(20).replace(`"next":{`, `"next":{"required":true,`))
+  expect changes_between(live, draft).size == 40
+  expect changes_between(live, draft, limit: 5_000) fails error.Error { status: 422, .. }
 }
 
 test "tracing costs what NOTES.md says" {
-  comparison = compare(parse(shop), parse(without_zip(shop)))
+  (live, draft) = (parse(shop), parse(without_zip(shop)))
   (input, output) = ("input.customer.address".size, "output.buyer.address".size)
   cost = (3 + input + 200 + 40 + "placeOrder".size + input)
     + (3 + output + 200 + 40 + "getOrder".size + output)
-  expect changes_in(comparison, limit: cost).size == 2
-  expect changes_in(comparison, limit: cost - 1) fails error.Error { status: 422, .. }
+  expect changes_between(live, draft, limit: cost).size == 2
+  expect changes_between(live, draft, limit: cost - 1) fails error.Error { status: 422, .. }
 }
 
 test "a list of changes is never longer than its limit" (word: Label) {
@@ -65,11 +69,14 @@ test "a list of changes is never longer than its limit" (word: Label) {
     (with_long_type, without_zip(shop)),
     (with_long_route, shop),
     (shop, with_long_route),
+    (shop, with_depot(with_long_type, "A".repeat(100) + "[]".repeat(50))),
   )
 
-  comparison = compare(parse(live), parse(draft))
-  size = json.encode(changes_in(comparison)).size
-  expect changes_in(comparison, limit: size - 1) fails error.Error { status: 422, .. }
+  size = json.encode(changes_between(parse(live), parse(draft))).size
+  expect changes_between(parse(live), parse(draft), limit: size - 1) fails error.Error {
+    status: 422,
+    ..,
+  }
 }
 
 // ## Against the model
@@ -84,13 +91,14 @@ fn checked_changes(live: Sketch, draft: Sketch) -> List<Change> {
     depth = min(depth, depth_of(met))
   }
 
-  changes = changes_in(compare(live.description(), draft.description("Renamed")))
-  for Change { kind, breaking, type, member, before, after, affects } in changes {
+  changes = changes_between(live.description(), draft.description("Renamed"))
+  for Change { kind, breaking, type, member, before, after, new_type, affects } in changes {
     expect not affects.is_empty()
     for Affected { operation, path } in affects {
       met = Met { operation, path, kind: kind.name, breaking, member, before, after }
       expect expected.has(met)
       expect type == expected[met]?.live
+      expect new_type == draft.new_type(met, "Renamed")
       expect reported.put((Met { ..met, path: none }, expected[met]), depth_of(met)) is none
     }
   }
@@ -124,5 +132,5 @@ test "they agree for every change to one field, and that meets every kind of cha
 }
 
 test "reordering fields, values, types and operations reports no change" (sketch: Sketch) {
-  expect changes_in(compare(sketch.description(), sketch.description(is_reversed: true))) == []
+  expect changes_between(sketch.description(), sketch.description(is_reversed: true)) == []
 }
