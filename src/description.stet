@@ -43,6 +43,15 @@ pub data Field { type: Type, required: Bool = false, doc: Text? = none }
 pub type Fields = Map<Label, Field>
 pub type Definition = fields(Fields) | values(Set<Label>)
 
+fn Definition.without_docs(self) -> Definition {
+  var bare = self
+  if edit bare is :fields(fields) {
+    for _, edit field in fields { field.doc = none }
+  }
+
+  bare
+}
+
 pub data Operation {
   method: Method,
   path: RoutePath,
@@ -79,6 +88,19 @@ pub fn Description.definition(self, name: Str) -> read Definition? {
   from self
 
   if name == "empty" { empty_record } else { @types.get(name) }
+}
+
+// The definitions of these named types and of all that they lead to, without docs.
+pub fn Description.excerpt(self, roots: [Type]) -> Map<Name, Definition> {
+  var found = Map<Name, Definition>(), pending = roots.map(root => root.name)
+  while pending.pop() is some(name) {
+    if found.has(name) { continue }
+    definition = @types.get(name) else continue  // A built-in type has none.
+    if definition is :fields(fields) { pending.append(fields.map((_, field) => field.type.name)) }
+    found[name] = definition.without_docs()
+  }
+
+  found
 }
 
 pub spec fn Description.is_record(self, name: Str) -> Bool {

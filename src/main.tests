@@ -3,7 +3,7 @@ import server/access_test { Customer }
 import server/request_search
 import server/scenarios { TestClient, anonymous }
 import server/two_worlds
-import ./samples { edited, shop, with_city, without_zip }
+import ./samples { edited, shop, with_city, with_depot_record, with_gift, without_zip }
 import ./scenes {
   add_draft, admin, draft_body, give_notice, hire, log_in, revise_draft, sign_up, with_live_shop,
 }
@@ -88,17 +88,19 @@ test "nobody outside the team can tell that there's a draft" {
   })
 }
 
-test "a notice gives away none of its draft's safe changes" {
+test "a notice gives away none of its draft's safe changes or docs" {
   set_time_limit(5m)
   two_worlds.run(with_staff, worlds => {
     eve = log_in("eve")
     outsiders = [set_up_partner("ann").people[0], anonymous()]
     draft = add_draft(eve, shop)
+    breaking = with_depot_record(without_zip(shop))
+    with_secrets = with_gift(with_launch(with_city(breaking))).replace("Dora", "Dan")
     _ = worlds.secretly_either(
       eve,
       outsiders,
-      () => revise_draft(eve, draft, 1, without_zip(shop)),
-      () => revise_draft(eve, draft, 1, with_launch(with_city(without_zip(shop)))),
+      () => revise_draft(eve, draft, 1, breaking),
+      () => revise_draft(eve, draft, 1, with_secrets),
     )
 
     expect give_notice(log_in("mia"), draft).status() == 201

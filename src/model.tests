@@ -1,6 +1,6 @@
 // A slow, plain model of the comparison, which walks every path through a very small interface. It
 // follows the table in README.md, and calls none of the code that it checks.
-import ./description { Description, Field, Fields, Label, Operation, Type }
+import ./description { Definition, Description, Field, Fields, Label, Name, Operation, Type }
 
 type Record = Int where 0 <= it < 3
 type Position = Int where 0 <= it < 2
@@ -338,6 +338,23 @@ fn Plan.keeps_types_of(self, notice: Plan) -> Bool {
 // The type that a change to this draft shows. `prefix` is as in `description`.
 pub fn Sketch.new_type(self, met: Met, prefix: Str = "T") -> Type? {
   if kinds_bound_by(met.kind).is_empty() { none } else { @value_of(met).as_type(prefix) }
+}
+
+// The definitions that are shown beside these changes to this draft.
+pub fn Sketch.types_for(self, changes: [Met]) -> Map<Name, Definition> {
+  typed = changes.filter(met => @new_type(met) is not none)
+  var items = Set.of(typed.map(met => @value_of(met).parts().0))
+  for _ in 0..3 {  // Each round goes one record deeper.
+    for item in items.keys() {
+      for i in 0..2 {
+        if @field(item, i) is some(slot) { items.add(slot.value.parts().0) }
+      }
+    }
+  }
+
+  var types = @description().types
+  types.retain((name, _) => items.any(item => item.type_name("T") == name))
+  types
 }
 
 // The value of the member that a difference is about.

@@ -7,6 +7,7 @@ import server/http { Anyone, Created, Reply, Request, Response }
 import server/verbs { Verbs }
 import ./access { Maintainer }
 import ./comparison { compare }
+import ./description { Definition, Name }
 import ./retirement { Days, Message, Notice }
 import ./review
 import ./state { database, State }
@@ -27,11 +28,13 @@ data NoticeResponse is Json {
   given_at: Moment,
   ends_at: Moment,
   changes: List<Change>,
+  types: Map<Name, Definition>?,
 }
 
 fn response_for(id: Str, notice: Notice, take changes: List<Change>) -> NoticeResponse {
   Notice { edition, message, given_at, .. } = notice
-  NoticeResponse { id, edition, message, given_at, ends_at: notice.ends_at(), changes }
+  types = notice.types_for(changes)
+  NoticeResponse { id, edition, message, given_at, ends_at: notice.ends_at(), changes, types }
 }
 
 pub type PageSize = Int where 1 <= it <= 200
@@ -79,6 +82,7 @@ fn give(maintainer: Maintainer, request: Request, id: Str, new: NewNotice) -> Re
       days,
       comparison: Frozen.of(comparison),
       changes: Frozen.of(changes),
+      draft: draft.description,
     }
 
     notice_id = tx.new_id()

@@ -1,6 +1,8 @@
 import tasks
-import server/scenarios { TestClient, stored_rows, becomes_true }
-import ./samples { edited, shop, without_zip }
+import server/scenarios { TestClient, anonymous, stored_rows, becomes_true }
+import ./samples {
+  edited, shop, with_depot, with_depot_record, with_gift, with_progress, without_zip,
+}
 import ./scenes { add_draft, give_notice, sign_up, with_live_shop }
 
 with scenarios
@@ -34,6 +36,49 @@ test "a warning says what its change is from and to" {
       == `[{"kind":"input_type_changed","breaking":true,"type":"Address","member":"zip",`
         + `"before":"string","after":"integer[]","new_type":"integer[]",`
         + `"affects":[{"operation":"placeOrder","path":"input.customer.address"}]}]`
+  })
+}
+
+test "a warning of a required string shows its type, and needs no definitions" {
+  with_live_shop(mia => {
+    ann = partner_calling("ann", "placeOrder")
+    _ = give_notice(mia, add_draft(mia, with_depot(shop, "string")))
+    warnings = ann.get("/warnings")
+    expect warnings.text_at("notices.0.changes.0.new_type") == "string"
+    expect warnings.json_at("notices.0.types") == `{}`
+  })
+}
+
+test "a notice defines its new types without docs, and none of the draft's others" {
+  with_live_shop(mia => {
+    ann = partner_calling("ann", "placeOrder")
+    types = `{"Depot":{"fields":{"code":{"type":"string","required":true}}}}`
+    given = give_notice(mia, add_draft(mia, with_gift(with_depot_record(shop))))
+    expect given.json_at("types") == types
+    for route in ["/notices", "/warnings"] {
+      expect ann.get(route).json_at("notices.0.types") == types
+    }
+
+    for route in ["/", "/reference", "/editions/1/changes", "/notices", "/warnings"] {
+      reply = ann.get(route)
+      expect not ["gift", "Gift", "Dora"].any(secret => reply.contains(secret))
+    }
+  })
+}
+
+fn type_names(page: scenarios.Reply) -> List<Text> {
+  json.decode<Map<Text, json.RawJson>>(page.json_at("notices.0.types")).keys().sorted()
+}
+
+test "a warning has just the types that its own changes lead to" {
+  with_live_shop(mia => {
+    _ = give_notice(mia, add_draft(mia, with_progress(with_depot_record(shop))))
+    expect type_names(anonymous().get("/notices")) == ["Depot", "Progress", "Status"]
+
+    warnings = partner_calling("ann", "getOrder").get("/warnings")
+    expect warnings.int_at("notices.0.changes.size") == 1
+    expect warnings.text_at("notices.0.changes.0.new_type") == "Progress"
+    expect type_names(warnings) == ["Progress", "Status"]
   })
 }
 

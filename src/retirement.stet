@@ -1,6 +1,7 @@
 // Retirement notices, which announce a draft's breaking changes, and when they let it be published.
 import ./comparison { Comparison, Trail }
 import ./coverage { covers, is_announced }
+import ./description { Definition, Description, Name }
 import ./tracing { Change, shows }
 
 pub const max_days = 3_650
@@ -9,8 +10,8 @@ pub type Days = Int where 1 <= it <= max_days
 pub type Message = Text where 1 <= it.char_count() <= 10_000
 
 // A notice keeps what the draft would have changed when it was given, and doesn't follow later
-// revisions. `changes` has just the breaking ones, and is all that the public is shown of the
-// draft.
+// revisions. `changes` has just the breaking ones. The public is shown those and the types that
+// they lead to, and nothing else of the draft.
 pub data Notice {
   draft_id: Text,
   edition: Int,  // the one that was live
@@ -19,9 +20,17 @@ pub data Notice {
   days: Days,
   comparison: Frozen<Comparison>,
   changes: Frozen<List<Change>>,
+
+  // The draft as it stood. Early releases didn't save it, so their notices promise no types.
+  draft: Frozen<Description>? = none,
 }
 
 pub fn Notice.ends_at(self) -> Moment { @given_at + 24h * @days }
+
+// The types that are shown beside these of its changes.
+pub fn Notice.types_for(self, changes: [Change]) -> Map<Name, Definition>? {
+  (try @draft).excerpt(changes.filter_map(change => change.new_type))
+}
 
 // Whatever its comparison lets through is among the changes that partners read.
 pub spec fn Notice.hides_nothing(self) -> Bool {

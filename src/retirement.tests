@@ -160,7 +160,13 @@ fn World.flip_registration(edit self, which: Which, number: CallNumber) {
   }
 }
 
-data Shown { id: Text, heading: format.Flat<Heading>, changes: List<Change> }
+data Shown {
+  id: Text,
+  heading: format.Flat<Heading>,
+  changes: List<Change>,
+  types: Map<Name, Definition>,
+}
+
 data Page is Json { notices: List<Shown>, next: Text? }
 
 // Reads a list one notice at a time. It has to show all that was told of these operations, and no
@@ -181,6 +187,10 @@ fn World.check_pages(self, client: TestClient, route: Str, operations: Set<Text>
     listed = shown[i].changes.flat_map(change => as_met(change))
     expect Set.of(expected).has_all(Set.of(listed))
     expect without_paths(listed) == without_paths(expected)
+    expect shown[i].types == notice.plan.draft.types_for(expected)
+    for change in shown[i].changes {
+      expect as_met(change).all(met => change.new_type == notice.plan.draft.new_type(met))
+    }
   }
 }
 
@@ -222,6 +232,7 @@ fn notice_of(plan: Plan) -> Notice {
     days: 30,
     comparison: Frozen.of(comparison),
     changes: Frozen.of(changes_in(comparison, draft).filter(change => change.breaking)),
+    draft: Frozen.of(draft),
   }
 }
 

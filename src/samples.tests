@@ -45,3 +45,25 @@ pub fn with_order_field(text: Str, label: Str, type_name: Str, is_required: Bool
 pub fn with_depot(text: Str, type_name: Str, is_required: Bool = true) -> Text {
   with_order_field(text, "depot", type_name, is_required)
 }
+
+pub fn with_type(text: Str, name: Str, definition: Str) -> Text {
+  edited(text, `"Receipt": {`, "\"{name}\": {definition}, \"Receipt\": \{")
+}
+
+// Requires a depot of a new type, whose field has a doc.
+pub fn with_depot_record(text: Str) -> Text {
+  depot = `{"fields": {"code": {"type": "string", "required": true, "doc": "Ask Dora."}}}`
+  with_depot(with_type(text, "Depot", depot), "Depot")
+}
+
+// A safe change that brings a new type.
+pub fn with_gift(text: Str) -> Text {
+  gift = `{"fields": {"note": {"type": "string"}}}`
+  with_order_field(with_type(text, "Gift", gift), "gift", "Gift", false)
+}
+
+// Changes an order's status from an enum to a new record that holds one.
+pub fn with_progress(text: Str) -> Text {
+  progress = `{"fields": {"step": {"type": "Status", "required": true}}}`
+  with_type(edited(text, `"type": "Status"`, `"type": "Progress"`), "Progress", progress)
+}

@@ -118,12 +118,14 @@ fn State.agrees_with_edition(self, edition: Edition) -> Bool {
   edition.changes.value == changes
 }
 
-// The notice compares its own draft with the live edition, and shows just the breaking changes.
+// The notice keeps its own draft, compares it with the live edition, and shows just the breaking
+// changes.
 fn State.agrees_with_notice(self, notice: Notice) -> Bool {
   draft = @drafts.get(notice.draft_id) else return false
   comparison = compare(@live_description(), draft.description) catch _ { return false }
   changes = changes_in(comparison, draft.description) catch _ { return false }
   notice.edition == @live_number()
+    and notice.draft == draft.description
     and notice.comparison.value == comparison
     and notice.changes.value == changes.filter(change => change.breaking)
 }

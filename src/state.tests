@@ -42,6 +42,7 @@ fn zip_notice(given_at: Moment = Moment.epoch()) -> Notice {
     days: 30,
     comparison: Frozen.of(compare(parse(shop), parse(without_zip(shop)))),
     changes: Frozen.of(changes_between(shop, without_zip(shop))),
+    draft: Frozen.of(parse(without_zip(shop))),
   }
 }
 
@@ -107,7 +108,12 @@ test "a new notice is about its own draft and the live edition, and shows just w
   draft = without_zip(with_city(shop))
   var before = live_shop(draft)
   before.drafts.insert("other", draft_of(edited(shop, "POST", "PUT")))
-  notice = Notice { ..zip_notice(), comparison: Frozen.of(compare(parse(shop), parse(draft))) }
+  notice = Notice {
+    ..zip_notice(),
+    comparison: Frozen.of(compare(parse(shop), parse(draft))),
+    draft: Frozen.of(parse(draft)),
+  }
+
   expect before.agrees_with_notice(notice)
 
   expect not before.agrees_with_notice(
@@ -115,6 +121,8 @@ test "a new notice is about its own draft and the live edition, and shows just w
       Notice { ..notice, draft_id: "other" },
       Notice { ..notice, draft_id: "missing" },
       Notice { ..notice, edition: 2 },
+      Notice { ..notice, draft: none },
+      Notice { ..notice, draft: zip_notice().draft },
       Notice { ..notice, comparison: zip_notice().comparison },
       Notice { ..notice, changes: Frozen.of(copy notice.changes.value[1..]) },
       Notice { ..notice, changes: Frozen.of(changes_between(shop, draft)) },
