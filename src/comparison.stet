@@ -26,18 +26,27 @@ pub fn compare(live: Description, draft: Description, limit: Size = max_work) ->
     every _, findings in result.places { findings.differences.is_empty() }
   }
 
-  var places = Map<Place, Findings>(), pending = List<Place>(), budget = Budget { left: limit }
-  for name, _ in live.operations { pending.push(:operation(name)) }
-  for name, _ in draft.operations { pending.push(:operation(name)) }
+  var roots = List<Place>()
+  for name, _ in live.operations { roots.push(:operation(name)) }
+  for name, _ in draft.operations { roots.push(:operation(name)) }
+  compare_from(live, draft, roots, limit)
+}
 
+// Examines these places, and all that's nested in them.
+pub fn compare_from(
+  live: Description,
+  draft: Description,
+  roots: [Place],
+  limit: Size = max_work,
+) -> Comparison {
+  var places = Map<Place, Findings>(), pending = copy roots, budget = Budget { left: limit }
   while pending.pop() is some(place) {
-    invariant if live == draft {
+    invariant if live == draft and (every root in roots { root.is_mirrored() }) {
       (every next in pending { next.is_mirrored() })
         and every _, found in places { found.is_unchanged() }
     }
 
-    invariant every name, _ in live.operations { is_known(places, pending, :operation(name)) }
-    invariant every name, _ in draft.operations { is_known(places, pending, :operation(name)) }
+    invariant every root in roots { is_known(places, pending, root) }
     invariant every done, found in places { is_found_at(found, live, draft, done) }
     invariant every done, found in places {
       (not found.is_safe() or found.vouches_for(live, draft, done))

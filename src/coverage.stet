@@ -7,7 +7,7 @@ part proofs/coverage
 
 import ./budget { Budget }
 import ./comparison { Comparison, Trail }
-import ./differences { Findings, Place }
+import ./differences { Difference, Findings, Place }
 
 // Where one path leads in each comparison. `announced` is none if that one has no such path.
 data Stop { current: Place, announced: Place? }
@@ -16,7 +16,9 @@ data Stop { current: Place, announced: Place? }
 const max_work = 2_000_000
 const work_per_stop = 10
 
-pub fn covers(announced: Comparison, current: Comparison) -> Bool {
+// `has_types` is whether the announcement showed its new types. promises.stet checks what they
+// were.
+pub fn covers(announced: Comparison, current: Comparison, has_types: Bool) -> Bool {
   claim if succeeds { result == is_announced(announced, current) }
 
   var seen = Set<Stop>(), pending = List<Stop>(), budget = Budget { left: max_work }
@@ -38,7 +40,7 @@ pub fn covers(announced: Comparison, current: Comparison) -> Bool {
     found = current.at(stop.current)
     known = announced.at(stop.announced)
     budget.spend(work_per_stop + found.differences.size + found.nested.size)
-    if found.differences.any(it => it.kind.is_breaking and not known.differences.has(it)) {
+    if found.differences.any(it => it.kind.is_breaking and not tells_of(known, it, has_types)) {
       return false
     }
 
@@ -49,6 +51,10 @@ pub fn covers(announced: Comparison, current: Comparison) -> Bool {
 
   proof checked_stops_cover_every_path(announced, current, seen)
   true
+}
+
+fn tells_of(known: Findings, difference: Difference, has_types: Bool) -> Bool {
+  known.differences.has(difference) and (has_types or not difference.kind.shows_type())
 }
 
 fn next_stops(found: Findings, known: Findings) -> List<Stop> {

@@ -46,6 +46,9 @@ pub fn Kind.shows_type(self) -> Bool {
 // `member` is a field or an enum's value. For an operation, it's "input" or "output".
 pub data Difference { kind: Kind, member: Text? = none, before: Text? = none, after: Text? = none }
 
+// A difference, whatever it's from and to.
+pub data Topic { kind: Kind, member: Text? }
+
 // What differs at one place, and the places that are nested directly inside it, by member.
 pub data Findings { differences: Set<Difference> = Set(), nested: Map<Text, Place> = Map() }
 
@@ -86,6 +89,16 @@ pub fn examine(live: Description, draft: Description, place: Place) -> Findings 
       else => panic("only two records or two enums are paired")
     }
   }
+}
+
+// A type that was announced for a member, and the one that the draft now gives it.
+pub data Promise { side: Side, announced: Type, drafted: Type }
+
+// What would differ at the promised member, if the announced description were live.
+pub fn examine_promise(announced: Description, draft: Description, promise: Promise) -> Findings {
+  var findings = Findings {}
+  findings.compare_types(announced, draft, promise.side, "", promise.announced, promise.drafted)
+  findings
 }
 
 fn only(kind: Kind) -> Findings { Findings { differences: Set.of([Difference { kind }]) } }

@@ -2,6 +2,7 @@
 import ./comparison { Comparison, Trail }
 import ./coverage { covers, is_announced }
 import ./description { Definition, Description, Name }
+import ./promises { keeps_promises }
 import ./tracing { Change, shows }
 
 pub const max_days = 3_650
@@ -32,6 +33,12 @@ pub fn Notice.types_for(self, changes: [Change]) -> Map<Name, Definition>? {
   (try @draft).excerpt(changes.filter_map(change => change.new_type))
 }
 
+// Whether the draft is known to keep to the types that this notice showed.
+fn Notice.is_kept_by(self, comparison: Comparison, draft: Description) -> Bool {
+  promised = @draft else return true
+  keeps_promises(@comparison, promised, comparison, draft) catch _ { false }
+}
+
 // Whatever its comparison lets through is among the changes that partners read.
 pub spec fn Notice.hides_nothing(self) -> Bool {
   opaque
@@ -60,7 +67,12 @@ pub type Readiness = ready | needs_notice | waiting(until: Moment)
 // `notices` are the draft's own, oldest first. One of them has to cover all of its breaking
 // changes. And all of them have to have run, since partners may have planned for the date on any
 // one.
-pub fn readiness(comparison: Comparison, notices: [Notice], now: Moment) -> Readiness {
+pub fn readiness(
+  comparison: Comparison,
+  draft: Description,
+  notices: [Notice],
+  now: Moment,
+) -> Readiness {
   // No notice can leave its draft without a status.
   claim succeeds
   claim if comparison.is_safe() { result == :ready }
@@ -78,7 +90,7 @@ pub fn readiness(comparison: Comparison, notices: [Notice], now: Moment) -> Read
   // A draft is never sent back for a notice that it already has, if that one can be checked.
   claim if result == :needs_notice {
     every notice in notices {
-      if covers(notice.comparison, comparison) returns _ {
+      if covers(notice.comparison, comparison, notice.draft is not none) returns _ {
         not is_announced(notice.comparison, comparison)
       }
     }
@@ -94,8 +106,11 @@ pub fn readiness(comparison: Comparison, notices: [Notice], now: Moment) -> Read
 
   // Start with the newest, since a publication may have no time for ten that are hard to check.
   for notice in reverse notices {
+    // Partners build to the newest type that they're shown, so no older notice can overrule it.
+    if not notice.is_kept_by(comparison, draft) { break }
+
     // One that's too much work to check doesn't count. A new one always can be checked.
-    is_covered = covers(notice.comparison, comparison) catch _ { false }
+    is_covered = covers(notice.comparison, comparison, notice.draft is not none) catch _ { false }
     if is_covered {
       return if now < last.ends_at() { :waiting(until: last.ends_at()) } else { :ready }
     }

@@ -238,8 +238,9 @@ fn notice_of(plan: Plan) -> Notice {
 
 // Checks that once these notices have run, the draft is ready just if the model says so.
 fn check_cover(plan: Plan, given: [Plan]) {
-  comparison = compare(plan.live.description(), plan.draft.description("Renamed"))
-  status = readiness(comparison, given.map(it => notice_of(it)), Moment.epoch() + day * 30)
+  draft = plan.draft.description("Renamed")
+  comparison = compare(plan.live.description(), draft)
+  status = readiness(comparison, draft, given.map(it => notice_of(it)), Moment.epoch() + day * 30)
   is_covered = plan.breaks().is_empty() or plan.is_covered_by(given)
   expect status == if is_covered { Readiness.ready } else { :needs_notice }
 }

@@ -34,7 +34,12 @@ fn review(_: Engineer, request: Request, id: Str) -> Review {
   database.read(request, state => {
     Draft { revision, description, .. } = error.found(state.drafts.get(id))
     comparison = compare(state.live_description(), description)
-    (status, ready_at): (Status, Moment?) = match readiness(comparison, state.notices_of(id), now) {
+    (status, ready_at): (Status, Moment?) = match readiness(
+      comparison,
+      description,
+      state.notices_of(id),
+      now,
+    ) {
       :waiting(until) => (:waiting, until)
       :needs_notice => (:needs_notice, none)
       :ready => (:ready, none)
@@ -54,7 +59,7 @@ fn publish(maintainer: Maintainer, request: Request, id: Str, reviewed: Reviewed
   database.write(request, maintainer.caller, (state, tx) => {
     description = state.reviewed_draft(id, reviewed.revision, reviewed.live_edition).description
     comparison = compare(state.live_description(), description)
-    match readiness(comparison, state.notices_of(id), tx.now) {
+    match readiness(comparison, description, state.notices_of(id), tx.now) {
       :ready => {}
       :needs_notice =>
         fail error.conflict("Give notice of this draft's breaking changes.", code: "needs_notice")

@@ -1,9 +1,12 @@
 import tasks
 import server/scenarios { anonymous, day, move_clock, power_loss, start }
-import ./samples { edited, keyed_ring, parse, ring, shop, with_city, with_depot, without_zip }
+import ./samples {
+  edited, keyed_ring, parse, ring, shop, with_city, with_depot, with_depot_record, with_gift,
+  with_progress, without_zip,
+}
 import ./scenes {
-  add_draft, give_notice, hire, log_in, publish_draft, reviewed, revise_draft, with_live_shop,
-  with_server,
+  add_draft, give_notice, hire, log_in, old_notices, publish_draft, reviewed, revise_draft,
+  with_live_shop, with_old_data, with_server,
 }
 
 with scenarios
@@ -189,5 +192,83 @@ test "a new required input is published only with the type that was announced" {
 
     _ = revise_draft(later, draft, 2, with_depot(shop, "string"))
     expect status_of(later, draft) == "ready"
+  })
+}
+
+test "a notice outlasts a new name or an optional field in its type, but not a required one" {
+  with_live_shop(mia => {
+    announced = with_gift(with_depot_record(shop))
+    draft = add_draft(mia, announced)
+    ends_at = give_notice(mia, draft).text_at("ends_at")
+    renamed = announced.replace("Depot", "Warehouse")
+    with_bay = edited(announced, `"code":`, `"bay": {"type": "string"}, "code":`)
+    for i, description in [renamed, with_bay] {
+      _ = revise_draft(mia, draft, i + 1, description)
+      expect status_of(mia, draft) == "waiting"
+      expect mia.get("{draft}/changes").text_at("ready_at") == ends_at
+    }
+
+    _ = revise_draft(mia, draft, 3, edited(with_bay, `"bay": {`, `"bay": {"required": true, `))
+    expect status_of(mia, draft) == "needs_notice"
+  })
+}
+
+test "a notice of an output's new type doesn't cover a value that's added inside it" {
+  with_live_shop(mia => {
+    announced = with_progress(with_depot_record(shop))
+    draft = add_draft(mia, announced)
+    _ = give_notice(mia, draft)
+    _ = revise_draft(mia, draft, 1, edited(announced, `"shipped"`, `"shipped", "lost"`))
+    expect status_of(mia, draft) == "needs_notice"
+  })
+}
+
+test "a later notice's type replaces an earlier one's, after a period of its own" {
+  with_live_shop(mia => {
+    draft = add_draft(mia, with_depot(shop, "string"))
+    _ = give_notice(mia, draft)
+    _ = revise_draft(mia, draft, 1, with_depot(shop, "integer"))
+    _ = give_notice(let_pass(day * 20), draft)
+    expect status_of(let_pass(day * 20), draft) == "waiting"
+
+    later = let_pass(day * 10)
+    _ = revise_draft(later, draft, 2, with_depot(shop, "string"))
+    expect status_of(later, draft) == "needs_notice"
+    _ = revise_draft(later, draft, 3, with_depot(shop, "integer"))
+    expect publish_draft(later, draft).status() == 201
+  })
+}
+
+test "a breaking draft that makes an announced input optional still keeps to its type" {
+  with_live_shop(mia => {
+    draft = add_draft(mia, with_depot(without_zip(shop), "string"))
+    _ = give_notice(mia, draft)
+    (type_name, status) = each(("string", "waiting"), ("integer", "needs_notice"))
+    _ = revise_draft(mia, draft, 1, with_depot(without_zip(shop), type_name, is_required: false))
+    expect status_of(mia, draft) == status
+  })
+}
+
+// ## Notices that were saved before they showed types
+
+fn listed_draft(engineer: scenarios.TestClient, position: Int) -> Text {
+  "/drafts/{engineer.get("/drafts").text_at("drafts.{position}.id")}"
+}
+
+test "an old notice reads as it did and keeps its date, but covers no change that needs a type" {
+  with_old_data(mia => {
+    notices = anonymous().get("/notices")
+    expect notices.body == old_notices
+    expect anonymous().get("/editions/1/changes").json_at("changes.0")
+      == `{"kind":"operation_added","breaking":false,"affects":[{"operation":"listCategories"}]}`
+
+    (depot, no_zip) = (listed_draft(mia, 0), listed_draft(mia, 1))
+    expect status_of(mia, depot) == "needs_notice"
+    expect status_of(mia, no_zip) == "waiting"
+    expect mia.get("{no_zip}/changes").text_at("ready_at") == notices.text_at("notices.1.ends_at")
+
+    _ = give_notice(mia, depot)
+    expect mia.get("{depot}/changes").text_at("ready_at") == notices.text_at("notices.0.ends_at")
+    expect publish_draft(let_pass(day * 365), no_zip).status() == 201
   })
 }

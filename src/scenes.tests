@@ -9,6 +9,26 @@ pub fn with_server(scene: fn()) {
   scenarios.run(main.main, settings: settings, scene)
 }
 
+// Runs a scene, with an admin, on data that was saved before notices showed types. The shop is
+// live. The first draft requires a `depot` string and the second removes the zip, each with a
+// year's notice from 2027-01-06.
+pub fn with_old_data(scene: fn(TestClient)) {
+  files: [(Str, [u8]); 3] = [
+    ("data/state.0", old_0),
+    ("data/state.1", old_1),
+    ("data/state.end", old_end),
+  ]
+  settings = ["ADMIN_NAME=mia", "ADMIN_PASSWORD=mia's password"]
+  scenarios.run(main.main, settings: settings, files: files, () => scene(log_in("mia")))
+}
+
+const old_0: [u8] = embed "../test/before_types/state.0"
+const old_1: [u8] = embed "../test/before_types/state.1"
+const old_end: [u8] = embed "../test/before_types/state.end"
+
+// What that release sent for GET /notices.
+pub const old_notices: Str = embed "../test/before_types/notices.json"
+
 fn login_of(name: Str) -> Text {
   json.object().put("name", name).put("password", "{name}'s password").finish()
 }

@@ -101,7 +101,7 @@ pub fn State.publish(edit self, take edition: Edition) -> Int {
 fn State.is_due(self, edition: Edition, now: Moment) -> Bool {
   // What's too complex to compare isn't known to be safe.
   comparison = compare(@live_description(), edition.description) catch _ { return false }
-  readiness(comparison, @notices_of(edition.draft_id), now) is :ready
+  readiness(comparison, edition.description, @notices_of(edition.draft_id), now) is :ready
 }
 
 // The edition is its draft as that stood, and is dated now.

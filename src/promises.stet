@@ -1,0 +1,70 @@
+// Decides whether a draft keeps to the types that a notice showed. It does if its own types would
+// break nobody, had those been live.
+import ./budget { Budget }
+import ./comparison { compare_from, Comparison }
+import ./description { Description }
+import ./differences { examine_promise, Kind, Place, Promise, Side, Topic }
+import ./overlap { meetings }
+
+// `announced` compared the draft `promised` with the edition of its day, and `current` compares
+// `draft` with the live one. A change that the draft no longer makes binds it to nothing.
+pub fn keeps_promises(
+  announced: Comparison,
+  promised: Description,
+  current: Comparison,
+  draft: Description,
+) -> Bool {
+  if not announced.places.any((_, known) => known.differences.any(it => it.kind.shows_type())) {
+    return true
+  }
+
+  are_kept(promised, draft, promises_in(announced, promised, current, draft))
+}
+
+// Whether the type that's shown for one kind of change binds a draft that makes this one instead.
+table binds(told: Kind, made: Kind) -> Bool {
+  :required_input_added | :required_input_added => true
+  :required_input_added | :optional_input_added => true  // Partners may already be sending it.
+  :input_type_changed   | :input_type_changed   => true
+  :output_type_changed  | :output_type_changed  => true
+  _                     | _                     => false
+}
+
+fn promises_in(
+  announced: Comparison,
+  promised: Description,
+  current: Comparison,
+  draft: Description,
+) -> Set<Promise> {
+  var promises = Set<Promise>(), budget = Budget { left: overlap.max_work }
+  for meeting in meetings(announced, current, promised.operations.keys(), edit budget) {
+    made = Set.of(current.at(meeting.current).differences
+      .map(it => Topic { kind: it.kind, member: it.member }))
+    for told in announced.at(meeting.announced).differences {
+      if Kind.all.any(
+        kind => binds(told.kind, kind) and made.has(Topic { kind, member: told.member })
+      ) {
+        promises.add(Promise {
+          side: if told.kind == :output_type_changed { :output } else { :input },
+          announced: meeting.announced.drafted_type(promised, told.member)
+            else panic("it was compared"),
+          drafted: meeting.current.drafted_type(draft, told.member) else panic("it was compared"),
+        })
+      }
+    }
+  }
+
+  promises
+}
+
+// The types are compared all at once, since they may lead to the same ones.
+fn are_kept(promised: Description, draft: Description, promises: Set<Promise>) -> Bool {
+  var roots = List<Place>()
+  for promise in promises {
+    findings = examine_promise(promised, draft, promise)
+    if findings.differences.any(it => it.kind.is_breaking) { return false }
+    roots.append(findings.nested.values())
+  }
+
+  not compare_from(promised, draft, roots).is_breaking()
+}
