@@ -249,6 +249,24 @@ test "a breaking draft that makes an announced input optional still keeps to its
   })
 }
 
+test "a notice of a required input keeps its date if the same type is first published as optional" {
+  with_live_shop(mia => {
+    draft = add_draft(mia, with_depot(shop, "string"))
+    ends_at = give_notice(mia, draft).text_at("ends_at")
+    type_name = each("string", "integer")
+    later = let_pass(day * 10)
+    early = add_draft(later, with_depot(shop, type_name, is_required: false))
+    expect publish_draft(later, early).status() == 201
+    if type_name == "string" {
+      expect status_of(later, draft) == "waiting"
+      expect later.get("{draft}/changes").text_at("ready_at") == ends_at
+      expect publish_draft(let_pass(day * 20), draft).status() == 201
+    } else {
+      expect status_of(later, draft) == "needs_notice"
+    }
+  })
+}
+
 // ## Notices that were saved before they showed types
 
 fn listed_draft(engineer: scenarios.TestClient, position: Int) -> Text {
