@@ -2,7 +2,7 @@
 // follows the table in README.md, and calls none of the code that it checks.
 import ./description { Definition, Description, Field, Fields, Label, Name, Operation, Type }
 
-type Record = Int where 0 <= it < 3
+pub type Record = Int where 0 <= it < 3
 type Position = Int where 0 <= it < 2
 
 pub type Leaf = string | integer | number | boolean | empty | colors | sizes
@@ -299,16 +299,21 @@ pub fn Plan.is_covered_by(self, notices: [Plan]) -> Bool {
   for notice in reverse notices {
     if not @keeps_types_of(notice) { return false }
     told = Set.of(notice.breaks())
-    if broken.all(met => told.has(met)) { return true }
+    if broken.all(met => told.has(met) or told.has(met.as_new_input())) { return true }
   }
 
   false
 }
 
+// To a caller, a field that becomes required is a new required input.
+fn Met.as_new_input(self) -> Met {
+  if @kind == "input_now_required" { Met { ..self, kind: "required_input_added" } } else { self }
+}
+
 // The kinds of change that have to keep to the type in an announced one.
 fn kinds_bound_by(announced: Str) -> List<Text> {
   match announced {
-    "required_input_added" => ["required_input_added", "optional_input_added"]
+    "required_input_added" => ["required_input_added", "input_now_required", "optional_input_added"]
     "input_type_changed" => ["input_type_changed"]
     "output_type_changed" => ["output_type_changed"]
     else => []

@@ -4,7 +4,7 @@ import format
 import json { Json }
 import server/scenarios { TestClient, anonymous, day, move_clock }
 import ./comparison { compare }
-import ./model { Call, CallNumber, Edit, every_slot, Met, Plan, Sketch, Slot, with_field }
+import ./model { Call, CallNumber, Edit, every_slot, Met, Plan, Record, Sketch, Slot, with_field }
 import ./samples { parse }
 import ./scenes {
   add_draft, give_notice, hire, log_in, publish_draft, revise_draft, sign_up, with_server,
@@ -41,6 +41,7 @@ type World {
 }
 
 fn optional(value: model.Value) -> Slot? { Slot { value, is_required: false } }
+fn required(value: model.Value) -> Slot? { Slot { value, is_required: true } }
 
 // Publishes three operations that share a recursive record and both enums, and opens two drafts.
 fn World.new() -> World {
@@ -267,4 +268,40 @@ test "notices cover just the drafts that keep to their types, at any depth" (
   for plan in plans {
     for count in 1..=2 { check_cover(plan, plans[..count]) }
   }
+}
+
+test "a notice of a new field covers its becoming required just if it keeps to its type" {
+  set_time_limit(5m)
+  values =
+    every_slot().filter_map(slot => slot).filter(slot => slot.is_required).map(slot => slot.value)
+  for announced in values {
+    given = Plan { live: with_field(none), draft: with_field(required(announced)) }
+    for early in values {
+      for drafted in [announced, early] {
+        check_cover(
+          Plan { live: with_field(optional(early)), draft: with_field(required(drafted)) },
+          [given],
+        )
+      }
+    }
+  }
+}
+
+// The live edition lacks one of the draft's fields, and then gains it, perhaps with another edit.
+test "notices cover just what the model says, after a field is published early" (
+  sketch: Sketch,
+  record: Record,
+  value: model.Value,
+  since: Edit?,
+  revision: Edit?,
+) {
+  given = Plan {
+    live: sketch.after([:set_field(record, 0, none)]),
+    draft: sketch.after([:set_field(record, 0, required(value))]),
+  }
+
+  var plan = Plan { ..given, live: sketch.after([:set_field(record, 0, optional(value))]) }
+  if since is some(one) { plan.live = plan.live.after([one]) }
+  if revision is some(one) { plan.draft = plan.draft.after([one]) }
+  check_cover(plan, [given])
 }
