@@ -54,7 +54,14 @@ pub fn covers(announced: Comparison, current: Comparison, has_types: Bool) -> Bo
 }
 
 fn tells_of(known: Findings, difference: Difference, has_types: Bool) -> Bool {
-  known.differences.has(difference) and (has_types or not difference.kind.shows_type())
+  if not has_types {
+    return known.differences.has(difference) and not difference.kind.shows_type()
+  }
+
+  // A new required input may be published as optional first, so that partners can start to send it.
+  known.differences.has(difference)
+    or (difference.kind == :input_now_required
+      and known.differences.has(Difference { ..difference, kind: :required_input_added }))
 }
 
 fn next_stops(found: Findings, known: Findings) -> List<Stop> {

@@ -24,6 +24,7 @@ pub fn keeps_promises(
 // Whether the type that's shown for one kind of change binds a draft that makes this one instead.
 table binds(told: Kind, made: Kind) -> Bool {
   :required_input_added | :required_input_added => true
+  :required_input_added | :input_now_required   => true
   :required_input_added | :optional_input_added => true  // Partners may already be sending it.
   :input_type_changed   | :input_type_changed   => true
   :output_type_changed  | :output_type_changed  => true

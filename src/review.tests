@@ -290,3 +290,11 @@ test "an old notice reads as it did and keeps its date, but covers no change tha
     expect publish_draft(let_pass(day * 365), no_zip).status() == 201
   })
 }
+
+test "an old notice of a new input doesn't cover its becoming required" {
+  with_old_data(mia => {
+    early = add_draft(mia, with_depot(shop, "string", is_required: false))
+    expect publish_draft(mia, early).status() == 201
+    expect status_of(mia, listed_draft(mia, 0)) == "needs_notice"
+  })
+}
