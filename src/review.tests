@@ -138,6 +138,24 @@ test "a shorter notice doesn't cut a longer one short" {
   })
 }
 
+test "a draft waits for another draft's notice of the same change, until that's withdrawn" {
+  with_live_shop(mia => {
+    (a, b) = (add_draft(mia, without_zip(shop)), add_draft(mia, without_zip(shop)))
+    c = add_draft(mia, edited(shop, `"quantity":`, `"count":`))
+    long = give_notice(mia, a, days: 365)
+    for draft in [b, c] { _ = give_notice(mia, draft, days: 30) }
+
+    later = let_pass(day * 30)
+    expect status_of(later, c) == "ready" and status_of(later, b) == "waiting"
+    expect later.get("{b}/changes").text_at("ready_at") == long.text_at("ends_at")
+    refused = publish_draft(later, b)
+    expect refused.status() == 409 and refused.text_at("error") == "waiting"
+
+    expect later.delete("/notices/{long.text_at("id")}").status() == 204
+    expect status_of(later, b) == "ready" and status_of(later, a) == "needs_notice"
+  })
+}
+
 test "a withdrawn notice, or another draft's, doesn't count" {
   with_live_shop(mia => {
     (draft, twin) = (add_draft(mia, without_zip(shop)), add_draft(mia, without_zip(shop)))
