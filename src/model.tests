@@ -305,6 +305,12 @@ pub fn Plan.is_covered_by(self, notices: [Plan]) -> Bool {
   false
 }
 
+// Whether a caller would meet one of its breaks in the other too, whatever that's from and to.
+pub fn Plan.shares_a_break(self, other: Plan) -> Bool {
+  own = Set.of(@breaks().map(met => met.as_new_input().without_outlines()))
+  other.breaks().any(met => own.has(met.as_new_input().without_outlines()))
+}
+
 // To a caller, a field that becomes required is a new required input.
 fn Met.as_new_input(self) -> Met {
   if @kind == "input_now_required" { Met { ..self, kind: "required_input_added" } } else { self }

@@ -133,11 +133,16 @@ fn World.announce(edit self, which: Which, days: Int) {
 
 fn World.publish(edit self, which: Which) {
   (broken, own) = (@plan(which).breaks(), @notices.filter(notice => notice.draft == which))
+  awaited =
+    @notices.filter(notice => notice.draft == which or @plan(which).shares_a_break(notice.plan))
+  review = @maintainer.get("{@drafts[which].path}/changes")
   reply = publish_draft(@maintainer, @drafts[which].path)
   if not broken.is_empty() and not @plan(which).is_covered_by(own.map(notice => notice.plan)) {
     expect reply.text_at("error") == "needs_notice"
-  } else if not broken.is_empty() and own.any(notice => @today < notice.ends_on) {
+  } else if not broken.is_empty() and awaited.any(notice => @today < notice.ends_on) {
     expect reply.text_at("error") == "waiting"
+    expect json.decode<Moment>(review.json_at("ready_at"))
+      == awaited.map(notice => notice.heading.ends_at).max()
   } else {
     @edition += 1
     expect reply.int_at("edition") == @edition
@@ -216,6 +221,24 @@ test "warnings and publishing agree with a plain model" (
     var world = World()
     opening: List<Action> = [:flip_registration(0, number), :revise(0, first), :announce(0, false)]
     closing: List<Action> = [:wait_20_days, :publish(0), :wait_20_days, :publish(0), :publish(1)]
+    for action in opening + actions + closing { world.play(action) }
+  })
+}
+
+// The second draft has a longer notice, of the first one's edit and perhaps of more.
+test "no change is published before the date that any notice gives for it" (
+  shared: Edit,
+  own: Edit?,
+  actions: Actions,
+) {
+  set_time_limit(5m)
+  with_server(() => {
+    var world = World()
+    for which in 0..2 { world.play(:revise(which, shared)) }
+    if own is some(one) { world.play(:revise(1, one)) }
+
+    opening: List<Action> = [:announce(0, false), :announce(1, true), :wait_20_days, :wait_20_days]
+    closing: List<Action> = [:publish(0), :wait_20_days, :publish(0), :publish(1)]
     for action in opening + actions + closing { world.play(action) }
   })
 }
