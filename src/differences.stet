@@ -46,11 +46,20 @@ pub fn Kind.shows_type(self) -> Bool {
 // `member` is a field or an enum's value. For an operation, it's "input" or "output".
 pub data Difference { kind: Kind, member: Text? = none, before: Text? = none, after: Text? = none }
 
-// A difference, whatever it's from and to.
+// What a difference is about, whatever it's from and to.
 pub data Topic { kind: Kind, member: Text? }
+
+// To a caller, an input that becomes required is the same change as a new one that's required.
+pub fn topic(kind: Kind, take member: Text?) -> Topic {
+  Topic { kind: if kind == :input_now_required { :required_input_added } else { kind }, member }
+}
 
 // What differs at one place, and the places that are nested directly inside it, by member.
 pub data Findings { differences: Set<Difference> = Set(), nested: Map<Text, Place> = Map() }
+
+pub fn Findings.topics(self) -> Set<Topic> {
+  Set.of(@differences.map(it => topic(it.kind, it.member)))
+}
 
 // The type that the draft gives to a member of this place, or none if it has no such member.
 pub fn Place.drafted_type(self, draft: Description, member: Text?) -> Type? {

@@ -3,7 +3,7 @@
 import ./budget { Budget }
 import ./comparison { compare_from, Comparison }
 import ./description { Description }
-import ./differences { examine_promise, Kind, Place, Promise, Side, Topic }
+import ./differences { Difference, examine_promise, Place, Promise, Topic, topic }
 import ./overlap { meetings }
 
 // `announced` compared the draft `promised` with the edition of its day, and `current` compares
@@ -21,14 +21,11 @@ pub fn keeps_promises(
   are_kept(promised, draft, promises_in(announced, promised, current, draft))
 }
 
-// Whether the type that's shown for one kind of change binds a draft that makes this one instead.
-table binds(told: Kind, made: Kind) -> Bool {
-  :required_input_added | :required_input_added => true
-  :required_input_added | :input_now_required   => true
-  :required_input_added | :optional_input_added => true  // Partners may already be sending it.
-  :input_type_changed   | :input_type_changed   => true
-  :output_type_changed  | :output_type_changed  => true
-  _                     | _                     => false
+// Whether a difference showed a type that binds a draft which makes these changes in its place. A
+// new input binds one that makes it optional too, since partners may already be sending it.
+fn binds(told: Difference, made: Set<Topic>) -> Bool {
+  (told.kind.shows_type() and made.has(topic(told.kind, told.member)))
+    or (told.kind == :required_input_added and made.has(topic(:optional_input_added, told.member)))
 }
 
 fn promises_in(
@@ -39,12 +36,9 @@ fn promises_in(
 ) -> Set<Promise> {
   var promises = Set<Promise>(), budget = Budget { left: overlap.max_work }
   for meeting in meetings(announced, current, promised.operations.keys(), edit budget) {
-    made = Set.of(current.at(meeting.current).differences
-      .map(it => Topic { kind: it.kind, member: it.member }))
+    made = current.at(meeting.current).topics()
     for told in announced.at(meeting.announced).differences {
-      if Kind.all.any(
-        kind => binds(told.kind, kind) and made.has(Topic { kind, member: told.member })
-      ) {
+      if binds(told, made) {
         promises.add(Promise {
           side: if told.kind == :output_type_changed { :output } else { :input },
           announced: meeting.announced.drafted_type(promised, told.member)

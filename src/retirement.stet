@@ -1,7 +1,9 @@
 // Retirement notices, which announce a draft's breaking changes, and when they let it be published.
+import ./budget { Budget }
 import ./comparison { Comparison, Trail }
 import ./coverage { covers, is_announced }
 import ./description { Definition, Description, Name }
+import ./overlap { breaking_topics, operations_under, share_a_break }
 import ./promises { keeps_promises }
 import ./tracing { Change, shows }
 
@@ -66,11 +68,12 @@ pub type Readiness = ready | needs_notice | waiting(until: Moment)
 
 // `notices` are the draft's own, oldest first. One of them has to cover all of its breaking
 // changes. And all of them have to have run, since partners may have planned for the date on any
-// one.
+// one. So has any of the `open` notices, of all drafts, that announces one of those changes.
 pub fn readiness(
   comparison: Comparison,
   draft: Description,
   notices: [Notice],
+  open: [Notice],
   now: Moment,
 ) -> Readiness {
   // No notice can leave its draft without a status.
@@ -112,9 +115,35 @@ pub fn readiness(
     // One that's too much work to check doesn't count. A new one always can be checked.
     is_covered = covers(notice.comparison, comparison, notice.draft is not none) catch _ { false }
     if is_covered {
-      return if now < last.ends_at() { :waiting(until: last.ends_at()) } else { :ready }
+      until = last_date_for(comparison, open, max(now, last.ends_at()))
+      return if now < until { :waiting(until) } else { :ready }
     }
   }
 
   :needs_notice
+}
+
+// The last date that a notice gives for any of these breaking changes, or `earliest` if that's
+// later.
+fn last_date_for(comparison: Comparison, open: [Notice], earliest: Moment) -> Moment {
+  var later = open.filter(notice => notice.ends_at() > earliest)
+  if later.is_empty() { return earliest }
+
+  // There may be thousands, so they share a budget. The one that uses it up is waited for, and that
+  // outlasts all that are left.
+  later.sort_by(notice => notice.ends_at())
+  topics = breaking_topics(comparison)
+  var budget = Budget { left: overlap.max_work }
+  for notice in reverse later {
+    is_shared = {
+      operations = operations_under(notice.changes.value, topics, edit budget)
+      share_a_break(notice.comparison, comparison, operations, edit budget)
+    } catch _ {
+      true
+    }
+
+    if is_shared { return notice.ends_at() }
+  }
+
+  earliest
 }

@@ -245,7 +245,7 @@ test "no change is published before the date that any notice gives for it" (
 
 // ## Without the server, which is quick enough to try many more drafts
 
-fn notice_of(plan: Plan) -> Notice {
+fn notice_of(plan: Plan, days: Days = 30) -> Notice {
   draft = plan.draft.description("Announced")
   comparison = compare(plan.live.description(), draft)
   Notice {
@@ -253,7 +253,7 @@ fn notice_of(plan: Plan) -> Notice {
     edition: 1,
     message: "Please move on.",
     given_at: Moment.epoch(),
-    days: 30,
+    days,
     comparison: Frozen.of(comparison),
     changes: Frozen.of(changes_in(comparison, draft).filter(change => change.breaking)),
     draft: Frozen.of(draft),
@@ -264,7 +264,8 @@ fn notice_of(plan: Plan) -> Notice {
 fn check_cover(plan: Plan, given: [Plan]) {
   draft = plan.draft.description("Renamed")
   comparison = compare(plan.live.description(), draft)
-  status = readiness(comparison, draft, given.map(it => notice_of(it)), Moment.epoch() + day * 30)
+  own = given.map(it => notice_of(it))
+  status = readiness(comparison, draft, own, own, Moment.epoch() + day * 30)
   is_covered = plan.breaks().is_empty() or plan.is_covered_by(given)
   expect status == if is_covered { Readiness.ready } else { :needs_notice }
 }
@@ -327,4 +328,39 @@ test "notices cover just what the model says, after a field is published early" 
   if since is some(one) { plan.live = plan.live.after([one]) }
   if revision is some(one) { plan.draft = plan.draft.after([one]) }
   check_cover(plan, [given])
+}
+
+// Checks that a draft whose own notice has run waits for just the others that the model says.
+fn check_wait(plan: Plan, others: [(Plan, Days)]) {
+  own = [notice_of(plan)]
+  open = own + others.map(((other, days)) => notice_of(other, days))
+  draft = plan.draft.description("Renamed")
+  comparison = compare(plan.live.description(), draft)
+  days = others.filter(((other, _)) => plan.shares_a_break(other)).map(it => it.1).max() else 30
+  expect readiness(comparison, draft, own, open, Moment.epoch() + day * 30)
+    == if days > 30 { Readiness.waiting(until: Moment.epoch() + day * days) } else { :ready }
+}
+
+test "a draft waits for another's notice about one field just if that's the same kind of change" {
+  set_time_limit(5m)
+  was = each(none, optional(:bare(:integer)), required(:bare(:colors)), optional(:many(1, :map)))
+  then = each(was, none)
+  for announced in every_slot() {
+    other = Plan { live: with_field(then), draft: with_field(announced) }
+    for now in every_slot().filter(slot => slot?.value is none | some(:wrapped(_, :bare))) {
+      check_wait(Plan { live: with_field(was), draft: with_field(now) }, [(other, 60)])
+    }
+  }
+}
+
+test "a draft waits for the latest notice that shares a break with it, on any path" (
+  live: Sketch,
+  draft: Sketch,
+  since: Edit,
+  others: [(Edit, Days); 2],
+) {
+  earlier = live.after([since])
+  check_wait(Plan { live, draft }, others.map(((one, days)) => {
+    (Plan { live: earlier, draft: earlier.after([one]) }, days)
+  }))
 }

@@ -5,7 +5,6 @@ import server/http { Created, Reply, Request, Response }
 import server/verbs { Verbs }
 import ./access { Engineer, Maintainer }
 import ./comparison { compare }
-import ./retirement { readiness }
 import ./state { Draft, database, Edition }
 import ./tracing { Change, changes_in }
 
@@ -34,12 +33,8 @@ fn review(_: Engineer, request: Request, id: Str) -> Review {
   database.read(request, state => {
     Draft { revision, description, .. } = error.found(state.drafts.get(id))
     comparison = compare(state.live_description(), description)
-    (status, ready_at): (Status, Moment?) = match readiness(
-      comparison,
-      description,
-      state.notices_of(id),
-      now,
-    ) {
+    readiness = state.readiness_of(id, description, comparison, now)
+    (status, ready_at): (Status, Moment?) = match readiness {
       :waiting(until) => (:waiting, until)
       :needs_notice => (:needs_notice, none)
       :ready => (:ready, none)
@@ -59,11 +54,11 @@ fn publish(maintainer: Maintainer, request: Request, id: Str, reviewed: Reviewed
   database.write(request, maintainer.caller, (state, tx) => {
     description = state.reviewed_draft(id, reviewed.revision, reviewed.live_edition).description
     comparison = compare(state.live_description(), description)
-    match readiness(comparison, description, state.notices_of(id), tx.now) {
+    match state.readiness_of(id, description, comparison, tx.now) {
       :ready => {}
       :needs_notice =>
         fail error.conflict("Give notice of this draft's breaking changes.", code: "needs_notice")
-      :waiting(until) => fail error.conflict("Its notice runs until {until}.", code: "waiting")
+      :waiting(until) => fail error.conflict("A notice runs until {until}.", code: "waiting")
     }
 
     changes = Frozen.of(changes_in(comparison, description))

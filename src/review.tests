@@ -156,6 +156,67 @@ test "a draft waits for another draft's notice of the same change, until that's 
   })
 }
 
+test "a draft doesn't wait for a notice of the same field on another path" {
+  with_live_shop(mia => {
+    with_code = edited(shop, `"zip":`, `"depot": {"type": "string", "required": true}, "zip":`)
+    _ = give_notice(mia, add_draft(mia, with_code), days: 365)
+    draft = add_draft(mia, with_depot(shop, "string"))
+    _ = give_notice(mia, draft)
+    expect publish_draft(let_pass(day * 30), draft).status() == 201
+  })
+}
+
+test "a field that becomes required waits for another draft's notice that it's new" {
+  with_live_shop(mia => {
+    long = give_notice(mia, add_draft(mia, with_depot(shop, "string")), days: 365)
+    early = add_draft(mia, with_depot(shop, "string", is_required: false))
+    expect publish_draft(mia, early).status() == 201
+
+    draft = add_draft(mia, with_depot(shop, "string"))
+    _ = give_notice(mia, draft)
+    expect mia.get("{draft}/changes").text_at("ready_at") == long.text_at("ends_at")
+  })
+}
+
+// Each ring requires a key in one type, and no path reaches both of those.
+test "a draft waits for a notice that's too much work to tell from its own" {
+  set_time_limit(5m)
+  with_server(() => {
+    mia = hire("mia", "maintainer")
+    _ = publish_draft(mia, add_draft(mia, ring(1)))
+    (size, status) = each((4, "ready"), (1_000, "waiting"))
+    (draft, other) =
+      (add_draft(mia, keyed_at(ring(size), 0)), add_draft(mia, keyed_at(ring(size + 2), 1)))
+    _ = give_notice(mia, draft)
+    _ = give_notice(mia, other, days: 60)
+    expect status_of(let_pass(day * 30), draft) == status
+    expect publish_draft(let_pass(day * 30), draft).status() == 201
+  })
+}
+
+fn keyed_at(text: Str, number: Int) -> Text {
+  start_of_type = `"T#":{"fields":{`.replace("#", "{number}")
+  edited(text, start_of_type, start_of_type + `"key":{"type":"string","required":true},`)
+}
+
+test "of a notice and a publication that come at once, the notice holds if it came first" {
+  with_live_shop(mia => {
+    (draft, twin) = (add_draft(mia, without_zip(shop)), add_draft(mia, without_zip(shop)))
+    _ = give_notice(mia, draft)
+    later = let_pass(day * 30)
+    requests = [
+      ("{draft}/publish", reviewed(1, 1)),
+      ("{twin}/notices", Text(`{"revision":1,"live_edition":1,"message":"Not yet."}`)),
+    ]
+
+    statuses = simulate(
+      only: [],
+      () => tasks.map_index(2, i => later.post(requests[i].0, requests[i].1).status()),
+    )
+    expect statuses.sorted() == [201, 409]
+  })
+}
+
 test "a withdrawn notice, or another draft's, doesn't count" {
   with_live_shop(mia => {
     (draft, twin) = (add_draft(mia, without_zip(shop)), add_draft(mia, without_zip(shop)))

@@ -4,9 +4,9 @@ import server/private_rows { Private }
 import server/saved_state { Tx }
 import server/store
 import ./access { Role, Viewer }
-import ./comparison { compare }
+import ./comparison { compare, Comparison }
 import ./description { Description }
-import ./retirement { has_warned, Notice, readiness }
+import ./retirement { has_warned, Notice, Readiness, readiness }
 import ./tracing { Change, changes_in }
 
 // `changes` are those since the edition before.
@@ -88,6 +88,17 @@ pub fn State.notices_of(self, draft_id: Str) -> List<Notice> {
   @notices.all_with_key(it => it.draft, draft_id).values()
 }
 
+// `comparison` is between the live edition and this draft's description.
+pub fn State.readiness_of(
+  self,
+  draft_id: Str,
+  draft: Description,
+  comparison: Comparison,
+  now: Moment,
+) -> Readiness {
+  readiness(comparison, draft, @notices_of(draft_id), @notices.all().values(), now)
+}
+
 // Makes an edition live, closes its draft and notices, and returns its number.
 pub fn State.publish(edit self, take edition: Edition) -> Int {
   @drafts.remove(edition.draft_id)
@@ -101,7 +112,7 @@ pub fn State.publish(edit self, take edition: Edition) -> Int {
 fn State.is_due(self, edition: Edition, now: Moment) -> Bool {
   // What's too complex to compare isn't known to be safe.
   comparison = compare(@live_description(), edition.description) catch _ { return false }
-  readiness(comparison, edition.description, @notices_of(edition.draft_id), now) is :ready
+  @readiness_of(edition.draft_id, edition.description, comparison, now) is :ready
 }
 
 // The edition is its draft as that stood, and is dated now.

@@ -75,6 +75,9 @@ test "a breaking change waits for its notice period" {
   before.notices.put("n", zip_notice(Moment.epoch() - 720h))
   expect is_allowed(before, :admin, state => state.editions.put(2, breaking))
   expect broken_rule(before, :admin, state => state.editions.put(3, breaking)) == rule
+
+  before.notices.put("o", Notice { ..zip_notice(Moment.epoch() - 720h + 1ms), draft_id: "other" })
+  expect broken_rule(before, :admin, state => state.editions.put(2, breaking)) == rule
 }
 
 test "a new edition is its draft, dated now" {
