@@ -15,6 +15,17 @@ test "only an admin gives out roles" {
   })
 }
 
+test "an admin can take away another admin's role, but can't change their own" {
+  with_server(() => {
+    _ = hire("bob", "admin")
+    bob = scenes.log_in("bob")
+    expect bob.get("/drafts").status() == 200
+    expect admin().put("/members/bob/role", `{"role":"partner"}`).status() == 204
+    expect bob.get("/drafts").status() == 403
+    expect admin().put("/members/root/role", `{"role":"partner"}`).status() == 403
+  })
+}
+
 test "an old session needs the password to delete the account" {
   with_server(() => {
     ann = sign_up("ann")
