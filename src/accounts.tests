@@ -1,4 +1,5 @@
-import server/scenarios { day, wait }
+import tasks
+import server/scenarios { TestClient, day, start, wait }
 import ./scenes { admin, hire, sign_up, with_server }
 
 with scenarios
@@ -23,6 +24,52 @@ test "an admin can take away another admin's role, but can't change their own" {
     expect admin().put("/members/bob/role", `{"role":"partner"}`).status() == 204
     expect bob.get("/drafts").status() == 403
     expect admin().put("/members/root/role", `{"role":"partner"}`).status() == 403
+  })
+}
+
+// Tells a member's role by what their next requests may do.
+fn role_of(client: TestClient) -> Role {
+  if client.get("/drafts").status() == 403 { return :partner }
+  if client.delete("/notices/none").status() == 403 { return :engineer }
+  if set(client, "nobody", :partner) == 403 { :maintainer } else { :admin }
+}
+
+fn set(client: TestClient, name: Str, role: Role) -> Int {
+  client.put("/members/{name}/role", json.encode(Appointment { role })).status()
+}
+
+test "a role changes just when an admin sets it for someone else" {
+  with_server(() => {
+    (own, was) = (each(Role.all), each(Role.all))
+    (ann, bob, root) = (hire("ann", own.name), sign_up("bob"), admin())
+    for role in Role.all {
+      expect set(root, "bob", was) == 204
+      expect set(ann, "bob", role) == if own == :admin { 204 } else { 403 }
+      expect role_of(bob) == if own == :admin { role } else { was }
+      expect set(ann, "ann", role) == 403 and role_of(ann) == own
+    }
+  })
+}
+
+test "of two admins who demote each other at once, one stays an admin" {
+  with_server(() => {
+    (admins, names) = ([admin(), hire("bob", "admin")], ["bob", "root"])
+    statuses = simulate(only: [], () => tasks.map_index(2, i => set(admins[i], names[i], :partner)))
+    expect statuses.count(status => status == 204) == 1
+    for i in 0..2 {
+      expect (role_of(admins[i]) == :admin) == (statuses[i] == 204)
+    }
+  })
+}
+
+test "an operator gets an admin back by starting the server with a new name" {
+  with_server(() => {
+    intruder = admin()
+    start(["ADMIN_NAME=rescue", "ADMIN_PASSWORD=rescue's password"])
+    expect set(scenes.log_in("rescue"), "root", :partner) == 204
+
+    start(["ADMIN_NAME=root", "ADMIN_PASSWORD=root's password"])
+    expect role_of(intruder) == :partner
   })
 }
 
