@@ -38,10 +38,14 @@ fn log_out(caller: SignedIn<Text>, request: Request) -> Response {
 data Appointment is Json { role: Role }
 
 fn set_role(caller: Admin, request: Request, name: Str, appointment: Appointment) -> Response {
-  permission = members.as_staff(caller)
   database.write(request, caller, (_, tx) => {
     member = error.found(tx.members.by_name(name))
-    members.set_role(edit tx, member.id, appointment.role.rank, permission, database)
+    if member.id == tx.user_id {
+      fail error.forbidden("Nobody may change their own role.", code: "outranked")
+    }
+
+    // The library's permission for staff wouldn't cover another admin.
+    members.set_role(edit tx, member.id, appointment.role.rank, members.allowed_by_app(), database)
     http.empty(204)
   })
 }

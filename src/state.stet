@@ -211,6 +211,10 @@ pub State is saved_state.Stored {
     only_engineers = drafts.all_changes(before.drafts, (_, _, _) => tx.role >= Role.engineer.rank)
     tx.guard_rule("only staff change drafts", only_engineers)
 
+    by_another_admin =
+      tx.members.new_roles().all(it => tx.role >= Role.admin.rank and it.id != tx.user_id)
+    tx.guard_rule("a role is only set by an admin, for someone else", by_another_admin)
+
     only_own = registrations.all_changes(before.registrations, (id, _, _) => id == tx.user_id)
       and registrations.all_new_values(
         before.registrations,

@@ -1,5 +1,6 @@
 // These tests break each rule in `State.rules` on purpose. The routes never do, so nothing else
 // would notice if a rule were weakened or removed.
+import server/members
 import ./comparison { compare }
 import ./samples { edited, parse, shop, with_city, without_zip }
 
@@ -157,6 +158,21 @@ test "only maintainers publish editions and notices" {
 test "only staff change drafts" {
   expect is_allowed(State {}, :engineer, state => state.drafts.put("d", draft_of(shop)))
   expect not is_allowed(State {}, :partner, state => state.drafts.put("d", draft_of(shop)))
+}
+
+test "a role is only set by an admin, for someone else" {
+  (role, is_own) = (each(Role.maintainer, :admin), each(false, true))
+  var tx = saved_state.fake_tx("ann", Moment.epoch(), role.rank)
+  id = members.add_account(edit tx, "bob", members.no_password(), database).to_member().id
+  members.set_role(edit tx, id, Role.engineer.rank, members.allowed_by_app(), database)
+  if is_own {
+    var own = saved_state.fake_tx(id, Moment.epoch(), role.rank)
+    own.members = tx.members
+    tx = own
+  }
+
+  saved_state.run_rules(State {}, State {}, edit tx)
+  expect (tx.broken_rule is none) == (role == :admin and not is_own)
 }
 
 test "there are at most 200 drafts" {
