@@ -8,7 +8,7 @@ import server/verbs { Verbs }
 import ./access { Maintainer }
 import ./comparison { compare }
 import ./description { Definition, Name }
-import ./retirement { Days, Message, Notice }
+import ./retirement { Days, draft_to_keep, Message, Notice }
 import ./review
 import ./state { database, State }
 import ./tracing { Change, changes_in }
@@ -82,7 +82,7 @@ fn give(maintainer: Maintainer, request: Request, id: Str, new: NewNotice) -> Re
       days,
       comparison: Frozen.of(comparison),
       changes: Frozen.of(changes),
-      draft: draft.description,
+      draft: draft_to_keep(draft.description, changes),
     }
 
     notice_id = tx.new_id()

@@ -7,8 +7,7 @@ import ./tracing { Change }
 // Where one path leads in each comparison.
 pub data Meeting { announced: Place, current: Place }
 
-// A unit is a difference or a link. This is enough for any notice to meet its own draft.
-pub const max_work = 2_000_000
+// A unit of work is a difference, a link, a change or an operation that a change affects.
 const work_per_meeting = 10
 
 // Follows every path from these operations. Its cost includes reading the differences that it

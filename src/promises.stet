@@ -6,6 +6,9 @@ import ./description { Description }
 import ./differences { Difference, examine_promise, Place, Promise, Topic, topic }
 import ./overlap { meetings }
 
+// This is enough to line up any notice with the draft that it was given for.
+const max_work = 2_000_000
+
 // `announced` compared the draft `promised` with the edition of its day, and `current` compares
 // `draft` with the live one. A change that the draft no longer makes binds it to nothing.
 pub fn keeps_promises(
@@ -34,7 +37,7 @@ fn promises_in(
   current: Comparison,
   draft: Description,
 ) -> Set<Promise> {
-  var promises = Set<Promise>(), budget = Budget { left: overlap.max_work }
+  var promises = Set<Promise>(), budget = Budget { left: max_work }
   for meeting in meetings(announced, current, promised.operations.keys(), edit budget) {
     made = current.at(meeting.current).topics()
     for told in announced.at(meeting.announced).differences {

@@ -9,6 +9,9 @@ import ./tracing { Change, shows }
 
 pub const max_days = 3_650
 
+// For telling which other notices a draft waits for. A publication does that twice in its second.
+const max_work = 1_000_000
+
 pub type Days = Int where 1 <= it <= max_days
 pub type Message = Text where 1 <= it.char_count() <= 10_000
 
@@ -24,8 +27,14 @@ pub data Notice {
   comparison: Frozen<Comparison>,
   changes: Frozen<List<Change>>,
 
-  // The draft as it stood. Early releases didn't save it, so their notices promise no types.
+  // See `draft_to_keep`. Early releases saved none, so their notices promise no types.
   draft: Frozen<Description>? = none,
+}
+
+// A notice needs its draft, as that stood, only to look up the new types in its changes.
+pub fn draft_to_keep(draft: Frozen<Description>, changes: [Change]) -> Frozen<Description> {
+  has_new_types = changes.any(change => change.new_type is not none)
+  if has_new_types { draft } else { Frozen.of(Description { operations: Map() }) }
 }
 
 pub fn Notice.ends_at(self) -> Moment { @given_at + 24h * @days }
@@ -133,7 +142,7 @@ fn last_date_for(comparison: Comparison, open: [Notice], earliest: Moment) -> Mo
   // outlasts all that are left.
   later.sort_by(notice => notice.ends_at())
   topics = breaking_topics(comparison)
-  var budget = Budget { left: overlap.max_work }
+  var budget = Budget { left: max_work }
   for notice in reverse later {
     is_shared = {
       operations = operations_under(notice.changes.value, topics, edit budget)

@@ -248,6 +248,7 @@ test "no change is published before the date that any notice gives for it" (
 fn notice_of(plan: Plan, days: Days = 30) -> Notice {
   draft = plan.draft.description("Announced")
   comparison = compare(plan.live.description(), draft)
+  changes = changes_in(comparison, draft).filter(change => change.breaking)
   Notice {
     draft_id: "d",
     edition: 1,
@@ -255,8 +256,8 @@ fn notice_of(plan: Plan, days: Days = 30) -> Notice {
     given_at: Moment.epoch(),
     days,
     comparison: Frozen.of(comparison),
-    changes: Frozen.of(changes_in(comparison, draft).filter(change => change.breaking)),
-    draft: Frozen.of(draft),
+    changes: Frozen.of(changes),
+    draft: draft_to_keep(Frozen.of(draft), changes),
   }
 }
 

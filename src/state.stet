@@ -6,7 +6,7 @@ import server/store
 import ./access { Role, Viewer }
 import ./comparison { compare, Comparison }
 import ./description { Description }
-import ./retirement { has_warned, Notice, Readiness, readiness }
+import ./retirement { draft_to_keep, has_warned, Notice, Readiness, readiness }
 import ./tracing { Change, changes_in }
 
 // `changes` are those since the edition before.
@@ -136,7 +136,7 @@ fn State.agrees_with_notice(self, notice: Notice) -> Bool {
   comparison = compare(@live_description(), draft.description) catch _ { return false }
   changes = changes_in(comparison, draft.description) catch _ { return false }
   notice.edition == @live_number()
-    and notice.draft == draft.description
+    and notice.draft == draft_to_keep(draft.description, notice.changes.value)
     and notice.comparison.value == comparison
     and notice.changes.value == changes.filter(change => change.breaking)
 }

@@ -2,7 +2,7 @@
 // would notice if a rule were weakened or removed.
 import server/members
 import ./comparison { compare }
-import ./samples { edited, parse, shop, with_city, without_zip }
+import ./samples { edited, parse, shop, with_city, with_depot, without_zip }
 
 // The first rule that an edit breaks. Rules overlap, so a test says which one it means.
 fn broken_rule(before: State, role: Role, make_edit: fn(edit State)) -> Text? {
@@ -43,7 +43,7 @@ fn zip_notice(given_at: Moment = Moment.epoch()) -> Notice {
     days: 30,
     comparison: Frozen.of(compare(parse(shop), parse(without_zip(shop)))),
     changes: Frozen.of(changes_between(shop, without_zip(shop))),
-    draft: Frozen.of(parse(without_zip(shop))),
+    draft: Frozen.of(Description { operations: Map() }),
   }
 }
 
@@ -109,12 +109,13 @@ test "a new edition lists just what it changes" {
 }
 
 test "a new notice is about its own draft and the live edition, and shows just what breaks" {
-  draft = without_zip(with_city(shop))
+  draft = with_depot(without_zip(with_city(shop)), "string")
   var before = live_shop(draft)
   before.drafts.insert("other", draft_of(edited(shop, "POST", "PUT")))
   notice = Notice {
     ..zip_notice(),
     comparison: Frozen.of(compare(parse(shop), parse(draft))),
+    changes: Frozen.of(changes_between(shop, draft).filter(change => change.breaking)),
     draft: Frozen.of(parse(draft)),
   }
 
