@@ -26,10 +26,18 @@ pub fn compare(live: Description, draft: Description, limit: Size = max_work) ->
     every _, findings in result.places { findings.differences.is_empty() }
   }
 
-  var roots = List<Place>()
-  for name, _ in live.operations { roots.push(:operation(name)) }
-  for name, _ in draft.operations { roots.push(:operation(name)) }
-  compare_from(live, draft, roots, limit)
+  compare_from(live, draft, operation_places(live, draft), limit)
+}
+
+fn operation_places(live: Description, draft: Description) -> List<Place> {
+  claim every name, _ in live.operations { result.has(:operation(name)) }
+  claim every name, _ in draft.operations { result.has(:operation(name)) }
+  claim every place in result { place is :operation(_) }
+
+  var places = List<Place>()
+  for name, _ in live.operations { places.push(:operation(name)) }
+  for name, _ in draft.operations { places.push(:operation(name)) }
+  places
 }
 
 // Examines these places, and all that's nested in them.
@@ -39,6 +47,18 @@ pub fn compare_from(
   roots: [Place],
   limit: Size = max_work,
 ) -> Comparison {
+  claim if succeeds {
+    result.is_closed(live, draft) and every root in roots { result.places.has(root) }
+  }
+
+  claim if succeeds {
+    every place, findings in result.places { is_found_at(findings, live, draft, place) }
+  }
+
+  claim if succeeds and live == draft and (every root in roots { root.is_mirrored() }) {
+    every _, findings in result.places { findings.differences.is_empty() }
+  }
+
   var places = Map<Place, Findings>(), pending = copy roots, budget = Budget { left: limit }
   while pending.pop() is some(place) {
     invariant if live == draft and (every root in roots { root.is_mirrored() }) {

@@ -19,7 +19,7 @@ const work_per_stop = 10
 // `has_types` is whether the announcement showed its new types. promises.stet checks what they
 // were.
 pub fn covers(announced: Comparison, current: Comparison, has_types: Bool) -> Bool {
-  claim if succeeds { result == is_announced(announced, current) }
+  claim if succeeds { result == is_announced(announced, current, has_types) }
 
   var seen = Set<Stop>(), pending = List<Stop>(), budget = Budget { left: max_work }
   for place, _ in current.places {
@@ -33,7 +33,7 @@ pub fn covers(announced: Comparison, current: Comparison, has_types: Bool) -> Bo
   }
 
   while pending.pop() is some(stop) {
-    invariant is_checked(announced, current, seen, pending)
+    invariant is_checked(announced, current, has_types, seen, pending)
     invariant every next in pending { next.is_on_a_path(announced, current) }
 
     if seen.has(stop) { continue }
@@ -49,7 +49,7 @@ pub fn covers(announced: Comparison, current: Comparison, has_types: Bool) -> Bo
     seen.add(stop)
   }
 
-  proof checked_stops_cover_every_path(announced, current, seen)
+  proof checked_stops_cover_every_path(announced, current, has_types, seen)
   true
 }
 

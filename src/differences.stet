@@ -63,6 +63,10 @@ pub fn Findings.topics(self) -> Set<Topic> {
 
 // The type that the draft gives to a member of this place, or none if it has no such member.
 pub fn Place.drafted_type(self, draft: Description, member: Text?) -> Type? {
+  claim if self is :types(pair) and member is some(name) {
+    result == draft.field(pair.draft, name)?.type
+  }
+
   label = try member
   match self {
     :operation(name) => match label {

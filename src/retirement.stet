@@ -3,6 +3,7 @@ import ./budget { Budget }
 import ./comparison { Comparison, Trail }
 import ./coverage { covers, is_announced }
 import ./description { Definition, Description, Name }
+import ./differences { Difference }
 import ./overlap { breaking_topics, operations_under, share_a_break }
 import ./promises { keeps_promises }
 import ./tracing { Change, shows }
@@ -61,12 +62,18 @@ pub spec fn Notice.hides_nothing(self) -> Bool {
 }
 
 // Whatever breaks an operation, at any depth, is shown for that operation by a notice that has run.
+// An input that becomes required may have been shown as a new one.
 pub spec fn has_warned(notices: [Notice], comparison: Comparison, now: Moment) -> Bool {
   opaque
   every operation: Text, trail: Trail {
     every difference in comparison.differences_at(operation, trail.members) {
       not difference.kind.is_breaking or any notice in notices {
-        shows(notice.changes.value, operation, difference)
+        (shows(notice.changes.value, operation, difference)
+            or (difference.kind == :input_now_required
+              and shows(notice.changes.value, operation, Difference {
+                ..difference,
+                kind: :required_input_added,
+              })))
           and now >= notice.given_at + 24h * notice.days
       }
     }
@@ -91,26 +98,31 @@ pub fn readiness(
 
   // Nobody's calls break unannounced, or before a date that they were given.
   claim if result == :ready and not comparison.is_safe() {
-    (any notice in notices { is_announced(notice.comparison, comparison) })
-      and every notice in notices { now >= notice.given_at + 24h * notice.days }
+    (any notice in notices {
+      is_announced(notice.comparison, comparison, notice.draft is not none)
+    }) and every notice in notices { now >= notice.given_at + 24h * notice.days }
   }
 
   claim if result == :ready and (every notice in notices { notice.hides_nothing() }) {
     has_warned(notices, comparison, now)
   }
 
-  // A draft is never sent back for a notice that it already has, if that one can be checked.
-  claim if result == :needs_notice {
+  // A draft is never sent back for a notice that it already has, if that one can be checked and
+  // the draft keeps to its notices' types.
+  claim if result == :needs_notice
+      and (every notice in notices { notice.is_kept_by(comparison, draft) }) {
     every notice in notices {
       if covers(notice.comparison, comparison, notice.draft is not none) returns _ {
-        not is_announced(notice.comparison, comparison)
+        not is_announced(notice.comparison, comparison, notice.draft is not none)
       }
     }
   }
 
-  // And a draft never waits for longer than its notices say.
+  // And a draft never waits for longer than some notice says.
   claim if result is :waiting(until) {
-    now < until and any notice in notices { until == notice.ends_at() }
+    now < until
+      and ((any notice in notices { until == notice.ends_at() })
+        or any notice in open { until == notice.ends_at() })
   }
 
   if not comparison.is_breaking() { return :ready }
@@ -135,6 +147,9 @@ pub fn readiness(
 // The last date that a notice gives for any of these breaking changes, or `earliest` if that's
 // later.
 fn last_date_for(comparison: Comparison, open: [Notice], earliest: Moment) -> Moment {
+  claim succeeds and result >= earliest
+  claim result == earliest or any notice in open { result == notice.ends_at() }
+
   var later = open.filter(notice => notice.ends_at() > earliest)
   if later.is_empty() { return earliest }
 

@@ -56,7 +56,7 @@ pub fn changes_in(
 
   // And a change lists only operations that meet it, each by a path that leads to it.
   claim if succeeds {
-    every change in result { change.is_true_of(comparison) }
+    every change in result { change.is_true_of(comparison, draft) }
   }
 
   holders = holders_by_position(comparison)
@@ -75,7 +75,7 @@ pub fn changes_in(
     affects_size = affects.sum(affected => affected.byte_count())
     spec earlier = changes
     for Difference { kind, member, before, after } in differences {
-      invariant every change in changes { change.is_true_of(comparison) }
+      invariant every change in changes { change.is_true_of(comparison, draft) }
       invariant every change in earlier { changes.has(change) }
       invariant every difference in differences {
         _rest.has(difference) or lists(changes, comparison, place, difference)

@@ -304,11 +304,14 @@ pub spec fn Comparison.is_safe(self) -> Bool {
 
 // Every live operation was examined, and so was everything that's nested in one.
 pub spec fn Comparison.is_complete(self, live: Description, draft: Description) -> Bool {
-  (every name, _ in live.operations { @places.has(:operation(name)) })
-    and every place, findings in @places {
-      (not findings.is_safe() or findings.vouches_for(live, draft, place))
-        and every _, inner in findings.nested { @places.has(inner) }
-    }
+  (every name, _ in live.operations { @places.has(:operation(name)) }) and @is_closed(live, draft)
+}
+
+pub spec fn Comparison.is_closed(self, live: Description, draft: Description) -> Bool {
+  every place, findings in @places {
+    (not findings.is_safe() or findings.vouches_for(live, draft, place))
+      and every _, inner in findings.nested { @places.has(inner) }
+  }
 }
 
 spec fn is_known(places: Map<Place, Findings>, pending: [Place], place: Place) -> Bool {

@@ -2,20 +2,35 @@
 part of coverage
 
 // Each breaking difference, by each path that leads to it, is in the announcement at that path.
-pub spec fn is_announced(announced: Comparison, current: Comparison) -> Bool {
+// Three kinds count only if it showed types, and then a new input may have become required instead.
+pub spec fn is_announced(announced: Comparison, current: Comparison, has_types: Bool) -> Bool {
   every operation: Text, trail: Trail {
     is_told(
       announced,
       current,
+      has_types,
       announced.place_at(operation, trail.members),
       current.place_at(operation, trail.members),
     )
   }
 }
 
-spec fn is_told(announced: Comparison, current: Comparison, there: Place?, here: Place?) -> Bool {
+spec fn is_told(
+  announced: Comparison,
+  current: Comparison,
+  has_types: Bool,
+  there: Place?,
+  here: Place?,
+) -> Bool {
   every difference in current.at(here).differences {
-    not difference.kind.is_breaking or announced.at(there).differences.has(difference)
+    told = announced.at(there).differences
+    not difference.kind.is_breaking or match difference.kind {
+      :required_input_added | :input_type_changed | :output_type_changed =>
+        has_types and told.has(difference)
+      :input_now_required => told.has(difference)
+        or (has_types and told.has(Difference { ..difference, kind: :required_input_added }))
+      else => told.has(difference)
+    }
   }
 }
 
@@ -23,6 +38,7 @@ spec fn is_told(announced: Comparison, current: Comparison, there: Place?, here:
 spec fn is_checked(
   announced: Comparison,
   current: Comparison,
+  has_types: Bool,
   seen: Set<Stop>,
   pending: [Stop],
 ) -> Bool {
@@ -30,7 +46,7 @@ spec fn is_checked(
     place is not :operation(_) or is_known(seen, pending, Stop { current: place, announced: place })
   })
     and every stop in seen {
-      is_told(announced, current, stop.announced, stop.current)
+      is_told(announced, current, has_types, stop.announced, stop.current)
         and every member, inner in current.at(stop.current).nested {
           is_known(seen, pending, Stop {
             current: inner,
@@ -47,37 +63,40 @@ spec fn is_known(seen: Set<Stop>, pending: [Stop], stop: Stop) -> Bool {
 proof fn checked_stops_cover_every_path(
   announced: Comparison,
   current: Comparison,
+  has_types: Bool,
   seen: Set<Stop>,
 ) {
-  require is_checked(announced, current, seen, [])
-  claim is_announced(announced, current)
+  require is_checked(announced, current, has_types, seen, [])
+  claim is_announced(announced, current, has_types)
 
   prove every operation: Text, trail: Trail {
     is_told(
       announced,
       current,
+      has_types,
       announced.place_at(operation, trail.members),
       current.place_at(operation, trail.members),
     )
   } by {
-    path_ends_at_a_seen_stop(announced, current, seen, operation, trail.members)
+    path_ends_at_a_seen_stop(announced, current, has_types, seen, operation, trail.members)
   }
 }
 
 proof fn path_ends_at_a_seen_stop(
   announced: Comparison,
   current: Comparison,
+  has_types: Bool,
   seen: Set<Stop>,
   operation: Text,
   path: [Text],
 ) {
-  require is_checked(announced, current, seen, [])
+  require is_checked(announced, current, has_types, seen, [])
   claim if current.place_at(operation, path) is some(here) and current.places.has(here) {
     seen.has(Stop { current: here, announced: announced.place_at(operation, path) })
   }
 
   if path.size > 0 {
-    path_ends_at_a_seen_stop(announced, current, seen, operation, path[..path.size - 1])
+    path_ends_at_a_seen_stop(announced, current, has_types, seen, operation, path[..path.size - 1])
   }
 }
 

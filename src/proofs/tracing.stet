@@ -16,11 +16,17 @@ pub spec fn Change.names(self, operation: Str) -> Bool {
 }
 
 // It's a difference at one place, has that type's live name, and lists the operations that reach
-// it.
-pub spec fn Change.is_true_of(self, comparison: Comparison) -> Bool {
+// it. It has the member's drafted type if it's one of three kinds, and otherwise none.
+pub spec fn Change.is_true_of(self, comparison: Comparison, draft: Description) -> Bool {
   any place, findings in comparison.places {
     (any difference in findings.differences { @states(difference) })
       and (if place is :types(pair) { @type == pair.live } else { @type is none })
+      and @new_type
+        == (if @kind is :required_input_added | :input_type_changed | :output_type_changed {
+          place.drafted_type(draft, @member)
+        } else {
+          none
+        })
       and traces(comparison, place, @affects)
   }
 }
