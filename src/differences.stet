@@ -58,6 +58,8 @@ pub fn topic(kind: Kind, take member: Text?) -> Topic {
 pub data Findings { differences: Set<Difference> = Set(), nested: Map<Text, Place> = Map() }
 
 pub fn Findings.topics(self) -> Set<Topic> {
+  claim every it in @differences { result.has(topic(it.kind, it.member)) }
+
   Set.of(@differences.map(it => topic(it.kind, it.member)))
 }
 

@@ -3,8 +3,10 @@ import ./budget { Budget }
 import ./comparison { Comparison, Trail }
 import ./coverage { covers, is_announced }
 import ./description { Definition, Description, Name }
-import ./differences { Difference }
-import ./overlap { breaking_topics, operations_under, share_a_break }
+import ./differences { Difference, Topic }
+import ./overlap {
+  breaking_topics, has_breaking_topics, operations_under, share_a_break, shares_at,
+}
 import ./promises { keeps_promises }
 import ./tracing { Change, shows }
 
@@ -80,6 +82,12 @@ pub spec fn has_warned(notices: [Notice], comparison: Comparison, now: Moment) -
   }
 }
 
+// It announces one of these breaking changes, by at least one same operation and path.
+pub spec fn Notice.gives_date_for(self, comparison: Comparison) -> Bool {
+  opaque
+  any operation: Text { shares_at(@comparison, comparison, operation) }
+}
+
 pub type Readiness = ready | needs_notice | waiting(until: Moment)
 
 // `notices` are the draft's own, oldest first. One of them has to cover all of its breaking
@@ -105,6 +113,15 @@ pub fn readiness(
 
   claim if result == :ready and (every notice in notices { notice.hides_nothing() }) {
     has_warned(notices, comparison, now)
+  }
+
+  // No change is published before the date that any open notice gives for it.
+  claim if result == :ready {
+    every notice in open {
+      if notice.hides_nothing() and notice.gives_date_for(comparison) {
+        now >= notice.given_at + 24h * notice.days
+      }
+    }
   }
 
   // A draft is never sent back for a notice that it already has, if that one can be checked and
@@ -149,6 +166,9 @@ pub fn readiness(
 fn last_date_for(comparison: Comparison, open: [Notice], earliest: Moment) -> Moment {
   claim succeeds and result >= earliest
   claim result == earliest or any notice in open { result == notice.ends_at() }
+  claim every notice in open {
+    if notice.hides_nothing() and notice.gives_date_for(comparison) { result >= notice.ends_at() }
+  }
 
   var later = open.filter(notice => notice.ends_at() > earliest)
   if later.is_empty() { return earliest }
@@ -159,15 +179,23 @@ fn last_date_for(comparison: Comparison, open: [Notice], earliest: Moment) -> Mo
   topics = breaking_topics(comparison)
   var budget = Budget { left: max_work }
   for notice in reverse later {
-    is_shared = {
-      operations = operations_under(notice.changes.value, topics, edit budget)
-      share_a_break(notice.comparison, comparison, operations, edit budget)
-    } catch _ {
-      true
-    }
-
+    is_shared = notice.announces_any(comparison, topics, edit budget) catch _ { true }
     if is_shared { return notice.ends_at() }
   }
 
   earliest
+}
+
+// `topics` are those of the comparison's breaking changes.
+fn Notice.announces_any(
+  self,
+  comparison: Comparison,
+  topics: Set<Topic>,
+  edit budget: Budget,
+) -> Bool {
+  proved require has_breaking_topics(comparison, topics)
+  claim if succeeds and not result and @hides_nothing() { not @gives_date_for(comparison) }
+
+  operations = operations_under(@changes.value, topics, edit budget)
+  share_a_break(@comparison, comparison, operations, edit budget)
 }

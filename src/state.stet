@@ -266,6 +266,17 @@ pub State is saved_state.Stored {
             and has_warned(before.notices_of(edition.draft_id), comparison, tx.now)
         }
       }
+
+      // No change is published before the date that any open notice gives for it.
+      proved require every number: Int, id: Text {
+        if before.is_valid()
+            and editions.row(number) is some(edition)
+            and before.editions.row(number) is none
+            and before.notices.row(id) is some(notice) {
+          compare(before.live_description(), edition.description) returns comparison
+            and (tx.now >= notice.ends_at() or not notice.gives_date_for(comparison))
+        }
+      }
     }
   }
 }
