@@ -111,6 +111,10 @@ pub data Promise { side: Side, announced: Type, drafted: Type }
 
 // What would differ at the promised member, if the announced description were live.
 pub fn examine_promise(announced: Description, draft: Description, promise: Promise) -> Findings {
+  claim if result.is_safe() {
+    result.follows(announced, draft, promise.side, "", promise.announced, promise.drafted)
+  }
+
   var findings = Findings {}
   findings.compare_types(announced, draft, promise.side, "", promise.announced, promise.drafted)
   findings

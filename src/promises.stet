@@ -1,10 +1,14 @@
 // Decides whether a draft keeps to the types that a notice showed. It does if its own types would
 // break nobody, had those been live.
+part proofs/promises
+
 import ./budget { Budget }
-import ./comparison { compare_from, Comparison }
-import ./description { Description }
-import ./differences { Difference, examine_promise, Place, Promise, Topic, topic }
-import ./overlap { meetings }
+import ./comparison { compare_from, Comparison, still_serves, Trail }
+import ./description { Description, Type }
+import ./differences {
+  Difference, examine_promise, Findings, pairing, Place, Promise, Side, Topic, topic, values_fit,
+}
+import ./overlap { is_same_change, Meeting, meetings }
 
 // This is enough to line up any notice with the draft that it was given for.
 const max_work = 2_000_000
@@ -17,6 +21,8 @@ pub fn keeps_promises(
   current: Comparison,
   draft: Description,
 ) -> Bool {
+  claim if succeeds and result { keeps_types(announced, promised, current, draft) }
+
   if not announced.places.any((_, known) => known.differences.any(it => it.kind.shows_type())) {
     return true
   }
@@ -37,10 +43,40 @@ fn promises_in(
   current: Comparison,
   draft: Description,
 ) -> Set<Promise> {
+  claim if succeeds {
+    every operation: Text, trail: Trail {
+      if announced.place_at(operation, trail.members) is some(there)
+          and current.place_at(operation, trail.members) is some(here) {
+        has_promises_at(
+          announced,
+          promised,
+          current,
+          draft,
+          Meeting { announced: there, current: here },
+          result,
+        )
+      }
+    }
+  }
+
   var promises = Set<Promise>(), budget = Budget { left: max_work }
-  for meeting in meetings(announced, current, promised.operations.keys(), edit budget) {
+  met = meetings(announced, current, operations_of(announced), edit budget)
+  for meeting in met {
+    invariant every done in met {
+      _rest.has(done) or has_promises_at(announced, promised, current, draft, done, promises)
+    }
+
+    spec earlier = promises
     made = current.at(meeting.current).topics()
-    for told in announced.at(meeting.announced).differences {
+    differences = announced.at(meeting.announced).differences
+    for told in differences {
+      invariant every promise in earlier { promises.has(promise) }
+      invariant every done in differences {
+        _rest.has(done)
+          or not is_binding(done, current.at(meeting.current))
+          or has_promise(promised, draft, meeting, done, promises)
+      }
+
       if binds(told, made) {
         promises.add(Promise {
           side: if told.kind == :output_type_changed { :output } else { :input },
@@ -52,17 +88,45 @@ fn promises_in(
     }
   }
 
+  proof paths_start_at_operations(announced)
   promises
+}
+
+fn operations_of(comparison: Comparison) -> List<Text> {
+  claim every name: Text {
+    not comparison.places.has(:operation(name)) or result.has(name)
+  }
+
+  var names = List<Text>()
+  for place, _ in comparison.places {
+    invariant every name: Text {
+      not comparison.places.has(:operation(name)) or _rest.has(:operation(name)) or names.has(name)
+    }
+
+    if place is :operation(name) { names.push(name) }
+  }
+
+  names
 }
 
 // The types are compared all at once, since they may lead to the same ones.
 fn are_kept(promised: Description, draft: Description, promises: Set<Promise>) -> Bool {
+  claim if succeeds and result {
+    every promise in promises { is_served(promised, draft, promise) }
+  }
+
   var roots = List<Place>()
   for promise in promises {
+    invariant every done in promises { _rest.has(done) or starts_at(promised, draft, done, roots) }
+
     findings = examine_promise(promised, draft, promise)
     if findings.differences.any(it => it.kind.is_breaking) { return false }
     roots.append(findings.nested.values())
   }
 
-  not compare_from(promised, draft, roots).is_breaking()
+  comparison = compare_from(promised, draft, roots)
+  if comparison.is_breaking() { return false }
+
+  proof promises_are_served(comparison, promised, draft, promises, roots)
+  true
 }

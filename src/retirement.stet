@@ -7,7 +7,7 @@ import ./differences { Difference, Topic }
 import ./overlap {
   breaking_topics, has_breaking_topics, operations_under, share_a_break, shares_at,
 }
-import ./promises { keeps_promises }
+import ./promises { keeps_promises, keeps_types }
 import ./tracing { Change, shows }
 
 pub const max_days = 3_650
@@ -49,6 +49,9 @@ pub fn Notice.types_for(self, changes: [Change]) -> Map<Name, Definition>? {
 
 // Whether the draft is known to keep to the types that this notice showed.
 fn Notice.is_kept_by(self, comparison: Comparison, draft: Description) -> Bool {
+  claim succeeds
+  claim if result { @is_honored(comparison, draft) }
+
   promised = @draft else return true
   keeps_promises(@comparison, promised, comparison, draft) catch _ { false }
 }
@@ -79,6 +82,16 @@ pub spec fn has_warned(notices: [Notice], comparison: Comparison, now: Moment) -
           and now >= notice.given_at + 24h * notice.days
       }
     }
+  }
+}
+
+// Whoever built to the types that it showed isn't broken by the changes that they were shown for.
+pub spec fn Notice.is_honored(self, comparison: Comparison, draft: Description) -> Bool {
+  opaque
+  if @draft is some(promised) {
+    keeps_types(@comparison, promised, comparison, draft)
+  } else {
+    true
   }
 }
 
@@ -115,6 +128,14 @@ pub fn readiness(
     has_warned(notices, comparison, now)
   }
 
+  // The draft keeps to the types in a notice that covers it, and in every later one.
+  claim if result == :ready and not comparison.is_safe() {
+    any i in 0..notices.size {
+      is_announced(notices[i].comparison, comparison, notices[i].draft is not none)
+        and every j in i..notices.size { notices[j].is_honored(comparison, draft) }
+    }
+  }
+
   // No change is published before the date that any open notice gives for it.
   claim if result == :ready {
     every notice in open {
@@ -146,7 +167,9 @@ pub fn readiness(
   last = notices.max_by(notice => notice.ends_at()) else return :needs_notice
 
   // Start with the newest, since a publication may have no time for ten that are hard to check.
-  for notice in reverse notices {
+  for at, notice in reverse notices {
+    invariant every j in at..notices.size { notices[j].is_honored(comparison, draft) }
+
     // Partners build to the newest type that they're shown, so no older notice can overrule it.
     if not notice.is_kept_by(comparison, draft) { break }
 

@@ -5,6 +5,7 @@ import server/saved_state { Tx }
 import server/store
 import ./access { Role, Viewer }
 import ./comparison { compare, Comparison }
+import ./coverage { is_announced }
 import ./description { Description }
 import ./retirement { draft_to_keep, has_warned, Notice, Readiness, readiness }
 import ./tracing { Change, changes_in }
@@ -264,6 +265,17 @@ pub State is saved_state.Stored {
             and before.editions.row(number) is none {
           compare(before.live_description(), edition.description) returns comparison
             and has_warned(before.notices_of(edition.draft_id), comparison, tx.now)
+        }
+      }
+
+      // A breaking edition keeps to the types of a notice that announced all of its breaks.
+      proved require every number: Int {
+        if editions.row(number) is some(edition) and before.editions.row(number) is none {
+          compare(before.live_description(), edition.description) returns comparison
+            and (comparison.is_safe() or any notice in before.notices_of(edition.draft_id) {
+              is_announced(notice.comparison, comparison, notice.draft is not none)
+                and notice.is_honored(comparison, edition.description)
+            })
         }
       }
 

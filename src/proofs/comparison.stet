@@ -99,7 +99,7 @@ spec fn root_of(operation: Operation, side: Side) -> Type {
 
 // The value has the same lists and maps around it. An input requires no field that it didn't, and
 // an output still has each one that it always had.
-spec fn still_serves(
+pub spec fn still_serves(
   live: Description,
   draft: Description,
   side: Side,
