@@ -1,5 +1,7 @@
 // The description of an interface: its operations, and the named types that they share. Data nests
 // by naming a type, which may be the type that it's in.
+part proofs/description
+
 import json { Json }
 
 const name_chars = ascii_set_where(c => c is 'a'..='z' | 'A'..='Z' | '0'..='9' | '_' | '-' | '.')
@@ -44,6 +46,8 @@ pub type Fields = Map<Label, Field>
 pub type Definition = fields(Fields) | values(Set<Label>)
 
 fn Definition.without_docs(self) -> Definition {
+  claim result.is_without_docs(self)
+
   var bare = self
   if edit bare is :fields(fields) {
     for _, edit field in fields { field.doc = none }
@@ -92,10 +96,38 @@ pub fn Description.definition(self, name: Str) -> read Definition? {
 
 // The definitions of these named types and of all that they lead to, without docs.
 pub fn Description.excerpt(self, roots: [Type]) -> Map<Name, Definition> {
+  // It shows nothing but docless definitions that some path leads to. (No description may define
+  // "empty".)
+  claim every name, shown in result {
+    @types.get(name) is some(whole) and shown.is_without_docs(whole)
+  }
+
+  claim if not @types.has("empty") {
+    every name, _ in result { @leads_to(roots, name) }
+  }
+
+  // And it defines every name that it or the roots use.
+  claim every root in roots { result.has(root.name) or not @types.has(root.name) }
+  claim every name, _ in result { @has_known_fields(name, result, []) }
+
   var found = Map<Name, Definition>(), pending = roots.map(root => root.name)
+  proof roots_lead_to_themselves(self, roots)
   while pending.pop() is some(name) {
+    invariant every done, shown in found {
+      @types.get(done) is some(whole) and shown.is_without_docs(whole)
+    }
+
+    invariant if not @types.has("empty") {
+      (every done, _ in found { @leads_to(roots, done) })
+        and every next in pending { @leads_to(roots, next) }
+    }
+
+    invariant every root in roots { @is_known(root.name, found, pending) }
+    invariant every done, _ in found { @has_known_fields(done, found, pending) }
+
     if found.has(name) { continue }
     definition = @types.get(name) else continue  // A built-in type has none.
+    proof paths_go_on(self, roots, name)
     if definition is :fields(fields) { pending.append(fields.map((_, field) => field.type.name)) }
     found[name] = definition.without_docs()
   }
