@@ -69,6 +69,11 @@ pub fn Place.drafted_type(self, draft: Description, member: Text?) -> Type? {
     result == draft.field(pair.draft, name)?.type
   }
 
+  claim if self is :operation(name) and draft.operations.get(name) is some(operation) {
+    (member != "input" or result == operation.input)
+      and (member != "output" or result == operation.output)
+  }
+
   label = try member
   match self {
     :operation(name) => match label {

@@ -3,7 +3,9 @@
 //
 // The core is pure. description.stet has what's published, and differences.stet and comparison.stet
 // compare two descriptions. tracing.stet finds the operations that a change affects, and
-// coverage.stet and retirement.stet decide when notices let a draft be published.
+// retirement.stet decides when notices let a draft be published. It asks coverage.stet whether the
+// breaks were announced, promises.stet whether their types are kept, and overlap.stet whose notices
+// share one.
 //
 // state.stet has the stored data and the rules for changing it, access.stet has the roles, and the
 // other modules have routes.

@@ -32,7 +32,7 @@ fn start(folder: Str) -> exec.Child {
   server
 }
 
-data Field { type: Text }
+data Field { type: Text, required: Bool? = none }
 data Record { fields: Map<Text, Field> }
 data Operation { method: Text = "POST", path: Text, input: Text, output: Text }
 data Description { operations: Map<Text, Operation> = Map(), types: Map<Text, Record> = Map() }
@@ -109,6 +109,35 @@ fn a_large_notice_outlasts_a_kill() {
   if review.status != "waiting" { panic("the notice is lost") }
   if review.changes.map(change => change.affects.size) != List.filled(40, 1_000) {
     panic("each field should be missed as an input and as an output, by every operation")
+  }
+
+  stop(server)
+}
+
+data Notice is Json { ends_at: Text, types: Map<Text, json.RawJson> }
+data Notices is Json { notices: List<Notice> }
+data Wait is Json { ready_at: Text? }
+
+fn the_largest_types_are_shown_checked_and_waited_for() {
+  server = start("promised")
+  var description = tangled_interface()
+  api = set_up(description)
+  description.types["Type1"].fields["depot"] = Field { type: "Type0", required: true }
+  var last = ""
+  for days in [365, 30] {
+    last = add_draft(api, description)
+    body = json.object()
+      .put("revision", 1)
+      .put("live_edition", 1)
+      .put("message", "Bye")
+      .put("days", days)
+    _ = api.post_json<Notice>("/drafts/{last}/notices", body.finish())
+  }
+
+  long = api.get_json<Notices>("/notices").notices[0]
+  if long.types.size != 1_500 { panic("the depot should lead to every type") }
+  if api.get_json<Wait>("/drafts/{last}/changes").ready_at != long.ends_at {
+    panic("the second draft should be covered, and wait for the first one's notice")
   }
 
   stop(server)
@@ -196,6 +225,7 @@ fn tracing_stops_between(fitting: Int, refused: Int, description: Description) {
 
 fn main() {
   a_large_notice_outlasts_a_kill()
+  the_largest_types_are_shown_checked_and_waited_for()
   the_live_edition_can_be_the_start_of_a_draft()
   a_huge_comparison_is_refused_before_memory_runs_out()
   a_notice_is_given_only_if_it_can_be_read()
