@@ -1,47 +1,47 @@
 # Notes
 
 ## Open questions about the spec
-- **Is a required field breaking if no existing caller can meet it?** The spec says that a new
-  required input always is. Here that covers every record that an operation already accepts, even
-  below an optional field. But a new operation, or a new optional input whose own record has
-  required fields, counts as safe, since nobody sends it yet.
-- **How long is a notice period?** The spec doesn't say. The operator sets the shortest one, which
-  is 30 days by default, and a maintainer may give a longer one.
-- **Who may read a notice?** Notices are "published", so anyone may. It's a partner's warnings that
-  are narrowed to the operations that they've registered.
-- **Should a notice show and fix the type of a new required input?** It only names the field. So
-  `depot` can be announced as a string, and be published as a list of records on the day that the
-  notice ends. Showing its structure would make more of the draft public.
-- **Should a notice of a new required input survive publishing that field as optional?** That's how
-  partners can get ready, but today the draft then needs a new notice and a new period.
-- **Should a warning list every field that a change reaches?** It shows one path for each operation.
-  So the notice reads the same whether just `buyer` loses its address, or `seller` does too.
-- **May one draft's short notice undercut another's long one?** It does today: a change that was
-  announced for a year ahead can be published after 30 days, under a second draft's notice.
-- **May two operations have the same method and path?** They may, and adding the second counts as
-  safe, even if it requires other inputs. That suits RPC, but elsewhere it could hide a break.
-- **Who can remove an admin?** Nobody but that admin, and no password can be changed. So an admin
-  who leaves the company, or whose password leaks, keeps the role.
-- **Should a safe draft that's too large to trace be published without its list of changes?** Today
-  it has to be split.
+Both are places where rule 8 meets another of the owner's rules.
+- **May a draft be published while an older notice of its own shows another type?** It may, once a
+  later notice with the new type has run its whole period. Meanwhile the old one stays up too,
+  unless it's withdrawn, and a partner who builds only to that one is broken.
+- **May a draft drop a change whose type was announced?** It may, as if that part of the notice had
+  been withdrawn. And a safe draft never waits. So a draft that announced a required `depot` string
+  can be revised to just an optional `depot` integer, and be published at once, though partners may
+  already be sending strings.
 
 ## Rules that must always hold
-1. A new required input or a removed output always counts as breaking, however deeply it's nested.
+1. A new required input or a removed output always counts as breaking, however deeply it's nested. But required
+   fields inside a new operation or a new optional input are safe.
 2. A change is traced to every operation that it affects, and to no other.
 3. Nothing breaks my calls until that very change has been announced, and its notice period has run.
 4. Merely reordering fields reports no change.
 5. I'm warned about every operation that I've registered, and about no other.
 6. Only staff see drafts, only maintainers publish, and nobody else sees what I've registered.
 7. A published edition never changes, and nor does what a notice says.
+8. If I build to the type that a notice showed, publishing its draft doesn't break me.
+9. No change is published before the date that any open notice gives for it.
+10. Outsiders see nothing of a draft but its notices' breaking changes and the types that those
+    need.
+11. Nobody may change their own role.
 
 ## Other rules
 - A server publishes one interface.
+- The shortest notice is 30 days, unless the operator sets another.
+- Notices are public, and only warnings are narrowed.
 - One notice has to cover all of a draft's breaking changes. A notice for another draft doesn't count.
 - A notice keeps running through revisions of its draft and through other editions. The draft needs
   a new one if it would now break something else, even the same field by a new path or operation.
-- A notice names a new required field, but doesn't fix its type. One about a change of type says
-  "record" or "enum", and doesn't fix that type's contents.
+- A change of type also needs a new notice if its `before` or `after` would differ, even if the
+  drafted type is safe for the announced one.
+- A notice doesn't cover a draft that breaks the type in a later one of its notices.
+- A breaking draft that makes an announced required input optional still has to keep to its type.
+- A notice that was saved before notices showed types has no `new_type` or `types`, and nor has an
+  edition of that time. It keeps its date, but covers no new required input, change of type, or new
+  input that has become required.
 - A breaking draft waits for all of its own open notices, even if a shorter one covers it.
+- It waits for another draft's notice only over the same change. Removing a whole record isn't the
+  same change as removing one of its fields.
 - A draft that breaks nothing can't be given a notice. A draft with open notices can't be discarded.
 - A notice and its warnings are deleted once it's withdrawn or its draft is published. They stay if
   another draft makes the same change.
@@ -53,9 +53,11 @@
 - A change to a type that no operation uses isn't reported.
 - A change shows one shortest path for each operation, though there may be others. A dot in a
   field's name isn't escaped there.
+- Two operations may share a method and path, and adding the second is safe.
 - Only a live operation can be registered. The registration stays if the operation is removed.
-- An admin can't change an admin's role. The last admin can delete their own account, and the server
-  then has to be started with a new `ADMIN_NAME`.
+- Passwords can't be changed.
+- The last admin can delete their own account, and the server then has to be started with a new
+  `ADMIN_NAME`.
 - A description may have 1 MiB, not counting spaces or fields that are at their defaults, and its
   request may have 4 MiB. So whatever the server shows can be sent back.
 - There may be 200 drafts, and 10 open notices for each, of 1 to 3,650 days.
@@ -75,3 +77,8 @@
   types, which is under 150 KB.
 - Checking a notice against a draft whose recursive types have since been reshaped can be too
   complex as well. The draft then needs a new notice, and still waits for the old one's date.
+- Telling which other notices a draft waits for may take a million units in all, starting with the
+  latest date. A notice costs 1 for each of its changes. If one has the kind and member of one of
+  the draft's, it also costs about as much as comparing the types in that change's operations. The
+  draft waits for the notice at which the units run out, which for a description of 1 MiB may take
+  fewer than 20 such notices.

@@ -16,6 +16,11 @@ warnings for the operations that they've registered.
 It serves http://127.0.0.1:8080 (set `HOST` and `PORT`), and keeps its data in data/ (set `DATA`).
 `NOTICE_DAYS` is the shortest notice period, which is 30 by default.
 
+If no admin can be trusted, or none is left, restart the server with an `ADMIN_NAME` that has never
+been used and a new `ADMIN_PASSWORD`. That adds an admin, who can log in and set each other admin's
+role to `partner`. They could do the same to the new one, so keep the server on a `HOST` and `PORT`
+that they can't reach until that's done. Demote anyone whom they promoted, too.
+
 This publishes [a small interface](examples/shop.json), and then tries to remove a nested field:
 
 ```sh
@@ -60,7 +65,7 @@ Whoever signs up is a partner, and each role may also do what those above it in 
 | Maintainer | `POST /drafts/:id/notices` | Gives notice, with a `message` and optionally more `days` |
 | | `DELETE /notices/:id` | Withdraws a notice |
 | | `POST /drafts/:id/publish` | Makes the draft the live edition, and closes its notices |
-| Admin | `PUT /members/:name/role` | Sets `role` to `partner`, `engineer`, `maintainer` or `admin` |
+| Admin | `PUT /members/:name/role` | Sets `role` to `partner`, `engineer`, `maintainer` or `admin`, for anyone but themselves |
 
 To give notice or to publish, send the `revision` and `live_edition` from the changes that you
 reviewed. You get 409 if either has moved on. Notices and warnings come in pages: pass a reply's
@@ -86,8 +91,20 @@ own, followed by `[]` for a list or `{}` for a map. There are no unions or nulls
 Adding an operation is safe. Removing one, or changing its method or path, is breaking. Order, docs
 and the names of types make no difference.
 
-A notice doesn't show the type of a new required input. So publish the field as optional first, and
-only then give notice that it will be required.
+## What a notice promises
+
+A `required_input_added`, `input_type_changed` or `output_type_changed` change has a `new_type`,
+spelled as in the draft. A notice's `types` has the draft's definitions of all the named types that
+those lead to, without docs. A warning has just the ones for its own changes.
+
+The draft needs a new notice if its type would be breaking, at any depth, had the announced one been
+live. So it may rename a type or add an optional field. A notice of a new required input also covers
+that field becoming required, so you can publish it as optional meanwhile and keep the date.
+
+A breaking draft waits for its own notices, and for any other draft's that announces one of its
+breaking changes. That's the same kind of change to the same member, by at least one same operation
+and path, and a new required input is the same as one that becomes required. `ready_at` is the
+latest of those dates. Withdrawing a notice lifts its date.
 
 ## What's proved, and what's tested
 
@@ -102,13 +119,22 @@ Proved, for any draft that isn't refused as too complex:
 - A change lists every operation from which a path leads to it in both descriptions, and no other.
   The path that it shows is such a path.
 - A notice is made from its own draft and the edition that's live, and shows all of the breaking
-  changes between them, and nothing else.
+  changes between them, and no other change.
+- A new required input or a breaking change of type shows the draft's type for its member, and no
+  other change shows one. The `types` that are worked out from some types are just those that they
+  lead to, without docs.
 - No route publishes a breaking draft unless all of its open notices have run, and one of them was
   given for each of its breaking changes, on every path where a caller could meet it. Each of those
-  changes is among what such a notice shows, for every operation that it breaks. That doesn't fix
-  the type of a new required field, or what's inside a record or an enum that replaces another type.
+  changes is among what such a notice shows, for every operation that it breaks. An input that
+  becomes required may have been shown as a new one. A notice that has no types never covers a
+  change that needs one.
+- Where such a draft still makes a change whose type that notice or a later one showed, it accepts
+  all that the type did, and its replies hold nothing new but added fields, at any depth. NOTES.md
+  starts with the cases that this leaves out: an older notice, and a change that's dropped.
+- No route publishes a breaking change before the date of any open notice that announces it.
 - A draft that a notice covers is never told that it needs another, unless that notice is too
-  complex to check. Whatever its notices are, a draft has a status.
+  complex to check, or the check of its notices' types refuses it. Whatever its notices are, a draft
+  has a status.
 - A new edition is its draft's description, and lists just what it changed in the one before.
 - No route changes a published edition, or edits or backdates a notice.
 - Narrowing a notice to a partner's operations keeps each change to one of those, whole. It adds
@@ -120,18 +146,22 @@ saved and what's worked out, and don't cover a route's reply. Those about a noti
 edition's list of changes are about what this code saves. Nothing checks those rows again as the
 server runs, since that would trace each draft twice.
 
-Checked on every request, and tested: the roles, the shortest notice period, and the quotas.
+Checked on every request, and tested: the roles, that only another admin sets one, the shortest
+notice period, and the quotas.
 
 Only tested:
 - The kind, `member`, `before` and `after` of each difference, and that what the table calls safe
   isn't reported as breaking. So is that a path is a shortest one, and that nothing is listed twice.
   These are compared with a model that walks every path, on drawn interfaces and on every change to
   one field.
-- What `/notices` and `/warnings` send, with their dates and pages, and that a draft which is due
-  does get published. Drawn histories run on the server and on a model.
-- That no reply to an outsider depends on a draft, or on the safe changes in one that has a notice,
-  and that no reply to anyone else depends on a partner's registrations.
-- That a notice outlasts added optional fields and renamed types, and that a new notice can always
-  be checked.
+- What `/notices` and `/warnings` send, with their dates, types and pages, and that a draft which is
+  due does get published. Drawn histories run on the server and on a model.
+- That no reply to an outsider depends on a draft, or on the docs and safe changes in one that has a
+  notice, outside the types that it shows. Nor does a reply to anyone else depend on a partner's
+  registrations.
+- That the check of a notice's types refuses nothing safe, such as an added optional field or a
+  renamed type, and that a new notice can always be checked. So is that a draft doesn't wait for a
+  notice of some other change.
+- That data which was saved before notices showed types still reads as it did.
 - Where the limits in NOTES.md fall, that a description can be sent back as it's shown, the web
   page, and that data survives crashes.
