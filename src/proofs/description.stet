@@ -43,9 +43,7 @@ spec fn Description.has_known_fields(
 }
 
 proof fn roots_lead_to_themselves(description: Description, roots: [Type]) {
-  claim every root in roots { description.leads_to(roots, root.name) } by {
-    prove description.type_at(root, Labels { all: [] }.all) == root
-  }
+  claim every root in roots { description.leads_to(roots, root.name) }
 }
 
 proof fn paths_go_on(description: Description, roots: [Type], name: Name) {
