@@ -11,8 +11,7 @@ Both are places where rule 8 meets another of the owner's rules.
   already be sending strings.
 
 ## Rules that must always hold
-1. A new required input or a removed output always counts as breaking, however deeply it's nested. But required
-   fields inside a new operation or a new optional input are safe.
+1. A new required input or a removed output always counts as breaking, however deeply it's nested.
 2. A change is traced to every operation that it affects, and to no other.
 3. Nothing breaks my calls until that very change has been announced, and its notice period has run.
 4. Merely reordering fields reports no change.
@@ -27,6 +26,7 @@ Both are places where rule 8 meets another of the owner's rules.
 
 ## Other rules
 - A server publishes one interface.
+- Required fields inside a new operation or a new optional input are safe, since nobody sends them.
 - The shortest notice is 30 days, unless the operator sets another.
 - Notices are public, and only warnings are narrowed.
 - One notice has to cover all of a draft's breaking changes. A notice for another draft doesn't count.
