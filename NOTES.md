@@ -1,14 +1,9 @@
 # Notes
 
 ## Open questions about the spec
-Both are places where rule 8 meets another of the owner's rules.
-- **May a draft be published while an older notice of its own shows another type?** It may, once a
-  later notice with the new type has run its whole period. Meanwhile the old one stays up too,
-  unless it's withdrawn, and a partner who builds only to that one is broken.
-- **May a draft drop a change whose type was announced?** It may, as if that part of the notice had
-  been withdrawn. And a safe draft never waits. So a draft that announced a required `depot` string
-  can be revised to just an optional `depot` integer, and be published at once, though partners may
-  already be sending strings.
+- **Should a POST have to name its base?** One that doesn't takes the live edition. So if an engineer
+  copies edition 1 and posts it after edition 2 has corrected a doc, the draft is `ready`, and undoes
+  that correction. For rule 12, this counts as the engineer's choice, though they may not know of it.
 
 ## Rules that must always hold
 1. A new required input or a removed output always counts as breaking, however deeply it's nested.
@@ -18,11 +13,18 @@ Both are places where rule 8 meets another of the owner's rules.
 5. I'm warned about every operation that I've registered, and about no other.
 6. Only staff see drafts, only maintainers publish, and nobody else sees what I've registered.
 7. A published edition never changes, and nor does what a notice says.
-8. If I build to the type that a notice showed, publishing its draft doesn't break me.
+8. If I build to the type that a notice showed, publishing its draft doesn't break me. But a later
+   notice that has run replaces an older one's type, and dropping a change withdraws that part of
+   its notice.
 9. No change is published before the date that any open notice gives for it.
 10. Outsiders see nothing of a draft but its notices' breaking changes and the types that those
     need.
 11. Nobody may change their own role.
+12. Publishing a draft that has a base never undoes a later edition's work, docs included, unless an
+    engineer chose that.
+13. A merge loses no edit of either side, except by a choice or to keep a type that's in use, and
+    invents none. Its result is a valid description.
+14. A refused merge changes nothing, and no merge changes a notice or an edition.
 
 ## Other rules
 - A server publishes one interface.
@@ -34,7 +36,9 @@ Both are places where rule 8 meets another of the owner's rules.
   a new one if it would now break something else, even the same field by a new path or operation.
 - A change of type also needs a new notice if its `before` or `after` would differ, even if the
   drafted type is safe for the announced one.
-- A notice doesn't cover a draft that breaks the type in a later one of its notices.
+- A notice doesn't cover a draft that breaks the type in a later one of its notices. It stays up
+  with its old type, unless it's withdrawn.
+- A safe draft never waits, even if it gives an announced input another type and makes it optional.
 - A breaking draft that makes an announced required input optional still has to keep to its type.
 - A notice that was saved before notices showed types has no `new_type` or `types`, and nor has an
   edition of that time. It keeps its date, but covers no new required input, change of type, or new
@@ -45,8 +49,21 @@ Both are places where rule 8 meets another of the owner's rules.
 - A draft that breaks nothing can't be given a notice. A draft with open notices can't be discarded.
 - A notice and its warnings are deleted once it's withdrawn or its draft is published. They stay if
   another draft makes the same change.
-- A draft isn't merged with later editions. What it would undo shows among its changes, except for
+- A draft that has no base is never `behind`. What it would undo shows among its changes, except for
   docs, the names of types and unused types, which it replaces without a word.
+- A draft that's `behind` shows no `ready_at`.
+- A `base_edition` of null names no base. One that's out of range gets 400 `unknown_edition`, even
+  if the PUT's `revision` is out of date.
+- A merge's refusals come in this order: `draft_changed`, `edition_changed`, `no_base`, 400
+  `bad_choice`, `conflicts` and `too_large`. A draft that isn't behind has no conflicts, so any
+  choice for it gets 400.
+- If both sides switched a type between record and enum, and not alike, it conflicts as a whole.
+- Removing a type conflicts with an edit inside it even if the result uses it. It then stays,
+  whichever side is taken. A type that the draft removed and that stays goes among the additions.
+- A conflict spells out defaults, as a description is shown. Inside something that both sides added,
+  it has no `base`, even for an `input` or an `output`.
+- Choices aren't remembered, so one request has to settle every conflict. If they don't fit in
+  4 MiB, the draft has to be revised first.
 - Renaming an operation or a field is a removal and an addition. Renaming a parameter in a path
   changes the path.
 - An output's enum may lose a value without notice. Only a field counts as a removed output.
@@ -62,7 +79,8 @@ Both are places where rule 8 meets another of the owner's rules.
   request may have 4 MiB. So whatever the server shows can be sent back.
 - There may be 200 drafts, and 10 open notices for each, of 1 to 3,650 days.
 - A draft that's too much work to compare or to trace gets 422 `too_complex`. It can't be reviewed,
-  announced or published, even if it's safe, so it has to be split.
+  announced or published, even if it's safe, so it has to be split. If it's behind too, its review
+  still gets 422, but publishing it or giving notice gets 409 `behind`.
 - Comparing may take 1,048,576 units, which is enough for any description and a copy of it. An
   operation costs 10, and so does each pair of a live type and a drafted one, plus 1 for each field
   or value of either. A link to a nested type costs 4.
