@@ -5,7 +5,7 @@ import server/http { Created, Reply, Request, Response }
 import server/verbs { Verbs }
 import ./access { Engineer }
 import ./description { Description, max_bytes }
-import ./state { database, Draft, Title }
+import ./state { database, Draft, State, Title }
 
 // A reply spells out every default, which can double a description's size. This leaves room to send
 // that back, and usually to indent it.
@@ -21,11 +21,11 @@ pub fn add_routes(edit router: http.Router<Text>) {
   })
 }
 
-data Summary is Json { id: Text, title: Text, revision: Int }
+data Summary is Json { id: Text, title: Text, revision: Int, base_edition: Int? }
 data Summaries is Json { drafts: List<Summary> }
 
 fn summary(id: Str, draft: Draft) -> Summary {
-  Summary { id, title: draft.title, revision: draft.revision }
+  Summary { id, title: draft.title, revision: draft.revision, base_edition: draft.base_edition }
 }
 
 fn list(_: Engineer, request: Request) -> Summaries {
@@ -38,34 +38,50 @@ data DraftResponse is Json {
   id: Text,
   title: Text,
   revision: Int,
+  base_edition: Int?,
   description: Frozen<Description>,
 }
 
 fn show(_: Engineer, id: Str) -> DraftResponse {
-  Draft { title, revision, description } = error.found(database.state().drafts.get(id))
-  DraftResponse { id, title, revision, description }
+  Draft { title, revision, base_edition, description } =
+    error.found(database.state().drafts.get(id))
+  DraftResponse { id, title, revision, base_edition, description }
 }
 
-data NewDraft is Json { title: Title, description: Frozen<Description> }
+data NewDraft is Json { title: Title, base_edition: Int?, description: Frozen<Description> }
 
 fn create(engineer: Engineer, request: Request, new: NewDraft) -> Response {
   check_description(new.description)
   database.write(request, engineer.caller, (state, tx) => {
+    check_base(state, new.base_edition)
     id = tx.new_id()
-    draft = Draft { title: new.title, revision: 1, description: new.description }
+    base_edition = new.base_edition else state.live_number()
+    draft = Draft { title: new.title, revision: 1, description: new.description, base_edition }
     state.drafts.insert(id, draft)
     Created(summary(id, draft)).respond()
   })
 }
 
 // `revision` is the one that the engineer started from.
-data Revised is Json { title: Title, revision: Int, description: Frozen<Description> }
+data Revised is Json {
+  title: Title,
+  revision: Int,
+  base_edition: Int?,
+  description: Frozen<Description>,
+}
 
 fn revise(engineer: Engineer, request: Request, id: Str, new: Revised) -> Response {
   check_description(new.description)
   database.write(request, engineer.caller, (state, _) => {
-    revision = state.draft_at(id, new.revision).revision + 1
-    draft = Draft { title: new.title, revision, description: new.description }
+    check_base(state, new.base_edition)
+    saved = state.draft_at(id, new.revision)
+    draft = Draft {
+      title: new.title,
+      revision: saved.revision + 1,
+      description: new.description,
+      base_edition: new.base_edition else saved.base_edition,
+    }
+
     state.drafts.put(id, draft)
     http.json_of(200, summary(id, draft))
   })
@@ -81,6 +97,13 @@ fn discard(engineer: Engineer, request: Request, id: Str) -> Response {
     state.drafts.remove(id)
     http.empty(204)
   })
+}
+
+fn check_base(state: State, named: Int?) {
+  if named is some(number) and not (0 <= number <= state.live_number()) {
+    refusal = error.bad_request("must be 0 to {state.live_number()}", code: "unknown_edition")
+    fail error.with_field(refusal, "base_edition")
+  }
 }
 
 fn check_description(description: Description) {

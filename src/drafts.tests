@@ -2,7 +2,10 @@ import tasks
 import server/scenarios { anonymous, kill, start }
 import ./model { Sketch }
 import ./samples { edited, parse, shop }
-import ./scenes { add_draft, admin, draft_body, hire, revise_draft, sign_up, with_server }
+import ./scenes {
+  add_draft, admin, draft_body, hire, listed_draft, revise_draft, sign_up, with_live_shop,
+  with_old_data, with_server,
+}
 
 with scenarios
 
@@ -84,5 +87,44 @@ test "a description may have 1 MiB" (sketch: Sketch) {
     too_large = padded(sketch, (1 << 20) + 1)
     expect eve.post("/drafts", draft_body(too_large)).status() == 413
     expect revise_draft(eve, draft, 1, too_large).status() == 413
+  })
+}
+
+// ## Bases
+
+test "a draft's base is the live edition unless it names one, and is shown with its revision" {
+  with_live_shop(mia => {
+    (named, base): (Int?, Int) = each((none, 1), (some(0), 0), (some(1), 1))
+    expect mia.post("/drafts", draft_body(shop, named)).int_at("base_edition") == base
+    draft = listed_draft(mia, 0)
+    expect revise_draft(mia, draft, 1, shop).int_at("base_edition") == base
+
+    kill()
+    start([])
+    expect mia.get("/drafts").int_at("drafts.0.base_edition") == base
+    expect mia.get(draft).int_at("base_edition") == base
+    expect mia.get("{draft}/changes").int_at("base_edition") == base
+    expect revise_draft(mia, draft, 2, shop, base: 1 - base).int_at("base_edition") == 1 - base
+  })
+}
+
+test "a base that hasn't been published is refused" {
+  with_live_shop(mia => {
+    (draft, base) = (add_draft(mia, shop), each(-1, 2))
+    expect mia.post("/drafts", draft_body(shop, base)).status() == 400
+    expect revise_draft(mia, draft, 1, shop, base).status() == 400
+    expect revise_draft(mia, draft, 9, shop, base).text_at("error") == "unknown_edition"
+  })
+}
+
+test "an old draft has no base until a PUT names one" {
+  with_old_data(mia => {
+    draft = listed_draft(mia, 1)
+    expect revise_draft(mia, draft, 1, shop).status() == 200
+    for route in ["/drafts", draft, "{draft}/changes"] {
+      expect not mia.get(route).contains("base_edition")
+    }
+
+    expect revise_draft(mia, draft, 2, shop, base: 1).int_at("base_edition") == 1
   })
 }

@@ -22,6 +22,7 @@ type Status = ready | needs_notice | waiting
 
 data Review is Json {
   revision: Int,
+  base_edition: Int?,
   live_edition: Int,
   status: Status,
   ready_at: Moment?,
@@ -31,7 +32,7 @@ data Review is Json {
 fn review(_: Engineer, request: Request, id: Str) -> Review {
   now = Clock.now()
   database.read(request, state => {
-    Draft { revision, description, .. } = error.found(state.drafts.get(id))
+    Draft { revision, base_edition, description, .. } = error.found(state.drafts.get(id))
     comparison = compare(state.live_description(), description)
     readiness = state.readiness_of(id, description, comparison, now)
     (status, ready_at): (Status, Moment?) = match readiness {
@@ -41,7 +42,7 @@ fn review(_: Engineer, request: Request, id: Str) -> Review {
     }
 
     changes = changes_in(comparison, description)
-    Review { revision, live_edition: state.live_number(), status, ready_at, changes }
+    Review { revision, base_edition, live_edition: state.live_number(), status, ready_at, changes }
   })
 }
 

@@ -5,8 +5,8 @@ import ./samples {
   with_progress, without_zip,
 }
 import ./scenes {
-  add_draft, give_notice, hire, log_in, old_notices, publish_draft, reviewed, revise_draft,
-  with_live_shop, with_old_data, with_server,
+  add_draft, give_notice, hire, listed_draft, log_in, old_notices, publish_draft, reviewed,
+  revise_draft, with_live_shop, with_old_data, with_server,
 }
 
 with scenarios
@@ -347,10 +347,6 @@ test "a notice of a required input keeps its date if the same type is first publ
 }
 
 // ## Notices that were saved before they showed types
-
-fn listed_draft(engineer: scenarios.TestClient, position: Int) -> Text {
-  "/drafts/{engineer.get("/drafts").text_at("drafts.{position}.id")}"
-}
 
 test "an old notice reads as it did and keeps its date, but covers no change that needs a type" {
   with_old_data(mia => {

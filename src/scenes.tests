@@ -9,9 +9,9 @@ pub fn with_server(scene: fn()) {
   scenarios.run(main.main, settings: settings, scene)
 }
 
-// Runs a scene, with an admin, on data that was saved before notices showed types. The shop is
-// live. The first draft requires a `depot` string and the second removes the zip, each with a
-// year's notice from 2027-01-06.
+// Runs a scene, with an admin, on data that was saved before notices showed types or drafts had
+// bases. The shop is live. The first draft requires a `depot` string and the second removes the
+// zip, each with a year's notice from 2027-01-06.
 pub fn with_old_data(scene: fn(TestClient)) {
   files: [(Str, [u8]); 3] = [
     ("data/state.0", old_0),
@@ -50,15 +50,28 @@ pub fn hire(name: Str, role: Str) -> TestClient {
   client
 }
 
-pub fn draft_body(description: Str) -> Text { `{"title":"Next","description":` + description + "}" }
-
-// Returns the new draft's path.
-pub fn add_draft(engineer: TestClient, description: Str) -> Text {
-  "/drafts/{engineer.post("/drafts", draft_body(description)).text_at("id")}"
+pub fn draft_body(description: Str, base: Int? = none) -> Text {
+  named = if base is some(number) { "\"base_edition\":{number}," } else { "" }
+  `{"title":"Next",` + named + `"description":` + description + "}"
 }
 
-pub fn revise_draft(engineer: TestClient, draft: Str, revision: Int, description: Str) -> Reply {
-  engineer.put(draft, "\{\"revision\":{revision}," + draft_body(description).trim_prefix(`{`))
+// Returns the new draft's path.
+pub fn add_draft(engineer: TestClient, description: Str, base: Int? = none) -> Text {
+  "/drafts/{engineer.post("/drafts", draft_body(description, base)).text_at("id")}"
+}
+
+pub fn revise_draft(
+  engineer: TestClient,
+  draft: Str,
+  revision: Int,
+  description: Str,
+  base: Int? = none,
+) -> Reply {
+  engineer.put(draft, "\{\"revision\":{revision}," + draft_body(description, base).trim_prefix(`{`))
+}
+
+pub fn listed_draft(engineer: TestClient, position: Int) -> Text {
+  "/drafts/{engineer.get("/drafts").text_at("drafts.{position}.id")}"
 }
 
 // The body that says which revision a maintainer has reviewed, and against which edition.

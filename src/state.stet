@@ -20,8 +20,14 @@ pub data Edition {
 
 pub type Title = Text where 1 <= it.char_count() <= 200
 
-// `revision` goes up with each edit.
-pub data Draft { title: Title, revision: Int, description: Frozen<Description> }
+pub data Draft {
+  title: Title,
+  revision: Int,  // This goes up with each edit.
+  description: Frozen<Description>,
+
+  // The edition that the description is an edit of. Early releases saved none.
+  base_edition: Int? = none,
+}
 
 pub data NoticeIndexes { draft: store.Index<Text> }
 
