@@ -67,7 +67,7 @@ fn give(maintainer: Maintainer, request: Request, id: Str, new: NewNotice) -> Re
   }
 
   database.write(request, maintainer.caller, (state, tx) => {
-    draft = state.reviewed_draft(id, new.revision, new.live_edition)
+    draft = state.current_draft(id, new.revision, new.live_edition)
     comparison = compare(state.live_description(), draft.description)
     if not comparison.is_breaking() {
       fail error.conflict("This draft breaks nothing, so it needs no notice.", code: "not_breaking")

@@ -25,7 +25,7 @@ type Action =
 
 type Actions = List<Action> where it.size <= 12
 
-data Drafted { path: Text, revision: Int = 1, sketch: Sketch }
+data Drafted { path: Text, revision: Int = 1, is_behind: Bool = false, sketch: Sketch }
 data Given { id: Text, draft: Which, plan: Plan, told: List<Met>, heading: Heading, ends_on: Int }
 data Heading { edition: Int, message: Text, given_at: Moment, ends_at: Moment }
 data Partner { name: Text, client: TestClient, registered: Set<Text> = Set() }
@@ -105,7 +105,22 @@ fn World.play(edit self, action: Action) {
   }
 }
 
+// A draft that's behind is refused. Its engineer then moves it to the live edition as it stands.
+fn World.catch_up(edit self, which: Which) {
+  edit draft = @drafts[which]
+  if not draft.is_behind { return }
+
+  expect publish_draft(@maintainer, draft.path).text_at("error") == "behind"
+  expect give_notice(@maintainer, draft.path).text_at("error") == "behind"
+  description = json.encode(draft.sketch.description())
+  expect revise_draft(@maintainer, draft.path, draft.revision, description, @edition).status()
+    == 200
+  draft.revision += 1
+  draft.is_behind = false
+}
+
 fn World.announce(edit self, which: Which, days: Int) {
+  @catch_up(which)
   told = @plan(which).breaks()
   reply = give_notice(@maintainer, @drafts[which].path, days: days)
   if told.is_empty() or @notices.count(notice => notice.draft == which) == 10 {
@@ -132,6 +147,7 @@ fn World.announce(edit self, which: Which, days: Int) {
 }
 
 fn World.publish(edit self, which: Which) {
+  @catch_up(which)
   (broken, own) = (@plan(which).breaks(), @notices.filter(notice => notice.draft == which))
   awaited =
     @notices.filter(notice => notice.draft == which or @plan(which).shares_a_break(notice.plan))
@@ -147,6 +163,7 @@ fn World.publish(edit self, which: Which) {
     @edition += 1
     expect reply.int_at("edition") == @edition
     @live = @drafts[which].sketch
+    for edit draft in @drafts { draft.is_behind = true }
     @drafts[which] = draft_of(@maintainer, @live)
     @notices.retain(notice => notice.draft != which)
   }

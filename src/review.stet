@@ -18,7 +18,7 @@ pub fn add_routes(edit router: http.Router<Text>) {
   })
 }
 
-type Status = ready | needs_notice | waiting
+type Status = ready | needs_notice | waiting | behind
 
 data Review is Json {
   revision: Int,
@@ -32,13 +32,17 @@ data Review is Json {
 fn review(_: Engineer, request: Request, id: Str) -> Review {
   now = Clock.now()
   database.read(request, state => {
-    Draft { revision, base_edition, description, .. } = error.found(state.drafts.get(id))
+    draft = error.found(state.drafts.get(id))
+    Draft { revision, base_edition, description, .. } = draft
     comparison = compare(state.live_description(), description)
-    readiness = state.readiness_of(id, description, comparison, now)
-    (status, ready_at): (Status, Moment?) = match readiness {
-      :waiting(until) => (:waiting, until)
-      :needs_notice => (:needs_notice, none)
-      :ready => (:ready, none)
+    (status, ready_at): (Status, Moment?) = if state.is_behind(draft) {
+      (:behind, none)
+    } else {
+      match state.readiness_of(id, description, comparison, now) {
+        :waiting(until) => (:waiting, until)
+        :needs_notice => (:needs_notice, none)
+        :ready => (:ready, none)
+      }
     }
 
     changes = changes_in(comparison, description)
@@ -53,7 +57,7 @@ data Published is Json { edition: Int }
 
 fn publish(maintainer: Maintainer, request: Request, id: Str, reviewed: Reviewed) -> Response {
   database.write(request, maintainer.caller, (state, tx) => {
-    description = state.reviewed_draft(id, reviewed.revision, reviewed.live_edition).description
+    description = state.current_draft(id, reviewed.revision, reviewed.live_edition).description
     comparison = compare(state.live_description(), description)
     match state.readiness_of(id, description, comparison, tx.now) {
       :ready => {}

@@ -2,11 +2,11 @@ import tasks
 import server/scenarios { anonymous, day, move_clock, power_loss, start }
 import ./samples {
   edited, keyed_ring, parse, ring, shop, with_city, with_depot, with_depot_record, with_gift,
-  with_progress, without_zip,
+  with_order_doc, with_progress, with_total, without_zip,
 }
 import ./scenes {
-  add_draft, give_notice, hire, listed_draft, log_in, old_notices, publish_draft, reviewed,
-  revise_draft, with_live_shop, with_old_data, with_server,
+  add_draft, give_notice, hire, listed_draft, log_in, old_notices, publish_draft, publish_edition,
+  reviewed, revise_draft, with_live_shop, with_old_data, with_server,
 }
 
 with scenarios
@@ -123,8 +123,9 @@ test "a notice keeps running while safe editions are published" {
 
     // As it stands, the draft would now remove the city too.
     later = let_pass(day * 30)
+    _ = revise_draft(later, draft, 1, without_zip(shop), base: 2)
     expect publish_draft(later, draft).text_at("error") == "needs_notice"
-    _ = revise_draft(later, draft, 1, without_zip(with_city(shop)))
+    _ = revise_draft(later, draft, 2, without_zip(with_city(shop)))
     expect publish_draft(later, draft).int_at("edition") == 3
   })
 }
@@ -336,6 +337,7 @@ test "a notice of a required input keeps its date if the same type is first publ
     later = let_pass(day * 10)
     early = add_draft(later, with_depot(shop, type_name, is_required: false))
     expect publish_draft(later, early).status() == 201
+    _ = revise_draft(later, draft, 1, with_depot(shop, "string"), base: 2)
     if type_name == "string" {
       expect status_of(later, draft) == "waiting"
       expect later.get("{draft}/changes").text_at("ready_at") == ends_at
@@ -343,6 +345,49 @@ test "a notice of a required input keeps its date if the same type is first publ
     } else {
       expect status_of(later, draft) == "needs_notice"
     }
+  })
+}
+
+// ## Drafts that are behind
+
+test "a draft that's behind isn't published or announced, whatever else holds" {
+  with_live_shop(mia => {
+    drafts = [with_city(shop), without_zip(shop), without_zip(shop)].map(it => add_draft(mia, it))
+    _ = give_notice(mia, drafts[2])
+    expect drafts.map(it => status_of(mia, it)) == ["ready", "needs_notice", "waiting"]
+
+    publish_edition(mia, with_order_doc(shop, "Shows an order."))
+    for draft in drafts {
+      report = mia.get("{draft}/changes")
+      expect report.text_at("status") == "behind" and not report.contains("ready_at")
+      expect report.int_at("changes.size") == 2
+      for refused in [publish_draft(mia, draft), give_notice(mia, draft)] {
+        expect refused.status() == 409 and refused.text_at("error") == "behind"
+      }
+    }
+  })
+}
+
+test "a stale review is refused before a draft that's behind" {
+  with_live_shop(mia => {
+    draft = add_draft(mia, without_zip(shop), base: 0)
+    (body, code) = each((reviewed(2, 1), "draft_changed"), (reviewed(1, 0), "edition_changed"))
+    expect mia.post("{draft}/publish", body).text_at("error") == code
+    expect mia.post("{draft}/notices", edited(body, "}", `,"message":"Bye"}`)).text_at("error")
+      == code
+  })
+}
+
+test "a draft on an old base is behind until a PUT names the live one" {
+  with_live_shop(mia => {
+    publish_edition(mia, with_total(shop))
+    draft = add_draft(mia, shop, base: 1)
+    expect status_of(mia, draft) == "behind"
+    expect revise_draft(mia, draft, 1, shop).status() == 200
+    expect status_of(mia, draft) == "behind"
+    expect revise_draft(mia, draft, 2, shop, base: 3).status() == 400
+    expect revise_draft(mia, draft, 2, shop, base: 2).status() == 200
+    expect status_of(mia, draft) == "needs_notice"
   })
 }
 

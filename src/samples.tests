@@ -21,6 +21,13 @@ pub fn with_city(text: Str) -> Text {
 // A breaking change to the same two.
 pub fn without_zip(text: Str) -> Text { edited(text, `"zip": {"type": "string"},`, "") }
 
+// A safe change to placeOrder's output.
+pub fn with_total(text: Str) -> Text {
+  edited(text, `"order_id":`, `"total": {"type": "number"}, "order_id":`)
+}
+
+pub fn with_order_doc(text: Str, doc: Str) -> Text { edited(text, "Shows one order.", doc) }
+
 // One operation takes and returns T0, whose `next` is a T1, and so on around to T0.
 pub fn ring(size: Int) -> Text {
   types = List.filled_by(size, i => {

@@ -86,6 +86,10 @@ pub fn publish_draft(maintainer: TestClient, draft: Str) -> Reply {
   maintainer.post("{draft}/publish", body)
 }
 
+pub fn publish_edition(maintainer: TestClient, description: Str) {
+  expect publish_draft(maintainer, add_draft(maintainer, description)).status() == 201
+}
+
 // Reviews a draft as it is now, and gives notice of it.
 pub fn give_notice(maintainer: TestClient, draft: Str, days: Int? = none) -> Reply {
   review = maintainer.get("{draft}/changes")
@@ -101,7 +105,7 @@ pub fn give_notice(maintainer: TestClient, draft: Str, days: Int? = none) -> Rep
 pub fn with_live_shop(scene: fn(TestClient)) {
   with_server(() => {
     mia = hire("mia", "maintainer")
-    expect publish_draft(mia, add_draft(mia, shop)).status() == 201
+    publish_edition(mia, shop)
     scene(mia)
   })
 }

@@ -79,6 +79,21 @@ pub fn State.reviewed_draft(self, id: Str, revision: Int, live_edition: Int) -> 
   draft
 }
 
+// A draft that has no base is never behind.
+pub fn State.is_behind(self, draft: Draft) -> Bool {
+  draft.base_edition is some(base) and base != @live_number()
+}
+
+// Returns a reviewed draft, unless it has yet to take in a later edition.
+pub fn State.current_draft(self, id: Str, revision: Int, live_edition: Int) -> Draft {
+  draft = @reviewed_draft(id, revision, live_edition)
+  if @is_behind(draft) {
+    fail error.conflict("Merge edition {@live_number()} into this draft first.", code: "behind")
+  }
+
+  draft
+}
+
 pub fn State.notices_of(self, draft_id: Str) -> List<Notice> {
   claim every notice in result {
     notice.draft_id == draft_id and any id: Text { @notices.row(id) == notice }
@@ -127,6 +142,11 @@ fn State.has_draft_of(self, edition: Edition, now: Moment) -> Bool {
   @drafts.get(edition.draft_id) is some(draft)
     and edition.description == draft.description
     and edition.published_at == now
+}
+
+// The rules don't use `is_behind`, so that a slip there can't get past them.
+fn State.has_old_base(self, draft_id: Str) -> Bool {
+  @drafts.get(draft_id)?.base_edition is some(base) and base != @editions.size()
 }
 
 // The edition lists just what it changes in the live one.
@@ -208,6 +228,20 @@ pub State is saved_state.Stored {
     kept_notices_are_fixed =
       tx.keeps_rule("a notice is never backdated or edited", notices_are_fixed)
     proved require kept_notices_are_fixed
+
+    none_behind = editions.all_new_values(
+      before.editions,
+      edition => edition.draft_id,
+      id => not before.has_old_base(id),
+    )
+      and notices.all_new_values(
+        before.notices,
+        notice => notice.draft_id,
+        id => not before.has_old_base(id),
+      )
+    kept_none_behind =
+      tx.keeps_rule("a draft that's behind isn't published or announced", none_behind)
+    proved require kept_none_behind
 
     // The router admits each role before a handler runs, which a proof can't see.
     is_maintainer = tx.role >= Role.maintainer.rank

@@ -94,6 +94,20 @@ test "a new edition is its draft, dated now" {
     == "a new edition is its draft, dated now"
 }
 
+test "a draft that's behind isn't published or announced" {
+  base_edition: Int? = each(none, some(0), some(1), some(2))
+  var before = live_shop(shop)
+  before.drafts.put("d", Draft { ..draft_of(shop), base_edition })
+  rule: Text? = if base_edition is some(0 | 2) {
+    "a draft that's behind isn't published or announced"
+  } else {
+    none
+  }
+
+  expect broken_rule(before, :admin, state => state.editions.put(2, edition_of(shop))) == rule
+  expect broken_rule(before, :admin, state => state.notices.put("n", zip_notice())) == rule
+}
+
 test "a new edition lists just what it changes" {
   draft = without_zip(with_city(shop))
   changes = changes_between(shop, draft)
