@@ -41,9 +41,10 @@ pub Type is FromText {
   }
 }
 
-pub data Field { type: Type, required: Bool = false, doc: Text? = none }
+pub data Field is Json { type: Type, required: Bool = false, doc: Text? = none }
 pub type Fields = Map<Label, Field>
 pub type Definition = fields(Fields) | values(Set<Label>)
+pub Definition is Json
 
 fn Definition.without_docs(self) -> Definition {
   claim result.is_without_docs(self)
@@ -56,7 +57,7 @@ fn Definition.without_docs(self) -> Definition {
   bare
 }
 
-pub data Operation {
+pub data Operation is Json {
   method: Method,
   path: RoutePath,
   input: Type = Type { name: "empty" },
