@@ -57,6 +57,10 @@ fn Definition.without_docs(self) -> Definition {
   bare
 }
 
+pub fn Definition.used_names(self) -> List<Name> {
+  if self is :fields(fields) { fields.map((_, field) => field.type.name) } else { [] }
+}
+
 pub data Operation is Json {
   method: Method,
   path: RoutePath,
@@ -93,6 +97,19 @@ pub fn Description.definition(self, name: Str) -> read Definition? {
   from self
 
   if name == "empty" { empty_record } else { @types.get(name) }
+}
+
+// The types that its operations and its definitions name, even from a type that nothing uses.
+pub fn Description.used_names(self) -> List<Name> {
+  var names = List<Name>()
+  for _, operation in @operations {
+    names.push(operation.input.name)
+    names.push(operation.output.name)
+  }
+
+  for _, definition in @types { names.append(definition.used_names()) }
+
+  names
 }
 
 // The definitions of these named types and of all that they lead to, without docs.

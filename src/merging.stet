@@ -35,7 +35,24 @@ pub fn merge(
     fail Unsettled { conflicts: merger.unsettled.sorted_by(conflict => conflict.at[..]) }
   }
 
-  merged
+  with_used_types(merged, live, draft)
+}
+
+// Puts back each removed type that's still used, and then those that it uses. Whichever side uses
+// one has it, and the other doesn't.
+fn with_used_types(merged: Description, live: Description, draft: Description) -> Description {
+  var types = merged.types, pending = merged.used_names()
+  while pending.pop() is some(name) {
+    if types.has(name) { continue }
+    definition = draft.types.get(name) else live.types.get(name) else continue  // It's built in.
+    pending.append(definition.used_names())
+    types[name] = definition
+  }
+
+  var in_order: Types = Map()
+  for name in names_in(live.types, draft.types) { in_order[name] = types.get(name) else continue }
+
+  Description { operations: merged.operations, types: in_order }
 }
 
 type Merger {

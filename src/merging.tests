@@ -70,3 +70,23 @@ test "a choice has to name a conflict, and only once" {
   expect merged(live, shop, [choice]) fails BadChoice { position: 0 }
   expect merged(live, draft, [Choice { ..choice, at: [] }]) fails BadChoice { position: 0 }
 }
+
+// ## Removed types
+
+fn with_types(types: Str) -> Description { parse(`{"operations":{},"types":{` + types + "}}") }
+
+test "a removed type stays while it's used, however indirectly" {
+  (a, b) = (`"A":{"fields":{"b":{"type":"B[]"}}}`, `"B":{"fields":{"a":{"type":"A"}}}`)
+  (c, user) = (`"C":{"fields":{"c":{"type":"C"}}}`, `"User":{"fields":{"a":{"type":"A"}}}`)
+  (base, using) = (with_types("{a},{b},{c}"), with_types("{b},{user},{c},{a}"))
+  (live, draft) = each((with_types(""), using), (using, with_types("")))
+  expect json.encode(merge(base, live, draft, [])) == json.encode(with_types("{b},{user},{a}"))
+}
+
+test "a removed type that was edited conflicts, and stays whatever the choice if it's used" {
+  draft = with_types(`"A":{"values":["x"]},"User":{"fields":{"a":{"type":"A"}}}`)
+  (base, live) = (with_types(`"A":{"values":[]}`), with_types(""))
+  expect merge(base, live, draft, []) fails Unsettled { .. }
+  expect merge(base, live, draft, [Choice { at: ["types", "A"], source: each(Source.all) }])
+    == draft
+}
