@@ -5,6 +5,7 @@ import server/http { Created, Reply, Request, Response }
 import server/verbs { Verbs }
 import ./access { Engineer }
 import ./description { Description, max_bytes }
+import ./merging { BadChoice, Choice, Conflict, Unsettled }
 import ./state { database, Draft, State, Title }
 
 // A reply spells out every default, which can double a description's size. This leaves room to send
@@ -18,6 +19,7 @@ pub fn add_routes(edit router: http.Router<Text>) {
   router.with(saving, group => {
     group.write("POST /drafts", create)
     group.write("PUT /drafts/:id", revise)
+    group.write("POST /drafts/:id/merge", merge)
   })
 }
 
@@ -85,6 +87,57 @@ fn revise(engineer: Engineer, request: Request, id: Str, new: Revised) -> Respon
     state.drafts.put(id, draft)
     http.json_of(200, summary(id, draft))
   })
+}
+
+data MergeRequest is Json { revision: Int, live_edition: Int, choices: List<Choice> = [] }
+data ConflictsError is Json { error: Text, message: Text, conflicts: List<Conflict> }
+
+fn merge(engineer: Engineer, request: Request, id: Str, wanted: MergeRequest) -> Response {
+  database.write(request, engineer.caller, (state, _) => {
+    draft = catch_up(edit state, id, wanted) catch Unsettled(e) {
+      message = "Choose the live edition or the draft for each conflict."
+      return http.json(409, json.encode(ConflictsError {
+        error: "conflicts",
+        message,
+        conflicts: e.conflicts,
+      }))
+    }
+
+    http.json_of(200, summary(id, draft))
+  })
+}
+
+// Merges the live edition into a draft, and returns the draft as it then is.
+fn catch_up(edit state: State, id: Str, wanted: MergeRequest) -> Draft {
+  saved = state.reviewed_draft(id, wanted.revision, wanted.live_edition)
+  number = saved.base_edition
+    else fail error.conflict("Name this draft's base_edition in a PUT first.", code: "no_base")
+  base =
+    state.description_of(number) else panic("a base was published, and editions are never removed")
+  merged = merging.merge(
+    base,
+    state.live_description(),
+    saved.description,
+    wanted.choices,
+  ) catch BadChoice(e) {
+    refusal =
+      error.bad_request("must name a conflict that no other choice names", code: "bad_choice")
+    fail error.with_field(refusal, "choices[{e.position}].at")
+  }
+
+  // This comes after the merge so that a bad choice is always refused.
+  if not state.is_behind(saved) { return saved }
+
+  check_description(merged)
+  draft = Draft {
+    title: saved.title,
+    revision: saved.revision + 1,
+    description: Frozen.of(merged),
+    base_edition: state.live_number(),
+  }
+
+  state.drafts.put(id, draft)
+  draft
 }
 
 fn discard(engineer: Engineer, request: Request, id: Str) -> Response {

@@ -1,9 +1,13 @@
 import tasks
-import server/scenarios { anonymous, kill, start }
+import server/scenarios { TestClient, anonymous, day, kill, start }
 import ./model { Sketch }
-import ./samples { edited, parse, shop }
+import ./samples {
+  edited, keyed_ring, parse, ring, shop, with_city, with_depot, with_order_doc, with_total,
+  without_zip,
+}
 import ./scenes {
-  add_draft, admin, draft_body, hire, listed_draft, revise_draft, sign_up, with_live_shop,
+  add_draft, admin, draft_body, give_notice, hire, let_pass, listed_draft, merge_draft,
+  publish_draft, publish_edition, reviewed, revise_draft, sign_up, status_of, with_live_shop,
   with_old_data, with_server,
 }
 
@@ -126,5 +130,256 @@ test "an old draft has no base until a PUT names one" {
     }
 
     expect revise_draft(mia, draft, 2, shop, base: 1).int_at("base_edition") == 1
+  })
+}
+
+// ## Merging
+
+fn drafted(engineer: TestClient, draft: Str) -> Description {
+  parse(engineer.get(draft).json_at("description"))
+}
+
+test "a draft takes in later editions, and keeps its notice's date" {
+  with_live_shop(mia => {
+    (eve, draft) = (hire("eve", "engineer"), add_draft(mia, without_zip(shop)))
+    ends_at = give_notice(mia, draft).text_at("ends_at")
+    notices = anonymous().get("/notices").body
+    corrected = with_order_doc(with_total(shop), "Shows an order.")
+    publish_edition(mia, with_total(shop))
+    publish_edition(mia, corrected)
+    expect status_of(eve, draft) == "behind"
+    expect publish_draft(mia, draft).text_at("error") == "behind"
+    expect give_notice(mia, draft).text_at("error") == "behind"
+    expect anonymous().get("/notices").body == notices
+
+    expect merge_draft(sign_up("ann"), draft, 1, 3).status() == 403
+    for revision in [1, 2] {
+      reply = merge_draft(eve, draft, revision, 3)
+      expect reply.status() == 200 and reply.text_at("title") == "Next"
+      expect reply.int_at("revision") == 2 and reply.int_at("base_edition") == 3
+    }
+
+    report = eve.get("{draft}/changes")
+    expect report.int_at("changes.size") == 2
+    for i in 0..2 { expect report.text_at("changes.{i}.member") == "zip" }
+    expect report.text_at("status") == "waiting" and report.text_at("ready_at") == ends_at
+    expect anonymous().get("/notices").body == notices
+
+    expect publish_draft(let_pass(day * 30), draft).status() == 201
+    expect parse(anonymous().get("/reference").json_at("description"))
+      == parse(without_zip(corrected))
+  })
+}
+
+test "a field's parts merge separately, and so do an enum's values" {
+  with_live_shop(mia => {
+    ours = edited(edited(shop, "integer", "number"), `"shipped"`, `"shipped", "lost"`)
+    draft = add_draft(mia, ours)
+    publish_edition(mia, edited(edited(shop, "It's 1", "It's one"), `"open", `, ""))
+    expect merge_draft(mia, draft, 1, 2).status() == 200
+    expect drafted(mia, draft) == parse(edited(edited(ours, "It's 1", "It's one"), `"open", `, ""))
+    expect mia.get(draft).json_at("description.types.Status.values") == `["shipped","lost"]`
+    expect status_of(mia, draft) == "needs_notice"
+  })
+}
+
+test "conflicts are listed until one request settles them all" {
+  with_live_shop(mia => {
+    quantity = `"quantity": {"type": "integer", "doc": "It's 1 if it's left out."}`
+    without_quantity = edited(shop, ",\n      " + quantity, "")
+    draft = add_draft(mia, with_order_doc(without_quantity, "Mine"))
+    publish_edition(mia, with_order_doc(edited(shop, "integer", "number"), "Theirs"))
+    before = mia.get(draft).body
+
+    first = `{"at":["operations","getOrder","doc"],`
+      + `"base":"Shows one order.","live":"Theirs","draft":"Mine"}`
+    second = `{"at":["types","Line","fields","quantity"],`
+      + `"base":{"type":"integer","required":false,"doc":"It's 1 if it's left out."},`
+      + `"live":{"type":"number","required":false,"doc":"It's 1 if it's left out."}}`
+    refused = merge_draft(mia, draft, 1, 2)
+    expect refused.status() == 409 and refused.text_at("error") == "conflicts"
+    expect refused.json_at("conflicts") == "[{first},{second}]"
+
+    their_doc = `{"at":["operations","getOrder","doc"],"take":"live"}`
+    our_field = `{"at":["types","Line","fields","quantity"],"take":"draft"}`
+    expect merge_draft(mia, draft, 1, 2, their_doc).json_at("conflicts") == "[{second}]"
+    bad: List<Text> = [
+      `{"at":["types","Line"],"take":"live"}`,
+      "{their_doc},{our_field},{their_doc}",
+      edited(their_doc, "live", "base"),
+    ]
+    for choices in bad {
+      expect merge_draft(mia, draft, 1, 2, choices).status() == 400
+    }
+
+    expect mia.get(draft).body == before
+
+    expect merge_draft(mia, draft, 1, 2, "{their_doc},{our_field}").status() == 200
+    expect drafted(mia, draft) == parse(with_order_doc(without_quantity, "Theirs"))
+  })
+}
+
+test "an announced input merges with an optional one, unless their types differ" {
+  with_live_shop(mia => {
+    draft = add_draft(mia, with_depot(shop, "string"))
+    ends_at = give_notice(mia, draft).text_at("ends_at")
+    type_name = each("string", "integer")
+    early = with_depot(shop, type_name, is_required: false)
+    publish_edition(mia, edited(early, `"depot": {`, `"depot": {"doc": "Where from.", `))
+    expect status_of(mia, draft) == "behind"
+
+    reply = merge_draft(mia, draft, 1, 2)
+    if type_name == "string" {
+      expect mia.get(draft).json_at("description.types.NewOrder.fields.depot")
+        == `{"type":"string","required":true,"doc":"Where from."}`
+      expect status_of(mia, draft) == "waiting"
+      expect mia.get("{draft}/changes").text_at("ready_at") == ends_at
+    } else {
+      expect reply.json_at("conflicts")
+        == `[{"at":["types","NewOrder","fields","depot","type"],"live":"integer","draft":"string"}]`
+    }
+  })
+}
+
+test "a type that an edition renamed stays for the draft's new use of it" {
+  with_live_shop(mia => {
+    ours = edited(shop, `"buyer":`, `"category": {"type": "Category"}, "buyer":`)
+    (draft, theirs) = (add_draft(mia, ours), shop.replace("Category", "Group"))
+    publish_edition(mia, theirs)
+    expect merge_draft(mia, draft, 1, 2).status() == 200
+
+    var expected = parse(theirs)
+    for name in ["Order", "Category"] { expected.types[name] = parse(ours).types[name] }
+    expect drafted(mia, draft) == expected
+    report = mia.get("{draft}/changes")
+    expect report.text_at("status") == "ready" and report.int_at("changes.size") == 1
+    expect report.text_at("changes.0.kind") == "output_added"
+  })
+}
+
+test "reordering, or spelling out a default, isn't an edit" {
+  with_live_shop(mia => {
+    street = `"street": {"type": "string", "required": true}`
+    zip = `"zip": {"type": "string", "required": false}`
+    draft = add_draft(mia, edited(without_zip(shop), street, "{street}, {zip}"))
+    publish_edition(mia, shop.replace("Address", "Postal"))
+    expect merge_draft(mia, draft, 1, 2).status() == 200
+    expect drafted(mia, draft) == parse(shop.replace("Address", "Postal"))
+  })
+}
+
+test "an old draft keeps its date, and can be merged once it has a base" {
+  with_old_data(mia => {
+    draft = listed_draft(mia, 1)
+    publish_edition(mia, with_order_doc(shop, "Theirs"))
+    report = mia.get("{draft}/changes")
+    expect report.text_at("status") == "waiting" and not report.contains("base_edition")
+    expect report.text_at("ready_at") == anonymous().get("/notices").text_at("notices.1.ends_at")
+    refused = merge_draft(mia, draft, 1, 2)
+    expect refused.status() == 409 and refused.text_at("error") == "no_base"
+    expect merge_draft(mia, draft, 2, 1).text_at("error") == "draft_changed"
+    expect merge_draft(mia, draft, 1, 1).text_at("error") == "edition_changed"
+
+    _ = revise_draft(mia, draft, 1, without_zip(shop), base: 1)
+    expect merge_draft(mia, draft, 2, 2).status() == 200
+    expect drafted(mia, draft) == parse(with_order_doc(without_zip(shop), "Theirs"))
+  })
+}
+
+test "a draft on edition 0 has removed nothing" {
+  with_live_shop(mia => {
+    draft = add_draft(mia, without_zip(with_city(shop)), base: 0)
+    expect merge_draft(mia, draft, 1, 1).status() == 200
+    expect drafted(mia, draft) == parse(with_city(shop))
+  })
+}
+
+test "a draft that isn't behind has nothing to choose" {
+  with_live_shop(mia => {
+    (draft, choice) = (add_draft(mia, shop), `{"at":["types","Line"],"take":"live"}`)
+    expect merge_draft(mia, draft, 1, 1, choice).text_at("error") == "bad_choice"
+    expect merge_draft(mia, draft, 1, 0, choice).text_at("error") == "edition_changed"
+  })
+}
+
+test "a merged description may have 1 MiB" {
+  set_time_limit(5m)
+  with_live_shop(mia => {
+    (excess, status) = each((0, 200), (1, 413))
+    room = (1 << 20) - parse(with_order_doc(with_total(shop), "")).byte_count()
+    draft = add_draft(mia, with_order_doc(shop, "x".repeat(room + excess)))
+    publish_edition(mia, with_total(shop))
+    reply = merge_draft(mia, draft, 1, 2)
+    expect reply.status() == status
+    if excess > 0 {
+      expect reply.text_at("error") == "too_large" and mia.get(draft).int_at("revision") == 1
+    }
+  })
+}
+
+test "a draft that's too complex to review can be merged" {
+  set_time_limit(5m)
+  with_server(() => {
+    mia = hire("mia", "maintainer")
+    publish_edition(mia, ring(500))
+    draft = add_draft(mia, keyed_ring(500))
+    publish_edition(mia, ring(1))
+    publish_edition(mia, ring(501))
+    expect mia.get("{draft}/changes").text_at("error") == "too_complex"
+    expect mia.post("{draft}/publish", reviewed(1, 3)).text_at("error") == "behind"
+    expect merge_draft(mia, draft, 1, 3).status() == 200
+    expect status_of(mia, draft) == "needs_notice"
+  })
+}
+
+test "of a merge and a revision that are made at once, only one is saved" {
+  with_live_shop(mia => {
+    draft = add_draft(mia, shop)
+    publish_edition(mia, with_total(shop))
+    statuses = simulate(only: [], () => {
+      tasks.map_index(2, i => {
+        reply = if i == 0 {
+          merge_draft(mia, draft, 1, 2)
+        } else {
+          revise_draft(mia, draft, 1, with_city(shop))
+        }
+
+        reply.status()
+      })
+    })
+
+    expect statuses.sorted() == [200, 409]
+    (saved, status) = if statuses[0] == 200 {
+      (with_total(shop), "ready")
+    } else {
+      (with_city(shop), "behind")
+    }
+
+    expect drafted(mia, draft) == parse(saved) and status_of(mia, draft) == status
+  })
+}
+
+test "a draft that's merged as another edition is published is left behind" {
+  with_live_shop(mia => {
+    draft = add_draft(mia, shop)
+    publish_edition(mia, with_total(shop))
+    paths = ["{draft}/merge", "{add_draft(mia, with_city(with_total(shop)))}/publish"]
+    statuses = simulate(only: [], () => {
+      tasks.map_index(2, i => mia.post(paths[i], reviewed(1, 2)).status())
+    })
+
+    expect statuses[1] == 201 and status_of(mia, draft) == "behind"
+  })
+}
+
+test "whatever fails, a retry doesn't merge twice" {
+  with_live_shop(mia => {
+    (draft, client) = (add_draft(mia, with_city(shop)), mia.with_header("idempotency-key", "once"))
+    publish_edition(mia, with_total(shop))
+    reply = simulate(() => merge_draft(client, draft, 1, 2))
+    if reply.end is :status(200) { expect status_of(mia, draft) == "ready" }
+
+    expect merge_draft(client, draft, 1, 2).int_at("revision") == 2
+    expect drafted(mia, draft) == parse(with_total(with_city(shop)))
   })
 }

@@ -5,7 +5,7 @@
 // compare two descriptions. tracing.stet finds the operations that a change affects, and
 // retirement.stet decides when notices let a draft be published. It asks coverage.stet whether the
 // breaks were announced, promises.stet whether their types are kept, and overlap.stet whose notices
-// share one.
+// share one. merging.stet brings later editions into a draft.
 //
 // state.stet has the stored data and the rules for changing it, access.stet has the roles, and the
 // other modules have routes.

@@ -5,17 +5,19 @@ import server/scenarios { TestClient, anonymous }
 import server/two_worlds
 import ./samples { edited, shop, with_city, with_depot_record, with_gift, without_zip }
 import ./scenes {
-  add_draft, admin, draft_body, give_notice, hire, log_in, revise_draft, sign_up, with_live_shop,
+  add_draft, admin, draft_body, give_notice, hire, log_in, publish_edition, revise_draft, sign_up,
+  with_live_shop,
 }
 
 with scenarios
 
-// The draft and its notice are the team's, so they aren't made in a partner's set-up.
+// The drafts and the notice are the team's, so they aren't made in a partner's set-up.
 fn with_staff(scene: fn()) {
   with_live_shop(mia => {
     draft = add_draft(hire("eve", "engineer"), shop)
     _ = revise_draft(mia, draft, 1, without_zip(shop))
     _ = give_notice(mia, draft)
+    _ = add_draft(mia, shop, base: 0)  // This one has something to merge.
     scene()
   })
 }
@@ -30,7 +32,8 @@ fn set_up_partner(name: Str) -> Customer {
     staff: [admin(), mia, eve],
     staff_only: ["/drafts/*", "DELETE /notices/:id", "/members/*"],
     refused: [
-      (eve, "POST /drafts/:id/*"),
+      (eve, "POST /drafts/:id/notices"),
+      (eve, "POST /drafts/:id/publish"),
       (eve, "DELETE /notices/:id"),
       (eve, "/members/*"),
       (mia, "/members/*"),
@@ -39,9 +42,18 @@ fn set_up_partner(name: Str) -> Customer {
   }
 }
 
+// The access test can't find a publication that works by itself.
+fn set_up_with_edition(name: Str) -> Customer {
+  partner = set_up_partner(name)
+  publish_edition(partner.staff[1], shop)
+  partner
+}
+
 test "each route keeps partners apart, and refuses the roles that it isn't for" {
   set_time_limit(5m)
-  access_test.run(with_staff, set_up_partner, [:shared("/editions/*")])  // Editions are public.
+
+  // Editions are public.
+  access_test.run(with_staff, set_up_with_edition, [:shared("/editions/*")])
 }
 
 test "no sequence of requests breaks a rule" (seed: request_search.Seed) {

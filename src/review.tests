@@ -1,12 +1,12 @@
 import tasks
-import server/scenarios { anonymous, day, move_clock, power_loss, start }
+import server/scenarios { anonymous, day, power_loss, start }
 import ./samples {
   edited, keyed_ring, parse, ring, shop, with_city, with_depot, with_depot_record, with_gift,
   with_order_doc, with_progress, with_total, without_zip,
 }
 import ./scenes {
-  add_draft, give_notice, hire, listed_draft, log_in, old_notices, publish_draft, publish_edition,
-  reviewed, revise_draft, with_live_shop, with_old_data, with_server,
+  add_draft, give_notice, hire, let_pass, listed_draft, old_notices, publish_draft, publish_edition,
+  reviewed, revise_draft, status_of, with_live_shop, with_old_data, with_server,
 }
 
 with scenarios
@@ -81,12 +81,6 @@ test "whatever fails, an acknowledged edition is kept and a retry doesn't publis
 }
 
 // ## Notice periods
-
-// Returns the maintainer's new session, since one lasts for only 30 days.
-fn let_pass(time: Duration) -> scenarios.TestClient {
-  move_clock(time)
-  log_in("mia")
-}
 
 test "a breaking draft is published once its notice has run, even across a power failure" {
   with_live_shop(mia => {
@@ -245,10 +239,6 @@ test "a new notice lets a draft through when its old one is too much work to che
 }
 
 // ## The types that a notice promises
-
-fn status_of(engineer: scenarios.TestClient, draft: Str) -> Text {
-  engineer.get("{draft}/changes").text_at("status")
-}
 
 test "a review and an edition spell a change's new type as the draft does" {
   with_live_shop(mia => {

@@ -1,6 +1,6 @@
 // Helpers for the tests that run the real server on a simulated network, disk and clock.
 import json
-import server/scenarios { Reply, TestClient, anonymous, as_user }
+import server/scenarios { Reply, TestClient, anonymous, as_user, move_clock }
 import ./main
 import ./samples { shop }
 
@@ -43,6 +43,12 @@ pub fn log_in(name: Str) -> TestClient {
 
 pub fn admin() -> TestClient { log_in("root") }
 
+// Returns the maintainer's new session, since one lasts for only 30 days.
+pub fn let_pass(time: Duration) -> TestClient {
+  move_clock(time)
+  log_in("mia")
+}
+
 pub fn hire(name: Str, role: Str) -> TestClient {
   client = sign_up(name)
   appointment = json.object().put("role", role).finish()
@@ -74,9 +80,24 @@ pub fn listed_draft(engineer: TestClient, position: Int) -> Text {
   "/drafts/{engineer.get("/drafts").text_at("drafts.{position}.id")}"
 }
 
+pub fn status_of(engineer: TestClient, draft: Str) -> Text {
+  engineer.get("{draft}/changes").text_at("status")
+}
+
 // The body that says which revision a maintainer has reviewed, and against which edition.
 pub fn reviewed(revision: Int, live_edition: Int) -> Text {
   json.object().put("revision", revision).put("live_edition", live_edition).finish()
+}
+
+pub fn merge_draft(
+  engineer: TestClient,
+  draft: Str,
+  revision: Int,
+  live_edition: Int,
+  choices: Str? = none,
+) -> Reply {
+  listed = if choices is some(items) { ",\"choices\":[{items}]" } else { "" }
+  engineer.post("{draft}/merge", reviewed(revision, live_edition).trim_suffix("}") + listed + "}")
 }
 
 // Reviews a draft as it is now, and asks to publish it.

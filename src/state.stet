@@ -58,6 +58,12 @@ pub fn State.live_description(self) -> Frozen<Description> {
   @editions.get(@live_number())?.description else Frozen.of(Description { operations: Map() })
 }
 
+// Edition 0 is the empty description.
+pub fn State.description_of(self, number: Int) -> Frozen<Description>? {
+  if number == 0 { return Frozen.of(Description { operations: Map() }) }
+  @editions.get(number)?.description
+}
+
 // Returns a draft, unless it has been revised since the caller read it.
 pub fn State.draft_at(self, id: Str, revision: Int) -> Draft {
   draft = error.found(@drafts.get(id))
