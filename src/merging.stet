@@ -49,10 +49,7 @@ fn with_used_types(merged: Description, live: Description, draft: Description) -
     types[name] = definition
   }
 
-  var in_order: Types = Map()
-  for name in names_in(live.types, draft.types) { in_order[name] = types.get(name) else continue }
-
-  Description { operations: merged.operations, types: in_order }
+  Description { operations: merged.operations, types: in_order(types, live.types, draft.types) }
 }
 
 type Merger {
@@ -106,6 +103,17 @@ fn Merger.part<T: Json + Equal + Copy>(
 // The draft's names in its order, and then the live edition's others in theirs.
 fn names_in<K: Key + Copy, V>(live: Map<K, V>, draft: Map<K, V>) -> List<K> {
   draft.keys() + live.keys().filter(name => not draft.has(name))
+}
+
+fn in_order<K: Key + Copy, V: Equal + Copy>(
+  entries: Map<K, V>,
+  live: Map<K, V>,
+  draft: Map<K, V>,
+) -> Map<K, V> {
+  var ordered = Map<K, V>()
+  for name in names_in(live, draft) { ordered[name] = entries.get(name) else continue }
+
+  ordered
 }
 
 type Operations = Map<Name, Operation>
@@ -170,7 +178,16 @@ fn Merger.definition(
     (some(:values(was)), some(:values(theirs)), some(:values(ours))) =>
       :values(merge_values(was, theirs, ours))
     (none, some(:values(theirs)), some(:values(ours))) => :values(merge_values(Set(), theirs, ours))
-    else => @whole(at, base, live, draft)
+    else => if @takes_live(at, base, live, draft) { reordered(live, draft) } else { draft }
+  }
+}
+
+// The live edition's definition, in the draft's order if both switched the type to the same kind.
+fn reordered(live: Definition?, draft: Definition?) -> Definition? {
+  match (live, draft) {
+    (some(:fields(theirs)), some(:fields(ours))) => :fields(in_order(theirs, theirs, ours))
+    (some(:values(theirs)), some(:values(ours))) => :values(merge_values(ours, theirs, ours))
+    else => live
   }
 }
 
