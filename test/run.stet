@@ -80,9 +80,13 @@ fn set_up(take description: Description) -> web.Client {
   var api = web.Client { site: web.site(url) }
   token = api.post_json<Session>("/login", `{"name":"root","password":"a long password"}`).token
   api.auth = web.bearer_from_secret(copy token, url)
-  id = add_draft(api, description)
-  _ = api.post_json<Published>("/drafts/{id}/publish", `{"revision":1,"live_edition":0}`)
+  publish(api, description, live_edition: 0)
   api
+}
+
+fn publish(api: web.Client, take description: Description, live_edition: Int) {
+  body = json.object().put("revision", 1).put("live_edition", live_edition).finish()
+  _ = api.post_json<Published>("/drafts/{add_draft(api, description)}/publish", body)
 }
 
 fn stop(server: exec.Child) {
@@ -223,6 +227,62 @@ fn tracing_stops_between(fitting: Int, refused: Int, description: Description) {
   stop(server)
 }
 
+// One record with about as many fields as fit, all of type A, B or C.
+fn widest_record(name: Str, field_type: Str) -> Description {
+  var built = Description {}
+  for used in ["A", "B", "C"] { built.types[used] = Record { fields: Map() } }
+
+  fields = List.filled_by(54_500, i => (i.to_radix(36, 3), Field { type: field_type }))
+  built.types[name] = Record { fields: Map.of_pairs(fields) }
+  built
+}
+
+data Conflict { at: List<Text> }
+data Conflicts is Json { conflicts: List<Conflict> }
+data Choice { at: List<Text>, source: Text = "live" }
+Choice is Json { source as "take" }
+data Merge is Json { revision: Int = 1, live_edition: Int = 2, choices: List<Choice> = [] }
+
+// With the longest name, the choices don't fit in a request.
+fn every_field_conflicts(name: Str, status: u16) {
+  server = start("conflicts{status}")
+  api = set_up(widest_record(name, "A"))
+  id = add_draft(api, widest_record(name, "B"))
+  publish(api, widest_record(name, "C"), live_edition: 1)
+
+  var request = web.Request {
+    method: "POST",
+    body: :json(json.encode(Merge {})),
+    max_body: 50_000_000,
+  }
+
+  :response(refusal) = api.send("/drafts/{id}/merge", request) else panic("there was no reply")
+  conflicts = json.decode<Conflicts>(refusal.body).conflicts
+  if conflicts.size != 54_500 { panic("every field should conflict") }
+
+  request.body = :json(json.encode(Merge { choices: conflicts.map(it => Choice { at: it.at }) }))
+  if api.send("/drafts/{id}/merge", request).status() != status {
+    panic("the choices should be taken if they fit")
+  }
+
+  stop(server)
+}
+
+// The edition removes every type, and the draft's new operation leads to them all.
+fn the_most_types_are_kept() {
+  server = start("kept")
+  api = set_up(tangled_interface(operations: 0))
+  id = add_draft(api, tangled_interface(operations: 1))
+  publish(api, Description {}, live_edition: 1)
+  before = api.get_json<Reference>("/drafts/{id}").description
+  _ = api.post_json<Saved>("/drafts/{id}/merge", json.encode(Merge {}))
+  if api.get_json<Reference>("/drafts/{id}").description.text() != before.text() {
+    panic("every type should stay, in the draft's order")
+  }
+
+  stop(server)
+}
+
 fn main() {
   a_large_notice_outlasts_a_kill()
   the_largest_types_are_shown_checked_and_waited_for()
@@ -231,4 +291,7 @@ fn main() {
   a_notice_is_given_only_if_it_can_be_read()
   tracing_stops_between(100, 120, tangled_interface())
   tracing_stops_between(450, 500, tangled_interface(operations: 1, links: 21))
+  every_field_conflicts("T".repeat(20), 200)
+  every_field_conflicts(long_name(0), 413)
+  the_most_types_are_kept()
 }
