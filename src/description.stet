@@ -57,7 +57,13 @@ fn Definition.without_docs(self) -> Definition {
   bare
 }
 
+pub spec fn Definition.uses(self, name: Name) -> Bool {
+  self is :fields(fields) and any _, field in fields { field.type.name == name }
+}
+
 pub fn Definition.used_names(self) -> List<Name> {
+  claim every name: Name { result.has(name) == @uses(name) }
+
   if self is :fields(fields) { fields.map((_, field) => field.type.name) } else { [] }
 }
 
@@ -99,8 +105,16 @@ pub fn Description.definition(self, name: Str) -> read Definition? {
   if name == "empty" { empty_record } else { @types.get(name) }
 }
 
-// The types that its operations and its definitions name, even from a type that nothing uses.
+// An operation or a definition names this type, even if it's a definition that nothing uses.
+pub spec fn Description.uses(self, name: Name) -> Bool {
+  (any _, operation in @operations {
+    operation.input.name == name or operation.output.name == name
+  }) or any _, definition in @types { definition.uses(name) }
+}
+
 pub fn Description.used_names(self) -> List<Name> {
+  claim every name: Name { result.has(name) == @uses(name) }
+
   var names = List<Name>()
   for _, operation in @operations {
     names.push(operation.input.name)
@@ -198,24 +212,54 @@ pub spec fn Description.allows(self, type_name: Str, value: Value) -> Bool {
 pub type NameProblem = unknown_type | built_in_name
 pub data BadName { path: Text, reason: NameProblem }
 
-// Fails if a type is used and not defined, or if a built-in one is defined again.
+// Every type that's used is defined, and no built-in one is defined again.
+pub spec fn Description.is_valid(self) -> Bool {
+  every name: Name {
+    if built_in_types.has(name) {
+      not @types.has(name)
+    } else {
+      @types.has(name) or not @uses(name)
+    }
+  }
+}
+
 pub fn Description.check_names(self) {
+  claim succeeds == @is_valid()
+
   for name, operation in @operations {
+    invariant every done, checked in @operations {
+      _rest.has(done) or (@is_defined(checked.input) and @is_defined(checked.output))
+    }
+
     @check_defined(operation.input, "operations.{name}.input")
     @check_defined(operation.output, "operations.{name}.output")
   }
 
   for name, definition in @types {
+    invariant every done, defined in @types {
+      _rest.has(done)
+        or (not built_in_types.has(done)
+          and if defined is :fields(fields) {
+            every _, field in fields { @is_defined(field.type) }
+          })
+    }
+
     if built_in_types.has(name) {
       fail BadName { path: "types.{name}", reason: :built_in_name }
     }
 
     :fields(fields) = definition else continue
-    for label, field in fields { @check_defined(field.type, "types.{name}.fields.{label}") }
+    for label, field in fields {
+      invariant every done, checked in fields { _rest.has(done) or @is_defined(checked.type) }
+
+      @check_defined(field.type, "types.{name}.fields.{label}")
+    }
   }
 }
 
 fn Description.check_defined(self, used: Type, path: Str) {
+  claim succeeds == @is_defined(used)
+
   if not (built_in_types.has(used.name) or @types.has(used.name)) {
     fail BadName { path, reason: :unknown_type }
   }

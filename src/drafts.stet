@@ -5,7 +5,7 @@ import server/http { Created, Reply, Request, Response }
 import server/verbs { Verbs }
 import ./access { Engineer }
 import ./description { Description, max_bytes }
-import ./merging { BadChoice, Choice, Conflict, Unsettled }
+import ./merging { BadChoice, by_keys, Choice, Conflict, is_merge, Unsettled }
 import ./state { database, Draft, State, Title }
 
 // A reply spells out every default, which can double a description's size. This leaves room to send
@@ -109,6 +109,33 @@ fn merge(engineer: Engineer, request: Request, id: Str, wanted: MergeRequest) ->
 
 // Merges the live edition into a draft, and returns the draft as it then is.
 fn catch_up(edit state: State, id: Str, wanted: MergeRequest) -> Draft {
+  // A refused merge changes nothing, and no merge changes anything but its draft.
+  claim if fails { identical(state, old state) }
+  claim identical(state, State { ..old state, drafts: state.drafts })
+  claim every other: Text {
+    other == id or identical(state.drafts.row(other), (old state).drafts.row(other))
+  }
+
+  // A draft gets a new base only by taking in all that has changed since its old one.
+  claim if succeeds {
+    identical(state.drafts.row(id), some(result))
+      and result.base_edition == state.live_number()
+      and (old state).drafts.row(id) is some(was)
+      and was.base_edition is some(old_base)
+      and if old_base == state.live_number() {
+        identical(result, was)
+      } else {
+        state.description_of(old_base) is some(original)
+          and is_merge(
+            by_keys(wanted.choices),
+            original,
+            state.live_description(),
+            was.description,
+            result.description,
+          )
+      }
+  }
+
   saved = state.reviewed_draft(id, wanted.revision, wanted.live_edition)
   number = saved.base_edition
     else fail error.conflict("Name this draft's base_edition in a PUT first.", code: "no_base")

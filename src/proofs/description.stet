@@ -1,4 +1,4 @@
-// The terms in which description.stet says what an excerpt has.
+// The terms in which description.stet says what an excerpt has, and which names are defined.
 part of description
 
 // A path of fields, such as ["buyer", "address"]. Unlike a List, it can have any length.
@@ -59,4 +59,8 @@ proof fn paths_go_on(description: Description, roots: [Type], name: Name) {
       }
     }
   }
+}
+
+spec fn Description.is_defined(self, used: Type) -> Bool {
+  built_in_types.has(used.name) or @types.has(used.name)
 }
