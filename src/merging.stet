@@ -299,7 +299,6 @@ fn Merger.fields(edit self, at: Keys, base: Fields, live: Fields, draft: Fields)
   var merged: Fields = Map()
   labels = names_in(live, draft)
   for i, label in labels {
-    invariant @follows(old self)
     invariant every done, _ in merged { labels[..i].has(done) }
     invariant if @unsettled.is_empty() {
       every done in labels[..i] {
