@@ -6,7 +6,8 @@ which drafted changes would break existing callers.
 Engineers draft revisions, and see each difference from the live edition marked as safe or breaking
 and traced to the operations that it affects. A maintainer can publish a safe draft at once. A
 breaking one needs a retirement notice, and waits until that has run. Meanwhile, partners see
-warnings for the operations that they've registered.
+warnings for the operations that they've registered. A draft that other editions have overtaken has
+to merge them first.
 
 ## Running it
 
@@ -59,15 +60,16 @@ Whoever signs up is a partner, and each role may also do what those above it in 
 | Partner | `GET /registrations`, `PUT` or `DELETE /registrations/:operation` | The operations that they call |
 | | `GET /warnings` | The open notices, narrowed to those operations |
 | | `POST /logout`, `DELETE /me` | End the session, or the account |
-| Engineer | `GET /drafts`, `POST /drafts` | A new draft has a `title` and a whole `description` |
+| Engineer | `GET /drafts`, `POST /drafts` | A new draft has a `title`, a whole `description` and optionally a `base_edition` |
 | | `GET`, `PUT` or `DELETE /drafts/:id` | A PUT also names the `revision` that it replaces |
-| | `GET /drafts/:id/changes` | Its changes, and its `status`: `ready`, `needs_notice`, or `waiting` until `ready_at` |
+| | `GET /drafts/:id/changes` | Its changes, and its `status`: `behind`, `ready`, `needs_notice`, or `waiting` until `ready_at` |
+| | `POST /drafts/:id/merge` | Takes in the editions since its base, with `choices` for any conflicts |
 | Maintainer | `POST /drafts/:id/notices` | Gives notice, with a `message` and optionally more `days` |
 | | `DELETE /notices/:id` | Withdraws a notice |
 | | `POST /drafts/:id/publish` | Makes the draft the live edition, and closes its notices |
 | Admin | `PUT /members/:name/role` | Sets `role` to `partner`, `engineer`, `maintainer` or `admin`, for anyone but themselves |
 
-To give notice or to publish, send the `revision` and `live_edition` from the changes that you
+To merge, give notice or publish, send the `revision` and `live_edition` from the changes that you
 reviewed. You get 409 if either has moved on. Notices and warnings come in pages: pass a reply's
 `next` as `?from=`. An error is `{"error": code, "message": text}`.
 
@@ -90,6 +92,35 @@ own, followed by `[]` for a list or `{}` for a map. There are no unions or nulls
 
 Adding an operation is safe. Removing one, or changing its method or path, is breaking. Order, docs
 and the names of types make no difference.
+
+## Catching up with later editions
+
+A draft's `base_edition` is the edition that it's an edit of, from 0 (the empty description) to the
+live one. Unless they name one, POST takes the live edition and PUT keeps the base. So name the
+edition that you copied. A draft whose base isn't live is `behind`, and publishing it or giving
+notice gets 409 `behind`. Its notices keep running. A draft that was saved before there were bases
+has none, and merging it gets 409 `no_base` until a PUT names one.
+
+A merge takes in what changed between the base and the live edition, which becomes the base, and
+adds one to the revision. A draft that isn't behind stays as it is.
+- Operations, types, fields and enum values are matched by name. Each part of an operation or a
+  field merges separately. Reordering, or spelling out a default, isn't an edit.
+- What one side alone did is taken, and so is what both did alike. Different edits to one part
+  conflict. Where both added a name, it's merged as if the base had only defaults.
+- Removing something, or switching a type between record and enum, conflicts as a whole with any
+  different edit inside it. So do a record and an enum that were added under one name.
+- A removed type stays, as the other side has it, if the result still uses it.
+- The draft's order is kept, followed by the live edition's additions. A result over 1 MiB gets 413.
+
+Conflicts get 409 `conflicts`, whose `conflicts` lists all that are unsettled, sorted by `at`. A
+value that's absent is left out.
+
+    {"at":["operations","getOrder","doc"],"base":"Shows one order.","live":"Theirs","draft":"Mine"}
+
+Merge again with a choice of `live` or `draft` for each. One that names no conflict, or names one
+twice, gets 400.
+
+    {"revision":1,"live_edition":2,"choices":[{"at":["operations","getOrder","doc"],"take":"draft"}]}
 
 ## What a notice promises
 
@@ -129,8 +160,8 @@ Proved, for any draft that isn't refused as too complex:
   becomes required may have been shown as a new one. A notice that has no types never covers a
   change that needs one.
 - Where such a draft still makes a change whose type that notice or a later one showed, it accepts
-  all that the type did, and its replies hold nothing new but added fields, at any depth. NOTES.md
-  starts with the cases that this leaves out: an older notice, and a change that's dropped.
+  all that the type did, and its replies hold nothing new but added fields, at any depth. Rule 8 in
+  NOTES.md has the cases that this leaves out: an older notice, and a change that's dropped.
 - No route publishes a breaking change before the date of any open notice that announces it.
 - A draft that a notice covers is never told that it needs another, unless that notice is too
   complex to check, or the check of its notices' types refuses it. Whatever its notices are, a draft
@@ -141,13 +172,20 @@ Proved, for any draft that isn't refused as too complex:
   nothing, and names no other operation.
 - A partner's registrations are read and changed only for that partner.
 
+Proved, however complex the draft is:
+- No route publishes a draft, or gives notice of it, while it has a base that isn't live.
+- Each part of a merged draft is the draft's or the live edition's. Neither's edit since the base is
+  lost, except by a choice at that part, or to keep a removed type that the result uses.
+- Merging two valid descriptions gives a valid one, which defines every type that it uses.
+- A merge changes nothing but its own draft, and a refused one changes nothing at all.
+
 The proofs trust the server library's store and sign-in, and the machine's clock. They end at what's
 saved and what's worked out, and don't cover a route's reply. Those about a notice's contents and an
 edition's list of changes are about what this code saves. Nothing checks those rows again as the
 server runs, since that would trace each draft twice.
 
 Checked on every request, and tested: the roles, that only another admin sets one, the shortest
-notice period, and the quotas.
+notice period, the range of a base, a merged description's size, and the quotas.
 
 Only tested:
 - The kind, `member`, `before` and `after` of each difference, and that what the table calls safe
@@ -162,6 +200,9 @@ Only tested:
 - That the check of a notice's types refuses nothing safe, such as an added optional field or a
   renamed type, and that a new notice can always be checked. So is that a draft doesn't wait for a
   notice of some other change.
-- That data which was saved before notices showed types still reads as it did.
+- Which conflicts a merge lists, that it succeeds once they're settled, the order of its result, and
+  that removed types don't stay just because they use each other. These are compared with a model
+  on drawn descriptions. Bad choices and the `behind` status are tested by examples.
+- That data which was saved before notices showed types, or drafts had bases, still reads as it did.
 - Where the limits in NOTES.md fall, that a description can be sent back as it's shown, the web
   page, and that data survives crashes.
