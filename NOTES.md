@@ -1,9 +1,12 @@
 # Notes
 
 ## Open questions about the spec
-- **Should a POST have to name its base?** One that doesn't takes the live edition. So if an engineer
-  copies edition 1 and posts it after edition 2 has corrected a doc, the draft is `ready`, and undoes
-  that correction. For rule 12, this counts as the engineer's choice, though they may not know of it.
+- **Should a restore ever be allowed to break callers?** The ticket says that it goes live at once,
+  but rule 3 says that nothing breaks without notice, so a breaking restore gets 409 `needs_notice`.
+  That includes undoing an edition that added an operation, an output or an optional input, however
+  recently, since partners may already use it. Such a rollback still takes a draft and its notice.
+  A restore has no notice of its own and can't use a draft's, even one that has run, so publish that
+  draft instead. An exception for emergencies would mean changing rules 3 and 9.
 
 ## Rules that must always hold
 1. A new required input or a removed output always counts as breaking, however deeply it's nested.
@@ -25,6 +28,9 @@
 13. A merge loses no edit of either side, except by a choice or to keep a type that's in use, and
     invents none. Its result is a valid description.
 14. A refused merge changes nothing, and no merge changes a notice or an edition.
+15. A restored edition has exactly the description of the one that it names.
+16. Only a maintainer or an admin can restore an edition.
+17. A refused restore changes nothing, and no restore changes a draft, a notice or a registration.
 
 ## Other rules
 - A server publishes one interface.
@@ -51,6 +57,8 @@
   another draft makes the same change.
 - A draft that has no base is never `behind`. What it would undo shows among its changes, except for
   docs, the names of types and unused types, which it replaces without a word.
+- A POST needn't name its base, and one that doesn't takes the live edition. So a stale copy that's
+  posted later can undo a corrected doc, which for rule 12 counts as the engineer's choice.
 - A draft that's `behind` shows no `ready_at`.
 - A `base_edition` of null names no base. One that's out of range gets 400 `unknown_edition`, even
   if the PUT's `revision` is out of date.
@@ -64,6 +72,9 @@
   it has no `base`, even for an `input` or an `output`.
 - Choices aren't remembered, so one request has to settle every conflict. If they don't fit in
   4 MiB, the draft has to be revised first.
+- A restore's refusals come in this order: 404, `edition_changed`, `already_live`, 422 `too_complex`
+  if it can't be compared with the live edition, `needs_notice`, and 422 if it can't be traced. Its
+  limits are a draft's.
 - Renaming an operation or a field is a removal and an addition. Renaming a parameter in a path
   changes the path.
 - An output's enum may lose a value without notice. Only a field counts as a removed output.
