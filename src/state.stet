@@ -10,12 +10,14 @@ import ./description { Description }
 import ./retirement { draft_to_keep, has_warned, Notice, Readiness, readiness }
 import ./tracing { Change, changes_in }
 
-// `changes` are those since the edition before.
+// An edition either publishes a draft or restores an earlier edition. `changes` are those since the
+// edition before.
 pub data Edition {
-  draft_id: Text,
+  draft_id: Text?,
   description: Frozen<Description>,
   changes: Frozen<List<Change>>,
   published_at: Moment,
+  restored_from: Int? = none,
 }
 
 pub type Title = Text where 1 <= it.char_count() <= 200
@@ -127,10 +129,12 @@ pub fn State.readiness_of(
   readiness(comparison, draft, @notices_of(draft_id), @notices.all().values(), now)
 }
 
-// Makes an edition live, closes its draft and notices, and returns its number.
+// Makes an edition live, closes any draft of it and that draft's notices, and returns its number.
 pub fn State.publish(edit self, take edition: Edition) -> Int {
-  @drafts.remove(edition.draft_id)
-  for id in @notices.all_with_key(it => it.draft, edition.draft_id).keys() { @notices.remove(id) }
+  if edition.draft_id is some(draft_id) {
+    @drafts.remove(draft_id)
+    for id in @notices.all_with_key(it => it.draft, draft_id).keys() { @notices.remove(id) }
+  }
 
   number = @live_number() + 1
   @editions.insert(number, edition)
@@ -140,13 +144,27 @@ pub fn State.publish(edit self, take edition: Edition) -> Int {
 fn State.is_due(self, edition: Edition, now: Moment) -> Bool {
   // What's too complex to compare isn't known to be safe.
   comparison = compare(@live_description(), edition.description) catch _ { return false }
-  @readiness_of(edition.draft_id, edition.description, comparison, now) is :ready
+
+  // Only a draft can have notices.
+  draft_id = edition.draft_id else return not comparison.is_breaking()
+  @readiness_of(draft_id, edition.description, comparison, now) is :ready
 }
 
 // The edition is its draft as that stood, and is dated now.
 fn State.has_draft_of(self, edition: Edition, now: Moment) -> Bool {
-  @drafts.get(edition.draft_id) is some(draft)
+  edition.draft_id is some(id)
+    and @drafts.get(id) is some(draft)
     and edition.description == draft.description
+    and edition.published_at == now
+}
+
+// The edition has the description of the earlier one that it names, and is dated now.
+fn State.has_original_of(self, edition: Edition, now: Moment) -> Bool {
+  edition.draft_id is none
+    and edition.restored_from is some(number)
+    and number < @editions.size()
+    and @editions.get(number) is some(original)
+    and edition.description == original.description
     and edition.published_at == now
 }
 
@@ -217,11 +235,27 @@ pub State is saved_state.Stored {
     proved require kept_only_when_due
 
     from_drafts = editions.all_changes(before.editions, (_, _, added) => {
-      if added is some(edition) { before.has_draft_of(edition, tx.now) } else { true }
+      if added is some(edition) and edition.restored_from is none {
+        before.has_draft_of(edition, tx.now)
+      } else {
+        true
+      }
     })
 
     kept_from_drafts = tx.keeps_rule("a new edition is its draft, dated now", from_drafts)
     proved require kept_from_drafts
+
+    from_originals = editions.all_changes(before.editions, (_, _, added) => {
+      if added is some(edition) and edition.restored_from is not none {
+        before.has_original_of(edition, tx.now)
+      } else {
+        true
+      }
+    })
+
+    kept_from_originals =
+      tx.keeps_rule("a restored edition is the one that it names, dated now", from_originals)
+    proved require kept_from_originals
 
     notices_are_fixed = notices.all_changes(before.notices, (_, old_notice, new_notice) => {
       if new_notice is some(notice) {
@@ -238,7 +272,7 @@ pub State is saved_state.Stored {
     none_behind = editions.all_new_values(
       before.editions,
       edition => edition.draft_id,
-      id => not before.has_old_base(id),
+      draft_id => not (draft_id is some(id) and before.has_old_base(id)),
     )
       and notices.all_new_values(
         before.notices,
@@ -310,7 +344,11 @@ pub State is saved_state.Stored {
             and editions.row(number) is some(edition)
             and before.editions.row(number) is none {
           compare(before.live_description(), edition.description) returns comparison
-            and has_warned(before.notices_of(edition.draft_id), comparison, tx.now)
+            and if edition.draft_id is some(id) {
+              has_warned(before.notices_of(id), comparison, tx.now)
+            } else {
+              comparison.is_safe()
+            }
         }
       }
 
@@ -318,10 +356,11 @@ pub State is saved_state.Stored {
       proved require every number: Int {
         if editions.row(number) is some(edition) and before.editions.row(number) is none {
           compare(before.live_description(), edition.description) returns comparison
-            and (comparison.is_safe() or any notice in before.notices_of(edition.draft_id) {
-              is_announced(notice.comparison, comparison, notice.draft is not none)
-                and notice.is_honored(comparison, edition.description)
-            })
+            and (comparison.is_safe()
+              or (edition.draft_id is some(id) and any notice in before.notices_of(id) {
+                is_announced(notice.comparison, comparison, notice.draft is not none)
+                  and notice.is_honored(comparison, edition.description)
+              }))
         }
       }
 

@@ -2,7 +2,7 @@
 // would notice if a rule were weakened or removed.
 import server/members
 import ./comparison { compare }
-import ./samples { edited, parse, shop, with_city, with_depot, without_zip }
+import ./samples { edited, parse, shop, with_city, with_depot, with_order_doc, without_zip }
 
 // The first rule that an edit breaks. Rules overlap, so a test says which one it means.
 fn broken_rule(before: State, role: Role, make_edit: fn(edit State)) -> Text? {
@@ -88,10 +88,47 @@ test "a new edition is its draft, dated now" {
   other = each(
     edition_of(shop),
     Edition { ..drafted, draft_id: "missing" },
+    Edition { ..drafted, draft_id: none },
     Edition { ..drafted, published_at: Moment.epoch() - 1ms },
   )
   expect broken_rule(before, :admin, state => state.editions.put(2, other))
     == "a new edition is its draft, dated now"
+}
+
+// The shop was edition 1, and this is edition 2.
+fn after_shop(live: Str) -> State {
+  var state = live_shop(shop)
+  state.editions.insert(2, edition_of(live))
+  state
+}
+
+fn restored_shop() -> Edition {
+  Edition { ..edition_of(shop), draft_id: none, restored_from: 1 }
+}
+
+test "a restored edition is the one that it names, dated now" {
+  wrong = with_order_doc(shop, "Wrong")
+  (before, restored) = (after_shop(wrong), restored_shop())
+  expect is_allowed(before, :admin, state => state.editions.put(3, restored))
+
+  other = each(
+    Edition { ..restored, description: Frozen.of(parse(wrong)) },
+    Edition { ..restored, description: Frozen.of(parse(wrong)), restored_from: 2 },
+    Edition { ..restored, restored_from: 0 },
+    Edition { ..restored, restored_from: 3 },
+    Edition { ..restored, draft_id: "d" },
+    Edition { ..restored, published_at: Moment.epoch() - 1ms },
+  )
+  expect broken_rule(before, :admin, state => state.editions.put(3, other))
+    == "a restored edition is the one that it names, dated now"
+}
+
+test "a restored edition breaks nothing" {
+  expect broken_rule(
+    after_shop(with_city(shop)),
+    :admin,
+    state => state.editions.put(3, restored_shop()),
+  ) == "a breaking change waits for its notice period"
 }
 
 test "a draft that's behind isn't published or announced" {
@@ -167,6 +204,8 @@ test "only maintainers publish editions and notices" {
   expect is_allowed(breaking, role, state => state.notices.put("n", zip_notice()))
     == (role == :maintainer)
   expect is_allowed(safe, role, state => state.editions.put(2, edition_of(shop)))
+    == (role == :maintainer)
+  expect is_allowed(after_shop(shop), role, state => state.editions.put(3, restored_shop()))
     == (role == :maintainer)
 }
 
