@@ -1,21 +1,26 @@
-// The routes for published editions, which anyone may read.
+// The routes for published editions, which anyone may read and a maintainer may restore.
 import error
 import json { Json }
-import server/http { Anyone, Request, Response }
+import server/http { Anyone, Created, Reply, Request, Response }
 import server/verbs { Verbs }
+import ./access { Maintainer }
+import ./comparison { compare }
 import ./description { Description }
+import ./review { Published }
 import ./state { Edition, database, State }
-import ./tracing { Change }
+import ./tracing { Change, changes_in }
 
 pub fn add_routes(edit router: http.Router<Text>) {
   router.read("GET /reference", show_live)
   router.read("GET /editions/:number", show)
   router.read("GET /editions/:number/changes", list_changes)
+  router.with(review.comparing, group => group.write("POST /editions/:number/restore", restore))
 }
 
 data EditionResponse is Json {
   edition: Int,
   published_at: Moment,
+  restored_from: Int?,
   description: Frozen<Description>,
 }
 
@@ -27,8 +32,8 @@ fn show_live(_: Anyone) -> EditionResponse {
 fn show(_: Anyone, number: Int) -> EditionResponse { edition_response(database.state(), number) }
 
 fn edition_response(state: State, number: Int) -> EditionResponse {
-  Edition { description, published_at, .. } = error.found(state.editions.get(number))
-  EditionResponse { edition: number, published_at, description }
+  Edition { description, published_at, restored_from, .. } = error.found(state.editions.get(number))
+  EditionResponse { edition: number, published_at, restored_from, description }
 }
 
 data Changelog is Json { changes: Frozen<List<Change>> }
@@ -37,5 +42,46 @@ data Changelog is Json { changes: Frozen<List<Change>> }
 fn list_changes(_: Anyone, request: Request, number: Int) -> Response {
   database.read(request, state => {
     http.json_of(200, Changelog { changes: error.found(state.editions.get(number)).changes })
+  })
+}
+
+data RestoreRequest is Json { live_edition: Int }
+
+fn restore(
+  maintainer: Maintainer,
+  request: Request,
+  number: Int,
+  wanted: RestoreRequest,
+) -> Response {
+  database.write(request, maintainer.caller, (state, tx) => {
+    edition = roll_back(edit state, number, wanted.live_edition, tx.now)
+    Created(Published { edition }).respond()
+  })
+}
+
+// Publishes an earlier edition's description again, and returns the new edition's number.
+fn roll_back(edit state: State, number: Int, live_edition: Int, now: Moment) -> Int {
+  description = error.found(state.editions.get(number)).description
+  state.check_live(live_edition)
+  if number == live_edition {
+    fail error.conflict("Edition {number} is already live.", code: "already_live")
+  }
+
+  // Callers may rely on whatever has been published since, and a restore gives them no notice.
+  comparison = compare(state.live_description(), description)
+  if comparison.is_breaking() {
+    fail error.conflict(
+      "Restoring edition {number} would break callers. Post it as a draft, and give notice.",
+      code: "needs_notice",
+    )
+  }
+
+  changes = Frozen.of(changes_in(comparison, description))
+  state.publish(Edition {
+    draft_id: none,
+    description,
+    changes,
+    published_at: now,
+    restored_from: number,
   })
 }

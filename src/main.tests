@@ -5,8 +5,8 @@ import server/scenarios { TestClient, anonymous }
 import server/two_worlds
 import ./samples { edited, shop, with_city, with_depot_record, with_gift, without_zip }
 import ./scenes {
-  add_draft, admin, draft_body, give_notice, hire, log_in, publish_edition, revise_draft, sign_up,
-  with_live_shop,
+  add_draft, admin, draft_body, give_notice, hire, log_in, publish_edition, restore_edition,
+  revise_draft, sign_up, with_live_shop,
 }
 
 with scenarios
@@ -30,10 +30,16 @@ fn set_up_partner(name: Str) -> Customer {
   Customer {
     people: [partner],
     staff: [admin(), mia, eve],
-    staff_only: ["/drafts/*", "DELETE /notices/:id", "/members/*"],
+    staff_only: [
+      "/drafts/*",
+      "POST /editions/:number/restore",
+      "DELETE /notices/:id",
+      "/members/*",
+    ],
     refused: [
       (eve, "POST /drafts/:id/notices"),
       (eve, "POST /drafts/:id/publish"),
+      (eve, "POST /editions/:number/restore"),
       (eve, "DELETE /notices/:id"),
       (eve, "/members/*"),
       (mia, "/members/*"),
@@ -42,10 +48,12 @@ fn set_up_partner(name: Str) -> Customer {
   }
 }
 
-// The access test can't find a publication that works by itself.
+// The access test can't find a publication or a restore that works by itself.
 fn set_up_with_edition(name: Str) -> Customer {
   partner = set_up_partner(name)
-  publish_edition(partner.staff[1], shop)
+  mia = partner.staff[1]
+  publish_edition(mia, shop)
+  expect restore_edition(mia, 1, mia.get("/reference").int_at("edition")).status() == 201
   partner
 }
 

@@ -53,7 +53,7 @@ fn review(_: Engineer, request: Request, id: Str) -> Review {
 // Says which Review a maintainer is acting on.
 data Reviewed is Json { revision: Int, live_edition: Int }
 
-data Published is Json { edition: Int }
+pub data Published is Json { edition: Int }
 
 fn publish(maintainer: Maintainer, request: Request, id: Str, reviewed: Reviewed) -> Response {
   database.write(request, maintainer.caller, (state, tx) => {

@@ -111,6 +111,13 @@ pub fn publish_edition(maintainer: TestClient, description: Str) {
   expect publish_draft(maintainer, add_draft(maintainer, description)).status() == 201
 }
 
+pub fn restore_edition(maintainer: TestClient, number: Int, live_edition: Int) -> Reply {
+  maintainer.post(
+    "/editions/{number}/restore",
+    json.object().put("live_edition", live_edition).finish(),
+  )
+}
+
 // Reviews a draft as it is now, and gives notice of it.
 pub fn give_notice(maintainer: TestClient, draft: Str, days: Int? = none) -> Reply {
   review = maintainer.get("{draft}/changes")

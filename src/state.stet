@@ -80,11 +80,14 @@ pub fn State.draft_at(self, id: Str, revision: Int) -> Draft {
 // draft's changes. Otherwise an old draft could quietly undo that edition.
 pub fn State.reviewed_draft(self, id: Str, revision: Int, live_edition: Int) -> Draft {
   draft = @draft_at(id, revision)
+  @check_live(live_edition)
+  draft
+}
+
+pub fn State.check_live(self, live_edition: Int) {
   if live_edition != @live_number() {
     fail error.conflict("The live edition is now {@live_number()}.", code: "edition_changed")
   }
-
-  draft
 }
 
 // A draft that has no base is never behind.
