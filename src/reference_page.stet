@@ -17,8 +17,6 @@ fn show(_: Anyone, request: Request) -> Response {
 
 fn render(state: State) -> Html {
   live = state.live_description()
-  number = state.live_number()
-  subtitle = if number == 0 { "Nothing has been published yet." } else { "Edition {number}" }
   notices = state.notices.all().values().map(notice => render_notice(notice))
   dates = retirement_dates(state)
   operations = live.operations.map(
@@ -28,11 +26,20 @@ fn render(state: State) -> Html {
   """
     <!doctype html><html lang="en"><meta charset="utf-8">
     <meta name="viewport" content="width=device-width"><title>Interface reference</title>{style}
-    <h1>Interface reference</h1><p>{subtitle}</p>{notices}
+    <h1>Interface reference</h1><p>{subtitle(state)}</p>{notices}
     <h2>Operations</h2>{operations}
     <h2>Types</h2>{types}
     </html>
     """
+}
+
+fn subtitle(state: State) -> Text {
+  number = state.live_number()
+  edition = state.editions.get(number) else return "Nothing has been published yet."
+  match edition.restored_from {
+    some(original) => "Edition {number} (restores edition {original})"
+    none => "Edition {number}"
+  }
 }
 
 // For each operation that's under notice, the earliest time that it may change.

@@ -1,6 +1,9 @@
-import server/scenarios { anonymous }
-import ./samples { edited, shop, without_zip }
-import ./scenes { add_draft, give_notice, publish_draft, with_live_shop }
+import server/scenarios { anonymous, kill, start }
+import ./samples { edited, shop, with_order_doc, without_zip }
+import ./scenes {
+  add_draft, give_notice, hire, publish_draft, publish_edition, restore_edition, with_live_shop,
+  with_server,
+}
 
 with scenarios
 
@@ -25,5 +28,28 @@ test "the page marks each operation that's under notice with its earliest date" 
     expect section_for("placeOrder").contains("from 2027-03-31")
     expect section_for("getOrder").contains("from 2027-04-30")
     expect not section_for("listCategories").contains("breaking")
+  })
+}
+
+fn page_says(text: Str) -> Bool { anonymous().get("/").body.contains("<p>{text}</p>") }
+
+test "the page names the live edition, and any that it restores" {
+  with_server(() => {
+    expect page_says("Nothing has been published yet.")
+    mia = hire("mia", "maintainer")
+    for description in [Text(shop), with_order_doc(shop, "Wrong")] {
+      publish_edition(mia, description)
+    }
+
+    expect page_says("Edition 2")
+
+    _ = restore_edition(mia, 1, 2)
+    expect page_says("Edition 3 (restores edition 1)") and page_says("Shows one order.")
+    kill()
+    start([])
+    expect page_says("Edition 3 (restores edition 1)")
+
+    publish_edition(mia, shop)
+    expect page_says("Edition 4")
   })
 }
