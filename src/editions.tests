@@ -1,10 +1,10 @@
 import json
 import tasks
 import server/scenarios { TestClient, anonymous, day, kill, start }
-import ./samples { edited, parse, shop, with_gift, with_order_doc, with_total, without_zip }
+import ./samples { edited, parse, ring, shop, with_gift, with_order_doc, with_total, without_zip }
 import ./scenes {
-  add_draft, admin, give_notice, hire, let_pass, log_in, merge_draft, publish_draft,
-  publish_edition, restore_edition, sign_up, status_of, with_live_shop, with_server,
+  add_draft, admin, give_notice, hire, let_pass, log_in, merge_draft, old_notices, publish_draft,
+  publish_edition, restore_edition, sign_up, status_of, with_live_shop, with_old_data, with_server,
 }
 
 with scenarios
@@ -185,5 +185,60 @@ test "a restore that would break callers is refused, after the other checks" {
     refused = restore_edition(mia, 1, 2)
     expect refused.status() == 409 and refused.text_at("error") == "needs_notice"
     expect anonymous().get("/reference").body == live
+  })
+}
+
+test "a draft's notice doesn't let a restore break callers, even once it has run" {
+  with_live_shop(mia => {
+    publish_edition(mia, with_total(shop))
+    draft = add_draft(mia, shop)
+    _ = give_notice(mia, draft)
+    expect restore_edition(mia, 1, 2).text_at("error") == "needs_notice"
+
+    later = let_pass(day * 30)
+    expect restore_edition(later, 1, 2).text_at("error") == "needs_notice"
+    expect publish_draft(later, draft).int_at("edition") == 3
+  })
+}
+
+test "a break that has been undone needs notice again" {
+  with_live_shop(mia => {
+    later = publish_after_notice(mia, without_zip(shop))
+    expect restore_edition(later, 1, 2).status() == 201
+    expect restore_edition(later, 2, 3).text_at("error") == "needs_notice"
+  })
+}
+
+// Each ring is easy to compare with the one before it, but the first and the last aren't.
+test "a restore that's too much work to compare is refused" {
+  set_time_limit(5m)
+  with_server(() => {
+    mia = hire("mia", "maintainer")
+    for size in [500, 1, 501] { publish_edition(mia, ring(size)) }
+    refused = restore_edition(mia, 1, 3)
+    expect refused.status() == 422 and refused.text_at("error") == "too_complex"
+    expect restore_edition(mia, 2, 3).int_at("edition") == 4
+  })
+}
+
+test "whatever fails, an acknowledged restore is kept and a retry doesn't make it twice" {
+  with_wrong_doc(mia => {
+    client = mia.with_header("idempotency-key", "once")
+    reply = simulate(() => restore_edition(client, 1, 2))
+    if reply.end is :status(201) { expect anonymous().get("/reference").int_at("edition") == 3 }
+
+    expect restore_edition(client, 1, 2).status() == 201
+    expect anonymous().get("/reference").int_at("edition") == 3
+  })
+}
+
+test "an edition that an old release saved can be restored" {
+  with_old_data(mia => {
+    first = anonymous().get("/editions/1")
+    expect not first.contains("restored_from")
+    publish_edition(mia, with_order_doc(shop, "Wrong"))
+    expect restore_edition(mia, 1, 2).status() == 201
+    expect anonymous().get("/reference").json_at("description") == first.json_at("description")
+    expect anonymous().get("/notices").body == old_notices
   })
 }

@@ -7,13 +7,15 @@ import ./comparison { compare }
 import ./model { Call, CallNumber, Edit, every_slot, Met, Plan, Record, Sketch, Slot, with_field }
 import ./samples { parse }
 import ./scenes {
-  add_draft, give_notice, hire, log_in, publish_draft, revise_draft, sign_up, with_server,
+  add_draft, give_notice, hire, log_in, publish_draft, restore_edition, revise_draft, sign_up,
+  with_server,
 }
 import ./tracing { changes_in }
 
 with scenarios
 
 type Which = Int where 0 <= it < 2
+type EditionNumber = Int where 1 <= it <= 4
 
 type Action =
   | revise(Which, Edit)
@@ -21,6 +23,7 @@ type Action =
   | withdraw_oldest
   | wait_20_days
   | publish(Which)
+  | restore(EditionNumber)
   | flip_registration(Which, CallNumber)
 
 type Actions = List<Action> where it.size <= 12
@@ -34,6 +37,7 @@ type World {
   maintainer: TestClient,
   partners: List<Partner>,
   live: Sketch,
+  earlier: List<Sketch> = [],
   drafts: List<Drafted>,
   notices: List<Given> = [],
   edition: Int = 1,
@@ -96,6 +100,7 @@ fn World.play(edit self, action: Action) {
       for edit partner in @partners { partner.client = log_in(partner.name) }
     }
     :publish(which) => @publish(which)
+    :restore(number) => @restore(number)
     :flip_registration(which, number) => @flip_registration(which, number)
   }
 
@@ -160,15 +165,36 @@ fn World.publish(edit self, which: Which) {
     expect json.decode<Moment>(review.json_at("ready_at"))
       == awaited.map(notice => notice.heading.ends_at).max()
   } else {
-    @edition += 1
+    @go_live(@drafts[which].sketch)
     expect reply.int_at("edition") == @edition
-    @live = @drafts[which].sketch
-    for edit draft in @drafts { draft.is_behind = true }
     @drafts[which] = draft_of(@maintainer, @live)
     @notices.retain(notice => notice.draft != which)
   }
 
   expect parse(anonymous().get("/reference").json_at("description")) == @live.description()
+}
+
+// No notice lets a restore break callers, and none is closed by one.
+fn World.restore(edit self, number: EditionNumber) {
+  reply = restore_edition(@maintainer, number, @edition)
+  if number > @edition {
+    expect reply.status() == 404
+  } else if number == @edition {
+    expect reply.text_at("error") == "already_live"
+  } else if not (Plan { live: @live, draft: @earlier[number - 1] }).breaks().is_empty() {
+    expect reply.text_at("error") == "needs_notice"
+  } else {
+    @go_live(@earlier[number - 1])
+    expect reply.int_at("edition") == @edition
+  }
+
+  expect parse(anonymous().get("/reference").json_at("description")) == @live.description()
+}
+
+fn World.go_live(edit self, take sketch: Sketch) {
+  @edition += 1
+  @earlier.push(replace(edit @live, sketch))
+  for edit draft in @drafts { draft.is_behind = true }
 }
 
 fn World.flip_registration(edit self, which: Which, number: CallNumber) {
@@ -256,6 +282,31 @@ test "no change is published before the date that any notice gives for it" (
 
     opening: List<Action> = [:announce(0, false), :announce(1, true), :wait_20_days, :wait_20_days]
     closing: List<Action> = [:publish(0), :wait_20_days, :publish(0), :publish(1)]
+    for action in opening + actions + closing { world.play(action) }
+  })
+}
+
+// An edit is published, and is undone and redone while the second draft has a notice.
+test "an edition is restored just if that breaks nobody" (
+  first: Edit,
+  second: Edit,
+  actions: Actions,
+) {
+  set_time_limit(5m)
+  with_server(() => {
+    var world = World()
+    opening: List<Action> = [
+      :revise(0, first),
+      :announce(0, false),
+      :wait_20_days,
+      :wait_20_days,
+      :publish(0),
+      :revise(1, second),
+      :announce(1, false),
+      :restore(1),
+      :restore(2),
+    ]
+    closing: List<Action> = [:wait_20_days, :wait_20_days, :restore(1), :publish(1), :restore(2)]
     for action in opening + actions + closing { world.play(action) }
   })
 }
