@@ -283,6 +283,32 @@ fn the_most_types_are_kept() {
   stop(server)
 }
 
+fn restore(api: web.Client, number: Int, live_edition: Int) -> u16? {
+  body: web.Body = :json(json.object().put("live_edition", live_edition).finish())
+  api.send("/editions/{number}/restore", web.Request { method: "POST", body }).status()
+}
+
+fn the_largest_edition_is_restored_unless_that_breaks_callers() {
+  var server = start("restored"), description = tangled_interface()
+  api = set_up(description)
+  description.types["Unused"] = Record { fields: Map() }
+  publish(api, description, live_edition: 1)
+  if restore(api, 1, live_edition: 2) != 201 { panic("the first edition should be restored") }
+
+  _ = exec.stop(server, :kill, 0s)
+  server = start("restored")
+  first = api.get_json<Reference>("/editions/1").description
+  if api.get_json<Reference>("/reference").description.text() != first.text() {
+    panic("the restored description should be the first, in its order")
+  }
+
+  description.types["Type1499"].fields["extra"] = Field { type: "string" }
+  publish(api, description, live_edition: 3)
+  if restore(api, 1, live_edition: 4) != 409 { panic("the new field can't go without notice") }
+
+  stop(server)
+}
+
 fn main() {
   a_large_notice_outlasts_a_kill()
   the_largest_types_are_shown_checked_and_waited_for()
@@ -294,4 +320,5 @@ fn main() {
   every_field_conflicts("T".repeat(20), 200)
   every_field_conflicts(long_name(0), 413)
   the_most_types_are_kept()
+  the_largest_edition_is_restored_unless_that_breaks_callers()
 }
