@@ -61,6 +61,21 @@ fn restore(
 
 // Publishes an earlier edition's description again, and returns the new edition's number.
 fn roll_back(edit state: State, number: Int, live_edition: Int, now: Moment) -> Int {
+  // A refused restore changes nothing, and no restore changes anything but the editions.
+  claim if fails { identical(state, old state) }
+  claim identical(state, State { ..old state, editions: state.editions })
+
+  // The next edition has exactly the description that was asked for, and says so.
+  claim if succeeds {
+    live_edition == (old state).live_number()
+      and result == live_edition + 1
+      and (old state).editions.row(number) is some(original)
+      and state.editions.row(result) is some(restored)
+      and identical(restored.description, original.description)
+      and restored.restored_from == number
+      and restored.published_at == now
+  }
+
   description = error.found(state.editions.get(number)).description
   state.check_live(live_edition)
   if number == live_edition {

@@ -165,7 +165,7 @@ fn State.has_draft_of(self, edition: Edition, now: Moment) -> Bool {
 fn State.has_original_of(self, edition: Edition, now: Moment) -> Bool {
   edition.draft_id is none
     and edition.restored_from is some(number)
-    and number < @editions.size()
+    and number != @editions.size()
     and @editions.get(number) is some(original)
     and edition.description == original.description
     and edition.published_at == now
@@ -337,6 +337,16 @@ pub State is saved_state.Stored {
       proved require every id: Text {
         if notices.row(id) is some(notice) and before.notices.row(id) is none {
           before.agrees_with_notice(notice)
+        }
+      }
+
+      // A restored edition keeps its original's order too, which `==` ignores.
+      proved require every number: Int {
+        if editions.row(number) is some(edition)
+            and before.editions.row(number) is none
+            and edition.restored_from is some(named) {
+          before.editions.row(named) is some(original)
+            and identical(edition.description, original.description)
         }
       }
 
