@@ -7,7 +7,7 @@ Engineers draft revisions, and see each difference from the live edition marked 
 and traced to the operations that it affects. A maintainer can publish a safe draft at once. A
 breaking one needs a retirement notice, and waits until that has run. Meanwhile, partners see
 warnings for the operations that they've registered. A draft that other editions have overtaken has
-to merge them first.
+to merge them first. A maintainer can restore an earlier edition in one call, if that breaks nobody.
 
 ## Running it
 
@@ -67,6 +67,7 @@ Whoever signs up is a partner, and each role may also do what those above it in 
 | Maintainer | `POST /drafts/:id/notices` | Gives notice, with a `message` and optionally more `days` |
 | | `DELETE /notices/:id` | Withdraws a notice |
 | | `POST /drafts/:id/publish` | Makes the draft the live edition, and closes its notices |
+| | `POST /editions/:number/restore` | Publishes that edition's description again, as the next edition |
 | Admin | `PUT /members/:name/role` | Sets `role` to `partner`, `engineer`, `maintainer` or `admin`, for anyone but themselves |
 
 To merge, give notice or publish, send the `revision` and `live_edition` from the changes that you
@@ -122,6 +123,21 @@ twice, gets 400.
 
     {"revision":1,"live_edition":2,"choices":[{"at":["operations","getOrder","doc"],"take":"draft"}]}
 
+## Rolling back
+
+Send `{"live_edition":2}` to `POST /editions/1/restore`, and edition 1's description goes live at
+once as edition 3, with its docs and its order. It lists its changes from edition 2, and shows
+`"restored_from":1`. Drafts, notices and registrations stay as they are, so a draft that has a base
+falls behind.
+
+It gets 404 if there's no such edition, 409 `edition_changed` if `live_edition` isn't the live one,
+and 409 `already_live` if the number is.
+
+**A restore that would break callers gets 409 `needs_notice`.** So it can undo a wrong doc or a
+removal, but can't take away an operation, an output or an input that has been added since, which
+partners may rely on by now. For that, post the old description as a draft, give notice, and publish
+the draft.
+
 ## What a notice promises
 
 A `required_input_added`, `input_type_changed` or `output_type_changed` change has a `new_type`,
@@ -166,7 +182,8 @@ Proved, for any draft that isn't refused as too complex:
 - A draft that a notice covers is never told that it needs another, unless that notice is too
   complex to check, or the check of its notices' types refuses it. Whatever its notices are, a draft
   has a status.
-- A new edition is its draft's description, and lists just what it changed in the one before.
+- A new edition that isn't a restore is its draft's description. Either kind lists just what it
+  changed in the one before.
 - No route changes a published edition, or edits or backdates a notice.
 - Narrowing a notice to a partner's operations keeps each change to one of those, whole. It adds
   nothing, and names no other operation.
@@ -178,6 +195,11 @@ Proved, however complex the draft is:
   lost, except by a choice at that part, or to keep a removed type that the result uses.
 - Merging two valid descriptions gives a valid one, which defines every type that it uses.
 - A merge changes nothing but its own draft, and a refused one changes nothing at all.
+
+Proved of a restore:
+- The new edition has exactly the description of the one that it names, with its docs and its order.
+- It has no breaking change from the edition that was live.
+- It changes no draft, notice or registration, and a refused one changes nothing at all.
 
 The proofs trust the server library's store and sign-in, and the machine's clock. They end at what's
 saved and what's worked out, and don't cover a route's reply. Those about a notice's contents and an
@@ -203,6 +225,9 @@ Only tested:
 - Which conflicts a merge lists, that it succeeds once they're settled, the order of its result, and
   that removed types don't stay just because they use each other. These are compared with a model
   on drawn descriptions. Bad choices and the `behind` status are tested by examples.
-- That data which was saved before notices showed types, or drafts had bases, still reads as it did.
+- That a restore which breaks nothing goes through, which drawn histories compare with a model. The
+  order of its refusals, and where `restored_from` is shown, are tested by examples.
+- That data which was saved before notices showed types, drafts had bases or editions could be
+  restored still reads as it did.
 - Where the limits in NOTES.md fall, that a description can be sent back as it's shown, the web
   page, and that data survives crashes.
