@@ -54,7 +54,20 @@ fn restore(
   wanted: RestoreRequest,
 ) -> Response {
   database.write(request, maintainer.caller, (state, tx) => {
-    edition = roll_back(edit state, number, wanted.live_edition, tx.now)
+    edition = roll_back(
+      edit state,
+      number,
+      wanted.live_edition,
+      tx.now,
+    ) catch error.Error { status: 422, .. } {
+      // The usual message is about a draft.
+      fail error.new(
+        422,
+        "Edition {number} is too much work to compare with the live one.",
+        code: "too_complex",
+      )
+    }
+
     Created(Published { edition }).respond()
   })
 }

@@ -217,6 +217,7 @@ test "a restore that's too much work to compare is refused" {
     for size in [500, 1, 501] { publish_edition(mia, ring(size)) }
     refused = restore_edition(mia, 1, 3)
     expect refused.status() == 422 and refused.text_at("error") == "too_complex"
+    expect refused.text_at("message").starts_with("Edition 1 is too much work")
     expect restore_edition(mia, 2, 3).int_at("edition") == 4
   })
 }
