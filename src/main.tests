@@ -69,10 +69,13 @@ test "no sequence of requests breaks a rule" (seed: request_search.Seed) {
   request_search.run(with_staff, seed, set_up_partner)
 }
 
-// two_worlds can't find an id for this route by itself.
-fn try_to_withdraw(outsiders: [TestClient]) {
+// two_worlds can't find arguments for these routes by itself.
+fn try_other_routes(outsiders: [TestClient]) {
   id = anonymous().get("/notices").text_at("notices.0.id")
-  for outsider in outsiders { _ = outsider.delete("/notices/{id}") }
+  for outsider in outsiders {
+    _ = outsider.delete("/notices/{id}")
+    _ = restore_edition(outsider, 1, anonymous().get("/reference").int_at("edition"))
+  }
 }
 
 test "nobody else can tell what a partner has registered" {
@@ -81,13 +84,14 @@ test "nobody else can tell what a partner has registered" {
     ann = set_up_partner("ann").people[0]
     outsiders = [set_up_partner("bo").people[0], log_in("eve"), log_in("mia"), admin(), anonymous()]
     newcomer = sign_up("cy")
+    publish_edition(log_in("mia"), shop)  // Now there's an edition to restore.
     _ = worlds.secretly(ann, outsiders, () => {
       // A first one adds a row, which could be counted.
       _ = newcomer.put("/registrations/placeOrder", "")
       ann.put("/registrations/placeOrder", "")
     })
 
-    try_to_withdraw(outsiders)
+    try_other_routes(outsiders)
   })
 }
 
@@ -104,7 +108,7 @@ test "nobody outside the team can tell that there's a draft" {
     outsiders = [set_up_partner("ann").people[0], anonymous()]
     _ = worlds.secretly(eve, outsiders, () => eve.post("/drafts", draft_body(with_launch(shop))))
     _ = outsiders[0].put("/registrations/launch", "")
-    try_to_withdraw(outsiders)
+    try_other_routes(outsiders)
   })
 }
 
@@ -124,6 +128,6 @@ test "a notice gives away none of its draft's safe changes or docs" {
     )
 
     expect give_notice(log_in("mia"), draft).status() == 201
-    try_to_withdraw(outsiders)
+    try_other_routes(outsiders)
   })
 }
