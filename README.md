@@ -133,10 +133,11 @@ falls behind.
 It gets 404 if there's no such edition, 409 `edition_changed` if `live_edition` isn't the live one,
 and 409 `already_live` if the number is.
 
-**A restore that would break callers gets 409 `needs_notice`.** So it can undo a wrong doc or a
-removal, but can't take away an operation, an output or an input that has been added since, which
-partners may rely on by now. For that, post the old description as a draft, give notice, and publish
-the draft.
+**A restore that would break callers gets 409 `needs_notice`.** So it can undo a wrong doc, or bring
+back an operation, an output field or an optional input. It can't take away an operation, an output
+or an input that has been added since, which partners may rely on by now. Nor can it bring back a
+required input, or a value of an output's enum. For those, post the old description as a draft, give
+notice, and publish the draft.
 
 ## What a notice promises
 
@@ -144,9 +145,10 @@ A `required_input_added`, `input_type_changed` or `output_type_changed` change h
 spelled as in the draft. A notice's `types` has the draft's definitions of all the named types that
 those lead to, without docs. A warning has just the ones for its own changes.
 
-The draft needs a new notice if its type would be breaking, at any depth, had the announced one been
-live. So it may rename a type or add an optional field. A notice of a new required input also covers
-that field becoming required, so you can publish it as optional meanwhile and keep the date.
+A breaking draft needs a new notice if its type would be breaking, at any depth, had the announced
+one been live. So it may rename a type or add an optional field. A safe draft isn't held to a
+notice's types. A notice of a new required input also covers that field becoming required, so you
+can publish it as optional meanwhile and keep the date.
 
 A breaking draft waits for its own notices, and for any other draft's that announces one of its
 breaking changes. That's the same kind of change to the same member, by at least one same operation
@@ -155,44 +157,49 @@ latest of those dates. Withdrawing a notice lifts its date.
 
 ## What's proved, and what's tested
 
-Proved, for any draft that isn't refused as too complex:
+Proved of finding changes, for any draft that isn't refused as too complex:
 - If a draft drops a field from an operation's output, or newly requires one in a record that the
-  operation already accepts, its list of changes has a breaking one that names that operation. That
-  holds at any depth, and through recursive types.
+  operation already accepts, at least one breaking change names that operation. That holds at any
+  depth, and through recursive types.
 - If no breaking change names an operation, it keeps its method and path. It accepts all that it
   did. Its replies keep their fields, the required ones stay required, and none can hold a new
   value, though fields may be added.
 - A draft that differs from the live edition only in order has no changes.
 - A change lists every operation from which a path leads to it in both descriptions, and no other.
   The path that it shows is such a path.
-- A notice is made from its own draft and the edition that's live, and shows all of the breaking
-  changes between them, and no other change.
-- A new required input or a breaking change of type shows the draft's type for its member, and no
-  other change shows one. The `types` that are worked out from some types are just those that they
-  lead to, without docs.
-- No route publishes a breaking draft unless all of its open notices have run, and one of them was
-  given for each of its breaking changes, on every path where a caller could meet it. Each of those
-  changes is among what such a notice shows, for every operation that it breaks. An input that
-  becomes required may have been shown as a new one. A notice that has no types never covers a
-  change that needs one.
-- Where such a draft still makes a change whose type that notice or a later one showed, it accepts
-  all that the type did, and its replies hold nothing new but added fields, at any depth. Rule 8 in
-  NOTES.md has the cases that this leaves out: an older notice, and a change that's dropped.
-- No route publishes a breaking change before the date of any open notice that announces it.
+
+So it's proved that no broken operation is missed, but **only tested that all of its changes are
+found.** Below, a "change" means one that was found.
+
+Proved of notices and publishing, for the same drafts:
+- A notice shows all of the breaking changes between its own draft and the edition that was live,
+  and no other change.
+- A new required input or a breaking change of type shows its type in the draft, and no other change
+  shows one. The definitions that go with such types are just those that they lead to, without docs.
+- A breaking draft is published only once all of its open notices have run. One of them has to have
+  announced all of its breaking changes, for every operation and path that they reach. An input that
+  becomes required may have been announced as a new one. A notice that was saved without types never
+  covers a change that needs one.
+- A breaking draft keeps to the types in that notice, and in its later ones. At any depth, it
+  accepts all that they did, and its replies hold nothing new but added fields. Which notices are
+  the later ones is only tested. A change that the draft has dropped isn't held to its type. **Nor
+  is a draft that no longer breaks anything,** so an announced input can be published at once with
+  another type, if it's optional.
+- No breaking change is published before the date of any open notice that announces it.
 - A draft that a notice covers is never told that it needs another, unless that notice is too
-  complex to check, or the check of its notices' types refuses it. Whatever its notices are, a draft
-  has a status.
-- A new edition that isn't a restore is its draft's description. Either kind lists just what it
-  changed in the one before.
+  complex to check, or the check of its notices' types refuses it. Even then, it has a status.
+- A new edition that isn't a restore has its draft's description. Every edition lists just its
+  changes from the one before.
 - No route changes a published edition, or edits or backdates a notice.
 - Narrowing a notice to a partner's operations keeps each change to one of those, whole. It adds
   nothing, and names no other operation.
 - A partner's registrations are read and changed only for that partner.
 
-Proved, however complex the draft is:
+Proved of bases and merging, however complex the draft is:
 - No route publishes a draft, or gives notice of it, while it has a base that isn't live.
 - Each part of a merged draft is the draft's or the live edition's. Neither's edit since the base is
-  lost, except by a choice at that part, or to keep a removed type that the result uses.
+  lost, except by a choice at that part, or to keep a removed type that the result uses. That POST
+  and PUT record the right base, and that a merge looks up the right edition for it, is only tested.
 - Merging two valid descriptions gives a valid one, which defines every type that it uses.
 - A merge changes nothing but its own draft, and a refused one changes nothing at all.
 
@@ -201,19 +208,20 @@ Proved of a restore:
 - It has no breaking change from the edition that was live.
 - It changes no draft, notice or registration, and a refused one changes nothing at all.
 
-The proofs trust the server library's store and sign-in, and the machine's clock. They end at what's
-saved and what's worked out, and don't cover a route's reply. Those about a notice's contents and an
-edition's list of changes are about what this code saves. Nothing checks those rows again as the
-server runs, since that would trace each draft twice.
+The proofs trust the server library's store and sign-in, and the machine's clock. They cover what's
+saved and what's worked out, but not a route's reply. Nor do they rule out a request that panics, or
+runs out of time or memory. Those about a notice's contents and an edition's list of changes hold
+only for what this code saves, since nothing checks those rows again as the server runs.
 
 Checked on every request, and tested: the roles, that only another admin sets one, the shortest
 notice period, the range of a base, a merged description's size, and the quotas.
 
 Only tested:
-- The kind, `member`, `before` and `after` of each difference, and that what the table calls safe
-  isn't reported as breaking. So is that a path is a shortest one, and that nothing is listed twice.
-  These are compared with a model that walks every path, on drawn interfaces and on every change to
-  one field.
+- That every difference is found, safe ones included, and that none is made up. So are its kind,
+  `member`, `before` and `after`, that what the table calls safe isn't reported as breaking, that a
+  path is a shortest one, and that nothing is listed twice. (If a draft splits a type, a change is
+  listed once for each of the new types that has it.) These are compared with a model that walks
+  every path, on drawn interfaces and on every change to one field.
 - What `/notices` and `/warnings` send, with their dates, types and pages, and that a draft which is
   due does get published. Drawn histories run on the server and on a model.
 - That no reply to an outsider depends on a draft, or on the docs and safe changes in one that has a
