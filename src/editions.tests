@@ -1,7 +1,9 @@
 import json
 import tasks
 import server/scenarios { TestClient, anonymous, day, kill, start }
-import ./samples { edited, parse, ring, shop, with_gift, with_order_doc, with_total, without_zip }
+import ./samples {
+  edited, parse, ring, shop, with_depot, with_gift, with_order_doc, with_total, without_zip,
+}
 import ./scenes {
   add_draft, admin, give_notice, hire, let_pass, log_in, merge_draft, old_notices, publish_draft,
   publish_edition, restore_edition, sign_up, status_of, with_live_shop, with_old_data, with_server,
@@ -205,6 +207,30 @@ test "a break that has been undone needs notice again" {
   with_live_shop(mia => {
     later = publish_after_notice(mia, without_zip(shop))
     expect restore_edition(later, 1, 2).status() == 201
+    expect restore_edition(later, 2, 3).text_at("error") == "needs_notice"
+  })
+}
+
+test "a restore can't bring back an optional input against a notice's type" {
+  with_live_shop(mia => {
+    publish_edition(mia, with_depot(shop, "integer", is_required: false))
+    later = publish_after_notice(mia, shop)
+    id = give_notice(later, add_draft(later, with_depot(shop, "string"))).text_at("id")
+    refused = restore_edition(later, 2, 3)
+    expect refused.status() == 409 and refused.text_at("error") == "contradicts_notice"
+    expect refused.text_at("message").contains(id)
+    expect anonymous().get("/reference").int_at("edition") == 3
+
+    expect later.delete("/notices/{id}").status() == 204
+    expect restore_edition(later, 2, 3).status() == 201
+  })
+}
+
+test "a restore that would break callers says so before it contradicts a notice" {
+  with_live_shop(mia => {
+    publish_edition(mia, with_depot(shop, "integer", is_required: false))
+    later = publish_after_notice(mia, with_total(shop))
+    _ = give_notice(later, add_draft(later, with_depot(with_total(shop), "string")))
     expect restore_edition(later, 2, 3).text_at("error") == "needs_notice"
   })
 }

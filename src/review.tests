@@ -1,8 +1,9 @@
 import tasks
-import server/scenarios { anonymous, day, power_loss, start }
+import server/scenarios { TestClient, anonymous, day, power_loss, start }
 import ./samples {
   edited, keyed_ring, parse, ring, shop, with_city, with_depot, with_depot_record, with_gift,
-  with_order_doc, with_progress, with_total, without_zip,
+  with_order_doc, with_progress, with_total, with_type, without_address, without_operation,
+  without_zip,
 }
 import ./scenes {
   add_draft, give_notice, hire, let_pass, listed_draft, old_notices, publish_draft, publish_edition,
@@ -338,6 +339,114 @@ test "a notice of a required input keeps its date if the same type is first publ
   })
 }
 
+// ## An optional input that a notice announces as required
+
+fn with_optional_depot(text: Str, type_name: Str) -> Text {
+  with_depot(text, type_name, is_required: false)
+}
+
+// Checks that both the review and the refusal to publish name this notice.
+fn check_contradicts(maintainer: TestClient, draft: Str, notice_id: Str) {
+  report = maintainer.get("{draft}/changes")
+  expect report.text_at("status") == "contradicts_notice" and not report.contains("ready_at")
+  expect report.text_at("notice_id") == notice_id
+
+  refused = publish_draft(maintainer, draft)
+  expect refused.status() == 409 and refused.text_at("error") == "contradicts_notice"
+  expect refused.text_at("message").contains(notice_id)
+}
+
+test "a draft can't go back on its notice's type by making the input optional" {
+  with_live_shop(mia => {
+    draft = add_draft(mia, with_depot(shop, "string"))
+    id = give_notice(mia, draft).text_at("id")
+    notices = anonymous().get("/notices").body
+    _ = revise_draft(mia, draft, 1, with_optional_depot(shop, "integer"))
+    check_contradicts(mia, draft, id)
+    later = let_pass(day * 30)
+    check_contradicts(later, draft, id)
+    expect anonymous().get("/notices").body == notices
+
+    _ = revise_draft(later, draft, 2, with_optional_depot(shop, "string"))
+    expect status_of(later, draft) == "ready"
+    expect not later.get("{draft}/changes").contains("notice_id")
+  })
+}
+
+test "an optional input keeps to the type in another draft's notice, until that's withdrawn" {
+  with_live_shop(mia => {
+    id = give_notice(mia, add_draft(mia, with_depot(shop, "integer"))).text_at("id")
+    b = add_draft(mia, with_optional_depot(shop, "string"))
+    check_contradicts(mia, b, id)
+
+    elsewhere = edited(shop, `"zip":`, `"depot": {"type": "string"}, "zip":`)
+    for description in [with_optional_depot(shop, "number"), elsewhere] {
+      expect status_of(mia, add_draft(mia, description)) == "ready"
+    }
+
+    expect mia.delete("/notices/{id}").status() == 204
+    expect status_of(mia, b) == "ready"
+  })
+}
+
+test "a second notice doesn't free a draft from the type in its first" {
+  with_live_shop(mia => {
+    base = with_type(without_zip(shop), "Depot", `{"fields": {"code": {"type": "string"}}}`)
+    with_bay = edited(base, `"code":`, `"bay": {"type": "string", "required": true}, "code":`)
+    (announced, revised) = each(
+      (with_depot(base, "string"), with_optional_depot(base, "integer")),
+      (with_depot(base, "Depot"), with_optional_depot(with_bay, "Depot")),
+    )
+    draft = add_draft(mia, announced)
+    first = give_notice(mia, draft).text_at("id")
+    _ = revise_draft(mia, draft, 1, revised)
+    check_contradicts(mia, draft, first)
+    expect give_notice(mia, draft).status() == 201
+
+    later = let_pass(day * 30)
+    check_contradicts(later, draft, first)
+    expect later.delete("/notices/{first}").status() == 204
+    expect status_of(later, draft) == "ready"
+  })
+}
+
+test "a later notice's type doesn't replace an earlier one's for an optional input" {
+  with_live_shop(mia => {
+    draft = add_draft(mia, with_depot(shop, "string"))
+    first = give_notice(mia, draft).text_at("id")
+    _ = revise_draft(mia, draft, 1, with_depot(shop, "integer"))
+    second = give_notice(mia, draft).text_at("id")
+    (type_name, id) = each(("integer", first), ("string", second))
+    _ = revise_draft(mia, draft, 2, with_optional_depot(shop, type_name))
+    check_contradicts(let_pass(day * 30), draft, id)
+  })
+}
+
+test "an optional input keeps to a notice's type when it comes back with all that holds it" {
+  with_live_shop(mia => {
+    with_code = edited(shop, `"zip":`, `"code": {"type": "integer", "required": true}, "zip":`)
+    id = give_notice(mia, add_draft(mia, with_code)).text_at("id")
+    removal = add_draft(mia, each(without_address(shop), without_operation(shop, "placeOrder")))
+    _ = give_notice(mia, removal)
+    later = let_pass(day * 30)
+    expect publish_draft(later, removal).status() == 201
+
+    optional = edited(shop, `"zip":`, `"code": {"type": "boolean"}, "zip":`)
+    check_contradicts(later, add_draft(later, optional), id)
+    expect status_of(later, add_draft(later, edited(optional, "boolean", "number"))) == "ready"
+  })
+}
+
+test "a draft that's behind says so before it contradicts a notice" {
+  with_live_shop(mia => {
+    _ = give_notice(mia, add_draft(mia, with_depot(shop, "string")))
+    draft = add_draft(mia, with_optional_depot(shop, "integer"), base: 0)
+    expect status_of(mia, draft) == "behind"
+      and not mia.get("{draft}/changes").contains("notice_id")
+    expect publish_draft(mia, draft).text_at("error") == "behind"
+  })
+}
+
 // ## Drafts that are behind
 
 test "a draft that's behind isn't published or announced, whatever else holds" {
@@ -406,5 +515,11 @@ test "an old notice of a new input doesn't cover its becoming required" {
     early = add_draft(mia, with_depot(shop, "string", is_required: false))
     expect publish_draft(mia, early).status() == 201
     expect status_of(mia, listed_draft(mia, 0)) == "needs_notice"
+  })
+}
+
+test "an old notice binds no optional input to a type" {
+  with_old_data(mia => {
+    expect publish_draft(mia, add_draft(mia, with_optional_depot(shop, "integer"))).status() == 201
   })
 }

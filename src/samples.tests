@@ -21,6 +21,15 @@ pub fn with_city(text: Str) -> Text {
 // A breaking change to the same two.
 pub fn without_zip(text: Str) -> Text { edited(text, `"zip": {"type": "string"},`, "") }
 
+// This takes the zip with it.
+pub fn without_address(text: Str) -> Text { edited(text, `"address": {"type": "Address"}`, "") }
+
+pub fn without_operation(text: Str, name: Str) -> Text {
+  var smaller = parse(text)
+  expect smaller.operations.swap_remove(name) is not none
+  json.encode(smaller)
+}
+
 // A safe change to placeOrder's output.
 pub fn with_total(text: Str) -> Text {
   edited(text, `"order_id":`, `"total": {"type": "number"}, "order_id":`)
