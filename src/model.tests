@@ -338,7 +338,26 @@ fn Plan.keeps_types_of(self, notice: Plan) -> Bool {
     }
   }
 
-  var walk = Walk { live: notice.draft, draft: @draft }
+  @draft.serves(notice.draft, promises)
+}
+
+// Whether the draft has an optional input that the live edition lacks, where the notice told of a
+// new required one, and would break whoever sends that.
+pub fn Plan.contradicts(self, notice: Plan) -> Bool {
+  var promises = Set<(Text, Value, Value)>()
+  for told in notice.breaks() {
+    if told.kind != "required_input_added" or @live.slot_of(told) is not none { continue }
+    if @draft.slot_of(told) is some(slot) and not slot.is_required {
+      promises.add(("input", notice.draft.value_of(told), slot.value))
+    }
+  }
+
+  not @draft.serves(notice.draft, promises)
+}
+
+// Each promise has a side, its value in the announced sketch and its value in this one.
+fn Sketch.serves(self, announced: Sketch, promises: Set<(Text, Value, Value)>) -> Bool {
+  var walk = Walk { live: announced, draft: self }
   for (side, promised, drafted) in promises {
     walk.visit_member(Spot { operation: "" }, side, "promised", promised, drafted)
   }
@@ -369,15 +388,17 @@ pub fn Sketch.types_for(self, changes: [Met]) -> Map<Name, Definition> {
 }
 
 // The value of the member that a difference is about.
-fn Sketch.value_of(self, met: Met) -> Value {
-  steps = "{met.path else ""}.{met.member else ""}".trim_prefix(".").split('.').map(it => copy it)
-  call = @calls[number_in(met.operation)] else panic("no such operation")
-  var value = if steps[0] == "input" { call.input } else { call.output }
-  for label in steps[1..] {
-    value = @field(value.parts().0, number_in(label))?.value else panic("no such field")
-  }
+fn Sketch.value_of(self, met: Met) -> Value { @slot_of(met)?.value else panic("no such member") }
 
-  value
+// Returns none if this sketch has no such member.
+fn Sketch.slot_of(self, met: Met) -> Slot? {
+  steps = "{met.path else ""}.{met.member else ""}".trim_prefix(".").split('.').map(it => copy it)
+  call = try @calls[number_in(met.operation)]
+  value = if steps[0] == "input" { call.input } else { call.output }
+  var slot = Slot { value, is_required: true }
+  for label in steps[1..] { slot = try @field(slot.value.parts().0, number_in(label)) }
+
+  slot
 }
 
 // The number in a name such as "op2" or "f0".

@@ -158,7 +158,12 @@ fn World.publish(edit self, which: Which) {
     @notices.filter(notice => notice.draft == which or @plan(which).shares_a_break(notice.plan))
   review = @maintainer.get("{@drafts[which].path}/changes")
   reply = publish_draft(@maintainer, @drafts[which].path)
-  if not broken.is_empty() and not @plan(which).is_covered_by(own.map(notice => notice.plan)) {
+  contradicted = @contradicted_by(@drafts[which].sketch)
+  if not contradicted.is_empty() {
+    expect reply.text_at("error") == "contradicts_notice"
+    expect contradicted.has(review.text_at("notice_id"))
+  } else if not broken.is_empty()
+      and not @plan(which).is_covered_by(own.map(notice => notice.plan)) {
     expect reply.text_at("error") == "needs_notice"
   } else if not broken.is_empty() and awaited.any(notice => @today < notice.ends_on) {
     expect reply.text_at("error") == "waiting"
@@ -183,12 +188,20 @@ fn World.restore(edit self, number: EditionNumber) {
     expect reply.text_at("error") == "already_live"
   } else if not (Plan { live: @live, draft: @earlier[number - 1] }).breaks().is_empty() {
     expect reply.text_at("error") == "needs_notice"
+  } else if not @contradicted_by(@earlier[number - 1]).is_empty() {
+    expect reply.text_at("error") == "contradicts_notice"
   } else {
     @go_live(@earlier[number - 1])
     expect reply.int_at("edition") == @edition
   }
 
   expect parse(anonymous().get("/reference").json_at("description")) == @live.description()
+}
+
+// The ids of the open notices that this would contradict, as the next edition.
+fn World.contradicted_by(self, draft: Sketch) -> List<Text> {
+  plan = Plan { live: @live, draft }
+  @notices.filter(notice => plan.contradicts(notice.plan)).map(notice => notice.id)
 }
 
 fn World.go_live(edit self, take sketch: Sketch) {
@@ -307,6 +320,35 @@ test "an edition is restored just if that breaks nobody" (
       :restore(2),
     ]
     closing: List<Action> = [:wait_20_days, :wait_20_days, :restore(1), :publish(1), :restore(2)]
+    for action in opening + actions + closing { world.play(action) }
+  })
+}
+
+// The input was once live as optional, so a restore can bring it back as well as either draft.
+test "no edition adds an optional input that breaks whoever built to an open notice" (
+  values: [model.Value; 3],
+  which: Which,
+  other: Edit?,
+  actions: Actions,
+) {
+  set_time_limit(5m)
+  with_server(() => {
+    var world = World()
+    run_out: List<Action> = [:announce(0, false), :wait_20_days, :wait_20_days, :publish(0)]
+    for slot in [optional(values[0]), none] {
+      world.play(:revise(0, :set_field(2, 1, slot)))
+      for action in run_out { world.play(action) }
+    }
+
+    world.play(:revise(0, :set_field(2, 1, required(values[1]))))
+    if other is some(one) { world.play(:revise(0, one)) }
+
+    opening: List<Action> = [
+      :announce(0, false),
+      :revise(which, :set_field(2, 1, optional(values[2]))),
+      :announce(which, false),
+    ]
+    closing: List<Action> = [:wait_20_days, :wait_20_days, :publish(which), :restore(2)]
     for action in opening + actions + closing { world.play(action) }
   })
 }
