@@ -1,12 +1,7 @@
 # Notes
 
 ## Open questions about the spec
-- **Should a restore ever be allowed to break callers?** The ticket says that it goes live at once,
-  but rule 3 says that nothing breaks without notice, so a breaking restore gets 409 `needs_notice`.
-  That includes undoing an edition that added an operation, an output or an optional input, however
-  recently, since partners may already use it. Such a rollback still takes a draft and its notice.
-  A restore has no notice of its own and can't use a draft's, even one that has run, so publish that
-  draft instead. An exception for emergencies would mean changing rules 3 and 9.
+None.
 
 ## Rules that must always hold
 1. A new required input or a removed output always counts as breaking, however deeply it's nested.
@@ -31,6 +26,9 @@
 15. A restored edition has exactly the description of the one that it names.
 16. Only a maintainer or an admin can restore an edition.
 17. A refused restore changes nothing, and no restore changes a draft, a notice or a registration.
+18. A restore never breaks callers, and can't use a draft's notice.
+19. While a notice of a new required input is open, no edition adds it as optional with a type that
+    would break me. Rule 8's exceptions don't apply to this.
 
 ## Other rules
 - A server publishes one interface.
@@ -44,11 +42,13 @@
   drafted type is safe for the announced one.
 - A notice doesn't cover a draft that breaks the type in a later one of its notices. It stays up
   with its old type, unless it's withdrawn.
-- A safe draft never waits, even if it gives an announced input another type and makes it optional.
-- A breaking draft that makes an announced required input optional still has to keep to its type.
+- A safe draft never waits, but it can contradict a notice.
+- An optional input counts as added wherever the live edition lacks it, even inside an operation or
+  a field that's coming back, where the review doesn't list it.
+- A draft that contradicts a notice can still be given notices, if it breaks something.
 - A notice that was saved before notices showed types has no `new_type` or `types`, and nor has an
   edition of that time. It keeps its date, but covers no new required input, change of type, or new
-  input that has become required.
+  input that has become required, and no draft contradicts it.
 - A breaking draft waits for all of its own open notices, even if a shorter one covers it.
 - It waits for another draft's notice only over the same change. Removing a whole record isn't the
   same change as removing one of its fields.
@@ -59,7 +59,7 @@
   docs, the names of types and unused types, which it replaces without a word.
 - A POST needn't name its base, and one that doesn't takes the live edition. So a stale copy that's
   posted later can undo a corrected doc, which for rule 12 counts as the engineer's choice.
-- A draft that's `behind` shows no `ready_at`.
+- A draft that's `behind` shows no `ready_at` or `notice_id`.
 - A `base_edition` of null names no base. One that's out of range gets 400 `unknown_edition`, even
   if the PUT's `revision` is out of date.
 - A merge's refusals come in this order: `draft_changed`, `edition_changed`, `no_base`, 400
@@ -73,8 +73,8 @@
 - Choices aren't remembered, so one request has to settle every conflict. If they don't fit in
   4 MiB, the draft has to be revised first.
 - A restore's refusals come in this order: 404, `edition_changed`, `already_live`, 422 `too_complex`
-  if it can't be compared with the live edition, `needs_notice`, and 422 if it can't be traced. Its
-  limits are a draft's.
+  if it can't be compared with the live edition, `needs_notice`, `contradicts_notice`, and 422 if it
+  can't be traced. Its limits are a draft's.
 - Renaming an operation or a field is a removal and an addition. Renaming a parameter in a path
   changes the path.
 - An output's enum may lose a value without notice. Only a field counts as a removed output.
@@ -111,3 +111,7 @@
   the draft's, it also costs about as much as comparing the types in that change's operations. The
   draft waits for the notice at which the units run out, which for a description of 1 MiB may take
   fewer than 20 such notices.
+- Telling whether a draft contradicts a notice may take another million units in all, starting with
+  the oldest. A notice costs nothing unless it has a new required input with the name of an optional
+  one that the draft adds. It then costs about as much as comparing the types in that change's
+  operations, and those that it showed. The review names the notice at which the units run out.

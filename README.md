@@ -62,7 +62,7 @@ Whoever signs up is a partner, and each role may also do what those above it in 
 | | `POST /logout`, `DELETE /me` | End the session, or the account |
 | Engineer | `GET /drafts`, `POST /drafts` | A new draft has a `title`, a whole `description` and optionally a `base_edition` |
 | | `GET`, `PUT` or `DELETE /drafts/:id` | A PUT also names the `revision` that it replaces |
-| | `GET /drafts/:id/changes` | Its changes, and its `status`: `behind`, `ready`, `needs_notice`, or `waiting` until `ready_at` |
+| | `GET /drafts/:id/changes` | Its changes, and its `status`: `behind`, `contradicts_notice`, `ready`, `needs_notice`, or `waiting` until `ready_at` |
 | | `POST /drafts/:id/merge` | Takes in the editions since its base, with `choices` for any conflicts |
 | Maintainer | `POST /drafts/:id/notices` | Gives notice, with a `message` and optionally more `days` |
 | | `DELETE /notices/:id` | Withdraws a notice |
@@ -137,7 +137,8 @@ and 409 `already_live` if the number is.
 back an operation, an output field or an optional input. It can't take away an operation, an output
 or an input that has been added since, which partners may rely on by now. Nor can it bring back a
 required input, or a value of an output's enum. For those, post the old description as a draft, give
-notice, and publish the draft.
+notice, and publish the draft. A restore that contradicts a notice, as below, gets 409
+`contradicts_notice`.
 
 ## What a notice promises
 
@@ -146,9 +147,15 @@ spelled as in the draft. A notice's `types` has the draft's definitions of all t
 those lead to, without docs. A warning has just the ones for its own changes.
 
 A breaking draft needs a new notice if its type would be breaking, at any depth, had the announced
-one been live. So it may rename a type or add an optional field. A safe draft isn't held to a
-notice's types. A notice of a new required input also covers that field becoming required, so you
-can publish it as optional meanwhile and keep the date.
+one been live. So it may rename a type or add an optional field. A notice of a new required input
+also covers that field becoming required, so you can publish it as optional meanwhile and keep the
+date.
+
+Any draft that adds an optional input, safe or not, has to keep to the type in every open notice, of
+any draft, that announces it as a new required one. That's the same member, by at least one same
+operation and path, and no notice replaces another. Otherwise, or if it's too much work to tell, its
+status is `contradicts_notice`, and its review's `notice_id` names one such notice. Only `behind`
+comes before that. Publishing it gets 409 `contradicts_notice` until that notice is withdrawn.
 
 A breaking draft waits for its own notices, and for any other draft's that announces one of its
 breaking changes. That's the same kind of change to the same member, by at least one same operation
@@ -182,9 +189,7 @@ Proved of notices and publishing, for the same drafts:
   covers a change that needs one.
 - A breaking draft keeps to the types in that notice, and in its later ones. At any depth, it
   accepts all that they did, and its replies hold nothing new but added fields. Which notices are
-  the later ones is only tested. A change that the draft has dropped isn't held to its type. **Nor
-  is a draft that no longer breaks anything,** so an announced input can be published at once with
-  another type, if it's optional.
+  the later ones is only tested. A change that the draft has dropped isn't held to its type.
 - No breaking change is published before the date of any open notice that announces it.
 - A draft that a notice covers is never told that it needs another, unless that notice is too
   complex to check, or the check of its notices' types refuses it. Even then, it has a status.

@@ -13,7 +13,7 @@ pub data Comparison { places: Map<Place, Findings> }
 
 // A unit is a field or a value that's compared. Comparing a description with itself takes at most
 // one for each byte, so no edition is too complex to be revised.
-const max_work = max_bytes
+pub const max_work = max_bytes
 const work_per_place = 10
 const work_per_link = 4  // A link keeps three names, so links take most of the memory.
 
@@ -26,7 +26,8 @@ pub fn compare(live: Description, draft: Description, limit: Size = max_work) ->
     every _, findings in result.places { findings.differences.is_empty() }
   }
 
-  compare_from(live, draft, operation_places(live, draft), limit)
+  var budget = Budget { left: limit }
+  compare_from(live, draft, operation_places(live, draft), edit budget)
 }
 
 fn operation_places(live: Description, draft: Description) -> List<Place> {
@@ -45,7 +46,7 @@ pub fn compare_from(
   live: Description,
   draft: Description,
   roots: [Place],
-  limit: Size = max_work,
+  edit budget: Budget,
 ) -> Comparison {
   claim if succeeds {
     result.is_closed(live, draft) and every root in roots { result.places.has(root) }
@@ -59,7 +60,7 @@ pub fn compare_from(
     every _, findings in result.places { findings.differences.is_empty() }
   }
 
-  var places = Map<Place, Findings>(), pending = copy roots, budget = Budget { left: limit }
+  var places = Map<Place, Findings>(), pending = copy roots
   while pending.pop() is some(place) {
     invariant if live == draft and (every root in roots { root.is_mirrored() }) {
       (every next in pending { next.is_mirrored() })

@@ -221,22 +221,22 @@ test "conflicts are listed until one request settles them all" {
 
 test "an announced input merges with an optional one, unless their types differ" {
   with_live_shop(mia => {
-    draft = add_draft(mia, with_depot(shop, "string"))
+    draft = add_draft(mia, with_depot(shop, "integer"))
     ends_at = give_notice(mia, draft).text_at("ends_at")
-    type_name = each("string", "integer")
+    type_name = each("integer", "number")
     early = with_depot(shop, type_name, is_required: false)
     publish_edition(mia, edited(early, `"depot": {`, `"depot": {"doc": "Where from.", `))
     expect status_of(mia, draft) == "behind"
 
     reply = merge_draft(mia, draft, 1, 2)
-    if type_name == "string" {
+    if type_name == "integer" {
       expect mia.get(draft).json_at("description.types.NewOrder.fields.depot")
-        == `{"type":"string","required":true,"doc":"Where from."}`
+        == `{"type":"integer","required":true,"doc":"Where from."}`
       expect status_of(mia, draft) == "waiting"
       expect mia.get("{draft}/changes").text_at("ready_at") == ends_at
     } else {
       expect reply.json_at("conflicts")
-        == `[{"at":["types","NewOrder","fields","depot","type"],"live":"integer","draft":"string"}]`
+        == `[{"at":["types","NewOrder","fields","depot","type"],"live":"number","draft":"integer"}]`
     }
   })
 }

@@ -104,6 +104,7 @@ fn roll_back(edit state: State, number: Int, live_edition: Int, now: Moment) -> 
     )
   }
 
+  state.check_not_contradicted_by(description)
   changes = Frozen.of(changes_in(comparison, description))
   state.publish(Edition {
     draft_id: none,

@@ -27,7 +27,24 @@ pub fn keeps_promises(
     return true
   }
 
-  are_kept(promised, draft, promises_in(announced, promised, current, draft))
+  var lining_up = Budget { left: max_work }, comparing = Budget { left: comparison.max_work }
+  operations = operations_of(announced)
+  promises = promises_in(announced, promised, current, draft, operations, edit lining_up)
+  proof paths_start_at_operations(announced)
+  are_kept(promised, draft, promises, edit comparing)
+}
+
+// The same, for just these operations.
+pub fn keeps_promises_under(
+  announced: Comparison,
+  promised: Description,
+  current: Comparison,
+  draft: Description,
+  operations: [Text],
+  edit budget: Budget,
+) -> Bool {
+  promises = promises_in(announced, promised, current, draft, operations, edit budget)
+  are_kept(promised, draft, promises, edit budget)
 }
 
 // Whether a difference showed a type that binds a draft which makes these changes in its place. A
@@ -42,10 +59,13 @@ fn promises_in(
   promised: Description,
   current: Comparison,
   draft: Description,
+  operations: [Text],
+  edit budget: Budget,
 ) -> Set<Promise> {
   claim if succeeds {
     every operation: Text, trail: Trail {
-      if announced.place_at(operation, trail.members) is some(there)
+      if operations.has(operation)
+          and announced.place_at(operation, trail.members) is some(there)
           and current.place_at(operation, trail.members) is some(here) {
         has_promises_at(
           announced,
@@ -59,8 +79,8 @@ fn promises_in(
     }
   }
 
-  var promises = Set<Promise>(), budget = Budget { left: max_work }
-  met = meetings(announced, current, operations_of(announced), edit budget)
+  var promises = Set<Promise>()
+  met = meetings(announced, current, operations, edit budget)
   for meeting in met {
     invariant every done in met {
       _rest.has(done) or has_promises_at(announced, promised, current, draft, done, promises)
@@ -88,7 +108,6 @@ fn promises_in(
     }
   }
 
-  proof paths_start_at_operations(announced)
   promises
 }
 
@@ -110,7 +129,12 @@ fn operations_of(comparison: Comparison) -> List<Text> {
 }
 
 // The types are compared all at once, since they may lead to the same ones.
-fn are_kept(promised: Description, draft: Description, promises: Set<Promise>) -> Bool {
+fn are_kept(
+  promised: Description,
+  draft: Description,
+  promises: Set<Promise>,
+  edit budget: Budget,
+) -> Bool {
   claim if succeeds and result {
     every promise in promises { is_served(promised, draft, promise) }
   }
@@ -124,9 +148,9 @@ fn are_kept(promised: Description, draft: Description, promises: Set<Promise>) -
     roots.append(findings.nested.values())
   }
 
-  comparison = compare_from(promised, draft, roots)
-  if comparison.is_breaking() { return false }
+  compared = compare_from(promised, draft, roots, edit budget)
+  if compared.is_breaking() { return false }
 
-  proof promises_are_served(comparison, promised, draft, promises, roots)
+  proof promises_are_served(compared, promised, draft, promises, roots)
   true
 }

@@ -1,18 +1,20 @@
 // Retirement notices, which announce a draft's breaking changes, and when they let it be published.
+import ./additions { optional_additions }
 import ./budget { Budget }
 import ./comparison { Comparison, Trail }
 import ./coverage { covers, is_announced }
 import ./description { Definition, Description, Name }
-import ./differences { Difference, Topic }
+import ./differences { Difference, Topic, topic }
 import ./overlap {
   breaking_topics, has_breaking_topics, operations_under, share_a_break, shares_at,
 }
-import ./promises { keeps_promises, keeps_types }
+import ./promises { keeps_promises, keeps_promises_under, keeps_types }
 import ./tracing { Change, shows }
 
 pub const max_days = 3_650
 
-// For telling which other notices a draft waits for. A publication does that twice in its second.
+// For telling which other notices a draft waits for, and again for which it contradicts. A
+// publication does each twice in its second.
 const max_work = 1_000_000
 
 pub type Days = Int where 1 <= it <= max_days
@@ -99,6 +101,57 @@ pub spec fn Notice.is_honored(self, comparison: Comparison, draft: Description) 
 pub spec fn Notice.gives_date_for(self, comparison: Comparison) -> Bool {
   opaque
   any operation: Text { shares_at(@comparison, comparison, operation) }
+}
+
+// Returns the id of an open notice that announces a new required input, if the draft adds that as
+// optional and isn't known to keep to its type. Partners may already be sending it.
+pub fn contradicted(live: Description, draft: Description, open: [(Text, Notice)]) -> Text? {
+  if not open.any(
+    ((_, notice)) => notice.changes.value.any(it => it.kind == :required_input_added)
+  ) {
+    return none
+  }
+
+  additions = optional_additions(live, draft)
+  topics = topics_once_required(additions)
+
+  // There may be thousands, so they share a budget.
+  var budget = Budget { left: max_work }
+  for (id, notice) in open {
+    is_kept = notice.allows(additions, draft, topics, edit budget) catch _ { false }
+    if not is_kept { return id }
+  }
+
+  none
+}
+
+fn topics_once_required(additions: Comparison) -> Set<Topic> {
+  var topics = Set<Topic>()
+  for _, findings in additions.places {
+    for it in findings.differences { topics.add(topic(:required_input_added, it.member)) }
+  }
+
+  topics
+}
+
+fn Notice.allows(
+  self,
+  additions: Comparison,
+  draft: Description,
+  topics: Set<Topic>,
+  edit budget: Budget,
+) -> Bool {
+  promised = @draft else return true
+
+  // A notice of other changes costs nothing, so it's never the one that's named.
+  has_topic = @changes.value.any(it => {
+    it.kind == :required_input_added and topics.has(topic(it.kind, it.member))
+  })
+
+  if not has_topic { return true }
+
+  operations = operations_under(@changes.value, topics, edit budget)
+  keeps_promises_under(@comparison, promised, additions, draft, operations, edit budget)
 }
 
 pub type Readiness = ready | needs_notice | waiting(until: Moment)

@@ -441,6 +441,48 @@ test "notices cover just what the model says, after a field is published early" 
   check_cover(plan, [given])
 }
 
+// Checks that a notice is named just if the model says that one is contradicted, and is one of
+// them.
+fn check_contradiction(plan: Plan, given: [Plan]) {
+  open = List.filled_by(given.size, i => ("{i}", notice_of(given[i])))
+  named = contradicted(plan.live.description(), plan.draft.description("Renamed"), open)
+  expect (named is not none) == given.any(it => plan.contradicts(it))
+  if named?.to_int() is some(i) { expect plan.contradicts(given[i]) }
+}
+
+test "a draft contradicts a notice about one field just if it adds that as optional, of a bad type" {
+  set_time_limit(5m)
+  (then, was) =
+    each<(Slot?, Slot?)>((none, none), (none, optional(:bare(:boolean))), (optional(:one(1)), none))
+  for announced in every_slot() {
+    given = Plan { live: with_field(then), draft: with_field(announced) }
+    for now in every_slot() {
+      check_contradiction(Plan { live: with_field(was), draft: with_field(now) }, [given])
+    }
+  }
+}
+
+// Since the notices, the live edition may have lost or reshaped whatever holds the field.
+test "a draft contradicts just the notices that the model says, at any depth" (
+  sketch: Sketch,
+  record: Record,
+  values: [model.Value; 3],
+  since: [Edit; 2],
+  revision: Edit,
+) {
+  before = sketch.after([:set_field(record, 0, none)])
+  given = values[..2].map(value => {
+    Plan { live: before, draft: sketch.after([:set_field(record, 0, required(value))]) }
+  })
+
+  draft = sketch.after([:set_field(record, 0, optional(values[2]))])
+  for count in 0..=2 {
+    for drafted in [draft, draft.after([revision])] {
+      check_contradiction(Plan { live: before.after(since[..count]), draft: drafted }, given)
+    }
+  }
+}
+
 // Checks that a draft whose own notice has run waits for just the others that the model says.
 fn check_wait(plan: Plan, others: [(Plan, Days)]) {
   own = [notice_of(plan)]

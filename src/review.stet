@@ -18,7 +18,7 @@ pub fn add_routes(edit router: http.Router<Text>) {
   })
 }
 
-type Status = ready | needs_notice | waiting | behind
+type Status = ready | needs_notice | waiting | contradicts_notice | behind
 
 data Review is Json {
   revision: Int,
@@ -26,6 +26,7 @@ data Review is Json {
   live_edition: Int,
   status: Status,
   ready_at: Moment?,
+  notice_id: Text?,
   changes: List<Change>,
 }
 
@@ -35,8 +36,11 @@ fn review(_: Engineer, request: Request, id: Str) -> Review {
     draft = error.found(state.drafts.get(id))
     Draft { revision, base_edition, description, .. } = draft
     comparison = compare(state.live_description(), description)
+    notice_id = if state.is_behind(draft) { none } else { state.contradicted_by(description) }
     (status, ready_at): (Status, Moment?) = if state.is_behind(draft) {
       (:behind, none)
+    } else if notice_id is not none {
+      (:contradicts_notice, none)
     } else {
       match state.readiness_of(id, description, comparison, now) {
         :waiting(until) => (:waiting, until)
@@ -46,7 +50,8 @@ fn review(_: Engineer, request: Request, id: Str) -> Review {
     }
 
     changes = changes_in(comparison, description)
-    Review { revision, base_edition, live_edition: state.live_number(), status, ready_at, changes }
+    live_edition = state.live_number()
+    Review { revision, base_edition, live_edition, status, ready_at, notice_id, changes }
   })
 }
 
@@ -59,6 +64,7 @@ fn publish(maintainer: Maintainer, request: Request, id: Str, reviewed: Reviewed
   database.write(request, maintainer.caller, (state, tx) => {
     description = state.current_draft(id, reviewed.revision, reviewed.live_edition).description
     comparison = compare(state.live_description(), description)
+    state.check_not_contradicted_by(description)
     match state.readiness_of(id, description, comparison, tx.now) {
       :ready => {}
       :needs_notice =>

@@ -314,7 +314,7 @@ test "a breaking draft that makes an announced input optional still keeps to its
   with_live_shop(mia => {
     draft = add_draft(mia, with_depot(without_zip(shop), "string"))
     _ = give_notice(mia, draft)
-    (type_name, status) = each(("string", "waiting"), ("integer", "needs_notice"))
+    (type_name, status) = each(("string", "waiting"), ("integer", "contradicts_notice"))
     _ = revise_draft(mia, draft, 1, with_depot(without_zip(shop), type_name, is_required: false))
     expect status_of(mia, draft) == status
   })
@@ -322,14 +322,14 @@ test "a breaking draft that makes an announced input optional still keeps to its
 
 test "a notice of a required input keeps its date if the same type is first published as optional" {
   with_live_shop(mia => {
-    draft = add_draft(mia, with_depot(shop, "string"))
+    draft = add_draft(mia, with_depot(shop, "integer"))
     ends_at = give_notice(mia, draft).text_at("ends_at")
-    type_name = each("string", "integer")
+    type_name = each("integer", "number")
     later = let_pass(day * 10)
     early = add_draft(later, with_depot(shop, type_name, is_required: false))
     expect publish_draft(later, early).status() == 201
-    _ = revise_draft(later, draft, 1, with_depot(shop, "string"), base: 2)
-    if type_name == "string" {
+    _ = revise_draft(later, draft, 1, with_depot(shop, "integer"), base: 2)
+    if type_name == "integer" {
       expect status_of(later, draft) == "waiting"
       expect later.get("{draft}/changes").text_at("ready_at") == ends_at
       expect publish_draft(let_pass(day * 20), draft).status() == 201
@@ -434,6 +434,45 @@ test "an optional input keeps to a notice's type when it comes back with all tha
     optional = edited(shop, `"zip":`, `"code": {"type": "boolean"}, "zip":`)
     check_contradicts(later, add_draft(later, optional), id)
     expect status_of(later, add_draft(later, edited(optional, "boolean", "number"))) == "ready"
+  })
+}
+
+// No path reaches both the key that's required and the one that's optional.
+test "a draft contradicts a notice that's too much work to tell from it, and no other" {
+  set_time_limit(5m)
+  with_server(() => {
+    mia = hire("mia", "maintainer")
+    publish_edition(mia, ring(1))
+    size = each(4, 1_000)
+    _ = give_notice(mia, add_draft(mia, keyed_at(ring(size), 1).replace(`"key"`, `"lock"`)))
+    id = give_notice(mia, add_draft(mia, keyed_at(ring(size), 1))).text_at("id")
+    optional = edited(keyed_at(ring(size + 2), 0), `"string","required":true`, `"integer"`)
+    draft = add_draft(mia, optional)
+    if size == 4 {
+      expect status_of(mia, draft) == "ready"
+    } else {
+      check_contradicts(mia, draft, id)
+    }
+
+    expect status_of(mia, add_draft(mia, ring(size + 2))) == "ready"
+  })
+}
+
+test "of a notice and a draft that contradicts it, which come at once, only one goes through" {
+  with_live_shop(mia => {
+    requests = [
+      ("{add_draft(mia, with_optional_depot(shop, "integer"))}/publish", reviewed(1, 1)),
+      (
+        "{add_draft(mia, with_depot(shop, "string"))}/notices",
+        Text(`{"revision":1,"live_edition":1,"message":"Send one."}`),
+      ),
+    ]
+
+    statuses = simulate(
+      only: [],
+      () => tasks.map_index(2, i => mia.post(requests[i].0, requests[i].1).status()),
+    )
+    expect statuses.sorted() == [201, 409]
   })
 }
 

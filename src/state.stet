@@ -7,7 +7,7 @@ import ./access { Role, Viewer }
 import ./comparison { compare, Comparison }
 import ./coverage { is_announced }
 import ./description { Description }
-import ./retirement { draft_to_keep, has_warned, Notice, Readiness, readiness }
+import ./retirement { contradicted, draft_to_keep, has_warned, Notice, Readiness, readiness }
 import ./tracing { Change, changes_in }
 
 // An edition either publishes a draft or restores an earlier edition. `changes` are those since the
@@ -119,6 +119,19 @@ pub fn State.notices_of(self, draft_id: Str) -> List<Notice> {
   }
 
   @notices.all_with_key(it => it.draft, draft_id).values()
+}
+
+// The id of an open notice that this would contradict, as the next edition.
+pub fn State.contradicted_by(self, next: Description) -> Text? {
+  contradicted(@live_description(), next, @notices.all().to_list())
+}
+
+pub fn State.check_not_contradicted_by(self, next: Description) {
+  id = @contradicted_by(next) else return
+
+  // The server made the id, and it's public, so it's safe in a reply and in the log.
+  reason = error.any_text("An optional input has to keep to its type in notice {id}.")
+  fail error.conflict(reason, code: "contradicts_notice")
 }
 
 // `comparison` is between the live edition and this draft's description.
@@ -236,6 +249,13 @@ pub State is saved_state.Stored {
     kept_only_when_due =
       tx.keeps_rule("a breaking change waits for its notice period", only_when_due)
     proved require kept_only_when_due
+
+    none_contradict = editions.all_changes(before.editions, (_, _, added) => {
+      not (added is some(edition) and before.contradicted_by(edition.description) is not none)
+    })
+
+    kept_none_contradict = tx.keeps_rule("no edition contradicts an open notice", none_contradict)
+    proved require kept_none_contradict
 
     from_drafts = editions.all_changes(before.editions, (_, _, added) => {
       if added is some(edition) and edition.restored_from is none {

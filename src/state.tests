@@ -131,6 +131,25 @@ test "a restored edition breaks nothing" {
   ) == "a breaking change waits for its notice period"
 }
 
+test "no edition contradicts an open notice" {
+  (announced, type_name) = (with_depot(shop, "string"), each("string", "integer"))
+  next = with_depot(shop, type_name, is_required: false)
+  var before = live_shop(next)
+  before.editions.put(1, edition_of(next))
+  before.editions.insert(2, edition_of(shop))
+  before.notices.put("n", Notice {
+    ..zip_notice(),
+    draft_id: "other",
+    comparison: Frozen.of(compare(parse(shop), parse(announced))),
+    changes: Frozen.of(changes_between(shop, announced)),
+    draft: Frozen.of(parse(announced)),
+  })
+
+  edition = each(edition_of(next), Edition { ..edition_of(next), draft_id: none, restored_from: 1 })
+  rule: Text? = if type_name == "string" { none } else { "no edition contradicts an open notice" }
+  expect broken_rule(before, :admin, state => state.editions.put(3, edition)) == rule
+}
+
 test "a draft that's behind isn't published or announced" {
   base_edition: Int? = each(none, some(0), some(1), some(2))
   var before = live_shop(shop)
