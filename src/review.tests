@@ -1,9 +1,9 @@
 import tasks
 import server/scenarios { TestClient, anonymous, day, power_loss, start }
 import ./samples {
-  edited, keyed_ring, parse, ring, shop, with_city, with_depot, with_depot_record, with_gift,
-  with_order_doc, with_progress, with_total, with_type, without_address, without_operation,
-  without_zip,
+  edited, keyed_ring, moved_under, parse, ring, shop, with_city, with_depot, with_depot_record,
+  with_gift, with_order_doc, with_progress, with_total, with_type, without_address,
+  without_operation, without_zip,
 }
 import ./scenes {
   add_draft, give_notice, hire, let_pass, listed_draft, old_notices, publish_draft, publish_edition,
@@ -336,6 +336,39 @@ test "a notice of a required input keeps its date if the same type is first publ
     } else {
       expect status_of(later, draft) == "needs_notice"
     }
+  })
+}
+
+// ## The routes that a notice promises
+
+test "a draft can't go back to a route that its later notice replaced" {
+  with_live_shop(mia => {
+    draft = add_draft(mia, moved_under(shop, "/v2"))
+    _ = give_notice(mia, draft)
+    on_day_10 = let_pass(day * 10)
+    _ = revise_draft(on_day_10, draft, 1, moved_under(shop, "/v3"))
+    second = give_notice(on_day_10, draft).text_at("id")
+
+    later = let_pass(day * 30)
+    expect status_of(later, draft) == "ready"
+    _ = revise_draft(later, draft, 2, moved_under(shop, "/v2"))
+    expect status_of(later, draft) == "needs_notice"
+    refused = publish_draft(later, draft)
+    expect refused.status() == 409 and refused.text_at("error") == "needs_notice"
+
+    expect later.delete("/notices/{second}").status() == 204
+    expect status_of(later, draft) == "ready"
+  })
+}
+
+test "a draft may drop a move that its later notice announced" {
+  with_live_shop(mia => {
+    draft = add_draft(mia, moved_under(without_zip(shop), "/v2"))
+    _ = give_notice(mia, draft)
+    _ = revise_draft(mia, draft, 1, moved_under(shop, "/v3"))
+    _ = give_notice(mia, draft)
+    _ = revise_draft(mia, draft, 2, without_zip(shop))
+    expect publish_draft(let_pass(day * 30), draft).status() == 201
   })
 }
 

@@ -30,6 +30,11 @@ pub fn without_operation(text: Str, name: Str) -> Text {
   json.encode(smaller)
 }
 
+// Moves getOrder to a path that starts with this.
+pub fn moved_under(text: Str, prefix: Str) -> Text {
+  edited(text, "/orders/:id", "{prefix}/orders/:id")
+}
+
 // A safe change to placeOrder's output.
 pub fn with_total(text: Str) -> Text {
   edited(text, `"order_id":`, `"total": {"type": "number"}, "order_id":`)
