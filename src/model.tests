@@ -72,6 +72,8 @@ fn Call.path(self) -> Text {
   if @is_moved { "/new" } else { "/old" }
 }
 
+fn Call.route(self) -> Text { "{@method()} {@path()}" }
+
 // ## A world that's small enough to try all of
 
 pub const echo = Call { input: :one(0), output: :one(0) }
@@ -184,7 +186,7 @@ pub fn differences_by_path(live: Sketch, draft: Sketch) -> Map<Met, Between?> {
       (none, some(_)) => walk.note(at, "operation_added", false)
       (some(_), none) => walk.note(at, "operation_removed", true)
       (some(was), some(now)) => {
-        (before, after) = ("{was.method()} {was.path()}", "{now.method()} {now.path()}")
+        (before, after) = (was.route(), now.route())
         if before != after {
           walk.note(at, "route_changed", true, before: before, after: after)
         }
@@ -293,11 +295,11 @@ pub fn Plan.breaks(self) -> List<Met> {
 }
 
 // `notices` are the draft's own, oldest first. One has to have told of every break, and the draft
-// has to keep to the types in that one and in any later one.
+// has to keep to the types and the routes in that one and in any later one.
 pub fn Plan.is_covered_by(self, notices: [Plan]) -> Bool {
   broken = @breaks()
   for notice in reverse notices {
-    if not @keeps_types_of(notice) { return false }
+    if not (@keeps_types_of(notice) and @keeps_routes_of(notice)) { return false }
     told = Set.of(notice.breaks())
     if broken.all(met => told.has(met) or told.has(met.as_new_input())) { return true }
   }
@@ -327,6 +329,23 @@ fn kinds_bound_by(announced: Str) -> List<Text> {
 }
 
 fn Met.without_outlines(self) -> Met { Met { ..self, breaking: true, before: none, after: none } }
+
+fn Plan.keeps_routes_of(self, notice: Plan) -> Bool {
+  told = notice.moves()
+  @moves().all((number, route) => not told.has(number) or told[number] == route)
+}
+
+// Where each operation that's moved goes.
+fn Plan.moves(self) -> Map<Int, Text> {
+  var routes = Map<Int, Text>()
+  for i in 0..3 {
+    if (@live.calls[i], @draft.calls[i]) is (some(was), some(now)) and was.route() != now.route() {
+      routes[i] = now.route()
+    }
+  }
+
+  routes
+}
 
 fn Plan.keeps_types_of(self, notice: Plan) -> Bool {
   made = Set.of(differences_by_path(@live, @draft).keys().map(met => met.without_outlines()))

@@ -405,6 +405,32 @@ test "notices cover just the drafts that keep to their types, at any depth" (
   }
 }
 
+// The first operation is at one of its four routes, or is gone. The other may lose a field.
+fn with_route(number: Int, has_field: Bool) -> Sketch {
+  call = Call { ..model.echo, is_put: number % 2 == 1, is_moved: number >= 2 }
+  sketch = with_field(if has_field { optional(:bare(:boolean)) } else { none })
+  sketch.after([:set_call(0, if number < 4 { call } else { none })])
+}
+
+test "notices cover a move just if no later one moves that operation elsewhere" {
+  set_time_limit(5m)
+  var plans = List<Plan>()
+  for number in 0..5 {
+    for has_field in [false, true] {
+      plans.push(Plan { live: with_route(0, true), draft: with_route(number, has_field) })
+    }
+  }
+
+  // It may have been at another route when the second notice was given.
+  (first, live) = (plans[each(0..10)], with_route(each(0, 1), true))
+  for second in plans {
+    for drafted in plans {
+      check_cover(drafted, [first, Plan { ..second, live }])
+      check_cover(drafted, [first, Plan { ..second, live }, plans[4]])
+    }
+  }
+}
+
 test "a notice of a new field covers its becoming required just if it keeps to its type" {
   set_time_limit(5m)
   values =
