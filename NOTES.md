@@ -11,9 +11,9 @@ None.
 5. I'm warned about every operation that I've registered, and about no other.
 6. Only staff see drafts, only maintainers publish, and nobody else sees what I've registered.
 7. A published edition never changes, and nor does what a notice says.
-8. If I build to the type that a notice showed, publishing its draft doesn't break me. But a later
-   notice that has run replaces an older one's type, and dropping a change withdraws that part of
-   its notice.
+8. If I build to the type or the route that a notice showed, publishing its draft doesn't break me.
+   But a later notice that has run replaces an older one's type or route, and dropping a change
+   withdraws that part of its notice.
 9. No change is published before the date that any open notice gives for it.
 10. Outsiders see nothing of a draft but its notices' breaking changes and the types that those
     need.
@@ -41,7 +41,7 @@ None.
 - A change of type also needs a new notice if its `before` or `after` would differ, even if the
   drafted type is safe for the announced one.
 - A notice doesn't cover a draft that breaks the type in a later one of its notices. It stays up
-  with its old type, unless it's withdrawn.
+  with its old type or route, unless it's withdrawn.
 - A safe draft never waits, but it can contradict a notice.
 - An optional input counts as added wherever the live edition lacks it, even inside an operation or
   a field that's coming back, where the review doesn't list it.

@@ -151,6 +151,9 @@ one been live. So it may rename a type or add an optional field. A notice of a n
 also covers that field becoming required, so you can publish it as optional meanwhile and keep the
 date.
 
+A notice doesn't cover a draft that moves an operation to another method or path than a later one of
+its notices does. The draft may still drop the move.
+
 Any draft that adds an optional input, safe or not, has to keep to the type in every open notice, of
 any draft, that announces it as a new required one. That's the same member, by at least one same
 operation and path, and no notice replaces another. Otherwise, or if it's too much work to tell, its

@@ -1,5 +1,5 @@
-// Decides whether a draft keeps to the types that a notice showed. It does if its own types would
-// break nobody, had those been live.
+// Decides whether a draft keeps to the routes and the types that a notice showed. It keeps to a
+// type if its own would break nobody, had that one been live.
 part proofs/promises
 
 import ./budget { Budget }
@@ -12,6 +12,19 @@ import ./overlap { is_same_change, Meeting, meetings }
 
 // This is enough to line up any notice with the draft that it was given for.
 const max_work = 2_000_000
+
+// Whether each operation that both comparisons move goes to the same method and path.
+pub fn keeps_routes(announced: Comparison, current: Comparison) -> Bool {
+  claim if result { moves_alike(announced, current) }
+
+  current.places.all((place, found) => {
+    found.differences.all(made => {
+      made.kind != :route_changed
+        or announced.at(place).differences
+          .all(told => told.kind != :route_changed or told.after == made.after)
+    })
+  })
+}
 
 // `announced` compared the draft `promised` with the edition of its day, and `current` compares
 // `draft` with the live one. A change that the draft no longer makes binds it to nothing.

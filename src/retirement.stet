@@ -8,7 +8,7 @@ import ./differences { Difference, Topic, topic }
 import ./overlap {
   breaking_topics, has_breaking_topics, operations_under, share_a_break, shares_at,
 }
-import ./promises { keeps_promises, keeps_promises_under, keeps_types }
+import ./promises { keeps_promises, keeps_promises_under, keeps_routes, keeps_types, moves_alike }
 import ./tracing { Change, shows }
 
 pub const max_days = 3_650
@@ -49,11 +49,12 @@ pub fn Notice.types_for(self, changes: [Change]) -> Map<Name, Definition>? {
   (try @draft).excerpt(changes.filter_map(change => change.new_type))
 }
 
-// Whether the draft is known to keep to the types that this notice showed.
+// Whether the draft is known to keep to the routes and the types that this notice showed.
 fn Notice.is_kept_by(self, comparison: Comparison, draft: Description) -> Bool {
   claim succeeds
   claim if result { @is_honored(comparison, draft) }
 
+  if not keeps_routes(@comparison, comparison) { return false }
   promised = @draft else return true
   keeps_promises(@comparison, promised, comparison, draft) catch _ { false }
 }
@@ -87,14 +88,16 @@ pub spec fn has_warned(notices: [Notice], comparison: Comparison, now: Moment) -
   }
 }
 
-// Whoever built to the types that it showed isn't broken by the changes that they were shown for.
+// Whoever built to the routes and the types that it showed isn't broken by the changes that they
+// were shown for.
 pub spec fn Notice.is_honored(self, comparison: Comparison, draft: Description) -> Bool {
   opaque
-  if @draft is some(promised) {
-    keeps_types(@comparison, promised, comparison, draft)
-  } else {
-    true
-  }
+  moves_alike(@comparison, comparison)
+    and if @draft is some(promised) {
+      keeps_types(@comparison, promised, comparison, draft)
+    } else {
+      true
+    }
 }
 
 // It announces one of these breaking changes, by at least one same operation and path.
@@ -181,7 +184,7 @@ pub fn readiness(
     has_warned(notices, comparison, now)
   }
 
-  // The draft keeps to the types in a notice that covers it, and in every later one.
+  // The draft keeps to the routes and types in a notice that covers it, and in every later one.
   claim if result == :ready and not comparison.is_safe() {
     any i in 0..notices.size {
       is_announced(notices[i].comparison, comparison, notices[i].draft is not none)
@@ -199,7 +202,7 @@ pub fn readiness(
   }
 
   // A draft is never sent back for a notice that it already has, if that one can be checked and
-  // the draft keeps to its notices' types.
+  // the draft keeps to its notices' routes and types.
   claim if result == :needs_notice
       and (every notice in notices { notice.is_kept_by(comparison, draft) }) {
     every notice in notices {
@@ -223,7 +226,7 @@ pub fn readiness(
   for at, notice in reverse notices {
     invariant every j in at..notices.size { notices[j].is_honored(comparison, draft) }
 
-    // Partners build to the newest type that they're shown, so no older notice can overrule it.
+    // Partners build to the newest route or type that they see, so no older notice can overrule it.
     if not notice.is_kept_by(comparison, draft) { break }
 
     // One that's too much work to check doesn't count. A new one always can be checked.

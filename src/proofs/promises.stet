@@ -1,6 +1,17 @@
 // What a notice's types promise, from a caller's side, and why comparing them keeps that promise.
 part of promises
 
+// An operation that the draft moves isn't one that was announced to move somewhere else.
+pub spec fn moves_alike(announced: Comparison, current: Comparison) -> Bool {
+  every name: Text {
+    every told in announced.at(Place.operation(name)).differences {
+      every made in current.at(Place.operation(name)).differences {
+        if told.kind == :route_changed and made.kind == :route_changed { made.after == told.after }
+      }
+    }
+  }
+}
+
 // On every path where the draft still makes a change that showed a type, its own type serves
 // whoever built to that one.
 pub spec fn keeps_types(
