@@ -1,5 +1,5 @@
 import tasks
-import server/scenarios { TestClient, day, start, wait }
+import server/scenarios { TestClient, anonymous, day, kill, start, wait }
 import ./scenes { admin, hire, sign_up, with_server }
 
 with scenarios
@@ -70,6 +70,29 @@ test "an operator gets an admin back by starting the server with a new name" {
 
     start(["ADMIN_NAME=root", "ADMIN_PASSWORD=root's password"])
     expect role_of(intruder) == :partner
+  })
+}
+
+test "an admin sees who is staff, whoever promoted them, and nobody else does" {
+  with_server(() => {
+    (root, mia, bob) = (admin(), hire("mia", "maintainer"), hire("bob", "admin"))
+    (eve, ann) = (sign_up("eve"), sign_up("ann"))
+    expect set(bob, "eve", :engineer) == 204
+    expect root.get("/staff").body
+      == `{"staff":[{"name":"bob","role":"admin"},{"name":"eve","role":"engineer"},`
+        + `{"name":"mia","role":"maintainer"},{"name":"root","role":"admin"}]}`
+    expect anonymous().get("/staff").status() == 401
+    for other in [ann, eve, mia] { expect other.get("/staff").status() == 403 }
+
+    expect set(root, "bob", :partner) == 204 and mia.delete("/me").status() == 204
+    if each(false, true) {
+      kill()
+      start([])
+    }
+
+    expect root.get("/staff").body
+      == `{"staff":[{"name":"eve","role":"engineer"},{"name":"root","role":"admin"}]}`
+    expect bob.get("/staff").status() == 403
   })
 }
 
