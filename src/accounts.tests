@@ -35,7 +35,7 @@ fn role_of(client: TestClient) -> Role {
 }
 
 fn set(client: TestClient, name: Str, role: Role) -> Int {
-  client.put("/members/{name}/role", json.encode(Appointment { role })).status()
+  client.put("/members/{name.percent_encode()}/role", json.encode(Appointment { role })).status()
 }
 
 test "a role changes just when an admin sets it for someone else" {
@@ -93,6 +93,36 @@ test "an admin sees who is staff, whoever promoted them, and nobody else does" {
     expect root.get("/staff").body
       == `{"staff":[{"name":"eve","role":"engineer"},{"name":"root","role":"admin"}]}`
     expect bob.get("/staff").status() == 403
+  })
+}
+
+data Listed { name: Text, role: Role }
+data Listing is Json { staff: List<Listed> }
+
+// Follows README.md's steps.
+test "a new admin can find and shut out all who have a role" (roles: [Role; 4]) {
+  set_time_limit(5m)
+  with_server(() => {
+    first = each("admin", "admin@example.com")
+    start(["ADMIN_NAME={first}", "ADMIN_PASSWORD={first}'s password"])
+    names = ["Zoe", "ann b", "zed", "émile"]
+    var clients: List<TestClient> = [scenes.log_in(first), admin()]
+    var expected = [first, "rescue", "root"].map(name => Listed { name, role: :admin })
+    for i, name in reverse names {
+      clients.push(sign_up(name))
+      expect set(clients[0], name, roles[i]) == 204
+      if roles[i] != :partner { expected.push(Listed { name, role: roles[i] }) }
+    }
+
+    start(["ADMIN_NAME=rescue", "ADMIN_PASSWORD=rescue's password"])
+    rescue = scenes.log_in("rescue")
+    staff = json.decode<Listing>(rescue.get("/staff").body).staff
+    expect staff == expected.sorted_by(it => it.name[..])
+    for it in staff {
+      if it.name != "rescue" { expect set(rescue, it.name, :partner) == 204 }
+    }
+
+    expect clients.all(client => role_of(client) == :partner)
   })
 }
 
