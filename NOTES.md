@@ -29,6 +29,7 @@ None.
 18. A restore never breaks callers, and can't use a draft's notice.
 19. While a notice of a new required input is open, no edition adds it as optional with a type that
     would break me. Rule 8's exceptions don't apply to this.
+20. Only an admin sees who is staff.
 
 ## Other rules
 - A server publishes one interface.

@@ -18,9 +18,10 @@ It serves http://127.0.0.1:8080 (set `HOST` and `PORT`), and keeps its data in d
 `NOTICE_DAYS` is the shortest notice period, which is 30 by default.
 
 If no admin can be trusted, or none is left, restart the server with an `ADMIN_NAME` that has never
-been used and a new `ADMIN_PASSWORD`. That adds an admin, who can log in and set each other admin's
-role to `partner`. They could do the same to the new one, so keep the server on a `HOST` and `PORT`
-that they can't reach until that's done. Demote anyone whom they promoted, too.
+been used and a new `ADMIN_PASSWORD`. That adds an admin. Log in, read `GET /staff`, and set the role
+of everyone there whom you don't trust to `partner`. Another admin could do the same to the new one,
+so keep the server on a `HOST` and `PORT` that they can't reach until `GET /staff` lists only those
+whom you trust.
 
 This publishes [a small interface](examples/shop.json), and then tries to remove a nested field:
 
@@ -69,6 +70,7 @@ Whoever signs up is a partner, and each role may also do what those above it in 
 | | `POST /drafts/:id/publish` | Makes the draft the live edition, and closes its notices |
 | | `POST /editions/:number/restore` | Publishes that edition's description again, as the next edition |
 | Admin | `PUT /members/:name/role` | Sets `role` to `partner`, `engineer`, `maintainer` or `admin`, for anyone but themselves |
+| | `GET /staff` | The `name` and `role` of everyone but the partners, sorted by name in byte order |
 
 To merge, give notice or publish, send the `revision` and `live_edition` from the changes that you
 reviewed. You get 409 if either has moved on. Notices and warnings come in pages: pass a reply's

@@ -1,4 +1,4 @@
-// Signing up, logging in, giving out roles and leaving.
+// Signing up, logging in, giving out and listing roles, and leaving.
 import error
 import json { Json }
 import server/account
@@ -10,6 +10,7 @@ import ./state { database, State }
 
 pub fn add_routes(edit router: http.Router<Text>) {
   router.write("POST /logout", log_out)
+  router.read("GET /staff", list_staff)
   router.write("PUT /members/:name/role", set_role)
 
   // These hash a password, so they get a longer time limit.
@@ -33,6 +34,23 @@ fn log_in(_: Anyone<NoLimit>, request: Request) -> Response {
 
 fn log_out(caller: SignedIn<Text>, request: Request) -> Response {
   members.log_out(request, caller, database)
+}
+
+data StaffMember { name: Text, role: Role }
+data StaffList is Json { staff: List<StaffMember> }
+
+fn list_staff(_: Admin, request: Request) -> StaffList {
+  everyone = database.members()
+
+  // Anyone may join, so there can be many partners to pass over.
+  request.compute(() => {
+    staff = everyone.list().items.filter_map(member => {
+      role = Role.all.first_where(it => it.rank == member.role) else panic("only ranks are saved")
+      if role == :partner { none } else { StaffMember { name: member.name, role } }
+    })
+
+    StaffList { staff: staff.sorted_by(member => member.name[..]) }
+  })
 }
 
 data Appointment is Json { role: Role }

@@ -35,6 +35,7 @@ fn set_up_partner(name: Str) -> Customer {
       "POST /editions/:number/restore",
       "DELETE /notices/:id",
       "/members/*",
+      "GET /staff",
     ],
     refused: [
       (eve, "POST /drafts/:id/notices"),
@@ -43,6 +44,8 @@ fn set_up_partner(name: Str) -> Customer {
       (eve, "DELETE /notices/:id"),
       (eve, "/members/*"),
       (mia, "/members/*"),
+      (eve, "GET /staff"),
+      (mia, "GET /staff"),
     ],
     leavers: [(spare, spare.new_request("POST", "/logout", ""))],
   }
@@ -91,6 +94,16 @@ test "nobody else can tell what a partner has registered" {
       ann.put("/registrations/placeOrder", "")
     })
 
+    try_other_routes(outsiders)
+  })
+}
+
+test "only an admin can tell who is staff" {
+  set_time_limit(5m)
+  two_worlds.run(with_staff, worlds => {
+    outsiders = [set_up_partner("ann").people[0], log_in("eve"), log_in("mia"), anonymous()]
+    (root, _) = (admin(), sign_up("cy"))
+    _ = worlds.secretly(root, outsiders, () => root.put("/members/cy/role", `{"role":"admin"}`))
     try_other_routes(outsiders)
   })
 }
