@@ -239,6 +239,81 @@ test "a new notice lets a draft through when its old one is too much work to che
   })
 }
 
+// ## What holds a removal that a notice announces
+
+// Returns the path of a new draft, which has 30 days' notice.
+fn add_announced(maintainer: TestClient, description: Str) -> Text {
+  draft = add_draft(maintainer, description)
+  expect give_notice(maintainer, draft).status() == 201
+  draft
+}
+
+fn check_waits(maintainer: TestClient, draft: Str, notice: scenarios.Reply) {
+  expect maintainer.get("{draft}/changes").text_at("ready_at") == notice.text_at("ends_at")
+  expect status_of(maintainer, draft) == "waiting"
+  expect publish_draft(maintainer, draft).text_at("error") == "waiting"
+}
+
+test "a draft that removes or retypes what holds a field waits for that field's date" {
+  with_live_shop(mia => {
+    long = give_notice(mia, add_draft(mia, without_zip(shop)), days: 365)
+    holders = [
+      without_address(shop),
+      edited(shop, `{"type": "Address"}`, `{"type": "string"}`),
+      without_operation(shop, "getOrder"),
+      edited(shop, `"output": "Order"`, `"output": "Order[]"`),
+    ].map(it => add_announced(mia, it))
+    others = [
+      edited(shop, `"quantity":`, `"count":`),
+      moved_under(shop, "/v2"),
+      edited(shop, `"street":`, `"road":`),
+      without_operation(shop, "listCategories"),
+    ].map(it => add_announced(mia, it))
+
+    later = let_pass(day * 30)
+    for draft in holders { check_waits(later, draft, long) }
+    for draft in others { expect status_of(later, draft) == "ready" }
+
+    expect later.delete("/notices/{long.text_at("id")}").status() == 204
+    for draft in holders { expect status_of(later, draft) == "ready" }
+  })
+}
+
+test "a draft that removes a field waits for the date of a value that it accepts" {
+  with_live_shop(mia => {
+    live = with_optional_depot(shop, "Status")
+    publish_edition(mia, live)
+    long = give_notice(mia, add_draft(mia, edited(live, `"open", `, "")), days: 365)
+    if each(false, true) { publish_edition(mia, with_optional_depot(shop, "string")) }
+
+    // The notice doesn't mention the output's value, which may go at any time.
+    no_status = edited(anonymous().get("/reference").json_at("description"), `"status":`, `"step":`)
+    (input, output) = (add_announced(mia, shop), add_announced(mia, no_status))
+    later = let_pass(day * 30)
+    check_waits(later, input, long)
+    expect status_of(later, output) == "ready"
+  })
+}
+
+test "removing an operation and moving it wait for each other" {
+  with_live_shop(mia => {
+    (removed, moved) = (without_operation(shop, "getOrder"), moved_under(shop, "/v2"))
+    (slow, quick) = each((removed, moved), (moved, removed))
+    long = give_notice(mia, add_draft(mia, slow), days: 365)
+    draft = add_announced(mia, quick)
+    check_waits(let_pass(day * 30), draft, long)
+  })
+}
+
+test "a field doesn't wait for the date of what holds it" {
+  with_live_shop(mia => {
+    holder = each(without_address(shop), without_operation(shop, "getOrder"))
+    _ = give_notice(mia, add_draft(mia, holder), days: 365)
+    draft = add_announced(mia, without_zip(shop))
+    expect status_of(let_pass(day * 30), draft) == "ready"
+  })
+}
+
 // ## The types that a notice promises
 
 test "a review and an edition spell a change's new type as the draft does" {
@@ -593,5 +668,13 @@ test "an old notice of a new input doesn't cover its becoming required" {
 test "an old notice binds no optional input to a type" {
   with_old_data(mia => {
     expect publish_draft(mia, add_draft(mia, with_optional_depot(shop, "integer"))).status() == 201
+  })
+}
+
+test "a draft that removes what holds a field waits for an old notice's date" {
+  with_old_data(mia => {
+    draft = add_announced(mia, without_address(shop))
+    expect mia.get("{draft}/changes").text_at("ready_at")
+      == anonymous().get("/notices").text_at("notices.1.ends_at")
   })
 }
