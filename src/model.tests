@@ -307,10 +307,52 @@ pub fn Plan.is_covered_by(self, notices: [Plan]) -> Bool {
   false
 }
 
-// Whether a caller would meet one of its breaks in the other too, whatever that's from and to.
-pub fn Plan.shares_a_break(self, other: Plan) -> Bool {
-  own = Set.of(@breaks().map(met => met.as_new_input().without_outlines()))
-  other.breaks().any(met => own.has(met.as_new_input().without_outlines()))
+// Whether a caller would meet one of its breaks in the notice too, whatever that's from and to, or
+// it removes or retypes what holds one of the notice's removals.
+pub fn Plan.waits_for(self, notice: Plan) -> Bool {
+  broken = @breaks()
+  own = Set.of(broken.map(met => met.for_waiting()))
+  taken = Set.of(broken.filter(met => met.takes_its_member()).map(met => met.steps()))
+  notice.breaks().any(told => {
+    steps = told.steps()
+    own.has(told.for_waiting())
+      or (told.kind is "input_removed" | "output_removed" | "input_value_removed"
+        and List.filled_by(steps.size, count => copy steps[..count]).any(holder => taken.has(holder)))
+  })
+}
+
+fn Met.for_waiting(self) -> Met {
+  kind: Text = if @kind == "route_changed" { "operation_removed" } else { @as_new_input().kind }
+  Met { ..@without_outlines(), kind }
+}
+
+fn Met.takes_its_member(self) -> Bool {
+  @kind is "operation_removed" | "input_removed" | "output_removed" or @kind.ends_with("type_changed")
+}
+
+// From the operation to the member, as in ["op0", "input", "f1"].
+fn Met.steps(self) -> List<Text> {
+  "{@operation}.{@path else ""}.{@member else ""}".split('.').map(it => copy it).filter(it => it != "")
+}
+
+// Whether callers would lose something that the notice says will be removed. This goes by what the
+// two descriptions have, and not by their differences.
+pub fn Plan.loses_what_is_in(self, notice: Plan) -> Bool {
+  notice.breaks().any(told => match told.kind {
+    "operation_removed" => {
+      number = number_in(told.operation)
+      @live.calls[number] is some(was) and @draft.calls[number]?.route() != was.route()
+    }
+    "input_removed" | "output_removed" => @live.slot_of(told) is not none and @draft.slot_of(told) is none
+    "input_value_removed" => @live.accepts(told) and not @draft.accepts(told)
+    else => false
+  })
+}
+
+// Whether the enum's value that a difference is about can be sent by that path.
+fn Sketch.accepts(self, met: Met) -> Bool {
+  item = (@slot_of(Met { ..met, member: none }) else return false).value.parts().0
+  item == :leaf(:string) or @has_value(item, number_in(met.member else panic("it has a value")))
 }
 
 // To a caller, a field that becomes required is a new required input.
@@ -411,11 +453,11 @@ fn Sketch.value_of(self, met: Met) -> Value { @slot_of(met)?.value else panic("n
 
 // Returns none if this sketch has no such member.
 fn Sketch.slot_of(self, met: Met) -> Slot? {
-  steps = "{met.path else ""}.{met.member else ""}".trim_prefix(".").split('.').map(it => copy it)
+  steps = met.steps()
   call = try @calls[number_in(met.operation)]
-  value = if steps[0] == "input" { call.input } else { call.output }
+  value = if steps[1] == "input" { call.input } else { call.output }
   var slot = Slot { value, is_required: true }
-  for label in steps[1..] { slot = try @field(slot.value.parts().0, number_in(label)) }
+  for label in steps[2..] { slot = try @field(slot.value.parts().0, number_in(label)) }
 
   slot
 }

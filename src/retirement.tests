@@ -154,8 +154,7 @@ fn World.announce(edit self, which: Which, days: Int) {
 fn World.publish(edit self, which: Which) {
   @catch_up(which)
   (broken, own) = (@plan(which).breaks(), @notices.filter(notice => notice.draft == which))
-  awaited =
-    @notices.filter(notice => notice.draft == which or @plan(which).shares_a_break(notice.plan))
+  awaited = @notices.filter(notice => notice.draft == which or @plan(which).waits_for(notice.plan))
   review = @maintainer.get("{@drafts[which].path}/changes")
   reply = publish_draft(@maintainer, @drafts[which].path)
   contradicted = @contradicted_by(@drafts[which].sketch)
@@ -205,6 +204,9 @@ fn World.contradicted_by(self, draft: Sketch) -> List<Text> {
 }
 
 fn World.go_live(edit self, take sketch: Sketch) {
+  plan = Plan { live: @live, draft: sketch }
+  expect not @notices.any(notice => @today < notice.ends_on and plan.loses_what_is_in(notice.plan))
+
   @edition += 1
   @earlier.push(replace(edit @live, sketch))
   for edit draft in @drafts { draft.is_behind = true }
@@ -296,6 +298,27 @@ test "no change is published before the date that any notice gives for it" (
     opening: List<Action> = [:announce(0, false), :announce(1, true), :wait_20_days, :wait_20_days]
     closing: List<Action> = [:publish(0), :wait_20_days, :publish(0), :publish(1)]
     for action in opening + actions + closing { world.play(action) }
+  })
+}
+
+// Whatever the first draft does, `go_live` checks that callers keep what the second's notice names.
+test "nothing that a notice says will be removed goes before its date" (
+  record: Record,
+  edits: [Edit; 2],
+  actions: Actions,
+) {
+  set_time_limit(5m)
+  with_server(() => {
+    var world = World()
+    opening: List<Action> = [
+      :revise(1, :set_field(record, 0, none)),
+      :revise(1, edits[1]),
+      :revise(0, edits[0]),
+      :announce(0, false),
+      :announce(1, true),
+    ]
+    closing: List<Action> = [:wait_20_days, :wait_20_days, :publish(0)]
+    for action in opening + closing + actions + closing { world.play(action) }
   })
 }
 
@@ -515,8 +538,15 @@ fn check_wait(plan: Plan, others: [(Plan, Days)]) {
   open = own + others.map(((other, days)) => notice_of(other, days))
   draft = plan.draft.description("Renamed")
   comparison = compare(plan.live.description(), draft)
-  days = others.filter(((other, _)) => plan.shares_a_break(other)).map(it => it.1).max() else 30
-  expect readiness(comparison, draft, own, open, Moment.epoch() + day * 30)
+  status = readiness(comparison, draft, own, open, Moment.epoch() + day * 30)
+  for (other, period) in others {
+    if period > 30 and plan.loses_what_is_in(other) {
+      expect status is :waiting(until) and until >= Moment.epoch() + day * period
+    }
+  }
+
+  days = others.filter(((other, _)) => plan.waits_for(other)).map(it => it.1).max() else 30
+  expect status
     == if days > 30 { Readiness.waiting(until: Moment.epoch() + day * days) } else { :ready }
 }
 
@@ -542,4 +572,52 @@ test "a draft waits for the latest notice that shares a break with it, on any pa
   check_wait(Plan { live, draft }, others.map(((one, days)) => {
     (Plan { live: earlier, draft: earlier.after([one]) }, days)
   }))
+}
+
+// Every record and enum is in use, and the last operation reaches no record.
+fn nested_sketch() -> Sketch {
+  Sketch {
+    calls: [
+      Call { input: :one(0), output: :one(1) },
+      Call { input: :many(2, :list), output: :bare(:sizes) },
+      Call { input: :bare(:sizes), output: :bare(:empty) },
+    ],
+    records: [
+      [optional(:one(1)), optional(:bare(:integer))],
+      [optional(:many(1, :map)), optional(:one(2))],
+      [optional(:bare(:colors)), required(:bare(:string))],
+    ],
+    enums: [[true, true], [true, true]],
+  }
+}
+
+// Each way to remove, retype or move one part of a sketch.
+fn every_removal_or_change() -> List<Edit> {
+  values: List<model.Value> = [:bare(:string), :bare(:empty), :many(2, :map)]
+  var edits = List<Edit>()
+  for number in 0..3 {
+    edits.append([:set_call(number, none), :move(number)])
+    for value in values {
+      edits.append([:set_input(number, value), :set_output(number, value)])
+    }
+
+    for i in 0..2 {
+      edits.push(:set_field(number, i, none))
+      for value in values { edits.push(:set_field(number, i, optional(value))) }
+      if number < 2 { edits.push(:flip_value(number, i)) }
+    }
+  }
+
+  edits
+}
+
+// A safe edition may have turned an input's enum into a string since the notice.
+test "a draft waits for a notice just if it shares a break or takes what holds a removal" {
+  set_time_limit(5m)
+  (earlier, edits) = (nested_sketch(), every_removal_or_change())
+  live = each(earlier, earlier.after([:set_input(2, :bare(:string))]))
+  other = Plan { live: earlier, draft: earlier.after([edits[each(0..edits.size)]]) }
+  for one in edits {
+    check_wait(Plan { live, draft: live.after([one]) }, [(other, 60)])
+  }
 }
