@@ -30,6 +30,7 @@ None.
 19. While a notice of a new required input is open, no edition adds it as optional with a type that
     would break me. Rule 8's exceptions don't apply to this.
 20. Only an admin sees who is staff.
+21. Nothing that an open notice says will be removed goes before its date.
 
 ## Other rules
 - A server publishes one interface.
@@ -51,8 +52,10 @@ None.
   edition of that time. It keeps its date, but covers no new required input, change of type, or new
   input that has become required, and no draft contradicts it.
 - A breaking draft waits for all of its own open notices, even if a shorter one covers it.
-- It waits for another draft's notice only over the same change. Removing a whole record isn't the
-  same change as removing one of its fields.
+- It waits for another draft's notice only over the same change, or over what holds a removal.
+  Moving an operation doesn't take what it holds, and nor does a change inside a holder's record. A
+  field can go before the date for what holds it.
+- No notice lists a value that an output's enum loses, so nothing waits for that.
 - A draft that breaks nothing can't be given a notice. A draft with open notices can't be discarded.
 - A notice and its warnings are deleted once it's withdrawn or its draft is published. They stay if
   another draft makes the same change.
@@ -109,9 +112,11 @@ None.
   complex as well. The draft then needs a new notice, and still waits for the old one's date.
 - Telling which other notices a draft waits for may take a million units in all, starting with the
   latest date. A notice costs 1 for each of its changes. If one has the kind and member of one of
-  the draft's, it also costs about as much as comparing the types in that change's operations. The
-  draft waits for the notice at which the units run out, which for a description of 1 MiB may take
-  fewer than 20 such notices.
+  the draft's, it also costs about as much as comparing the types in that change's operations. A
+  notice of a removal costs up to 1 more for each link, if the draft removes or retypes a member. If
+  a link has that member's name, or the draft removes an operation, it too costs about as much as
+  comparing the types there. The draft waits for the notice at which the units run out, which for a
+  description of 1 MiB may take fewer than 20 such notices.
 - Telling whether a draft contradicts a notice may take another million units in all, starting with
   the oldest. A notice costs nothing unless it has a new required input with the name of an optional
   one that the draft adds. It then costs about as much as comparing the types in that change's

@@ -164,8 +164,11 @@ comes before that. Publishing it gets 409 `contradicts_notice` until that notice
 
 A breaking draft waits for its own notices, and for any other draft's that announces one of its
 breaking changes. That's the same kind of change to the same member, by at least one same operation
-and path, and a new required input is the same as one that becomes required. `ready_at` is the
-latest of those dates. Withdrawing a notice lifts its date.
+and path, and a new required input is the same as one that becomes required, as is removing an
+operation and changing its route. It also waits for any notice that removes a field or an enum's
+value, if it removes what holds that, or makes a breaking change of type to it. A holder is the
+operation, its input or output, or a field, on any path that the notice's change reaches. `ready_at`
+is the latest of those dates. Withdrawing a notice lifts its date.
 
 ## What's proved, and what's tested
 

@@ -49,9 +49,14 @@ pub data Difference { kind: Kind, member: Text? = none, before: Text? = none, af
 // What a difference is about, whatever it's from and to.
 pub data Topic { kind: Kind, member: Text? }
 
-// To a caller, an input that becomes required is the same change as a new one that's required.
+// To a caller, an input that becomes required is the same change as a new one that's required. And
+// an operation that moves is gone from its route, like one that's removed.
 pub fn topic(kind: Kind, take member: Text?) -> Topic {
-  Topic { kind: if kind == :input_now_required { :required_input_added } else { kind }, member }
+  match kind {
+    :input_now_required => Topic { kind: :required_input_added, member }
+    :route_changed => Topic { kind: :operation_removed, member }
+    else => Topic { kind, member }
+  }
 }
 
 // What differs at one place, and the places that are nested directly inside it, by member.

@@ -317,7 +317,9 @@ pub fn Plan.waits_for(self, notice: Plan) -> Bool {
     steps = told.steps()
     own.has(told.for_waiting())
       or (told.kind is "input_removed" | "output_removed" | "input_value_removed"
-        and List.filled_by(steps.size, count => copy steps[..count]).any(holder => taken.has(holder)))
+        and List
+          .filled_by(steps.size, count => copy steps[..count])
+          .any(holder => taken.has(holder)))
   })
 }
 
@@ -327,12 +329,15 @@ fn Met.for_waiting(self) -> Met {
 }
 
 fn Met.takes_its_member(self) -> Bool {
-  @kind is "operation_removed" | "input_removed" | "output_removed" or @kind.ends_with("type_changed")
+  @kind is "operation_removed" | "input_removed" | "output_removed"
+    or @kind.ends_with("type_changed")
 }
 
 // From the operation to the member, as in ["op0", "input", "f1"].
 fn Met.steps(self) -> List<Text> {
-  "{@operation}.{@path else ""}.{@member else ""}".split('.').map(it => copy it).filter(it => it != "")
+  "{@operation}.{@path else ""}.{@member else ""}".split('.')
+    .map(it => copy it)
+    .filter(it => it != "")
 }
 
 // Whether callers would lose something that the notice says will be removed. This goes by what the
@@ -343,7 +348,8 @@ pub fn Plan.loses_what_is_in(self, notice: Plan) -> Bool {
       number = number_in(told.operation)
       @live.calls[number] is some(was) and @draft.calls[number]?.route() != was.route()
     }
-    "input_removed" | "output_removed" => @live.slot_of(told) is not none and @draft.slot_of(told) is none
+    "input_removed" | "output_removed" =>
+      @live.slot_of(told) is not none and @draft.slot_of(told) is none
     "input_value_removed" => @live.accepts(told) and not @draft.accepts(told)
     else => false
   })

@@ -5,6 +5,7 @@ import ./comparison { Comparison, Trail }
 import ./coverage { covers, is_announced }
 import ./description { Definition, Description, Name }
 import ./differences { Difference, Topic, topic }
+import ./holders { Taken, taken_in, takes_a_holder }
 import ./overlap {
   breaking_topics, has_breaking_topics, operations_under, share_a_break, shares_at,
 }
@@ -161,7 +162,8 @@ pub type Readiness = ready | needs_notice | waiting(until: Moment)
 
 // `notices` are the draft's own, oldest first. One of them has to cover all of its breaking
 // changes. And all of them have to have run, since partners may have planned for the date on any
-// one. So has any of the `open` notices, of all drafts, that announces one of those changes.
+// one. So has any of the `open` notices, of all drafts, that announces one of those changes, or
+// a removal from something that they take away.
 pub fn readiness(
   comparison: Comparison,
   draft: Description,
@@ -255,21 +257,22 @@ fn last_date_for(comparison: Comparison, open: [Notice], earliest: Moment) -> Mo
   // There may be thousands, so they share a budget. The one that uses it up is waited for, and that
   // outlasts all that are left.
   later.sort_by(notice => notice.ends_at())
-  topics = breaking_topics(comparison)
+  (topics, taken) = (breaking_topics(comparison), taken_in(comparison))
   var budget = Budget { left: max_work }
   for notice in reverse later {
-    is_shared = notice.announces_any(comparison, topics, edit budget) catch _ { true }
-    if is_shared { return notice.ends_at() }
+    is_awaited = notice.holds_back(comparison, topics, taken, edit budget) catch _ { true }
+    if is_awaited { return notice.ends_at() }
   }
 
   earliest
 }
 
-// `topics` are those of the comparison's breaking changes.
-fn Notice.announces_any(
+// `topics` are those of the comparison's breaking changes, and `taken` is what those take away.
+fn Notice.holds_back(
   self,
   comparison: Comparison,
   topics: Set<Topic>,
+  taken: Taken,
   edit budget: Budget,
 ) -> Bool {
   proved require has_breaking_topics(comparison, topics)
@@ -277,4 +280,5 @@ fn Notice.announces_any(
 
   operations = operations_under(@changes.value, topics, edit budget)
   share_a_break(@comparison, comparison, operations, edit budget)
+    or takes_a_holder(@comparison, @changes.value, comparison, taken, edit budget)
 }

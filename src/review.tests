@@ -305,6 +305,44 @@ test "removing an operation and moving it wait for each other" {
   })
 }
 
+// The notice empties a side that's an even number of steps around its ring, and the draft takes one
+// that's an odd number around its own, so they never meet.
+test "a draft waits for a removal that's too much work to tell from what it takes" {
+  set_time_limit(5m)
+  with_server(() => {
+    mia = hire("mia", "maintainer")
+    publish_edition(mia, ring_with_sides(1))
+    size = each(4, 1_000)
+    other = edited(
+      ring_with_sides(size),
+      `"T0":{"fields":{"side":{"type":"Side"}`,
+      `"T0":{"fields":{"side":{"type":"empty"}`,
+    )
+    long = give_notice(mia, add_draft(mia, other), days: 60)
+    draft = add_announced(
+      mia,
+      edited(
+        ring_with_sides(size + 2),
+        `"T1":{"fields":{"side":{"type":"Side"},`,
+        `"T1":{"fields":{`,
+      ),
+    )
+    later = let_pass(day * 30)
+    if size == 4 {
+      expect status_of(later, draft) == "ready"
+    } else {
+      check_waits(later, draft, long)
+    }
+  })
+}
+
+// Each type has a side, which is a record that has a key.
+fn ring_with_sides(size: Int) -> Text {
+  side = `"Side":{"fields":{"key":{"type":"string"}}},`
+  edited(ring(size), `"types":{`, `"types":{` + side)
+    .replace(`{"next":`, `{"side":{"type":"Side"},"next":`)
+}
+
 test "a field doesn't wait for the date of what holds it" {
   with_live_shop(mia => {
     holder = each(without_address(shop), without_operation(shop, "getOrder"))

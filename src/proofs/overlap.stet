@@ -18,10 +18,14 @@ spec fn shares_in(known: Findings, found: Findings) -> Bool {
 }
 
 pub spec fn is_same_change(a: Difference, b: Difference) -> Bool {
-  a.member == b.member and (a.kind == b.kind or (requires_input(a.kind) and requires_input(b.kind)))
+  a.member == b.member
+    and (a.kind == b.kind
+      or (requires_input(a.kind) and requires_input(b.kind))
+      or (ends_route(a.kind) and ends_route(b.kind)))
 }
 
 spec fn requires_input(kind: Kind) -> Bool { kind is :required_input_added | :input_now_required }
+spec fn ends_route(kind: Kind) -> Bool { kind is :operation_removed | :route_changed }
 
 // Each path from these operations that both comparisons have leads to one of the meetings.
 pub spec fn has_every_path(
