@@ -122,6 +122,12 @@ data Notice is Json { ends_at: Text, types: Map<Text, json.RawJson> }
 data Notices is Json { notices: List<Notice> }
 data Wait is Json { ready_at: Text? }
 
+fn give_notice(api: web.Client, draft_id: Str, days: Int) -> Notice {
+  body =
+    json.object().put("revision", 1).put("live_edition", 1).put("message", "Bye").put("days", days)
+  api.post_json<Notice>("/drafts/{draft_id}/notices", body.finish())
+}
+
 fn the_largest_types_are_shown_checked_and_waited_for() {
   server = start("promised")
   var description = tangled_interface()
@@ -130,12 +136,7 @@ fn the_largest_types_are_shown_checked_and_waited_for() {
   var last = ""
   for days in [365, 30] {
     last = add_draft(api, description)
-    body = json.object()
-      .put("revision", 1)
-      .put("live_edition", 1)
-      .put("message", "Bye")
-      .put("days", days)
-    _ = api.post_json<Notice>("/drafts/{last}/notices", body.finish())
+    _ = give_notice(api, last, days)
   }
 
   long = api.get_json<Notices>("/notices").notices[0]
@@ -145,6 +146,53 @@ fn the_largest_types_are_shown_checked_and_waited_for() {
   }
 
   stop(server)
+}
+
+// The depot leads to every type, and the notices that show it nearly use up the work allowed.
+fn an_optional_input_is_held_to_the_largest_types() {
+  server = start("optional")
+  var description = tangled_interface()
+  api = set_up(description)
+  description.types["Type1"].fields["depot"] = Field { type: "Type0", required: true }
+  announced = add_draft(api, description)
+  for _ in 0..6 { _ = give_notice(api, announced, 30) }
+
+  description.types["Type1"].fields["depot"] = Field { type: "Type0" }
+  var broken = description
+  broken.types["Type1499"].fields["field20"] = Field { type: "integer" }
+  if api.get_json<Review>("/drafts/{add_draft(api, broken)}/changes").status
+      != "contradicts_notice" {
+    panic("a field deep inside the depot has another type")
+  }
+
+  publish(api, description, live_edition: 1)
+  stop(server)
+}
+
+fn the_largest_draft_waits_just_if_it_takes_a_holder() {
+  server = start("holders")
+  api = set_up(tangled_interface())
+  var long = ""
+  for i in 0..20 {
+    long = give_notice(api, draft_without(api, "Type{i}", "field19"), 365).ends_at
+  }
+
+  // The first leads to every type, and the second is a string.
+  for (label, is_holder) in [("field1", true), ("field20", false)] {
+    id = draft_without(api, "Type1499", label)
+    own = give_notice(api, id, 30).ends_at
+    if api.get_json<Wait>("/drafts/{id}/changes").ready_at != if is_holder { long } else { own } {
+      panic("only the draft that removes a link should wait for the other notices")
+    }
+  }
+
+  stop(server)
+}
+
+fn draft_without(api: web.Client, type_name: Str, label: Str) -> Text {
+  var description = tangled_interface()
+  description.types[type_name].fields.swap_remove(label)
+  add_draft(api, description)
 }
 
 data Reference is Json { description: json.RawJson }
@@ -312,6 +360,8 @@ fn the_largest_edition_is_restored_unless_that_breaks_callers() {
 fn main() {
   a_large_notice_outlasts_a_kill()
   the_largest_types_are_shown_checked_and_waited_for()
+  an_optional_input_is_held_to_the_largest_types()
+  the_largest_draft_waits_just_if_it_takes_a_holder()
   the_live_edition_can_be_the_start_of_a_draft()
   a_huge_comparison_is_refused_before_memory_runs_out()
   a_notice_is_given_only_if_it_can_be_read()
