@@ -167,7 +167,7 @@ pub fn Description.excerpt(self, roots: [Type]) -> Map<Name, Definition> {
   found
 }
 
-pub fn Description.is_record(self, name: Str) -> Bool {
+pub spec fn Description.is_record(self, name: Str) -> Bool {
   name == "empty" or @types.get(name) is some(:fields(_))
 }
 
@@ -176,9 +176,7 @@ pub spec fn Description.is_enum(self, name: Str) -> Bool {
 }
 
 // Returns none unless the type is a record that has this field.
-pub fn Description.field(self, type_name: Str, label: Str) -> read Field? {
-  from self
-
+pub spec fn Description.field(self, type_name: Str, label: Str) -> Field? {
   if type_name != "empty" and @types.get(type_name) is some(:fields(fields)) {
     fields.get(label)
   } else {

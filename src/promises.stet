@@ -2,6 +2,7 @@
 // type if its own would break nobody, had that one been live.
 part proofs/promises
 
+import ./additions { added_input, lists_additions }
 import ./budget { Budget }
 import ./comparison { compare_from, Comparison, still_serves, Trail }
 import ./description { Description, Type }
@@ -56,6 +57,12 @@ pub fn keeps_promises_under(
   operations: [Text],
   edit budget: Budget,
 ) -> Bool {
+  claim if succeeds and result {
+    every operation in operations {
+      keeps_types_at(announced, promised, current, draft, operation)
+    }
+  }
+
   promises = promises_in(announced, promised, current, draft, operations, edit budget)
   are_kept(promised, draft, promises, edit budget)
 }

@@ -123,6 +123,12 @@ pub fn State.notices_of(self, draft_id: Str) -> List<Notice> {
 
 // The id of an open notice that this would contradict, as the next edition.
 pub fn State.contradicted_by(self, next: Description) -> Text? {
+  claim every id: Text {
+    if result is none and @is_valid() and @notices.row(id) is some(notice) {
+      notice.has_inputs_kept(@live_description(), next)
+    }
+  }
+
   contradicted(@live_description(), next, @notices.all().to_list())
 }
 
@@ -394,6 +400,16 @@ pub State is saved_state.Stored {
                 is_announced(notice.comparison, comparison, notice.draft is not none)
                   and notice.is_honored(comparison, edition.description)
               }))
+        }
+      }
+
+      // No edition adds an optional input with a type that breaks whoever built to an open notice.
+      proved require every number: Int, id: Text {
+        if before.is_valid()
+            and editions.row(number) is some(edition)
+            and before.editions.row(number) is none
+            and before.notices.row(id) is some(notice) {
+          notice.has_inputs_kept(before.live_description(), edition.description)
         }
       }
 

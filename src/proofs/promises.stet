@@ -20,7 +20,19 @@ pub spec fn keeps_types(
   current: Comparison,
   draft: Description,
 ) -> Bool {
-  every operation: Text, trail: Trail {
+  every operation: Text {
+    keeps_types_at(announced, promised, current, draft, operation)
+  }
+}
+
+pub spec fn keeps_types_at(
+  announced: Comparison,
+  promised: Description,
+  current: Comparison,
+  draft: Description,
+  operation: Text,
+) -> Bool {
+  every trail: Trail {
     if announced.place_at(operation, trail.members) is some(there)
         and current.place_at(operation, trail.members) is some(here) {
       every told in announced.at(there).differences {
@@ -30,6 +42,44 @@ pub spec fn keeps_types(
             and is_served(promised, draft, promise))
       }
     }
+  }
+}
+
+// Wherever a new required input was announced and the draft adds it as optional, its type serves
+// whoever built to the announced one.
+pub spec fn keeps_new_inputs(
+  announced: Comparison,
+  promised: Description,
+  live: Description,
+  draft: Description,
+) -> Bool {
+  every operation: Text, trail: Trail {
+    every told in announced.differences_at(operation, trail.members) {
+      if told.kind == :required_input_added
+          and told.member is some(label)
+          and added_input(live, draft, operation, trail.members, label) is some(added) {
+        announced.place_at(operation, trail.members) is some(there)
+          and there.drafted_type(promised, told.member) is some(was)
+          and is_served(promised, draft, Promise {
+            side: :input,
+            announced: was,
+            drafted: added.type,
+          })
+      }
+    }
+  }
+}
+
+pub proof fn kept_types_keep_new_inputs(
+  announced: Comparison,
+  promised: Description,
+  additions: Comparison,
+  live: Description,
+  draft: Description,
+) {
+  require lists_additions(additions, live, draft)
+  claim if keeps_types(announced, promised, additions, draft) {
+    keeps_new_inputs(announced, promised, live, draft)
   }
 }
 
