@@ -1,10 +1,12 @@
 // Decides whether a draft takes away what holds a field or a value that a notice says will be
 // removed. A holder is an operation, its input or output, or a field, on any path to that removal.
+part proofs/holders
+
 import ./budget { Budget }
-import ./comparison { Comparison }
-import ./differences { Difference, Kind, Place, Topic, topic }
+import ./comparison { Comparison, Trail }
+import ./differences { Difference, Findings, Kind, Place, Topic, topic }
 import ./overlap { meetings, operations_under }
-import ./tracing { Change }
+import ./tracing { Change, shows }
 
 // The operations that a draft removes, and the names of the members that it removes or retypes.
 pub data Taken { operations: List<Place> = [], members: Set<Text> = Set() }
@@ -24,6 +26,8 @@ fn taken_member(made: Difference) -> Text? {
 }
 
 pub fn taken_in(current: Comparison) -> Taken {
+  claim result.has_all_of(current)
+
   var taken = Taken {}
   for place, found in current.places {
     for made in found.differences {
@@ -43,6 +47,11 @@ pub fn takes_a_holder(
   taken: Taken,
   edit budget: Budget,
 ) -> Bool {
+  proved require taken.has_all_of(current)
+  claim if succeeds and not result and shows_removals(changes, announced) {
+    every operation: Text { not takes_holder_at(announced, current, operation) }
+  }
+
   if not changes.any(it => is_removal(it.kind)) { return false }
 
   // Most members that go hold nothing, which saves following the notice's paths.
@@ -52,12 +61,19 @@ pub fn takes_a_holder(
     held.append(under_taken_members(announced, current, operations, edit budget))
   }
 
-  places_from(announced, held, edit budget)
-    .any(place => announced.at(place).differences.any(it => is_removal(it.kind)))
+  reached = places_from(announced, held, edit budget)
+  proof taken_paths_end_at_seen_places(announced, current, held, reached)
+  reached.any(place => announced.at(place).differences.any(it => is_removal(it.kind)))
 }
 
 // Whether a member with one of these names is a record or an enum anywhere.
 fn nests_under_any(announced: Comparison, members: Set<Text>, edit budget: Budget) -> Bool {
+  claim if succeeds and not result {
+    every _, known in announced.places {
+      every member, _ in known.nested { not members.has(member) }
+    }
+  }
+
   for _, known in announced.places {
     budget.spend(min(members.size, known.nested.size))
     has_one = if members.size < known.nested.size {
@@ -73,6 +89,10 @@ fn nests_under_any(announced: Comparison, members: Set<Text>, edit budget: Budge
 }
 
 fn removal_topics(changes: [Change]) -> Set<Topic> {
+  claim every it in changes {
+    not is_removal(it.kind) or result.has(topic(it.kind, it.member))
+  }
+
   var topics = Set<Topic>()
   for change in changes {
     if is_removal(change.kind) { topics.add(topic(change.kind, change.member)) }
@@ -89,23 +109,38 @@ fn under_taken_members(
   operations: [Text],
   edit budget: Budget,
 ) -> List<Place> {
+  claim if succeeds {
+    every operation in operations { holds_members(announced, current, operation, result) }
+  }
+
   var held = List<Place>()
-  for meeting in meetings(announced, current, operations, edit budget) {
-    nested = announced.at(meeting.announced).nested
-    for made in current.at(meeting.current).differences {
-      if taken_member(made) is some(member) and nested.get(member) is some(inner) {
-        held.push(inner)
-      }
+  met = meetings(announced, current, operations, edit budget)
+  for meeting in met {
+    invariant every done in met {
+      _rest.has(done)
+        or holds_members_of(announced.at(done.announced), current.at(done.current), held)
     }
+
+    held.append(taken_places(announced.at(meeting.announced), current.at(meeting.current)))
   }
 
   held
 }
 
+fn taken_places(known: Findings, found: Findings) -> List<Place> {
+  claim holds_members_of(known, found, result)
+
+  found.differences.filter_map(made => known.nested.get(try taken_member(made)))
+}
+
 // These places and all that's nested in them. The cost includes reading their differences.
 fn places_from(announced: Comparison, roots: [Place], edit budget: Budget) -> Set<Place> {
+  claim if succeeds { is_followed(announced, roots, result, []) }
+
   var seen = Set<Place>(), pending = copy roots
   while pending.pop() is some(place) {
+    invariant is_followed(announced, roots, seen, pending)
+
     if seen.has(place) { continue }
     known = announced.at(place)
     budget.spend(work_per_place + known.differences.size + known.nested.size)

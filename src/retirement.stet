@@ -5,7 +5,7 @@ import ./comparison { Comparison, Trail }
 import ./coverage { covers, is_announced }
 import ./description { Definition, Description, Name }
 import ./differences { Difference, Topic, topic }
-import ./holders { Taken, taken_in, takes_a_holder }
+import ./holders { Taken, taken_in, takes_a_holder, takes_holder_at }
 import ./overlap {
   breaking_topics, has_breaking_topics, operations_under, share_a_break, shares_at,
 }
@@ -110,10 +110,14 @@ pub spec fn Notice.has_inputs_kept(self, live: Description, draft: Description) 
   if @draft is some(promised) { keeps_new_inputs(@comparison, promised, live, draft) } else { true }
 }
 
-// It announces one of these breaking changes, by at least one same operation and path.
+// It announces one of these breaking changes, by at least one same operation and path, or a removal
+// whose holder they take.
 pub spec fn Notice.gives_date_for(self, comparison: Comparison) -> Bool {
   opaque
-  any operation: Text { shares_at(@comparison, comparison, operation) }
+  any operation: Text {
+    shares_at(@comparison, comparison, operation)
+      or takes_holder_at(@comparison, comparison, operation)
+  }
 }
 
 // Returns the id of an open notice that announces a new required input, if the draft adds that as
@@ -308,7 +312,7 @@ fn Notice.holds_back(
   taken: Taken,
   edit budget: Budget,
 ) -> Bool {
-  proved require has_breaking_topics(comparison, topics)
+  proved require has_breaking_topics(comparison, topics) and taken.has_all_of(comparison)
   claim if succeeds and not result and @hides_nothing() { not @gives_date_for(comparison) }
 
   operations = operations_under(@changes.value, topics, edit budget)
