@@ -196,11 +196,16 @@ Proved of notices and publishing, for the same drafts:
   becomes required may have been announced as a new one. A notice that was saved without types never
   covers a change that needs one.
 - A breaking draft keeps to the types in that notice, and in its later ones. At any depth, it
-  accepts all that they did, and its replies hold nothing new but added fields. Which notices are
-  the later ones is only tested. A change that the draft has dropped isn't held to its type.
-- No breaking change is published before the date of any open notice that announces it.
+  accepts all that they did, and its replies hold nothing new but added fields. It moves no
+  operation to another route than they do. Which notices are the later ones is only tested. A change
+  that the draft has dropped isn't held to its type or route.
+- While a notice shows a type for a new required input, no edition, whether it's a draft or a
+  restore, adds that input as optional unless it accepts all that the type did, at any depth.
+- No breaking change is published before the date of any open notice that announces it, or that
+  removes a field or a value whose holder the change removes or retypes.
 - A draft that a notice covers is never told that it needs another, unless that notice is too
-  complex to check, or the check of its notices' types refuses it. Even then, it has a status.
+  complex to check, or the check of its notices' types and routes refuses it. Even then, it has a
+  status.
 - A new edition that isn't a restore has its draft's description. Every edition lists just its
   changes from the one before.
 - No route changes a published edition, or edits or backdates a notice.
@@ -239,10 +244,13 @@ Only tested:
   due does get published. Drawn histories run on the server and on a model.
 - That no reply to an outsider depends on a draft, or on the docs and safe changes in one that has a
   notice, outside the types that it shows. Nor does a reply to anyone else depend on a partner's
-  registrations.
-- That the check of a notice's types refuses nothing safe, such as an added optional field or a
-  renamed type, and that a new notice can always be checked. So is that a draft doesn't wait for a
-  notice of some other change.
+  registrations, or a reply to anyone but an admin on who else is staff.
+- That the check of a notice's types and routes refuses nothing safe, such as an added optional
+  field, a renamed type or a dropped move, and that a new notice can always be checked. So is that a
+  draft doesn't wait for a notice of some other change, and that it's `contradicts_notice` only when
+  it should be, with the right `notice_id`.
+- That callers keep whatever a notice says will be removed until its date, going by the descriptions
+  and not by the changes that were found. So is what `GET /staff` lists.
 - Which conflicts a merge lists, that it succeeds once they're settled, the order of its result, and
   that removed types don't stay just because they use each other. These are compared with a model
   on drawn descriptions. Bad choices and the `behind` status are tested by examples.

@@ -1,5 +1,8 @@
 # Reviews
 
+The bug below is fixed, and the owner has settled every question. README.md and NOTES.md have the
+rules as they are now.
+
 ## 2027-01-07, at 2e48598
 **No bug found.**
 
