@@ -37,6 +37,20 @@ test "a draft that names an unknown type is refused, and told where" {
   })
 }
 
+test "a title has 1 to 200 characters, and a base of null names none" {
+  with_live_shop(mia => {
+    body = edited(draft_body(shop), `"title"`, `"base_edition":null,"title"`)
+    for length in [0, 201] {
+      refused = mia.post("/drafts", edited(body, "Next", "é".repeat(length)))
+      expect refused.status() == 400 and refused.text_at("error") == "bad_request"
+      expect refused.text_at("field") == "title"
+    }
+
+    saved = mia.post("/drafts", edited(body, "Next", "é".repeat(200)))
+    expect saved.status() == 201 and saved.int_at("base_edition") == 1
+  })
+}
+
 test "of two revisions that are made at once, only one is saved" {
   with_server(() => {
     eve = hire("eve", "engineer")

@@ -1,4 +1,5 @@
-// These tests find every route by themselves, including any that's added later.
+// Tests of the whole server. Those of access and secrecy find every route by themselves, including
+// any that's added later.
 import server/access_test { Customer }
 import server/request_search
 import server/scenarios { TestClient, anonymous }
@@ -10,6 +11,13 @@ import ./scenes {
 }
 
 with scenarios
+
+test "the health check needs no token" {
+  with_live_shop(_ => {
+    reply = anonymous().get("/healthz")
+    expect reply.status() == 200 and reply.body == "ok"
+  })
+}
 
 // The drafts and the notice are the team's, so they aren't made in a partner's set-up.
 fn with_staff(scene: fn()) {

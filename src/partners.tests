@@ -106,6 +106,17 @@ test "pages of warnings skip the notices about other operations" {
   })
 }
 
+test "registering twice is harmless, and only what's registered can be unregistered" {
+  with_live_shop(_ => {
+    (ann, path) = (sign_up("ann"), "/registrations/getOrder")
+    expect ann.delete(path).status() == 404
+    for _ in 0..2 { expect ann.put(path, "").status() == 204 }
+    expect ann.get("/registrations").json_at("operations") == `["getOrder"]`
+    expect ann.delete(path).status() == 204
+    expect ann.get("/registrations").json_at("operations") == "[]"
+  })
+}
+
 test "an operation that's only drafted can't be registered" {
   with_live_shop(mia => {
     _ = add_draft(mia, edited(shop, "getOrder", "showOrder"))

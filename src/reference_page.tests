@@ -7,17 +7,44 @@ import ./scenes {
 
 with scenarios
 
-fn section_for(operation: Str) -> Text {
+fn section_with_id(id: Str) -> Text {
   body = anonymous().get("/").body
-  rest = body.cut_text("operation-{operation}").1 else panic("the page has no such operation")
+  rest = body.cut_text("id=\"{id}\"").1
+    else body.cut_text("id='{id}'").1
+    else panic("the page has no such section")
   rest.cut_text("</section>").0
 }
+
+fn section_for(operation: Str) -> Text { section_with_id("operation-{operation}") }
 
 test "the page links an operation to its types, and escapes what engineers wrote" {
   with_live_shop(mia => {
     _ = publish_draft(mia, add_draft(mia, edited(shop, "Shows one order.", "<script>")))
     expect section_for("getOrder").contains("#type-Order")
     expect section_for("getOrder").contains("&lt;script&gt;")
+  })
+}
+
+// The words in each row of a type's table, without their markup.
+fn rows_of(type_name: Str) -> List<Text> {
+  section_with_id("type-{type_name}").split_text("<tr>").list()[1..].map(row => {
+    texts = row.split('<').filter_map(piece => piece.cut('>').1)
+    texts.filter(text => not text.is_blank()).join(" ")
+  })
+}
+
+test "the page lists an enum's values and a record's fields, in order" {
+  with_live_shop(_ => {
+    expect rows_of("Status") == [`"open"`, `"shipped"`]
+    expect rows_of("Line")
+      == ["sku string required", "quantity integer optional It&#39;s 1 if it&#39;s left out."]
+  })
+}
+
+test "the page escapes a notice's message" {
+  with_live_shop(mia => {
+    _ = give_notice(mia, add_draft(mia, without_zip(shop)), message: "<b>Zip</b> & co")
+    expect anonymous().get("/").body.contains("&lt;b&gt;Zip&lt;/b&gt; &amp; co")
   })
 }
 

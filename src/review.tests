@@ -6,8 +6,8 @@ import ./samples {
   without_operation, without_zip,
 }
 import ./scenes {
-  add_draft, give_notice, hire, let_pass, listed_draft, old_notices, publish_draft, publish_edition,
-  reviewed, revise_draft, status_of, with_live_shop, with_old_data, with_server,
+  add_draft, give_notice, hire, let_pass, listed_draft, merge_draft, old_notices, publish_draft,
+  publish_edition, reviewed, revise_draft, status_of, with_live_shop, with_old_data, with_server,
 }
 
 with scenarios
@@ -47,6 +47,64 @@ test "a breaking draft isn't published without notice" {
   with_live_shop(mia => {
     expect publish_draft(mia, add_draft(mia, without_zip(shop))).text_at("error") == "needs_notice"
     expect anonymous().get("/reference").int_at("edition") == 1
+  })
+}
+
+test "renaming a path's parameter moves the operation" {
+  with_live_shop(mia => {
+    report = mia.get("{add_draft(mia, edited(shop, ":id", ":order_id"))}/changes")
+    expect report.text_at("status") == "needs_notice" and report.int_at("changes.size") == 1
+    expect report.text_at("changes.0.kind") == "route_changed"
+    expect report.text_at("changes.0.before") == "GET /orders/:id"
+    expect report.text_at("changes.0.after") == "GET /orders/:order_id"
+  })
+}
+
+test "a second operation on a live route is safe" {
+  with_live_shop(mia => {
+    second = `"findOrder": {"method": "GET", "path": "/orders/:id", "output": "Receipt"},`
+    draft = add_draft(mia, edited(shop, `"getOrder":`, second + `"getOrder":`))
+    report = mia.get("{draft}/changes")
+    expect report.text_at("status") == "ready" and report.int_at("changes.size") == 1
+    expect report.text_at("changes.0.kind") == "operation_added"
+  })
+}
+
+// Checks that the review has this status, and that publishing is refused with it as the code.
+fn check_refused(maintainer: TestClient, draft: Str, status: Str) {
+  expect status_of(maintainer, draft) == status
+  refused = publish_draft(maintainer, draft)
+  expect refused.status() == 409 and refused.text_at("error") == status
+}
+
+test "a draft goes through the five statuses in order, and publishing agrees with its review" {
+  with_live_shop(mia => {
+    typed = ["string", "boolean"].map(type_name => {
+      give_notice(mia, add_draft(mia, with_depot(shop, type_name))).text_at("id")
+    })
+
+    long = give_notice(mia, add_draft(mia, without_zip(shop)), days: 90)
+    draft = add_draft(mia, with_optional_depot(without_zip(shop), "integer"))
+    publish_edition(mia, with_order_doc(shop, "Shows an order."))
+    check_refused(mia, draft, "behind")
+    report = mia.get("{draft}/changes")
+    expect not report.contains("notice_id") and not report.contains("ready_at")
+
+    expect merge_draft(mia, draft, 1, 2).status() == 200
+    for id in typed {
+      check_contradicts(mia, draft, id)
+      expect mia.delete("/notices/{id}").status() == 204
+    }
+
+    check_refused(mia, draft, "needs_notice")
+    expect give_notice(mia, draft, days: 30).status() == 201
+    check_refused(mia, draft, "waiting")
+    expect mia.get("{draft}/changes").text_at("ready_at") == long.text_at("ends_at")
+
+    later = let_pass(day * 90)
+    expect status_of(later, draft) == "ready"
+    expect not later.get("{draft}/changes").contains("ready_at")
+    expect publish_draft(later, draft).int_at("edition") == 3
   })
 }
 

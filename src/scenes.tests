@@ -119,12 +119,17 @@ pub fn restore_edition(maintainer: TestClient, number: Int, live_edition: Int) -
 }
 
 // Reviews a draft as it is now, and gives notice of it.
-pub fn give_notice(maintainer: TestClient, draft: Str, days: Int? = none) -> Reply {
+pub fn give_notice(
+  maintainer: TestClient,
+  draft: Str,
+  days: Int? = none,
+  message: Str = "Please move on.",
+) -> Reply {
   review = maintainer.get("{draft}/changes")
   body = json.object()
     .put("revision", review.int_at("revision"))
     .put("live_edition", review.int_at("live_edition"))
-    .put("message", "Please move on.")
+    .put("message", message)
     .put("days", days)
   maintainer.post("{draft}/notices", body.finish())
 }
