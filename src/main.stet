@@ -5,8 +5,8 @@
 // compare two descriptions. tracing.stet finds the operations that a change affects, and
 // retirement.stet decides when notices let a draft be published. It asks coverage.stet whether the
 // breaks were announced, promises.stet whether their routes and types are kept, overlap.stet
-// whose notices share one, and holders.stet whose removals would go early. additions.stet finds the
-// optional inputs that have to keep to a notice's type. merging.stet brings later editions into a
+// whose notices share one, and holders.stet whose removals would go early. contradiction.stet holds
+// optional inputs to a notice's type. merging.stet brings later editions into a
 // draft.
 //
 // state.stet has the stored data and the rules for changing it, access.stet has the roles, and the

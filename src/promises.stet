@@ -2,7 +2,6 @@
 // type if its own would break nobody, had that one been live.
 part proofs/promises
 
-import ./additions { added_input, lists_additions }
 import ./budget { Budget }
 import ./comparison { compare_from, Comparison, still_serves, Trail }
 import ./description { Description, Type }
@@ -48,25 +47,6 @@ pub fn keeps_promises(
   are_kept(promised, draft, promises, edit comparing)
 }
 
-// The same, for just these operations.
-pub fn keeps_promises_under(
-  announced: Comparison,
-  promised: Description,
-  current: Comparison,
-  draft: Description,
-  operations: [Text],
-  edit budget: Budget,
-) -> Bool {
-  claim if succeeds and result {
-    every operation in operations {
-      keeps_types_at(announced, promised, current, draft, operation)
-    }
-  }
-
-  promises = promises_in(announced, promised, current, draft, operations, edit budget)
-  are_kept(promised, draft, promises, edit budget)
-}
-
 // Whether a difference showed a type that binds a draft which makes these changes in its place. A
 // new input binds one that makes it optional too, since partners may already be sending it.
 fn binds(told: Difference, made: Set<Topic>) -> Bool {
@@ -74,7 +54,9 @@ fn binds(told: Difference, made: Set<Topic>) -> Bool {
     or (told.kind == :required_input_added and made.has(topic(:optional_input_added, told.member)))
 }
 
-fn promises_in(
+// The types that bind the draft, on any path from these operations. `announced` compared the draft
+// `promised` with the edition of its day, and `current` has the changes that `draft` makes now.
+pub fn promises_in(
   announced: Comparison,
   promised: Description,
   current: Comparison,
@@ -149,7 +131,7 @@ fn operations_of(comparison: Comparison) -> List<Text> {
 }
 
 // The types are compared all at once, since they may lead to the same ones.
-fn are_kept(
+pub fn are_kept(
   promised: Description,
   draft: Description,
   promises: Set<Promise>,

@@ -1,5 +1,4 @@
 // Retirement notices, which announce a draft's breaking changes, and when they let it be published.
-import ./additions { only_adds, optional_additions }
 import ./budget { Budget }
 import ./comparison { Comparison, Trail }
 import ./coverage { covers, is_announced }
@@ -9,16 +8,12 @@ import ./holders { Taken, taken_in, takes_a_holder, takes_holder_at }
 import ./overlap {
   breaking_topics, has_breaking_topics, operations_under, share_a_break, shares_at,
 }
-import ./promises {
-  keeps_new_inputs, keeps_promises, kept_types_keep_new_inputs, keeps_promises_under, keeps_routes,
-  keeps_types, moves_alike,
-}
+import ./promises { keeps_promises, keeps_routes, keeps_types, moves_alike }
 import ./tracing { Change, shows }
 
 pub const max_days = 3_650
 
-// For telling which other notices a draft waits for, and again for which it contradicts. A
-// publication does each twice in its second.
+// For telling which other notices a draft waits for. A publication does this twice in its second.
 const max_work = 1_000_000
 
 pub type Days = Int where 1 <= it <= max_days
@@ -104,12 +99,6 @@ pub spec fn Notice.is_honored(self, comparison: Comparison, draft: Description) 
     }
 }
 
-// Whoever sends one of its new required inputs isn't broken by an optional one that the draft adds.
-pub spec fn Notice.has_inputs_kept(self, live: Description, draft: Description) -> Bool {
-  opaque
-  if @draft is some(promised) { keeps_new_inputs(@comparison, promised, live, draft) } else { true }
-}
-
 // It announces one of these breaking changes, by at least one same operation and path, or a removal
 // whose holder they take.
 pub spec fn Notice.gives_date_for(self, comparison: Comparison) -> Bool {
@@ -118,81 +107,6 @@ pub spec fn Notice.gives_date_for(self, comparison: Comparison) -> Bool {
     shares_at(@comparison, comparison, operation)
       or takes_holder_at(@comparison, comparison, operation)
   }
-}
-
-// Returns the id of an open notice that announces a new required input, if the draft adds that as
-// optional and isn't known to keep to its type. Partners may already be sending it.
-pub fn contradicted(live: Description, draft: Description, open: [(Text, Notice)]) -> Text? {
-  claim succeeds
-  claim if result is none {
-    every entry in open {
-      not entry.1.hides_nothing() or entry.1.has_inputs_kept(live, draft)
-    }
-  }
-
-  if not open.any(((_, notice)) => notice.has_new_input()) { return none }
-
-  additions = optional_additions(live, draft)
-  topics = topics_once_required(additions)
-
-  // There may be thousands, so they share a budget.
-  var budget = Budget { left: max_work }
-  for at, (id, notice) in open {
-    invariant every done in open[..at] {
-      not done.1.hides_nothing() or done.1.has_inputs_kept(live, draft)
-    }
-
-    promised = notice.draft else continue
-    is_kept = notice.allows(promised, additions, draft, topics, edit budget) catch _ { false }
-    if not is_kept { return id }
-    proof kept_types_keep_new_inputs(notice.comparison, promised, additions, live, draft)
-  }
-
-  none
-}
-
-fn Notice.has_new_input(self) -> Bool { @changes.value.any(it => it.kind == :required_input_added) }
-
-fn topics_once_required(additions: Comparison) -> Set<Topic> {
-  claim has_topics_once_required(additions, result)
-
-  var topics = Set<Topic>()
-  for _, findings in additions.places {
-    for it in findings.differences { topics.add(topic(:required_input_added, it.member)) }
-  }
-
-  topics
-}
-
-spec fn has_topics_once_required(additions: Comparison, topics: Set<Topic>) -> Bool {
-  every _, findings in additions.places {
-    every it in findings.differences { topics.has(topic(:required_input_added, it.member)) }
-  }
-}
-
-// `promised` is its own draft.
-fn Notice.allows(
-  self,
-  promised: Description,
-  additions: Comparison,
-  draft: Description,
-  topics: Set<Topic>,
-  edit budget: Budget,
-) -> Bool {
-  proved require has_topics_once_required(additions, topics) and only_adds(additions)
-  claim if succeeds and result and @hides_nothing() {
-    keeps_types(@comparison, promised, additions, draft)
-  }
-
-  // A notice of other changes costs nothing, so it's never the one that's named.
-  has_topic = @changes.value.any(it => {
-    it.kind == :required_input_added and topics.has(topic(it.kind, it.member))
-  })
-
-  if not has_topic { return true }
-
-  operations = operations_under(@changes.value, topics, edit budget)
-  keeps_promises_under(@comparison, promised, additions, draft, operations, edit budget)
 }
 
 pub type Readiness = ready | needs_notice | waiting(until: Moment)

@@ -4,6 +4,7 @@ import format
 import json { Json }
 import server/scenarios { TestClient, anonymous, day, move_clock }
 import ./comparison { compare }
+import ./contradiction { contradicted }
 import ./model { Call, CallNumber, Edit, every_slot, Met, Plan, Record, Sketch, Slot, with_field }
 import ./samples { parse }
 import ./scenes {

@@ -5,9 +5,10 @@ import server/saved_state { Tx }
 import server/store
 import ./access { Role, Viewer }
 import ./comparison { compare, Comparison }
+import ./contradiction { contradicted, has_inputs_kept }
 import ./coverage { is_announced }
 import ./description { Description }
-import ./retirement { contradicted, draft_to_keep, has_warned, Notice, Readiness, readiness }
+import ./retirement { draft_to_keep, has_warned, Notice, Readiness, readiness }
 import ./tracing { Change, changes_in }
 
 // An edition either publishes a draft or restores an earlier edition. `changes` are those since the
@@ -125,7 +126,7 @@ pub fn State.notices_of(self, draft_id: Str) -> List<Notice> {
 pub fn State.contradicted_by(self, next: Description) -> Text? {
   claim every id: Text {
     if result is none and @is_valid() and @notices.row(id) is some(notice) {
-      notice.has_inputs_kept(@live_description(), next)
+      has_inputs_kept(notice, @live_description(), next)
     }
   }
 
@@ -409,7 +410,7 @@ pub State is saved_state.Stored {
             and editions.row(number) is some(edition)
             and before.editions.row(number) is none
             and before.notices.row(id) is some(notice) {
-          notice.has_inputs_kept(before.live_description(), edition.description)
+          has_inputs_kept(notice, before.live_description(), edition.description)
         }
       }
 

@@ -25,7 +25,7 @@ pub spec fn keeps_types(
   }
 }
 
-pub spec fn keeps_types_at(
+spec fn keeps_types_at(
   announced: Comparison,
   promised: Description,
   current: Comparison,
@@ -42,44 +42,6 @@ pub spec fn keeps_types_at(
             and is_served(promised, draft, promise))
       }
     }
-  }
-}
-
-// Wherever a new required input was announced and the draft adds it as optional, its type serves
-// whoever built to the announced one.
-pub spec fn keeps_new_inputs(
-  announced: Comparison,
-  promised: Description,
-  live: Description,
-  draft: Description,
-) -> Bool {
-  every operation: Text, trail: Trail {
-    every told in announced.differences_at(operation, trail.members) {
-      if told.kind == :required_input_added
-          and told.member is some(label)
-          and added_input(live, draft, operation, trail.members, label) is some(added) {
-        announced.place_at(operation, trail.members) is some(there)
-          and there.drafted_type(promised, told.member) is some(was)
-          and is_served(promised, draft, Promise {
-            side: :input,
-            announced: was,
-            drafted: added.type,
-          })
-      }
-    }
-  }
-}
-
-pub proof fn kept_types_keep_new_inputs(
-  announced: Comparison,
-  promised: Description,
-  additions: Comparison,
-  live: Description,
-  draft: Description,
-) {
-  require lists_additions(additions, live, draft)
-  claim if keeps_types(announced, promised, additions, draft) {
-    keeps_new_inputs(announced, promised, live, draft)
   }
 }
 
@@ -108,7 +70,7 @@ spec fn promise_at(
 
 // At any depth, what the announced type let a caller send is accepted, and a reply holds no
 // surprise.
-spec fn is_served(promised: Description, draft: Description, promise: Promise) -> Bool {
+pub spec fn is_served(promised: Description, draft: Description, promise: Promise) -> Bool {
   every trail: Trail {
     if promised.type_at(promise.announced, trail.members) is some(was) {
       draft.type_at(promise.drafted, trail.members) is some(now)

@@ -1,9 +1,67 @@
-// Why examining each pair of records once finds an added input at the end of any path.
-part of additions
+// What it is not to contradict a notice, and why examining each pair of records once finds an added
+// input at the end of any path.
+part of contradiction
+
+// Whoever sends one of the notice's new required inputs isn't broken by an optional one that the
+// draft adds.
+pub spec fn has_inputs_kept(notice: Notice, live: Description, draft: Description) -> Bool {
+  opaque
+  if notice.draft is some(promised) {
+    keeps_new_inputs(notice.comparison, promised, live, draft)
+  } else {
+    true
+  }
+}
+
+// Wherever a new required input was announced and the draft adds it as optional, its type serves
+// whoever built to the announced one.
+spec fn keeps_new_inputs(
+  announced: Comparison,
+  promised: Description,
+  live: Description,
+  draft: Description,
+) -> Bool {
+  every operation: Text, trail: Trail {
+    every told in announced.differences_at(operation, trail.members) {
+      if told.kind == :required_input_added
+          and told.member is some(label)
+          and added_input(live, draft, operation, trail.members, label) is some(added) {
+        announced.place_at(operation, trail.members) is some(there)
+          and there.drafted_type(promised, told.member) is some(was)
+          and is_served(promised, draft, Promise {
+            side: :input,
+            announced: was,
+            drafted: added.type,
+          })
+      }
+    }
+  }
+}
+
+proof fn kept_types_keep_new_inputs(
+  announced: Comparison,
+  promised: Description,
+  additions: Comparison,
+  live: Description,
+  draft: Description,
+) {
+  require lists_additions(additions, live, draft)
+  claim if keeps_types(announced, promised, additions, draft) {
+    keeps_new_inputs(announced, promised, live, draft)
+  }
+}
+
+spec fn has_topics_once_required(additions: Comparison, topics: Set<Topic>) -> Bool {
+  every _, findings in additions.places {
+    every it in findings.differences { topics.has(topic(:required_input_added, it.member)) }
+  }
+}
+
+// ## Finding the additions
 
 // The optional field that the draft has at the end of this path, if the live edition has no field
 // there. The path starts with "input".
-pub spec fn added_input(
+spec fn added_input(
   live: Description,
   draft: Description,
   operation: Text,
@@ -26,7 +84,7 @@ spec fn input_at(description: Description, operation: Text, path: [Text]) -> Typ
 }
 
 // Each added input is a difference at the place that its path leads to.
-pub spec fn lists_additions(additions: Comparison, live: Description, draft: Description) -> Bool {
+spec fn lists_additions(additions: Comparison, live: Description, draft: Description) -> Bool {
   every operation: Text, trail: Trail, label: Text {
     if added_input(live, draft, operation, trail.members, label) is some(added) {
       additions.place_at(operation, trail.members) is some(:types(pair))
@@ -36,7 +94,7 @@ pub spec fn lists_additions(additions: Comparison, live: Description, draft: Des
   }
 }
 
-pub spec fn only_adds(additions: Comparison) -> Bool {
+spec fn only_adds(additions: Comparison) -> Bool {
   every _, findings in additions.places {
     every it in findings.differences { it.kind == :optional_input_added }
   }
