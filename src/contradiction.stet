@@ -8,7 +8,7 @@ import ./comparison { Comparison, Trail }
 import ./description { Description, Field, Fields, Type }
 import ./differences { Difference, Findings, Pair, Place, Promise, Topic, topic }
 import ./overlap { operations_under }
-import ./promises { are_kept, is_served, keeps_types, promises_in }
+import ./promises { are_kept, is_served, serves_types, promises_in }
 import ./retirement { Notice }
 
 // For all of the open notices together. A publication does this twice in its second.
@@ -71,7 +71,7 @@ fn allows(
 ) -> Bool {
   proved require has_topics_once_required(additions, topics) and only_adds(additions)
   claim if succeeds and result and notice.hides_nothing() {
-    keeps_types(notice.comparison, promised, additions, draft)
+    serves_types(notice.comparison, promised, additions, draft)
   }
 
   // A notice of other changes costs nothing, so it's never the one that's named.

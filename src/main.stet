@@ -3,11 +3,14 @@
 //
 // The core is pure. description.stet has what's published, and differences.stet and comparison.stet
 // compare two descriptions. tracing.stet finds the operations that a change affects, and
-// retirement.stet decides when notices let a draft be published. It asks coverage.stet whether the
-// breaks were announced, promises.stet whether their routes and types are kept, overlap.stet
-// whose notices share one, and holders.stet whose removals would go early. contradiction.stet holds
-// optional inputs to a notice's type. merging.stet brings later editions into a
-// draft.
+// merging.stet brings later editions into a draft.
+//
+// retirement.stet has the record of a notice, and status.stet decides whether a draft can be
+// published. Each rule about notices has a module:
+// - coverage.stet: the draft's breaks were announced.
+// - promises.stet: it keeps to the routes and the types in its own notices.
+// - contradiction.stet: an optional input keeps to the type in any draft's notice.
+// - waiting.stet, with holders.stet: no change comes before any notice's date for it.
 //
 // state.stet has the stored data and the rules for changing it, access.stet has the roles, and the
 // other modules have routes.

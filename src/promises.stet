@@ -9,12 +9,24 @@ import ./differences {
   Difference, examine_promise, Findings, pairing, Place, Promise, Side, Topic, topic, values_fit,
 }
 import ./overlap { is_same_change, Meeting, meetings }
+import ./retirement { Notice }
 
 // This is enough to line up any notice with the draft that it was given for.
 const max_work = 2_000_000
 
+// Whether the draft is known to keep to the routes and the types that the notice showed. `current`
+// compares it with the live edition. A change that it no longer makes binds it to nothing.
+pub fn keeps_promises(notice: Notice, current: Comparison, draft: Description) -> Bool {
+  claim succeeds
+  claim if result { is_honored(notice, current, draft) }
+
+  if not keeps_routes(notice.comparison, current) { return false }
+  promised = notice.draft else return true
+  keeps_types(notice.comparison, promised, current, draft) catch _ { false }
+}
+
 // Whether each operation that both comparisons move goes to the same method and path.
-pub fn keeps_routes(announced: Comparison, current: Comparison) -> Bool {
+fn keeps_routes(announced: Comparison, current: Comparison) -> Bool {
   claim if result { moves_alike(announced, current) }
 
   current.places.all((place, found) => {
@@ -26,15 +38,13 @@ pub fn keeps_routes(announced: Comparison, current: Comparison) -> Bool {
   })
 }
 
-// `announced` compared the draft `promised` with the edition of its day, and `current` compares
-// `draft` with the live one. A change that the draft no longer makes binds it to nothing.
-pub fn keeps_promises(
+fn keeps_types(
   announced: Comparison,
   promised: Description,
   current: Comparison,
   draft: Description,
 ) -> Bool {
-  claim if succeeds and result { keeps_types(announced, promised, current, draft) }
+  claim if succeeds and result { serves_types(announced, promised, current, draft) }
 
   if not announced.places.any((_, known) => known.differences.any(it => it.kind.shows_type())) {
     return true

@@ -11,6 +11,7 @@ import ./scenes {
   add_draft, give_notice, hire, log_in, publish_draft, restore_edition, revise_draft, sign_up,
   with_server,
 }
+import ./status { Readiness, readiness }
 import ./tracing { changes_in }
 
 with scenarios

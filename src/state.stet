@@ -8,8 +8,11 @@ import ./comparison { compare, Comparison }
 import ./contradiction { contradicted, has_inputs_kept }
 import ./coverage { is_announced }
 import ./description { Description }
-import ./retirement { draft_to_keep, has_warned, Notice, Readiness, readiness }
+import ./promises { is_honored }
+import ./retirement { draft_to_keep, Notice }
+import ./status { has_warned, Readiness, readiness }
 import ./tracing { Change, changes_in }
+import ./waiting { gives_date_for }
 
 // An edition either publishes a draft or restores an earlier edition. `changes` are those since the
 // edition before.
@@ -399,7 +402,7 @@ pub State is saved_state.Stored {
             and (comparison.is_safe()
               or (edition.draft_id is some(id) and any notice in before.notices_of(id) {
                 is_announced(notice.comparison, comparison, notice.draft is not none)
-                  and notice.is_honored(comparison, edition.description)
+                  and is_honored(notice, comparison, edition.description)
               }))
         }
       }
@@ -421,7 +424,7 @@ pub State is saved_state.Stored {
             and before.editions.row(number) is none
             and before.notices.row(id) is some(notice) {
           compare(before.live_description(), edition.description) returns comparison
-            and (tx.now >= notice.ends_at() or not notice.gives_date_for(comparison))
+            and (tx.now >= notice.ends_at() or not gives_date_for(notice, comparison))
         }
       }
     }

@@ -46,7 +46,7 @@ proof fn kept_types_keep_new_inputs(
   draft: Description,
 ) {
   require lists_additions(additions, live, draft)
-  claim if keeps_types(announced, promised, additions, draft) {
+  claim if serves_types(announced, promised, additions, draft) {
     keeps_new_inputs(announced, promised, live, draft)
   }
 }

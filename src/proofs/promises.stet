@@ -1,8 +1,21 @@
-// What a notice's types promise, from a caller's side, and why comparing them keeps that promise.
+// What a notice's routes and types promise, from a caller's side, and why comparing them keeps that
+// promise.
 part of promises
 
+// Whoever built to the routes and the types that the notice showed isn't broken by the changes that
+// they were shown for.
+pub spec fn is_honored(notice: Notice, current: Comparison, draft: Description) -> Bool {
+  opaque
+  moves_alike(notice.comparison, current)
+    and if notice.draft is some(promised) {
+      serves_types(notice.comparison, promised, current, draft)
+    } else {
+      true
+    }
+}
+
 // An operation that the draft moves isn't one that was announced to move somewhere else.
-pub spec fn moves_alike(announced: Comparison, current: Comparison) -> Bool {
+spec fn moves_alike(announced: Comparison, current: Comparison) -> Bool {
   every name: Text {
     every told in announced.at(Place.operation(name)).differences {
       every made in current.at(Place.operation(name)).differences {
@@ -14,18 +27,18 @@ pub spec fn moves_alike(announced: Comparison, current: Comparison) -> Bool {
 
 // On every path where the draft still makes a change that showed a type, its own type serves
 // whoever built to that one.
-pub spec fn keeps_types(
+pub spec fn serves_types(
   announced: Comparison,
   promised: Description,
   current: Comparison,
   draft: Description,
 ) -> Bool {
   every operation: Text {
-    keeps_types_at(announced, promised, current, draft, operation)
+    serves_types_at(announced, promised, current, draft, operation)
   }
 }
 
-spec fn keeps_types_at(
+spec fn serves_types_at(
   announced: Comparison,
   promised: Description,
   current: Comparison,

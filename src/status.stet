@@ -1,0 +1,114 @@
+// Decides whether a draft can be published. It asks coverage.stet whether the draft's breaks were
+// announced, promises.stet whether it keeps to what its notices showed, and waiting.stet how long
+// other notices make it wait.
+import ./comparison { Comparison, Trail }
+import ./coverage { covers, is_announced }
+import ./description { Description }
+import ./differences { Difference }
+import ./promises { is_honored, keeps_promises }
+import ./retirement { Notice }
+import ./tracing { shows }
+import ./waiting { gives_date_for, last_date_for }
+
+pub type Readiness = ready | needs_notice | waiting(until: Moment)
+
+// `notices` are the draft's own, oldest first. One of them has to cover all of its breaking
+// changes. And all of them have to have run, since partners may have planned for the date on any
+// one. So has any of the `open` notices, of all drafts, that announces one of those changes, or
+// a removal from something that they take away.
+pub fn readiness(
+  comparison: Comparison,
+  draft: Description,
+  notices: [Notice],
+  open: [Notice],
+  now: Moment,
+) -> Readiness {
+  // No notice can leave its draft without a status.
+  claim succeeds
+  claim if comparison.is_safe() { result == :ready }
+
+  // Nobody's calls break unannounced, or before a date that they were given.
+  claim if result == :ready and not comparison.is_safe() {
+    (any notice in notices {
+      is_announced(notice.comparison, comparison, notice.draft is not none)
+    }) and every notice in notices { now >= notice.given_at + 24h * notice.days }
+  }
+
+  claim if result == :ready and (every notice in notices { notice.hides_nothing() }) {
+    has_warned(notices, comparison, now)
+  }
+
+  // The draft keeps to the routes and types in a notice that covers it, and in every later one.
+  claim if result == :ready and not comparison.is_safe() {
+    any i in 0..notices.size {
+      is_announced(notices[i].comparison, comparison, notices[i].draft is not none)
+        and every j in i..notices.size { is_honored(notices[j], comparison, draft) }
+    }
+  }
+
+  // No change is published before the date that any open notice gives for it.
+  claim if result == :ready {
+    every notice in open {
+      if notice.hides_nothing() and gives_date_for(notice, comparison) {
+        now >= notice.given_at + 24h * notice.days
+      }
+    }
+  }
+
+  // A draft is never sent back for a notice that it already has, if that one can be checked and
+  // the draft keeps to its notices' routes and types.
+  claim if result == :needs_notice
+      and (every notice in notices { keeps_promises(notice, comparison, draft) }) {
+    every notice in notices {
+      if covers(notice.comparison, comparison, notice.draft is not none) returns _ {
+        not is_announced(notice.comparison, comparison, notice.draft is not none)
+      }
+    }
+  }
+
+  // And a draft never waits for longer than some notice says.
+  claim if result is :waiting(until) {
+    now < until
+      and ((any notice in notices { until == notice.ends_at() })
+        or any notice in open { until == notice.ends_at() })
+  }
+
+  if not comparison.is_breaking() { return :ready }
+  last = notices.max_by(notice => notice.ends_at()) else return :needs_notice
+
+  // Start with the newest, since a publication may have no time for ten that are hard to check.
+  for at, notice in reverse notices {
+    invariant every j in at..notices.size { is_honored(notices[j], comparison, draft) }
+
+    // Partners build to the newest route or type that they see, so no older notice can overrule it.
+    if not keeps_promises(notice, comparison, draft) { break }
+
+    // One that's too much work to check doesn't count. A new one always can be checked.
+    is_covered = covers(notice.comparison, comparison, notice.draft is not none) catch _ { false }
+    if is_covered {
+      until = last_date_for(comparison, open, max(now, last.ends_at()))
+      return if now < until { :waiting(until) } else { :ready }
+    }
+  }
+
+  :needs_notice
+}
+
+// Whatever breaks an operation, at any depth, is shown for that operation by a notice that has run.
+// An input that becomes required may have been shown as a new one.
+pub spec fn has_warned(notices: [Notice], comparison: Comparison, now: Moment) -> Bool {
+  opaque
+  every operation: Text, trail: Trail {
+    every difference in comparison.differences_at(operation, trail.members) {
+      not difference.kind.is_breaking or any notice in notices {
+        (shows(notice.changes.value, operation, difference)
+            or (difference.kind == :input_now_required
+              and shows(notice.changes.value, operation, Difference {
+                ..difference,
+                kind: :required_input_added,
+              })))
+          and now >= notice.given_at + 24h * notice.days
+      }
+    }
+  }
+}
