@@ -6,10 +6,10 @@ part proofs/contradiction
 import ./budget { Budget }
 import ./comparison { Comparison, Trail }
 import ./description { Description, Field, Fields, Type }
-import ./differences { Difference, Findings, Pair, Place, Promise, Topic, topic }
-import ./overlap { operations_under }
+import ./differences { Difference, Findings, Pair, Place, Promise }
 import ./promises { are_kept, is_served, serves_types, promises_in }
 import ./retirement { Notice }
+import ./topics { operations_under, Topic, topic, topics_in }
 
 // For all of the open notices together. A publication does this twice in its second.
 const max_contradiction_work = 1_000_000
@@ -27,7 +27,9 @@ pub fn contradicted(live: Description, draft: Description, open: [(Text, Notice)
   if not open.any(((_, notice)) => has_new_input(notice)) { return none }
 
   additions = optional_additions(live, draft)
-  topics = topics_once_required(additions)
+
+  // A notice would have announced each of those as required.
+  topics = topics_in(additions, it => topic(:required_input_added, it.member))
 
   // There may be thousands, so they share a budget.
   var budget = Budget { left: max_contradiction_work }
@@ -47,17 +49,6 @@ pub fn contradicted(live: Description, draft: Description, open: [(Text, Notice)
 
 fn has_new_input(notice: Notice) -> Bool {
   notice.changes.value.any(it => it.kind == :required_input_added)
-}
-
-fn topics_once_required(additions: Comparison) -> Set<Topic> {
-  claim has_topics_once_required(additions, result)
-
-  var topics = Set<Topic>()
-  for _, findings in additions.places {
-    for it in findings.differences { topics.add(topic(:required_input_added, it.member)) }
-  }
-
-  topics
 }
 
 // `promised` has the types that the notice showed.
@@ -81,7 +72,7 @@ fn allows(
 
   if not has_topic { return true }
 
-  operations = operations_under(notice.changes.value, topics, edit budget)
+  operations = operations_under(notice.changes.value, it => topics.has(it), edit budget)
   promises = promises_in(notice.comparison, promised, additions, draft, operations, edit budget)
   are_kept(promised, draft, promises, edit budget)
 }

@@ -46,27 +46,8 @@ pub fn Kind.shows_type(self) -> Bool {
 // `member` is a field or an enum's value. For an operation, it's "input" or "output".
 pub data Difference { kind: Kind, member: Text? = none, before: Text? = none, after: Text? = none }
 
-// What a difference is about, whatever it's from and to.
-pub data Topic { kind: Kind, member: Text? }
-
-// To a caller, an input that becomes required is the same change as a new one that's required. And
-// an operation that moves is gone from its route, like one that's removed.
-pub fn topic(kind: Kind, take member: Text?) -> Topic {
-  match kind {
-    :input_now_required => Topic { kind: :required_input_added, member }
-    :route_changed => Topic { kind: :operation_removed, member }
-    else => Topic { kind, member }
-  }
-}
-
 // What differs at one place, and the places that are nested directly inside it, by member.
 pub data Findings { differences: Set<Difference> = Set(), nested: Map<Text, Place> = Map() }
-
-pub fn Findings.topics(self) -> Set<Topic> {
-  claim every it in @differences { result.has(topic(it.kind, it.member)) }
-
-  Set.of(@differences.map(it => topic(it.kind, it.member)))
-}
 
 // The type that the draft gives to a member of this place, or none if it has no such member.
 pub fn Place.drafted_type(self, draft: Description, member: Text?) -> Type? {

@@ -4,8 +4,9 @@ part proofs/holders
 
 import ./budget { Budget }
 import ./comparison { Comparison, Trail }
-import ./differences { Difference, Findings, Kind, Place, Topic, topic }
-import ./overlap { meetings, operations_under }
+import ./differences { Difference, Findings, Kind, Place }
+import ./overlap { meetings }
+import ./topics { operations_under }
 import ./tracing { Change, shows }
 
 // The operations that a draft removes, and the names of the members that it removes or retypes.
@@ -57,7 +58,7 @@ pub fn takes_a_holder(
   // Most members that go hold nothing, which saves following the notice's paths.
   var held = taken.operations
   if nests_under_any(announced, taken.members, edit budget) {
-    operations = operations_under(changes, removal_topics(changes), edit budget)
+    operations = operations_under(changes, it => is_removal(it.kind), edit budget)
     held.append(under_taken_members(announced, current, operations, edit budget))
   }
 
@@ -86,19 +87,6 @@ fn nests_under_any(announced: Comparison, members: Set<Text>, edit budget: Budge
   }
 
   false
-}
-
-fn removal_topics(changes: [Change]) -> Set<Topic> {
-  claim every it in changes {
-    not is_removal(it.kind) or result.has(topic(it.kind, it.member))
-  }
-
-  var topics = Set<Topic>()
-  for change in changes {
-    if is_removal(change.kind) { topics.add(topic(change.kind, change.member)) }
-  }
-
-  topics
 }
 
 // The announced places that are directly under a member which the draft takes from these

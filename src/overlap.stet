@@ -3,13 +3,13 @@ part proofs/overlap
 
 import ./budget { Budget }
 import ./comparison { Comparison, Trail }
-import ./differences { Difference, Findings, Kind, Place, Topic, topic }
-import ./tracing { Change, shows }
+import ./differences { Difference, Findings, Kind, Place }
+import ./topics { topic, topics_at }
 
 // Where one path leads in each comparison.
 pub data Meeting { announced: Place, current: Place }
 
-// A unit of work is a difference, a link, a change or an operation that a change affects.
+// A unit of work is a difference or a link.
 const work_per_meeting = 10
 
 // Follows every path from these operations. Its cost includes reading the differences that it
@@ -76,49 +76,10 @@ pub fn share_a_break(
       _rest.has(done) or not shares_in(announced.at(done.announced), current.at(done.current))
     }
 
-    told = announced.at(meeting.announced).topics()
+    told = topics_at(announced.at(meeting.announced))
     found = current.at(meeting.current).differences
     if found.any(it => it.kind.is_breaking and told.has(topic(it.kind, it.member))) { return true }
   }
 
   false
-}
-
-pub fn breaking_topics(comparison: Comparison) -> Set<Topic> {
-  claim has_breaking_topics(comparison, result)
-
-  var topics = Set<Topic>()
-  for _, findings in comparison.places {
-    for it in findings.differences {
-      if it.kind.is_breaking { topics.add(topic(it.kind, it.member)) }
-    }
-  }
-
-  topics
-}
-
-// The operations that a change on one of these topics affects. Most notices have none, which saves
-// following their paths.
-pub fn operations_under(changes: [Change], topics: Set<Topic>, edit budget: Budget) -> List<Text> {
-  claim if succeeds {
-    every change in changes {
-      not topics.has(topic(change.kind, change.member))
-        or every it in change.affects { result.has(it.operation) }
-    }
-  }
-
-  budget.spend(changes.size)
-  var operations = Set<Text>()
-  for at, change in changes {
-    invariant every done in changes[..at] {
-      not topics.has(topic(done.kind, done.member))
-        or every it in done.affects { operations.has(it.operation) }
-    }
-
-    if not topics.has(topic(change.kind, change.member)) { continue }
-    budget.spend(change.affects.size)
-    operations.extend(change.affects.map(it => it.operation))
-  }
-
-  operations.keys()
 }

@@ -6,10 +6,11 @@ import ./budget { Budget }
 import ./comparison { compare_from, Comparison, still_serves, Trail }
 import ./description { Description, Type }
 import ./differences {
-  Difference, examine_promise, Findings, pairing, Place, Promise, Side, Topic, topic, values_fit,
+  Difference, examine_promise, Findings, pairing, Place, Promise, Side, values_fit,
 }
 import ./overlap { is_same_change, Meeting, meetings }
 import ./retirement { Notice }
+import ./topics { Topic, topic, topics_at }
 
 // This is enough to line up any notice with the draft that it was given for.
 const max_work = 2_000_000
@@ -99,7 +100,7 @@ pub fn promises_in(
     }
 
     spec earlier = promises
-    made = current.at(meeting.current).topics()
+    made = topics_at(current.at(meeting.current))
     differences = announced.at(meeting.announced).differences
     for told in differences {
       invariant every promise in earlier { promises.has(promise) }

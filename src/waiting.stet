@@ -2,12 +2,10 @@
 // that announces one of its breaks, or a removal from something that it takes away.
 import ./budget { Budget }
 import ./comparison { Comparison }
-import ./differences { Topic }
 import ./holders { Taken, taken_in, takes_a_holder, takes_holder_at }
-import ./overlap {
-  breaking_topics, has_breaking_topics, operations_under, share_a_break, shares_at,
-}
+import ./overlap { share_a_break, shares_at }
 import ./retirement { Notice }
+import ./topics { operations_under, Topic, topic, topics_in }
 
 // For all of the open notices together. A publication does this twice in its second.
 const max_waiting_work = 1_000_000
@@ -37,7 +35,11 @@ pub fn last_date_for(comparison: Comparison, open: [Notice], earliest: Moment) -
   // There may be thousands, so they share a budget. The one that uses it up is waited for, and that
   // outlasts all that are left.
   later.sort_by(notice => notice.ends_at())
-  (topics, taken) = (breaking_topics(comparison), taken_in(comparison))
+  topics = topics_in(comparison, it => {
+    if it.kind.is_breaking { topic(it.kind, it.member) } else { none }
+  })
+
+  taken = taken_in(comparison)
   var budget = Budget { left: max_waiting_work }
   for notice in reverse later {
     is_awaited = must_wait_for(notice, comparison, topics, taken, edit budget) catch _ { true }
@@ -60,7 +62,15 @@ fn must_wait_for(
     not gives_date_for(notice, comparison)
   }
 
-  operations = operations_under(notice.changes.value, topics, edit budget)
+  operations = operations_under(notice.changes.value, it => topics.has(it), edit budget)
   share_a_break(notice.comparison, comparison, operations, edit budget)
     or takes_a_holder(notice.comparison, notice.changes.value, comparison, taken, edit budget)
+}
+
+spec fn has_breaking_topics(comparison: Comparison, topics: Set<Topic>) -> Bool {
+  every _, findings in comparison.places {
+    every it in findings.differences {
+      not it.kind.is_breaking or topics.has(topic(it.kind, it.member))
+    }
+  }
 }

@@ -102,11 +102,3 @@ proof fn path_ends_at_a_meeting(
     path_ends_at_a_meeting(announced, current, operations, seen, operation, path[..path.size - 1])
   }
 }
-
-pub spec fn has_breaking_topics(comparison: Comparison, topics: Set<Topic>) -> Bool {
-  every _, findings in comparison.places {
-    every it in findings.differences {
-      not it.kind.is_breaking or topics.has(topic(it.kind, it.member))
-    }
-  }
-}
