@@ -76,7 +76,7 @@ fn revise(engineer: Engineer, request: Request, id: Str, new: Revised) -> Respon
   check_description(new.description)
   database.write(request, engineer.caller, (state, _) => {
     check_base(state, new.base_edition)
-    saved = state.draft_at(id, new.revision)
+    saved = state.draft_unless_revised(id, new.revision)
     draft = Draft {
       title: new.title,
       revision: saved.revision + 1,
@@ -136,7 +136,7 @@ fn catch_up(edit state: State, id: Str, wanted: MergeRequest) -> Draft {
       }
   }
 
-  saved = state.reviewed_draft(id, wanted.revision, wanted.live_edition)
+  saved = state.draft_unless_review_is_stale(id, wanted.revision, wanted.live_edition)
   number = saved.base_edition
     else fail error.conflict("Name this draft's base_edition in a PUT first.", code: "no_base")
   base =

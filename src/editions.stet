@@ -8,6 +8,7 @@ import ./comparison { compare }
 import ./description { Description }
 import ./review { Published }
 import ./state { Edition, database, State }
+import ./status { Status }
 import ./tracing { Change, changes_in }
 
 pub fn add_routes(edit router: http.Router<Text>) {
@@ -104,7 +105,8 @@ fn roll_back(edit state: State, number: Int, live_edition: Int, now: Moment) -> 
     )
   }
 
-  state.check_not_contradicted_by(description)
+  if state.contradicted_by(description) is some(id) { fail Status.contradicts_notice(id).refusal() }
+
   changes = Frozen.of(changes_in(comparison, description))
   state.publish(Edition {
     draft_id: none,

@@ -11,6 +11,7 @@ import ./description { Definition, Name }
 import ./retirement { Days, draft_to_keep, Message, Notice }
 import ./review
 import ./state { database, State }
+import ./status { Status }
 import ./tracing { Change, changes_in }
 
 pub data Policy { min_days: Days }
@@ -67,7 +68,9 @@ fn give(maintainer: Maintainer, request: Request, id: Str, new: NewNotice) -> Re
   }
 
   database.write(request, maintainer.caller, (state, tx) => {
-    draft = state.current_draft(id, new.revision, new.live_edition)
+    draft = state.draft_unless_review_is_stale(id, new.revision, new.live_edition)
+    if state.is_behind(draft) { fail Status.behind(state.live_number()).refusal() }
+
     comparison = compare(state.live_description(), draft.description)
     if not comparison.is_breaking() {
       fail error.conflict("This draft breaks nothing, so it needs no notice.", code: "not_breaking")

@@ -11,7 +11,7 @@ import ./scenes {
   add_draft, give_notice, hire, log_in, publish_draft, restore_edition, revise_draft, sign_up,
   with_server,
 }
-import ./status { Readiness, readiness }
+import ./status { Status, readiness }
 import ./tracing { changes_in }
 
 with scenarios
@@ -403,7 +403,7 @@ fn check_cover(plan: Plan, given: [Plan]) {
   own = given.map(it => notice_of(it))
   status = readiness(comparison, draft, own, own, Moment.epoch() + day * 30)
   is_covered = plan.breaks().is_empty() or plan.is_covered_by(given)
-  expect status == if is_covered { Readiness.ready } else { :needs_notice }
+  expect status == if is_covered { Status.ready } else { :needs_notice }
 }
 
 test "a notice about one field covers just the drafts that keep to its type" {
@@ -549,7 +549,7 @@ fn check_wait(plan: Plan, others: [(Plan, Days)]) {
 
   days = others.filter(((other, _)) => plan.waits_for(other)).map(it => it.1).max() else 30
   expect status
-    == if days > 30 { Readiness.waiting(until: Moment.epoch() + day * days) } else { :ready }
+    == if days > 30 { Status.waiting(until: Moment.epoch() + day * days) } else { :ready }
 }
 
 test "a draft waits for another's notice about one field just if that's the same kind of change" {

@@ -4,8 +4,8 @@ import json { Json }
 import server/http { Created, Reply, Request, Response }
 import server/verbs { Verbs }
 import ./access { Engineer, Maintainer }
-import ./comparison { compare }
-import ./state { Draft, database, Edition }
+import ./comparison { compare, Comparison }
+import ./state { Draft, database, Edition, Standing, State }
 import ./tracing { Change, changes_in }
 
 // For the routes that compare descriptions. Their budgets stop them well within this time.
@@ -18,13 +18,11 @@ pub fn add_routes(edit router: http.Router<Text>) {
   })
 }
 
-type Status = ready | needs_notice | waiting | contradicts_notice | behind
-
 data Review is Json {
   revision: Int,
   base_edition: Int?,
   live_edition: Int,
-  status: Status,
+  status: Text,
   ready_at: Moment?,
   notice_id: Text?,
   changes: List<Change>,
@@ -34,25 +32,23 @@ fn review(_: Engineer, request: Request, id: Str) -> Review {
   now = Clock.now()
   database.read(request, state => {
     draft = error.found(state.drafts.get(id))
-    Draft { revision, base_edition, description, .. } = draft
-    comparison = compare(state.live_description(), description)
-    notice_id = if state.is_behind(draft) { none } else { state.contradicted_by(description) }
-    (status, ready_at): (Status, Moment?) = if state.is_behind(draft) {
-      (:behind, none)
-    } else if notice_id is not none {
-      (:contradicts_notice, none)
-    } else {
-      match state.readiness_of(id, description, comparison, now) {
-        :waiting(until) => (:waiting, until)
-        :needs_notice => (:needs_notice, none)
-        :ready => (:ready, none)
-      }
+    Standing { status, comparison } = state.standing_of(id, draft, now)
+    Review {
+      revision: draft.revision,
+      base_edition: draft.base_edition,
+      live_edition: state.live_number(),
+      status: "{status.code()}",
+      ready_at: if status is :waiting(until) { until } else { none },
+      notice_id: if status is :contradicts_notice(notice_id) { notice_id } else { none },
+      changes: changes_of(state, draft, comparison),
     }
-
-    changes = changes_in(comparison, description)
-    live_edition = state.live_number()
-    Review { revision, base_edition, live_edition, status, ready_at, notice_id, changes }
   })
+}
+
+// `compared` is the draft's comparison, if that has already been made.
+fn changes_of(state: State, draft: Draft, take compared: Comparison?) -> List<Change> {
+  comparison = compared else compare(state.live_description(), draft.description)
+  changes_in(comparison, draft.description)
 }
 
 // Says which Review a maintainer is acting on.
@@ -62,18 +58,17 @@ pub data Published is Json { edition: Int }
 
 fn publish(maintainer: Maintainer, request: Request, id: Str, reviewed: Reviewed) -> Response {
   database.write(request, maintainer.caller, (state, tx) => {
-    description = state.current_draft(id, reviewed.revision, reviewed.live_edition).description
-    comparison = compare(state.live_description(), description)
-    state.check_not_contradicted_by(description)
-    match state.readiness_of(id, description, comparison, tx.now) {
-      :ready => {}
-      :needs_notice =>
-        fail error.conflict("Give notice of this draft's breaking changes.", code: "needs_notice")
-      :waiting(until) => fail error.conflict("A notice runs until {until}.", code: "waiting")
-    }
+    draft = state.draft_unless_review_is_stale(id, reviewed.revision, reviewed.live_edition)
+    Standing { status, comparison } = state.standing_of(id, draft, tx.now)
+    if status != :ready { fail status.refusal() }
 
-    changes = Frozen.of(changes_in(comparison, description))
-    number = state.publish(Edition { draft_id: id, description, changes, published_at: tx.now })
+    number = state.publish(Edition {
+      draft_id: id,
+      description: draft.description,
+      changes: Frozen.of(changes_of(state, draft, comparison)),
+      published_at: tx.now,
+    })
+
     Created(Published { edition: number }).respond()
   })
 }

@@ -10,7 +10,7 @@ import ./coverage { is_announced }
 import ./description { Description }
 import ./promises { is_honored }
 import ./retirement { draft_to_keep, Notice }
-import ./status { has_warned, Readiness, readiness }
+import ./status { has_warned, Status, readiness }
 import ./tracing { Change, changes_in }
 import ./waiting { gives_date_for }
 
@@ -70,8 +70,8 @@ pub fn State.description_of(self, number: Int) -> Frozen<Description>? {
   @editions.get(number)?.description
 }
 
-// Returns a draft, unless it has been revised since the caller read it.
-pub fn State.draft_at(self, id: Str, revision: Int) -> Draft {
+// `revision` is the one that the caller last read.
+pub fn State.draft_unless_revised(self, id: Str, revision: Int) -> Draft {
   draft = error.found(@drafts.get(id))
   if draft.revision != revision {
     fail error.conflict("The draft is now at revision {draft.revision}.", code: "draft_changed")
@@ -80,10 +80,15 @@ pub fn State.draft_at(self, id: Str, revision: Int) -> Draft {
   draft
 }
 
-// The same, but it also fails if another edition has been published since the caller reviewed the
-// draft's changes. Otherwise an old draft could quietly undo that edition.
-pub fn State.reviewed_draft(self, id: Str, revision: Int, live_edition: Int) -> Draft {
-  draft = @draft_at(id, revision)
+// A review is stale once the draft has been revised or another edition has been published. Acting
+// on one could quietly undo that edition.
+pub fn State.draft_unless_review_is_stale(
+  self,
+  id: Str,
+  revision: Int,
+  live_edition: Int,
+) -> Draft {
+  draft = @draft_unless_revised(id, revision)
   @check_live(live_edition)
   draft
 }
@@ -97,16 +102,6 @@ pub fn State.check_live(self, live_edition: Int) {
 // A draft that has no base is never behind.
 pub fn State.is_behind(self, draft: Draft) -> Bool {
   draft.base_edition is some(base) and base != @live_number()
-}
-
-// Returns a reviewed draft, unless it has yet to take in a later edition.
-pub fn State.current_draft(self, id: Str, revision: Int, live_edition: Int) -> Draft {
-  draft = @reviewed_draft(id, revision, live_edition)
-  if @is_behind(draft) {
-    fail error.conflict("Merge edition {@live_number()} into this draft first.", code: "behind")
-  }
-
-  draft
 }
 
 pub fn State.notices_of(self, draft_id: Str) -> List<Notice> {
@@ -136,23 +131,34 @@ pub fn State.contradicted_by(self, next: Description) -> Text? {
   contradicted(@live_description(), next, @notices.all().to_list())
 }
 
-pub fn State.check_not_contradicted_by(self, next: Description) {
-  id = @contradicted_by(next) else return
-
-  // The server made the id, and it's public, so it's safe in a reply and in the log.
-  reason = error.any_text("An optional input has to keep to its type in notice {id}.")
-  fail error.conflict(reason, code: "contradicts_notice")
-}
-
 // `comparison` is between the live edition and this draft's description.
-pub fn State.readiness_of(
+fn State.readiness_of(
   self,
   draft_id: Str,
   draft: Description,
   comparison: Comparison,
   now: Moment,
-) -> Readiness {
+) -> Status {
   readiness(comparison, draft, @notices_of(draft_id), @notices.all().values(), now)
+}
+
+// A draft's status, and its comparison with the live edition if that was needed to tell.
+pub data Standing { status: Status, comparison: Comparison? }
+
+// Reviewing and publishing both ask this, so they agree.
+pub fn State.standing_of(self, id: Str, draft: Draft, now: Moment) -> Standing {
+  // This comes before comparing, so a draft that's too complex is still told that it's behind.
+  if @is_behind(draft) {
+    return Standing { status: :behind(@live_number()), comparison: none }
+  }
+
+  comparison = compare(@live_description(), draft.description)
+  status: Status = match @contradicted_by(draft.description) {
+    some(notice_id) => :contradicts_notice(notice_id)
+    none => @readiness_of(id, draft.description, comparison, now)
+  }
+
+  Standing { status, comparison }
 }
 
 // Makes an edition live, closes any draft of it and that draft's notices, and returns its number.

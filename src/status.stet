@@ -1,6 +1,7 @@
 // Decides whether a draft can be published. It asks coverage.stet whether the draft's breaks were
 // announced, promises.stet whether it keeps to what its notices showed, and waiting.stet how long
 // other notices make it wait.
+import error
 import ./comparison { Comparison, Trail }
 import ./coverage { covers, is_announced }
 import ./description { Description }
@@ -10,8 +11,43 @@ import ./retirement { Notice }
 import ./tracing { shows }
 import ./waiting { gives_date_for, last_date_for }
 
-pub type Readiness = ready | needs_notice | waiting(until: Moment)
+// A draft has the first of these that applies.
+pub type Status =
+  | behind(live_edition: Int)
+  | contradicts_notice(notice_id: Text)
+  | needs_notice
+  | waiting(until: Moment)
+  | ready
 
+// What a review calls it, which is also the code of a refusal to publish.
+pub fn Status.code(self) -> error.Sentence {
+  match self {
+    :behind(_) => "behind"
+    :contradicts_notice(_) => "contradicts_notice"
+    :needs_notice => "needs_notice"
+    :waiting(_) => "waiting"
+    :ready => "ready"
+  }
+}
+
+// The 409 that says what stands in the way.
+pub fn Status.refusal(self) -> error.Error {
+  reason: error.Sentence = match self {
+    :behind(live_edition) => "Merge edition {live_edition} into this draft first."
+
+    // The server made the id, and it's public, so it's safe in a reply and in the log.
+    :contradicts_notice(id) =>
+      error.any_text("An optional input has to keep to its type in notice {id}.")
+    :needs_notice => "Give notice of this draft's breaking changes."
+    :waiting(until) => "A notice runs until {until}."
+    :ready => panic("a draft that's ready isn't refused")
+  }
+
+  error.conflict(reason, code: @code())
+}
+
+// The status of a draft that isn't behind and contradicts no notice.
+//
 // `notices` are the draft's own, oldest first. One of them has to cover all of its breaking
 // changes. And all of them have to have run, since partners may have planned for the date on any
 // one. So has any of the `open` notices, of all drafts, that announces one of those changes, or
@@ -22,9 +58,9 @@ pub fn readiness(
   notices: [Notice],
   open: [Notice],
   now: Moment,
-) -> Readiness {
+) -> Status {
   // No notice can leave its draft without a status.
-  claim succeeds
+  claim succeeds and result is :needs_notice | :waiting(_) | :ready
   claim if comparison.is_safe() { result == :ready }
 
   // Nobody's calls break unannounced, or before a date that they were given.
