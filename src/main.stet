@@ -12,8 +12,8 @@
 // - contradiction.stet: an optional input keeps to the type in any draft's notice.
 // - waiting.stet, with holders.stet: no change comes before any notice's date for it.
 //
-// state.stet has the stored data and the rules for changing it, access.stet has the roles, and the
-// other modules have routes.
+// state.stet has the stored data, rules.stet the rules for changing it, and access.stet the roles.
+// The other modules have routes, and proofs/ has the terms of each module's claims.
 
 import cores
 import settings

@@ -1,4 +1,6 @@
-// The stored data, and the rules that every change to it follows.
+// The stored data. Every change to it follows `State.rules`, at the end of this file.
+part rules, proofs/rules
+
 import error
 import server/private_rows { Private }
 import server/saved_state { Tx }
@@ -173,66 +175,6 @@ pub fn State.publish(edit self, take edition: Edition) -> Int {
   number
 }
 
-fn State.is_due(self, edition: Edition, now: Moment) -> Bool {
-  // What's too complex to compare isn't known to be safe.
-  comparison = compare(@live_description(), edition.description) catch _ { return false }
-
-  // Only a draft can have notices.
-  draft_id = edition.draft_id else return not comparison.is_breaking()
-  @readiness_of(draft_id, edition.description, comparison, now) is :ready
-}
-
-// The edition is its draft as that stood, and is dated now.
-fn State.has_draft_of(self, edition: Edition, now: Moment) -> Bool {
-  edition.draft_id is some(id)
-    and @drafts.get(id) is some(draft)
-    and edition.description == draft.description
-    and edition.published_at == now
-}
-
-// The edition has the description of the earlier one that it names, and is dated now.
-fn State.has_original_of(self, edition: Edition, now: Moment) -> Bool {
-  edition.draft_id is none
-    and edition.restored_from is some(number)
-    and number != @editions.size()
-    and @editions.get(number) is some(original)
-    and edition.description == original.description
-    and edition.published_at == now
-}
-
-// The rules don't use `is_behind`, so that a slip there can't get past them.
-fn State.has_old_base(self, draft_id: Str) -> Bool {
-  @drafts.get(draft_id)?.base_edition is some(base) and base != @editions.size()
-}
-
-// The edition lists just what it changes in the live one.
-fn State.agrees_with_edition(self, edition: Edition) -> Bool {
-  comparison = compare(@live_description(), edition.description) catch _ { return false }
-  changes = changes_in(comparison, edition.description) catch _ { return false }
-  edition.changes.value == changes
-}
-
-// The notice keeps its own draft, compares it with the live edition, and shows just the breaking
-// changes.
-fn State.agrees_with_notice(self, notice: Notice) -> Bool {
-  draft = @drafts.get(notice.draft_id) else return false
-  comparison = compare(@live_description(), draft.description) catch _ { return false }
-  changes = changes_in(comparison, draft.description) catch _ { return false }
-  notice.edition == @live_number()
-    and notice.draft == draft_to_keep(draft.description, notice.changes.value)
-    and notice.comparison.value == comparison
-    and notice.changes.value == changes.filter(change => change.breaking)
-}
-
-// Every change is proved to keep this true, and nothing checks it as the server runs.
-spec fn State.is_valid(self) -> Bool {
-  every id: Text {
-    if @notices.row(id) is some(notice) { notice.hides_nothing() }
-  }
-}
-
-pub proof fn new_state_is_valid() { claim State {}.is_valid() }
-
 pub fn State.registered_by(self, viewer: Viewer) -> Set<Text> {
   row = @registrations.get(viewer.id()) else return Set()
   viewer.read(row) else panic("registrations are saved under their owner's id")
@@ -247,190 +189,31 @@ pub State is saved_state.Stored {
   keeps_members = true
 
   fn rules(before: State, after: State, edit tx: Tx) {
-    // A new table won't compile until it's listed here.
-    State { editions, drafts, notices, registrations } = after
+    // These run at every change, and are in rules.stet.
+    check_editions(before, after, edit tx)
+    check_notices(before, after, edit tx)
+    check_bases(before, after, edit tx)
+    check_access(before, after, edit tx)
+    check_quotas(before, after, edit tx)
 
-    editions_are_fixed = editions.all_old_rows(before.editions, _ => false)
-    kept_editions_are_fixed = tx.keeps_rule("a published edition never changes", editions_are_fixed)
-    proved require kept_editions_are_fixed
-
-    only_when_due = editions.all_changes(before.editions, (number, _, added) => {
-      if added is some(edition) {
-        number == before.live_number() + 1 and before.is_due(edition, tx.now)
-      } else {
-        true
-      }
-    })
-
-    kept_only_when_due =
-      tx.keeps_rule("a breaking change waits for its notice period", only_when_due)
-    proved require kept_only_when_due
-
-    none_contradict = editions.all_changes(before.editions, (_, _, added) => {
-      not (added is some(edition) and before.contradicted_by(edition.description) is not none)
-    })
-
-    kept_none_contradict = tx.keeps_rule("no edition contradicts an open notice", none_contradict)
-    proved require kept_none_contradict
-
-    from_drafts = editions.all_changes(before.editions, (_, _, added) => {
-      if added is some(edition) and edition.restored_from is none {
-        before.has_draft_of(edition, tx.now)
-      } else {
-        true
-      }
-    })
-
-    kept_from_drafts = tx.keeps_rule("a new edition is its draft, dated now", from_drafts)
-    proved require kept_from_drafts
-
-    from_originals = editions.all_changes(before.editions, (_, _, added) => {
-      if added is some(edition) and edition.restored_from is not none {
-        before.has_original_of(edition, tx.now)
-      } else {
-        true
-      }
-    })
-
-    kept_from_originals =
-      tx.keeps_rule("a restored edition is the one that it names, dated now", from_originals)
-    proved require kept_from_originals
-
-    notices_are_fixed = notices.all_changes(before.notices, (_, old_notice, new_notice) => {
-      if new_notice is some(notice) {
-        old_notice is none and notice.given_at == tx.now
-      } else {
-        true
-      }
-    })
-
-    kept_notices_are_fixed =
-      tx.keeps_rule("a notice is never backdated or edited", notices_are_fixed)
-    proved require kept_notices_are_fixed
-
-    none_behind = editions.all_new_values(
-      before.editions,
-      edition => edition.draft_id,
-      draft_id => not (draft_id is some(id) and before.has_old_base(id)),
-    )
-      and notices.all_new_values(
-        before.notices,
-        notice => notice.draft_id,
-        id => not before.has_old_base(id),
-      )
-    kept_none_behind =
-      tx.keeps_rule("a draft that's behind isn't published or announced", none_behind)
-    proved require kept_none_behind
-
-    // The router admits each role before a handler runs, which a proof can't see.
-    is_maintainer = tx.role >= Role.maintainer.rank
-    only_maintainers = editions.all_changes(before.editions, (_, _, _) => is_maintainer)
-      and notices.all_changes(before.notices, (_, _, _) => is_maintainer)
-    tx.guard_rule("only maintainers publish editions and notices", only_maintainers)
-
-    only_engineers = drafts.all_changes(before.drafts, (_, _, _) => tx.role >= Role.engineer.rank)
-    tx.guard_rule("only staff change drafts", only_engineers)
-
-    by_another_admin =
-      tx.members.new_roles().all(it => tx.role >= Role.admin.rank and it.id != tx.user_id)
-    tx.guard_rule("a role is only set by an admin, for someone else", by_another_admin)
-
-    only_own = registrations.all_changes(before.registrations, (id, _, _) => id == tx.user_id)
-      and registrations.all_new_values(
-        before.registrations,
-        row => row.owner,
-        id => id == tx.user_id,
-      )
-    kept_only_own = tx.keeps_rule("a partner changes only their own registrations", only_own)
-    proved require kept_only_own
-
-    tx.guard_rule(
-      "there are at most 200 drafts",
-      drafts.size() <= 200,
-      message: "There are too many drafts. Publish or discard one first.",
-    )
-
-    few_notices = notices.all_new_values(
-      before.notices,
-      notice => notice.draft_id,
-      id => notices.count_by(it => it.draft, id) <= 10,
-    )
-    tx.guard_rule(
-      "a draft has at most 10 notices",
-      few_notices,
-      message: "This draft has too many notices. Withdraw one first.",
-    )
-
-    // These are proved, and never run. Tracing a large draft takes half of the second that a change
-    // may last, so it can't be done twice.
+    // These are proved and never run, and are in proofs/rules.stet.
     if not tx.skips_proof {
-      proved require every number: Int {
-        if editions.row(number) is some(edition) and before.editions.row(number) is none {
-          before.agrees_with_edition(edition)
-        }
-      }
-
+      proved require if before.is_valid() { after.is_valid() }
       proved require every id: Text {
-        if notices.row(id) is some(notice) and before.notices.row(id) is none {
+        if after.notices.row(id) is some(notice) and before.notices.row(id) is none {
           before.agrees_with_notice(notice)
         }
       }
 
-      // A restored edition keeps its original's order too, which `==` ignores.
       proved require every number: Int {
-        if editions.row(number) is some(edition)
-            and before.editions.row(number) is none
-            and edition.restored_from is some(named) {
-          before.editions.row(named) is some(original)
-            and identical(edition.description, original.description)
-        }
-      }
-
-      // No edition breaks an operation unless a notice that has run told that operation's callers.
-      proved require if before.is_valid() { after.is_valid() }
-      proved require every number: Int {
-        if before.is_valid()
-            and editions.row(number) is some(edition)
-            and before.editions.row(number) is none {
-          compare(before.live_description(), edition.description) returns comparison
-            and if edition.draft_id is some(id) {
-              has_warned(before.notices_of(id), comparison, tx.now)
-            } else {
-              comparison.is_safe()
-            }
-        }
-      }
-
-      // A breaking edition keeps to the types of a notice that announced all of its breaks.
-      proved require every number: Int {
-        if editions.row(number) is some(edition) and before.editions.row(number) is none {
-          compare(before.live_description(), edition.description) returns comparison
-            and (comparison.is_safe()
-              or (edition.draft_id is some(id) and any notice in before.notices_of(id) {
-                is_announced(notice.comparison, comparison, notice.draft is not none)
-                  and is_honored(notice, comparison, edition.description)
-              }))
-        }
-      }
-
-      // No edition adds an optional input with a type that breaks whoever built to an open notice.
-      proved require every number: Int, id: Text {
-        if before.is_valid()
-            and editions.row(number) is some(edition)
-            and before.editions.row(number) is none
-            and before.notices.row(id) is some(notice) {
-          has_inputs_kept(notice, before.live_description(), edition.description)
-        }
-      }
-
-      // No change is published before the date that any open notice gives for it.
-      proved require every number: Int, id: Text {
-        if before.is_valid()
-            and editions.row(number) is some(edition)
-            and before.editions.row(number) is none
-            and before.notices.row(id) is some(notice) {
-          compare(before.live_description(), edition.description) returns comparison
-            and (tx.now >= notice.ends_at() or not gives_date_for(notice, comparison))
+        if after.editions.row(number) is some(edition) and before.editions.row(number) is none {
+          before.agrees_with_edition(edition)
+            and before.copies_any_original(edition)
+            and before.keeps_to_a_covering_notice(edition)
+            and (not before.is_valid()
+              or (before.has_warned_of(edition, tx.now)
+                and before.keeps_announced_inputs(edition)
+                and before.keeps_announced_dates(edition, tx.now)))
         }
       }
     }

@@ -75,7 +75,8 @@ test "a breaking change waits for its notice period" {
 
   before.notices.put("n", zip_notice(Moment.epoch() - 720h))
   expect is_allowed(before, :admin, state => state.editions.put(2, breaking))
-  expect broken_rule(before, :admin, state => state.editions.put(3, breaking)) == rule
+  expect broken_rule(before, :admin, state => state.editions.put(3, breaking))
+    == "a new edition has the next number"
 
   before.notices.put("o", Notice { ..zip_notice(Moment.epoch() - 720h + 1ms), draft_id: "other" })
   expect broken_rule(before, :admin, state => state.editions.put(2, breaking)) == rule
@@ -128,7 +129,7 @@ test "a restored edition breaks nothing" {
     after_shop(with_city(shop)),
     :admin,
     state => state.editions.put(3, restored_shop()),
-  ) == "a breaking change waits for its notice period"
+  ) == "a restored edition breaks nothing"
 }
 
 test "no edition contradicts an open notice" {
