@@ -38,7 +38,7 @@ pub fn contradicted(live: Description, draft: Description, open: [(Text, Notice)
       not done.1.hides_nothing() or has_inputs_kept(done.1, live, draft)
     }
 
-    promised = notice.draft else continue
+    promised = notice.type_source() else continue
     is_kept = allows(notice, promised, additions, draft, topics, edit budget) catch _ { false }
     if not is_kept { return id }
     proof kept_types_keep_new_inputs(notice.comparison, promised, additions, live, draft)

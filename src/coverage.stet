@@ -16,10 +16,10 @@ data Stop { current: Place, announced: Place? }
 const max_work = 2_000_000
 const work_per_stop = 10
 
-// `has_types` is whether the announcement showed its new types. promises.stet checks what they
+// `shows_types` is whether the announcement showed its new types. promises.stet checks what they
 // were.
-pub fn covers(announced: Comparison, current: Comparison, has_types: Bool) -> Bool {
-  claim if succeeds { result == is_announced(announced, current, has_types) }
+pub fn covers(announced: Comparison, current: Comparison, shows_types: Bool) -> Bool {
+  claim if succeeds { result == is_announced(announced, current, shows_types) }
 
   var seen = Set<Stop>(), pending = List<Stop>(), budget = Budget { left: max_work }
   for place, _ in current.places {
@@ -33,14 +33,14 @@ pub fn covers(announced: Comparison, current: Comparison, has_types: Bool) -> Bo
   }
 
   while pending.pop() is some(stop) {
-    invariant is_checked(announced, current, has_types, seen, pending)
+    invariant is_checked(announced, current, shows_types, seen, pending)
     invariant every next in pending { next.is_on_a_path(announced, current) }
 
     if seen.has(stop) { continue }
     found = current.at(stop.current)
     known = announced.at(stop.announced)
     budget.spend(work_per_stop + found.differences.size + found.nested.size)
-    if found.differences.any(it => it.kind.is_breaking and not tells_of(known, it, has_types)) {
+    if found.differences.any(it => it.kind.is_breaking and not tells_of(known, it, shows_types)) {
       return false
     }
 
@@ -49,12 +49,12 @@ pub fn covers(announced: Comparison, current: Comparison, has_types: Bool) -> Bo
     seen.add(stop)
   }
 
-  proof checked_stops_cover_every_path(announced, current, has_types, seen)
+  proof checked_stops_cover_every_path(announced, current, shows_types, seen)
   true
 }
 
-fn tells_of(known: Findings, difference: Difference, has_types: Bool) -> Bool {
-  if not has_types {
+fn tells_of(known: Findings, difference: Difference, shows_types: Bool) -> Bool {
+  if not shows_types {
     return known.differences.has(difference) and not difference.kind.shows_type()
   }
 

@@ -7,7 +7,7 @@ fn between(live: Str, draft: Str) -> Comparison { compare(parse(live), parse(dra
 
 // Whether a notice that the shop's zip will go covers this draft of this edition.
 fn zip_notice_covers(live: Str, draft: Str) -> Bool {
-  covers(between(shop, without_zip(shop)), between(live, draft), has_types: true)
+  covers(between(shop, without_zip(shop)), between(live, draft), shows_types: true)
 }
 
 test "a notice still covers a draft that gains safe changes" {
@@ -40,13 +40,13 @@ test "a notice about every second level of a recursive type doesn't cover every 
   required = `{"key":{"type":"string","required":true},"next":`
   every_level = between(ring(1), edited(ring(1), `{"next":`, required))
   even_levels = between(ring(1), edited(ring(2), `{"next":{"type":"T1"`, required + `{"type":"T1"`))
-  expect covers(every_level, even_levels, has_types: true)
-  expect not covers(even_levels, every_level, has_types: true)
+  expect covers(every_level, even_levels, shows_types: true)
+  expect not covers(even_levels, every_level, shows_types: true)
 }
 
 test "a comparison covers itself" (live: Sketch, draft: Sketch) {
   comparison = compare(live.description(), draft.description())
-  expect covers(comparison, comparison, has_types: true)
+  expect covers(comparison, comparison, shows_types: true)
 }
 
 test "what's covered was announced on every path" (live: Sketch, planned: List<Edit>, since: Edit) {
@@ -55,7 +55,7 @@ test "what's covered was announced on every path" (live: Sketch, planned: List<E
   if covers(
     announced,
     compare(later.description(), later.after(planned).description()),
-    has_types: true,
+    shows_types: true,
   ) {
     told = differences_by_path(live, live.after(planned))
     for met, _ in differences_by_path(later, later.after(planned)) {
@@ -80,15 +80,15 @@ test "a notice about one field covers just the drafts that break it in the same 
   for planned, announced in comparisons {
     for revised, current in comparisons {
       is_told = found[revised].all((met, _) => not met.breaking or found[planned].has(met))
-      expect covers(announced, current, has_types: true) == is_told
+      expect covers(announced, current, shows_types: true) == is_told
 
       needs_a_type = found[revised].any((met, _) => drafts[revised].new_type(met) is not none)
-      expect covers(announced, current, has_types: false) == (is_told and not needs_a_type)
+      expect covers(announced, current, shows_types: false) == (is_told and not needs_a_type)
     }
   }
 }
 
 test "a notice that's too much work to check is refused, and not taken to cover the draft" {
   drafts = [500, 501].map(size => between(ring(1), keyed_ring(size)))
-  expect covers(drafts[0], drafts[1], has_types: true) fails error.Error { status: 422, .. }
+  expect covers(drafts[0], drafts[1], shows_types: true) fails error.Error { status: 422, .. }
 }

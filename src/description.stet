@@ -83,6 +83,9 @@ pub data Description is Json {
   types: Map<Name, Definition> = Map(),
 }
 
+// It has no operations and no types.
+pub fn Description.empty() -> Description { Description { operations: Map() } }
+
 // The limit on a description's `byte_count`.
 pub const max_bytes = 1 << 20
 

@@ -8,7 +8,7 @@ import server/verbs { Verbs }
 import ./access { Maintainer }
 import ./comparison { compare }
 import ./description { Definition, Name }
-import ./retirement { Days, draft_to_keep, Message, Notice }
+import ./retirement { Days, type_source_for, Message, Notice }
 import ./review
 import ./state { database, State }
 import ./status { Status }
@@ -85,7 +85,7 @@ fn give(maintainer: Maintainer, request: Request, id: Str, new: NewNotice) -> Re
       days,
       comparison: Frozen.of(comparison),
       changes: Frozen.of(changes),
-      draft: draft_to_keep(draft.description, changes),
+      draft: type_source_for(draft.description, changes),
     }
 
     notice_id = tx.new_id()

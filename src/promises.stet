@@ -22,7 +22,7 @@ pub fn keeps_promises(notice: Notice, current: Comparison, draft: Description) -
   claim if result { is_honored(notice, current, draft) }
 
   if not keeps_routes(notice.comparison, current) { return false }
-  promised = notice.draft else return true
+  promised = notice.type_source() else return true
   keeps_types(notice.comparison, promised, current, draft) catch _ { false }
 }
 

@@ -20,21 +20,30 @@ pub data Notice {
   comparison: Frozen<Comparison>,
   changes: Frozen<List<Change>>,
 
-  // See `draft_to_keep`. Early releases saved none, so their notices promise no types.
+  // The source of the types that it shows. Write it with `type_source_for`, and read it with
+  // `type_source` or `shows_types`.
   draft: Frozen<Description>? = none,
 }
 
-// A notice needs its draft, as that stood, only to look up the new types in its changes.
-pub fn draft_to_keep(draft: Frozen<Description>, changes: [Change]) -> Frozen<Description> {
+// A notice needs its draft, as that stood, only to look up the new types in its changes. If they
+// have none, it keeps an empty description in its place.
+pub fn type_source_for(draft: Frozen<Description>, changes: [Change]) -> Frozen<Description> {
   has_new_types = changes.any(change => change.new_type is not none)
-  if has_new_types { draft } else { Frozen.of(Description { operations: Map() }) }
+  if has_new_types { draft } else { Frozen.of(Description.empty()) }
 }
+
+// Where to look up the new types in its changes, or none if it doesn't show types.
+pub fn Notice.type_source(self) -> read Frozen<Description>? { @draft }
+
+// This is false only for a notice that an early release saved, which promises no types. It's true
+// for any other, even one whose changes have no type to show.
+pub fn Notice.shows_types(self) -> Bool { @draft is not none }
 
 pub fn Notice.ends_at(self) -> Moment { @given_at + 24h * @days }
 
 // The types that are shown beside these of its changes.
 pub fn Notice.types_for(self, changes: [Change]) -> Map<Name, Definition>? {
-  (try @draft).excerpt(changes.filter_map(change => change.new_type))
+  (try @type_source()).excerpt(changes.filter_map(change => change.new_type))
 }
 
 // Whatever its comparison lets through is among the changes that partners read.

@@ -392,7 +392,7 @@ fn notice_of(plan: Plan, days: Days = 30) -> Notice {
     days,
     comparison: Frozen.of(comparison),
     changes: Frozen.of(changes),
-    draft: draft_to_keep(Frozen.of(draft), changes),
+    draft: type_source_for(Frozen.of(draft), changes),
   }
 }
 

@@ -8,11 +8,10 @@ import server/store
 import ./access { Role, Viewer }
 import ./comparison { compare, Comparison }
 import ./contradiction { contradicted, has_inputs_kept }
-import ./coverage { is_announced }
 import ./description { Description }
 import ./promises { is_honored }
-import ./retirement { draft_to_keep, Notice }
-import ./status { has_warned, Status, readiness }
+import ./retirement { type_source_for, Notice }
+import ./status { announces_all, has_warned, Status, readiness }
 import ./tracing { Change, changes_in }
 import ./waiting { gives_date_for }
 
@@ -59,16 +58,16 @@ pub const database = saved_state.Database<State>.new()
 // The number of the live edition, or 0 if nothing has been published.
 pub fn State.live_number(self) -> Int { @editions.size() }
 
-// Before the first edition, there are no operations.
 pub fn State.live_description(self) -> Frozen<Description> {
   claim if @editions.row(@editions.size()) is some(last) { identical(result, last.description) }
 
-  @editions.get(@live_number())?.description else Frozen.of(Description { operations: Map() })
+  // Editions have no gaps, but a proof can't assume that, and a panic here would weaken its claims.
+  @description_of(@live_number()) else Frozen.of(Description.empty())
 }
 
-// Edition 0 is the empty description.
+// Edition 0 is the empty description, which is live until the first is published.
 pub fn State.description_of(self, number: Int) -> Frozen<Description>? {
-  if number == 0 { return Frozen.of(Description { operations: Map() }) }
+  if number == 0 { return Frozen.of(Description.empty()) }
   @editions.get(number)?.description
 }
 

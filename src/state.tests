@@ -43,7 +43,7 @@ fn zip_notice(given_at: Moment = Moment.epoch()) -> Notice {
     days: 30,
     comparison: Frozen.of(compare(parse(shop), parse(without_zip(shop)))),
     changes: Frozen.of(changes_between(shop, without_zip(shop))),
-    draft: Frozen.of(Description { operations: Map() }),
+    draft: Frozen.of(Description.empty()),
   }
 }
 

@@ -65,9 +65,8 @@ pub fn readiness(
 
   // Nobody's calls break unannounced, or before a date that they were given.
   claim if result == :ready and not comparison.is_safe() {
-    (any notice in notices {
-      is_announced(notice.comparison, comparison, notice.draft is not none)
-    }) and every notice in notices { now >= notice.given_at + 24h * notice.days }
+    (any notice in notices { announces_all(notice, comparison) })
+      and every notice in notices { now >= notice.given_at + 24h * notice.days }
   }
 
   claim if result == :ready and (every notice in notices { notice.hides_nothing() }) {
@@ -77,7 +76,7 @@ pub fn readiness(
   // The draft keeps to the routes and types in a notice that covers it, and in every later one.
   claim if result == :ready and not comparison.is_safe() {
     any i in 0..notices.size {
-      is_announced(notices[i].comparison, comparison, notices[i].draft is not none)
+      announces_all(notices[i], comparison)
         and every j in i..notices.size { is_honored(notices[j], comparison, draft) }
     }
   }
@@ -96,8 +95,8 @@ pub fn readiness(
   claim if result == :needs_notice
       and (every notice in notices { keeps_promises(notice, comparison, draft) }) {
     every notice in notices {
-      if covers(notice.comparison, comparison, notice.draft is not none) returns _ {
-        not is_announced(notice.comparison, comparison, notice.draft is not none)
+      if covers(notice.comparison, comparison, notice.shows_types()) returns _ {
+        not announces_all(notice, comparison)
       }
     }
   }
@@ -120,7 +119,7 @@ pub fn readiness(
     if not keeps_promises(notice, comparison, draft) { break }
 
     // One that's too much work to check doesn't count. A new one always can be checked.
-    is_covered = covers(notice.comparison, comparison, notice.draft is not none) catch _ { false }
+    is_covered = covers(notice.comparison, comparison, notice.shows_types()) catch _ { false }
     if is_covered {
       until = last_date_for(comparison, open, max(now, last.ends_at()))
       return if now < until { :waiting(until) } else { :ready }
@@ -128,6 +127,12 @@ pub fn readiness(
   }
 
   :needs_notice
+}
+
+// The notice announced each of these breaks, on every path. This doesn't use `shows_types`, so that
+// a slip there can't get past the claims.
+pub spec fn announces_all(notice: Notice, comparison: Comparison) -> Bool {
+  is_announced(notice.comparison, comparison, shows_types: notice.draft is not none)
 }
 
 // Whatever breaks an operation, at any depth, is shown for that operation by a notice that has run.

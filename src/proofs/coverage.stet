@@ -3,12 +3,12 @@ part of coverage
 
 // Each breaking difference, by each path that leads to it, is in the announcement at that path.
 // Three kinds count only if it showed types, and then a new input may have become required instead.
-pub spec fn is_announced(announced: Comparison, current: Comparison, has_types: Bool) -> Bool {
+pub spec fn is_announced(announced: Comparison, current: Comparison, shows_types: Bool) -> Bool {
   every operation: Text, trail: Trail {
     is_told(
       announced,
       current,
-      has_types,
+      shows_types,
       announced.place_at(operation, trail.members),
       current.place_at(operation, trail.members),
     )
@@ -18,7 +18,7 @@ pub spec fn is_announced(announced: Comparison, current: Comparison, has_types: 
 spec fn is_told(
   announced: Comparison,
   current: Comparison,
-  has_types: Bool,
+  shows_types: Bool,
   there: Place?,
   here: Place?,
 ) -> Bool {
@@ -26,9 +26,9 @@ spec fn is_told(
     told = announced.at(there).differences
     not difference.kind.is_breaking or match difference.kind {
       :required_input_added | :input_type_changed | :output_type_changed =>
-        has_types and told.has(difference)
+        shows_types and told.has(difference)
       :input_now_required => told.has(difference)
-        or (has_types and told.has(Difference { ..difference, kind: :required_input_added }))
+        or (shows_types and told.has(Difference { ..difference, kind: :required_input_added }))
       else => told.has(difference)
     }
   }
@@ -38,7 +38,7 @@ spec fn is_told(
 spec fn is_checked(
   announced: Comparison,
   current: Comparison,
-  has_types: Bool,
+  shows_types: Bool,
   seen: Set<Stop>,
   pending: [Stop],
 ) -> Bool {
@@ -46,7 +46,7 @@ spec fn is_checked(
     place is not :operation(_) or is_known(seen, pending, Stop { current: place, announced: place })
   })
     and every stop in seen {
-      is_told(announced, current, has_types, stop.announced, stop.current)
+      is_told(announced, current, shows_types, stop.announced, stop.current)
         and every member, inner in current.at(stop.current).nested {
           is_known(seen, pending, Stop {
             current: inner,
@@ -63,40 +63,47 @@ spec fn is_known(seen: Set<Stop>, pending: [Stop], stop: Stop) -> Bool {
 proof fn checked_stops_cover_every_path(
   announced: Comparison,
   current: Comparison,
-  has_types: Bool,
+  shows_types: Bool,
   seen: Set<Stop>,
 ) {
-  require is_checked(announced, current, has_types, seen, [])
-  claim is_announced(announced, current, has_types)
+  require is_checked(announced, current, shows_types, seen, [])
+  claim is_announced(announced, current, shows_types)
 
   prove every operation: Text, trail: Trail {
     is_told(
       announced,
       current,
-      has_types,
+      shows_types,
       announced.place_at(operation, trail.members),
       current.place_at(operation, trail.members),
     )
   } by {
-    path_ends_at_a_seen_stop(announced, current, has_types, seen, operation, trail.members)
+    path_ends_at_a_seen_stop(announced, current, shows_types, seen, operation, trail.members)
   }
 }
 
 proof fn path_ends_at_a_seen_stop(
   announced: Comparison,
   current: Comparison,
-  has_types: Bool,
+  shows_types: Bool,
   seen: Set<Stop>,
   operation: Text,
   path: [Text],
 ) {
-  require is_checked(announced, current, has_types, seen, [])
+  require is_checked(announced, current, shows_types, seen, [])
   claim if current.place_at(operation, path) is some(here) and current.places.has(here) {
     seen.has(Stop { current: here, announced: announced.place_at(operation, path) })
   }
 
   if path.size > 0 {
-    path_ends_at_a_seen_stop(announced, current, has_types, seen, operation, path[..path.size - 1])
+    path_ends_at_a_seen_stop(
+      announced,
+      current,
+      shows_types,
+      seen,
+      operation,
+      path[..path.size - 1],
+    )
   }
 }
 

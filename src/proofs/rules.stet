@@ -20,7 +20,7 @@ fn State.agrees_with_notice(self, notice: Notice) -> Bool {
   comparison = compare(@live_description(), draft.description) catch _ { return false }
   changes = changes_in(comparison, draft.description) catch _ { return false }
   notice.edition == @live_number()
-    and notice.draft == draft_to_keep(draft.description, notice.changes.value)
+    and notice.draft == type_source_for(draft.description, notice.changes.value)
     and notice.comparison.value == comparison
     and notice.changes.value == changes.filter(change => change.breaking)
 }
@@ -60,8 +60,7 @@ spec fn State.keeps_to_a_covering_notice(self, edition: Edition) -> Bool {
   compare(@live_description(), edition.description) returns comparison
     and (comparison.is_safe()
       or (edition.draft_id is some(id) and any notice in @notices_of(id) {
-        is_announced(notice.comparison, comparison, notice.draft is not none)
-          and is_honored(notice, comparison, edition.description)
+        announces_all(notice, comparison) and is_honored(notice, comparison, edition.description)
       }))
 }
 
