@@ -1,6 +1,10 @@
 // A limit on the work for one request. Two descriptions with n types each can pair them in n * n
 // ways, so limiting their size isn't enough.
 import error
+import server/http
+
+// For the routes that compare descriptions. Their budgets stop them well within this time.
+pub const comparing: http.Options = http.Options { cpu: 10s }
 
 pub data Budget { left: Size }
 

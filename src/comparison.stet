@@ -5,7 +5,7 @@
 part proofs/comparison
 
 import ./budget { Budget }
-import ./description { Description, max_bytes, Operation, Type }
+import ./description { Description, max_bytes, Operation, Trail, Type }
 import ./differences { Difference, examine, Findings, Pair, pairing, Place, Side, values_fit }
 
 // It has every operation of either description, and every place that's nested in one.
@@ -13,11 +13,15 @@ pub data Comparison { places: Map<Place, Findings> }
 
 // A unit is a field or a value that's compared. Comparing a description with itself takes at most
 // one for each byte, so no edition is too complex to be revised.
-pub const max_work = max_bytes
+pub const max_comparing_work = max_bytes
 const work_per_place = 10
 const work_per_link = 4  // A link keeps three names, so links take most of the memory.
 
-pub fn compare(live: Description, draft: Description, limit: Size = max_work) -> Comparison {
+pub fn compare(
+  live: Description,
+  draft: Description,
+  limit: Size = max_comparing_work,
+) -> Comparison {
   claim if succeeds { result.is_complete(live, draft) }
   claim if succeeds { result.is_examination_of(live, draft) }
 

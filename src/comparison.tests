@@ -82,5 +82,5 @@ test "comparing any description with itself takes at most a unit a byte, which f
 ) {
   description = sketch.description()
   expect compare(description, description, limit: description.byte_count()) succeeds
-  expect max_bytes <= max_work
+  expect max_bytes <= max_comparing_work
 }

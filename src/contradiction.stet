@@ -4,10 +4,10 @@
 part proofs/contradiction
 
 import ./budget { Budget }
-import ./comparison { Comparison, Trail }
-import ./description { Description, Field, Fields, Type }
+import ./comparison { Comparison }
+import ./description { Description, Field, Fields, Trail, Type }
 import ./differences { Difference, Findings, Pair, Place, Promise }
-import ./promises { are_kept, is_served, serves_types, promises_in }
+import ./promises { are_kept, is_served, promises_in, serves_types }
 import ./retirement { Notice }
 import ./topics { operations_under, Topic, topic, topics_in }
 

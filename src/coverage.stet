@@ -6,14 +6,17 @@
 part proofs/coverage
 
 import ./budget { Budget }
-import ./comparison { Comparison, Trail }
+import ./comparison { Comparison }
+import ./description { Trail }
 import ./differences { Difference, Findings, Place }
 
-// Where one path leads in each comparison. `announced` is none if that one has no such path.
+// Where one of the draft's paths leads in each comparison. `announced` is none if the notice has no
+// such path. The search has to go on there, since any break beyond it is unannounced. That's why
+// this isn't overlap.stet's Meeting, which is only for a path that both have.
 data Stop { current: Place, announced: Place? }
 
 // A unit is a difference or a link. This is enough for any comparison to cover itself.
-const max_work = 2_000_000
+const max_covering_work = 2_000_000
 const work_per_stop = 10
 
 // `shows_types` is whether the announcement showed its new types. promises.stet checks what they
@@ -21,7 +24,7 @@ const work_per_stop = 10
 pub fn covers(announced: Comparison, current: Comparison, shows_types: Bool) -> Bool {
   claim if succeeds { result == is_announced(announced, current, shows_types) }
 
-  var seen = Set<Stop>(), pending = List<Stop>(), budget = Budget { left: max_work }
+  var seen = Set<Stop>(), pending = List<Stop>(), budget = Budget { left: max_covering_work }
   for place, _ in current.places {
     invariant every stop in pending { stop.is_on_a_path(announced, current) }
 

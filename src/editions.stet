@@ -4,9 +4,9 @@ import json { Json }
 import server/http { Anyone, Created, Reply, Request, Response }
 import server/verbs { Verbs }
 import ./access { Maintainer }
+import ./budget { comparing }
 import ./comparison { compare }
 import ./description { Description }
-import ./review { Published }
 import ./state { Edition, database, State }
 import ./status { Status }
 import ./tracing { Change, changes_in }
@@ -15,7 +15,7 @@ pub fn add_routes(edit router: http.Router<Text>) {
   router.read("GET /reference", show_live)
   router.read("GET /editions/:number", show)
   router.read("GET /editions/:number/changes", list_changes)
-  router.with(review.comparing, group => group.write("POST /editions/:number/restore", restore))
+  router.with(comparing, group => group.write("POST /editions/:number/restore", restore))
 }
 
 data EditionResponse is Json {
@@ -45,6 +45,9 @@ fn list_changes(_: Anyone, request: Request, number: Int) -> Response {
     http.json_of(200, Changelog { changes: error.found(state.editions.get(number)).changes })
   })
 }
+
+// The reply to publishing a draft or restoring an edition.
+pub data Published is Json { edition: Int }
 
 data RestoreRequest is Json { live_edition: Int }
 

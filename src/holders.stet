@@ -3,7 +3,8 @@
 part proofs/holders
 
 import ./budget { Budget }
-import ./comparison { Comparison, Trail }
+import ./comparison { Comparison }
+import ./description { Trail }
 import ./differences { Difference, Findings, Kind, Place }
 import ./overlap { meetings }
 import ./topics { operations_under }
@@ -50,20 +51,22 @@ pub fn takes_a_holder(
 ) -> Bool {
   proved require taken.has_all_of(current)
   claim if succeeds and not result and shows_removals(changes, announced) {
-    every operation: Text { not takes_holder_at(announced, current, operation) }
+    every operation: Text { not cuts_path_to_removal(announced, current, operation) }
   }
 
   if not changes.any(it => is_removal(it.kind)) { return false }
 
+  // The announced places that callers can no longer reach by some path.
+  var lost = taken.operations
+
   // Most members that go hold nothing, which saves following the notice's paths.
-  var held = taken.operations
   if nests_under_any(announced, taken.members, edit budget) {
     operations = operations_under(changes, it => is_removal(it.kind), edit budget)
-    held.append(under_taken_members(announced, current, operations, edit budget))
+    lost.append(under_taken_members(announced, current, operations, edit budget))
   }
 
-  reached = places_from(announced, held, edit budget)
-  proof taken_paths_end_at_seen_places(announced, current, held, reached)
+  reached = places_from(announced, lost, edit budget)
+  proof taken_paths_end_at_seen_places(announced, current, lost, reached)
   reached.any(place => announced.at(place).differences.any(it => is_removal(it.kind)))
 }
 
@@ -98,25 +101,24 @@ fn under_taken_members(
   edit budget: Budget,
 ) -> List<Place> {
   claim if succeeds {
-    every operation in operations { holds_members(announced, current, operation, result) }
+    every operation in operations { lists_all_lost(announced, current, operation, result) }
   }
 
-  var held = List<Place>()
+  var lost = List<Place>()
   met = meetings(announced, current, operations, edit budget)
   for meeting in met {
     invariant every done in met {
-      _rest.has(done)
-        or holds_members_of(announced.at(done.announced), current.at(done.current), held)
+      _rest.has(done) or lists_lost_at(announced.at(done.announced), current.at(done.current), lost)
     }
 
-    held.append(taken_places(announced.at(meeting.announced), current.at(meeting.current)))
+    lost.append(taken_places(announced.at(meeting.announced), current.at(meeting.current)))
   }
 
-  held
+  lost
 }
 
 fn taken_places(known: Findings, found: Findings) -> List<Place> {
-  claim holds_members_of(known, found, result)
+  claim lists_lost_at(known, found, result)
 
   found.differences.filter_map(made => known.nested.get(try taken_member(made)))
 }

@@ -6,10 +6,10 @@ import settings
 import server/http { Anyone, Created, Reply, Request, Response }
 import server/verbs { Verbs }
 import ./access { Maintainer }
+import ./budget { comparing }
 import ./comparison { compare }
 import ./description { Definition, Name }
 import ./retirement { Days, type_source_for, Message, Notice }
-import ./review
 import ./state { database, State }
 import ./status { Status }
 import ./tracing { Change, changes_in }
@@ -19,7 +19,7 @@ pub data Policy { min_days: Days }
 pub fn add_routes(edit router: http.Router<Text>) {
   router.read("GET /notices", list)
   router.write("DELETE /notices/:id", withdraw)
-  router.with(review.comparing, group => group.write("POST /drafts/:id/notices", give))
+  router.with(comparing, group => group.write("POST /drafts/:id/notices", give))
 }
 
 data NoticeResponse is Json {

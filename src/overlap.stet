@@ -2,11 +2,13 @@
 part proofs/overlap
 
 import ./budget { Budget }
-import ./comparison { Comparison, Trail }
+import ./comparison { Comparison }
+import ./description { Trail }
 import ./differences { Difference, Findings, Kind, Place }
 import ./topics { topic, topics_at }
 
-// Where one path leads in each comparison.
+// Where a path that both comparisons have leads in each. Nothing can be shared or promised beyond
+// the end of either, so the search stops there, unlike coverage.stet's from one Stop to the next.
 pub data Meeting { announced: Place, current: Place }
 
 // A unit of work is a difference or a link.

@@ -3,8 +3,8 @@
 part proofs/promises
 
 import ./budget { Budget }
-import ./comparison { compare_from, Comparison, still_serves, Trail }
-import ./description { Description, Type }
+import ./comparison { compare_from, Comparison, max_comparing_work, still_serves }
+import ./description { Description, Trail, Type }
 import ./differences {
   Difference, examine_promise, Findings, pairing, Place, Promise, Side, values_fit,
 }
@@ -13,7 +13,7 @@ import ./retirement { Notice }
 import ./topics { Topic, topic, topics_at }
 
 // This is enough to line up any notice with the draft that it was given for.
-const max_work = 2_000_000
+const max_lining_up_work = 2_000_000
 
 // Whether the draft is known to keep to the routes and the types that the notice showed. `current`
 // compares it with the live edition. A change that it no longer makes binds it to nothing.
@@ -51,7 +51,8 @@ fn keeps_types(
     return true
   }
 
-  var lining_up = Budget { left: max_work }, comparing = Budget { left: comparison.max_work }
+  var lining_up = Budget { left: max_lining_up_work }
+  var comparing = Budget { left: max_comparing_work }
   operations = operations_of(announced)
   promises = promises_in(announced, promised, current, draft, operations, edit lining_up)
   proof paths_start_at_operations(announced)

@@ -1,6 +1,6 @@
 // A retirement notice, which announces a draft's breaking changes, and what it shows.
-import ./comparison { Comparison, Trail }
-import ./description { Definition, Description, Name }
+import ./comparison { Comparison }
+import ./description { Definition, Description, Name, Trail }
 import ./tracing { Change, shows }
 
 pub const max_days = 3_650

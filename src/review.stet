@@ -4,12 +4,11 @@ import json { Json }
 import server/http { Created, Reply, Request, Response }
 import server/verbs { Verbs }
 import ./access { Engineer, Maintainer }
+import ./budget { comparing }
 import ./comparison { compare, Comparison }
+import ./editions { Published }
 import ./state { Draft, database, Edition, Standing, State }
 import ./tracing { Change, changes_in }
-
-// For the routes that compare descriptions. Their budgets stop them well within this time.
-pub const comparing: http.Options = http.Options { cpu: 10s }
 
 pub fn add_routes(edit router: http.Router<Text>) {
   router.with(comparing, group => {
@@ -53,8 +52,6 @@ fn changes_of(state: State, draft: Draft, take compared: Comparison?) -> List<Ch
 
 // Says which Review a maintainer is acting on.
 data Reviewed is Json { revision: Int, live_edition: Int }
-
-pub data Published is Json { edition: Int }
 
 fn publish(maintainer: Maintainer, request: Request, id: Str, reviewed: Reviewed) -> Response {
   database.write(request, maintainer.caller, (state, tx) => {

@@ -10,8 +10,8 @@ import ./comparison { compare, Comparison }
 import ./contradiction { contradicted, has_inputs_kept }
 import ./description { Description }
 import ./promises { is_honored }
-import ./retirement { type_source_for, Notice }
-import ./status { announces_all, has_warned, Status, readiness }
+import ./retirement { Notice, type_source_for }
+import ./status { announces_all, has_warned, readiness, Status }
 import ./tracing { Change, changes_in }
 import ./waiting { gives_date_for }
 

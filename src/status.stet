@@ -2,9 +2,9 @@
 // announced, promises.stet whether it keeps to what its notices showed, and waiting.stet how long
 // other notices make it wait.
 import error
-import ./comparison { Comparison, Trail }
+import ./comparison { Comparison }
 import ./coverage { covers, is_announced }
-import ./description { Description }
+import ./description { Description, Trail }
 import ./differences { Difference }
 import ./promises { is_honored, keeps_promises }
 import ./retirement { Notice }

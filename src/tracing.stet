@@ -3,8 +3,8 @@ part proofs/tracing
 
 import json { Json }
 import ./budget { Budget }
-import ./comparison { Comparison, Trail }
-import ./description { Description, Type }
+import ./comparison { Comparison }
+import ./description { Description, Trail, Type }
 import ./differences { Difference, Kind, Place }
 
 // `path` is a shortest way from the operation to the type that changed, as in "input.customer". A
@@ -26,7 +26,7 @@ pub data Change is Json {
 
 // A unit is a link that's followed, a byte of a path that's built, or about a byte of the result's
 // JSON. Searching can use them all, so a much smaller result may be refused. NOTES.md has examples.
-const max_work = 30_000_000
+const max_tracing_work = 30_000_000
 const bytes_per_change = 200
 const bytes_per_operation = 40
 
@@ -34,7 +34,7 @@ const bytes_per_operation = 40
 pub fn changes_in(
   comparison: Comparison,
   draft: Description,
-  limit: Size = max_work,
+  limit: Size = max_tracing_work,
 ) -> List<Change> {
   claim if succeeds
       and (every _, findings in comparison.places { findings.differences.is_empty() }) {
@@ -59,7 +59,7 @@ pub fn changes_in(
     every change in result { change.is_true_of(comparison, draft) }
   }
 
-  holders = holders_by_position(comparison)
+  parents = parents_by_position(comparison)
   var changes = List<Change>(), budget = Budget { left: limit }
   for position in 0..comparison.places.size {
     invariant (any change in changes { change.breaking })
@@ -69,7 +69,7 @@ pub fn changes_in(
     differences = comparison.places.value_at(position).differences
     if differences.is_empty() { continue }
 
-    affects = operations_reaching(comparison, holders, position, edit budget)
+    affects = operations_reaching(comparison, parents, position, edit budget)
     place = comparison.places.key_at(position)
     type_name = live_type(place)
     affects_size = affects.sum(affected => affected.byte_count())
@@ -157,37 +157,37 @@ fn Affected.byte_count(self) -> Int {
 data Link { position: Int, member: Str }
 
 // For each place, the places that it's nested directly inside.
-fn holders_by_position(comparison: Comparison) -> List<List<Link>> {
-  claim are_holders(comparison, result)
+fn parents_by_position(comparison: Comparison) -> List<List<Link>> {
+  claim are_parents(comparison, result)
 
   places = comparison.places
-  var holders = List.filled(places.size, List<Link>())
+  var parents = List.filled(places.size, List<Link>())
   for position in 0..places.size {
-    invariant holders.size == places.size and are_links(comparison, holders)
-    invariant every done in 0..position { has_links_from(comparison, holders, done) }
+    invariant parents.size == places.size and are_links(comparison, parents)
+    invariant every done in 0..position { has_links_from(comparison, parents, done) }
 
     nested = places.value_at(position).nested
     for member, inner in nested {
       invariant every label, place in nested {
-        _rest.has(label) or is_held(comparison, holders, position, place)
+        _rest.has(label) or has_parent(comparison, parents, position, place)
       }
 
       inner_position = places.position(inner) else panic("a comparison has every nested place")
-      holders[inner_position].push(Link { position, member })
+      parents[inner_position].push(Link { position, member })
     }
   }
 
-  holders
+  parents
 }
 
 // Searches outward from `target`, breadth first, and returns the operations in order of name.
 fn operations_reaching(
   comparison: Comparison,
-  holders: [List<Link>],
+  parents: [List<Link>],
   target: Int,
   edit budget: Budget,
 ) -> List<Affected> {
-  proved require are_holders(comparison, holders) and 0 <= target < comparison.places.size
+  proved require are_parents(comparison, parents) and 0 <= target < comparison.places.size
   claim if succeeds { traces(comparison, comparison.places.key_at(target), result) }
 
   // Each place that has been reached, and its first step toward the target. A Map keeps its order,
@@ -198,7 +198,7 @@ fn operations_reaching(
     invariant 0 <= done <= steps.size and steps.has(target) and are_steps(comparison, steps, target)
     invariant every it in affected { it.leads_to(comparison, comparison.places.key_at(target)) }
     invariant every i in 0..done { is_listed(comparison, steps.key_at(i), affected) }
-    invariant every i in 0..done { is_expanded(holders, steps, steps.key_at(i)) }
+    invariant every i in 0..done { is_expanded(parents, steps, steps.key_at(i)) }
 
     position = steps.key_at(done)
     done += 1
@@ -217,23 +217,23 @@ fn operations_reaching(
       affected.push(Affected { operation, path })
     }
 
-    budget.spend(holders[position].size)
+    budget.spend(parents[position].size)
     spec earlier = steps
-    for at, holder in holders[position] {
+    for at, parent in parents[position] {
       invariant steps.has(target) and are_steps(comparison, steps, target)
       invariant earlier.size <= steps.size
       invariant every i in 0..earlier.size { steps.key_at(i) == earlier.key_at(i) }
       invariant every known, _ in earlier { steps.has(known) }
-      invariant every i in 0..at { steps.has(holders[position][i].position) }
+      invariant every i in 0..at { steps.has(parents[position][i].position) }
 
-      if not steps.has(holder.position) {
-        steps[holder.position] = Link { position, member: holder.member }
+      if not steps.has(parent.position) {
+        steps[parent.position] = Link { position, member: parent.member }
       }
     }
   }
 
   affected.sort_by(it => it.operation[..])
-  proof search_is_complete(comparison, holders, steps, target, affected)
+  proof search_is_complete(comparison, parents, steps, target, affected)
   affected
 }
 

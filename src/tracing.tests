@@ -4,7 +4,11 @@ import ./description { Label }
 import ./model { Between, differences_by_path, echo, Edit, every_slot, Met, Sketch, with_field }
 import ./samples { edited, parse, ring, shop, with_depot, without_zip }
 
-fn changes_between(live: Description, draft: Description, limit: Size = max_work) -> List<Change> {
+fn changes_between(
+  live: Description,
+  draft: Description,
+  limit: Size = max_tracing_work,
+) -> List<Change> {
   changes_in(compare(live, draft), draft, limit)
 }
 

@@ -2,7 +2,7 @@
 // that announces one of its breaks, or a removal from something that it takes away.
 import ./budget { Budget }
 import ./comparison { Comparison }
-import ./holders { Taken, taken_in, takes_a_holder, takes_holder_at }
+import ./holders { cuts_path_to_removal, Taken, taken_in, takes_a_holder }
 import ./overlap { share_a_break, shares_at }
 import ./retirement { Notice }
 import ./topics { operations_under, Topic, topic, topics_in }
@@ -16,7 +16,7 @@ pub spec fn gives_date_for(notice: Notice, comparison: Comparison) -> Bool {
   opaque
   any operation: Text {
     shares_at(notice.comparison, comparison, operation)
-      or takes_holder_at(notice.comparison, comparison, operation)
+      or cuts_path_to_removal(notice.comparison, comparison, operation)
   }
 }
 

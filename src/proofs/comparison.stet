@@ -285,9 +285,6 @@ spec fn is_found_at(found: Findings, live: Description, draft: Description, plac
     and every member: Text { found.nested.get(member) == place.inner(live, draft, member) }
 }
 
-// A path from an operation, such as ["output", "buyer"]. Unlike a List, it can have any length.
-pub spec data Trail { members: List<Text> }
-
 // Where a path leads from an operation.
 pub spec fn Comparison.place_at(self, operation: Text, path: [Text]) -> Place? {
   member = path.last() else return :operation(operation)

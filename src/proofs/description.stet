@@ -1,12 +1,15 @@
 // The terms in which description.stet says what an excerpt has, and which names are defined.
 part of description
 
-// A path of fields, such as ["buyer", "address"]. Unlike a List, it can have any length.
-spec data Labels { all: List<Text> }
+// A path of members, such as ["buyer", "address"] from a type or ["output", "buyer"] from an
+// operation. Unlike a List, it can have any length.
+pub spec data Trail { members: List<Text> }
 
 spec fn Description.leads_to(self, roots: [Type], name: Str) -> Bool {
   any root in roots {
-    any path: Labels { @type_at(root, path.all) is some(end) and end.name == name }
+    any trail: Trail {
+      @type_at(root, trail.members) is some(end) and end.name == name
+    }
   }
 }
 
@@ -52,9 +55,9 @@ proof fn paths_go_on(description: Description, roots: [Type], name: Name) {
       and description.types.get(name) is some(:fields(fields)) {
     every _, field in fields { description.leads_to(roots, field.type.name) }
   } by {
-    prove every root: Type, path: Labels, label: Text {
-      if description.type_at(root, path.all) is some(end) {
-        description.type_at(root, Labels { all: path.all + [label] }.all)
+    prove every root: Type, trail: Trail, label: Text {
+      if description.type_at(root, trail.members) is some(end) {
+        description.type_at(root, Trail { members: trail.members + [label] }.members)
           == description.field(end.name, label)?.type
       }
     }

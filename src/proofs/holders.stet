@@ -2,9 +2,13 @@
 part of holders
 
 // On some path from this operation a removal was announced, and the draft takes part of that path.
-pub spec fn takes_holder_at(announced: Comparison, current: Comparison, operation: Text) -> Bool {
+pub spec fn cuts_path_to_removal(
+  announced: Comparison,
+  current: Comparison,
+  operation: Text,
+) -> Bool {
   any trail: Trail {
-    takes_part_of(current, operation, trail.members)
+    cuts_path(current, operation, trail.members)
       and has_removal(announced.at(announced.place_at(operation, trail.members)))
   }
 }
@@ -16,12 +20,12 @@ spec fn has_removal(known: Findings) -> Bool {
 }
 
 // The draft removes the operation, or removes or retypes a member on this path.
-spec fn takes_part_of(current: Comparison, operation: Text, path: [Text]) -> Bool {
+spec fn cuts_path(current: Comparison, operation: Text, path: [Text]) -> Bool {
   claim not (result and current.is_safe())
 
   member = path.last() else return removes_operation(current.at(Place.operation(operation)))
   parent = path[..path.size - 1]
-  takes_part_of(current, operation, parent)
+  cuts_path(current, operation, parent)
     or takes_member(current.at(current.place_at(operation, parent)), member)
 }
 
@@ -56,24 +60,24 @@ pub spec fn shows_removals(changes: [Change], announced: Comparison) -> Bool {
 
 // ## The search
 
-// Wherever the draft takes a member from this operation, what was announced under it is held.
-spec fn holds_members(
+// Wherever the draft takes a member from this operation, what was announced under it is listed.
+spec fn lists_all_lost(
   announced: Comparison,
   current: Comparison,
   operation: Text,
-  held: [Place],
+  lost: [Place],
 ) -> Bool {
   every trail: Trail {
-    holds_members_of(
+    lists_lost_at(
       announced.at(announced.place_at(operation, trail.members)),
       current.at(current.place_at(operation, trail.members)),
-      held,
+      lost,
     )
   }
 }
 
-spec fn holds_members_of(known: Findings, found: Findings, held: [Place]) -> Bool {
-  every member, inner in known.nested { not takes_member(found, member) or held.has(inner) }
+spec fn lists_lost_at(known: Findings, found: Findings, lost: [Place]) -> Bool {
+  every member, inner in known.nested { not takes_member(found, member) or lost.has(inner) }
 }
 
 // The roots, and whatever is nested in a place that was seen, are seen or pending.
@@ -91,28 +95,28 @@ spec fn is_followed(
 proof fn taken_paths_end_at_seen_places(
   announced: Comparison,
   current: Comparison,
-  held: [Place],
+  lost: [Place],
   seen: Set<Place>,
 ) {
-  require is_followed(announced, held, seen, [])
-  require every place, found in current.places { not removes_operation(found) or held.has(place) }
+  require is_followed(announced, lost, seen, [])
+  require every place, found in current.places { not removes_operation(found) or lost.has(place) }
   claim every operation: Text, trail: Trail {
-    ends_at_a_seen_place(announced, current, held, seen, operation, trail.members)
+    ends_at_a_seen_place(announced, current, lost, seen, operation, trail.members)
   } by {
-    taken_path_ends_at_a_seen_place(announced, current, held, seen, operation, trail.members)
+    taken_path_ends_at_a_seen_place(announced, current, lost, seen, operation, trail.members)
   }
 }
 
 spec fn ends_at_a_seen_place(
   announced: Comparison,
   current: Comparison,
-  held: [Place],
+  lost: [Place],
   seen: Set<Place>,
   operation: Text,
   path: [Text],
 ) -> Bool {
-  if holds_members(announced, current, operation, held)
-      and takes_part_of(current, operation, path)
+  if lists_all_lost(announced, current, operation, lost)
+      and cuts_path(current, operation, path)
       and announced.place_at(operation, path) is some(place) {
     seen.has(place)
   } else {
@@ -123,17 +127,17 @@ spec fn ends_at_a_seen_place(
 proof fn taken_path_ends_at_a_seen_place(
   announced: Comparison,
   current: Comparison,
-  held: [Place],
+  lost: [Place],
   seen: Set<Place>,
   operation: Text,
   path: [Text],
 ) {
-  require is_followed(announced, held, seen, [])
-  require every place, found in current.places { not removes_operation(found) or held.has(place) }
-  claim ends_at_a_seen_place(announced, current, held, seen, operation, path)
+  require is_followed(announced, lost, seen, [])
+  require every place, found in current.places { not removes_operation(found) or lost.has(place) }
+  claim ends_at_a_seen_place(announced, current, lost, seen, operation, path)
 
   if path.size > 0 {
     parent = Trail { members: path[..path.size - 1] }
-    taken_path_ends_at_a_seen_place(announced, current, held, seen, operation, parent.members)
+    taken_path_ends_at_a_seen_place(announced, current, lost, seen, operation, parent.members)
   }
 }

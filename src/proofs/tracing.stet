@@ -81,30 +81,35 @@ spec fn is_link(comparison: Comparison, outer: Int, member: Str, inner: Int) -> 
     and places.value_at(outer).nested.get(member) == places.key_at(inner)
 }
 
-spec fn are_links(comparison: Comparison, holders: [List<Link>]) -> Bool {
-  every inner in 0..holders.size {
-    every holder in holders[inner] { is_link(comparison, holder.position, holder.member, inner) }
+spec fn are_links(comparison: Comparison, parents: [List<Link>]) -> Bool {
+  every inner in 0..parents.size {
+    every parent in parents[inner] { is_link(comparison, parent.position, parent.member, inner) }
   }
 }
 
-spec fn is_held(comparison: Comparison, holders: [List<Link>], outer: Int, inner: Place) -> Bool {
+spec fn has_parent(
+  comparison: Comparison,
+  parents: [List<Link>],
+  outer: Int,
+  inner: Place,
+) -> Bool {
   comparison.places.position(inner) is some(position)
-    and 0 <= position < holders.size
-    and any holder in holders[position] { holder.position == outer }
+    and 0 <= position < parents.size
+    and any parent in parents[position] { parent.position == outer }
 }
 
-spec fn has_links_from(comparison: Comparison, holders: [List<Link>], outer: Int) -> Bool {
+spec fn has_links_from(comparison: Comparison, parents: [List<Link>], outer: Int) -> Bool {
   0 <= outer < comparison.places.size
     and every _, inner in comparison.places.value_at(outer).nested {
-      is_held(comparison, holders, outer, inner)
+      has_parent(comparison, parents, outer, inner)
     }
 }
 
-// `holders` is the comparison's links, reversed.
-spec fn are_holders(comparison: Comparison, holders: [List<Link>]) -> Bool {
-  holders.size == comparison.places.size
-    and are_links(comparison, holders)
-    and every outer in 0..holders.size { has_links_from(comparison, holders, outer) }
+// `parents` is the comparison's links, reversed.
+spec fn are_parents(comparison: Comparison, parents: [List<Link>]) -> Bool {
+  parents.size == comparison.places.size
+    and are_links(comparison, parents)
+    and every outer in 0..parents.size { has_links_from(comparison, parents, outer) }
 }
 
 // ## The search
@@ -130,8 +135,8 @@ spec fn is_listed(comparison: Comparison, position: Int, affects: [Affected]) ->
     }
 }
 
-spec fn is_expanded(holders: [List<Link>], steps: Map<Int, Link?>, position: Int) -> Bool {
-  0 <= position < holders.size and every holder in holders[position] { steps.has(holder.position) }
+spec fn is_expanded(parents: [List<Link>], steps: Map<Int, Link?>, position: Int) -> Bool {
+  0 <= position < parents.size and every parent in parents[position] { steps.has(parent.position) }
 }
 
 // Where the steps from `start` have got to, if they go by this path.
@@ -163,40 +168,40 @@ proof fn steps_follow_links(
 
 proof fn search_is_complete(
   comparison: Comparison,
-  holders: [List<Link>],
+  parents: [List<Link>],
   steps: Map<Int, Link?>,
   target: Int,
   affects: [Affected],
 ) {
-  require are_holders(comparison, holders), steps.has(target), 0 <= target < comparison.places.size
+  require are_parents(comparison, parents), steps.has(target), 0 <= target < comparison.places.size
   require every position, _ in steps {
-    is_listed(comparison, position, affects) and is_expanded(holders, steps, position)
+    is_listed(comparison, position, affects) and is_expanded(parents, steps, position)
   }
 
   claim every operation: Text, trail: Trail {
     comparison.place_at(operation, trail.members) != comparison.places.key_at(target)
       or any affected in affects { affected.operation == operation }
   } by {
-    walks_back(comparison, holders, steps, operation, trail.members)
+    walks_back(comparison, parents, steps, operation, trail.members)
   }
 }
 
 // A search that has reached the end of a path has gone all the way back to its operation.
 proof fn walks_back(
   comparison: Comparison,
-  holders: [List<Link>],
+  parents: [List<Link>],
   steps: Map<Int, Link?>,
   operation: Text,
   path: [Text],
 ) {
-  require are_holders(comparison, holders)
-  require every position, _ in steps { is_expanded(holders, steps, position) }
+  require are_parents(comparison, parents)
+  require every position, _ in steps { is_expanded(parents, steps, position) }
   claim if is_reached(comparison, steps, comparison.place_at(operation, path)) {
     is_reached(comparison, steps, :operation(operation))
   }
 
   if path.size > 0 {
-    walks_back(comparison, holders, steps, operation, path[..path.size - 1])
+    walks_back(comparison, parents, steps, operation, path[..path.size - 1])
   }
 }
 
