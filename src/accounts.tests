@@ -1,6 +1,5 @@
-import tasks
 import server/scenarios { TestClient, anonymous, day, kill, start, wait }
-import ./scenes { admin, hire, sign_up, with_server }
+import ./scenes { admin, at_once, hire, sign_up, with_server }
 
 with scenarios
 
@@ -53,8 +52,9 @@ test "a role changes just when an admin sets it for someone else" {
 
 test "of two admins who demote each other at once, one stays an admin" {
   with_server(() => {
-    (admins, names) = ([admin(), hire("bob", "admin")], ["bob", "root"])
-    statuses = simulate(only: [], () => tasks.map_index(2, i => set(admins[i], names[i], :partner)))
+    admins = [admin(), hire("bob", "admin")]
+    statuses =
+      at_once(() => set(admins[0], "bob", :partner), () => set(admins[1], "root", :partner))
     expect statuses.count(status => status == 204) == 1
     for i in 0..2 {
       expect (role_of(admins[i]) == :admin) == (statuses[i] == 204)

@@ -7,14 +7,14 @@ fn verdicts(findings: Findings) -> Text {
 }
 
 // A description whose record T has this one field, or none if it's "".
-fn with_field(field: Str) -> Description {
+fn record_with(field: Str) -> Description {
   fields = if field.is_empty() { "" } else { `"x":` + field }
   parse(`{"operations":{},"types":{"E":{"values":["a"]},"T":{"fields":{` + fields + "}}}}")
 }
 
 fn field_change(side: Side, before: Str, after: Str) -> Text {
   place = Place.types(Pair { side, live: "T", draft: "T" })
-  verdicts(examine(with_field(before), with_field(after), place))
+  verdicts(examine(record_with(before), record_with(after), place))
 }
 
 fn retyped(side: Side, before: Str, after: Str) -> Text {

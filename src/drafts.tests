@@ -1,12 +1,11 @@
-import tasks
 import server/scenarios { TestClient, anonymous, day, kill, start }
 import ./model { Sketch }
 import ./samples {
-  edited, keyed_ring, parse, ring, shop, with_city, with_depot, with_order_doc, with_total,
-  without_zip,
+  edited, keyed_ring, parse, ring, shop, with_city, with_depot, with_optional_depot, with_order_doc,
+  with_total, without_zip,
 }
 import ./scenes {
-  add_draft, admin, draft_body, give_notice, hire, let_pass, listed_draft, merge_draft,
+  add_draft, admin, at_once, draft_body, give_notice, hire, let_pass, listed_draft, merge_draft,
   publish_draft, publish_edition, reviewed, revise_draft, sign_up, status_of, with_live_shop,
   with_old_data, with_server,
 }
@@ -55,10 +54,10 @@ test "of two revisions that are made at once, only one is saved" {
   with_server(() => {
     eve = hire("eve", "engineer")
     draft = add_draft(eve, shop)
-    statuses = simulate(only: [], () => {
-      tasks.map_index(2, _ => revise_draft(eve, draft, 1, shop).status())
-    })
-
+    statuses = at_once(
+      () => revise_draft(eve, draft, 1, shop).status(),
+      () => revise_draft(eve, draft, 1, shop).status(),
+    )
     expect statuses.sorted() == [200, 409]
   })
 }
@@ -238,7 +237,7 @@ test "an announced input merges with an optional one, unless their types differ"
     draft = add_draft(mia, with_depot(shop, "integer"))
     ends_at = give_notice(mia, draft).text_at("ends_at")
     type_name = each("integer", "number")
-    early = with_depot(shop, type_name, is_required: false)
+    early = with_optional_depot(shop, type_name)
     publish_edition(mia, edited(early, `"depot": {`, `"depot": {"doc": "Where from.", `))
     expect status_of(mia, draft) == "behind"
 
@@ -350,18 +349,10 @@ test "of a merge and a revision that are made at once, only one is saved" {
   with_live_shop(mia => {
     draft = add_draft(mia, shop)
     publish_edition(mia, with_total(shop))
-    statuses = simulate(only: [], () => {
-      tasks.map_index(2, i => {
-        reply = if i == 0 {
-          merge_draft(mia, draft, 1, 2)
-        } else {
-          revise_draft(mia, draft, 1, with_city(shop))
-        }
-
-        reply.status()
-      })
-    })
-
+    statuses = at_once(
+      () => merge_draft(mia, draft, 1, 2).status(),
+      () => revise_draft(mia, draft, 1, with_city(shop)).status(),
+    )
     expect statuses.sorted() == [200, 409]
     (saved, status) = if statuses[0] == 200 {
       (with_total(shop), "ready")
@@ -377,11 +368,11 @@ test "a draft that's merged as another edition is published is left behind" {
   with_live_shop(mia => {
     draft = add_draft(mia, shop)
     publish_edition(mia, with_total(shop))
-    paths = ["{draft}/merge", "{add_draft(mia, with_city(with_total(shop)))}/publish"]
-    statuses = simulate(only: [], () => {
-      tasks.map_index(2, i => mia.post(paths[i], reviewed(1, 2)).status())
-    })
-
+    other = add_draft(mia, with_city(with_total(shop)))
+    statuses = at_once(
+      () => merge_draft(mia, draft, 1, 2).status(),
+      () => mia.post("{other}/publish", reviewed(1, 2)).status(),
+    )
     expect statuses[1] == 201 and status_of(mia, draft) == "behind"
   })
 }

@@ -1,12 +1,13 @@
 import json
-import tasks
 import server/scenarios { TestClient, anonymous, day, kill, start }
 import ./samples {
-  edited, parse, ring, shop, with_depot, with_gift, with_order_doc, with_total, without_zip,
+  edited, parse, ring, shop, with_depot, with_gift, with_optional_depot, with_order_doc, with_total,
+  without_operation, without_zip,
 }
 import ./scenes {
-  add_draft, admin, give_notice, hire, let_pass, log_in, merge_draft, old_notices, publish_draft,
-  publish_edition, restore_edition, sign_up, status_of, with_live_shop, with_old_data, with_server,
+  add_announced, add_draft, admin, at_once, give_notice, hire, let_pass, log_in, merge_draft,
+  old_notices, publish_after_notice, publish_draft, publish_edition, restore_edition, sign_up,
+  status_of, with_live_shop, with_old_data, with_server,
 }
 
 with scenarios
@@ -23,15 +24,6 @@ fn with_wrong_doc(scene: fn(TestClient)) {
     publish_edition(mia, with_order_doc(shop, "Wrong"))
     scene(mia)
   })
-}
-
-// Returns the maintainer's new session.
-fn publish_after_notice(maintainer: TestClient, description: Str) -> TestClient {
-  draft = add_draft(maintainer, description)
-  expect give_notice(maintainer, draft).status() == 201
-  later = let_pass(day * 30)
-  expect publish_draft(later, draft).status() == 201
-  later
 }
 
 // This compares text, so that the order counts.
@@ -90,9 +82,8 @@ test "a restored field is back in its place, and is listed as a change" {
 test "a restored operation is still registered" {
   with_live_shop(mia => {
     expect sign_up("ann").put("/registrations/listCategories", "").status() == 204
-    var smaller = parse(shop)
-    smaller.operations.swap_remove("listCategories")
-    expect restore_edition(publish_after_notice(mia, json.encode(smaller)), 1, 2).status() == 201
+    smaller = without_operation(shop, "listCategories")
+    expect restore_edition(publish_after_notice(mia, smaller), 1, 2).status() == 201
     expect changes_of(3)
       == `[{"kind":"operation_added","breaking":false,"affects":[{"operation":"listCategories"}]}]`
     expect log_in("ann").get("/registrations").contains("listCategories")
@@ -128,8 +119,8 @@ test "a restore checks its caller, its form, the number and then the live editio
 
 test "of two restores at once only one goes through, and any earlier edition can be restored again" {
   with_wrong_doc(mia => {
-    both = [mia, hire("max", "maintainer")]
-    replies = simulate(only: [], () => tasks.map_index(2, i => restore_edition(both[i], 1, 2)))
+    other = hire("max", "maintainer")
+    replies = at_once(() => restore_edition(mia, 1, 2), () => restore_edition(other, 1, 2))
       .sorted_by(reply => reply.status())
     expect replies.map(reply => reply.status()) == [201, 409]
     expect replies[1].text_at("error") == "edition_changed"
@@ -193,8 +184,7 @@ test "a restore that would break callers is refused, after the other checks" {
 test "a draft's notice doesn't let a restore break callers, even once it has run" {
   with_live_shop(mia => {
     publish_edition(mia, with_total(shop))
-    draft = add_draft(mia, shop)
-    _ = give_notice(mia, draft)
+    draft = add_announced(mia, shop)
     expect restore_edition(mia, 1, 2).text_at("error") == "needs_notice"
 
     later = let_pass(day * 30)
@@ -213,7 +203,7 @@ test "a break that has been undone needs notice again" {
 
 test "a restore can't bring back an optional input against a notice's type" {
   with_live_shop(mia => {
-    publish_edition(mia, with_depot(shop, "integer", is_required: false))
+    publish_edition(mia, with_optional_depot(shop, "integer"))
     later = publish_after_notice(mia, shop)
     id = give_notice(later, add_draft(later, with_depot(shop, "string"))).text_at("id")
     refused = restore_edition(later, 2, 3)
@@ -228,9 +218,9 @@ test "a restore can't bring back an optional input against a notice's type" {
 
 test "a restore that would break callers says so before it contradicts a notice" {
   with_live_shop(mia => {
-    publish_edition(mia, with_depot(shop, "integer", is_required: false))
+    publish_edition(mia, with_optional_depot(shop, "integer"))
     later = publish_after_notice(mia, with_total(shop))
-    _ = give_notice(later, add_draft(later, with_depot(with_total(shop), "string")))
+    _ = add_announced(later, with_depot(with_total(shop), "string"))
     expect restore_edition(later, 2, 3).text_at("error") == "needs_notice"
   })
 }

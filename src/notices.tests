@@ -1,8 +1,10 @@
 import server/scenarios { anonymous, day, kill, start }
-import ./samples { edited, shop, with_city, with_depot, with_order_doc, without_zip }
+import ./samples {
+  edited, shop, with_city, with_depot, with_optional_depot, with_order_doc, without_zip,
+}
 import ./scenes {
-  add_draft, give_notice, hire, let_pass, log_in, merge_draft, publish_draft, publish_edition,
-  sign_up, status_of, with_live_shop,
+  add_announced, add_draft, give_notice, hire, let_pass, log_in, merge_draft, publish_draft,
+  publish_edition, sign_up, status_of, with_live_shop,
 }
 
 with scenarios
@@ -25,7 +27,7 @@ test "anyone can read a notice, which shows only a draft's breaking changes" {
 test "a notice shows a new required input, and a new value of an output" {
   with_live_shop(mia => {
     draft = edited(shop, `"sku":`, `"depot": {"type": "string", "required": true}, "sku":`)
-    _ = give_notice(mia, add_draft(mia, edited(draft, `"shipped"`, `"shipped", "lost"`)))
+    _ = add_announced(mia, edited(draft, `"shipped"`, `"shipped", "lost"`))
     shown = json.decode<List<Change>>(anonymous().get("/notices").json_at("notices.0.changes"))
     expect shown.map(change => "{change.kind} {change.member else ""}").sorted()
       == ["output_value_added lost", "required_input_added depot"]
@@ -51,8 +53,8 @@ test "a safe draft has nothing to give notice of" {
 
 test "a notice's period is checked first, then its draft's base, and then that the draft breaks" {
   with_live_shop(mia => {
-    _ = give_notice(mia, add_draft(mia, with_depot(shop, "string")))
-    draft = add_draft(mia, with_depot(shop, "integer", is_required: false))
+    _ = add_announced(mia, with_depot(shop, "string"))
+    draft = add_draft(mia, with_optional_depot(shop, "integer"))
     expect status_of(mia, draft) == "contradicts_notice"
     for code in ["not_breaking", "behind"] {
       if code == "behind" {

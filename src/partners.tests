@@ -1,9 +1,8 @@
-import tasks
 import server/scenarios { TestClient, anonymous, stored_rows, becomes_true }
 import ./samples {
   edited, shop, with_depot, with_depot_record, with_gift, with_progress, without_zip,
 }
-import ./scenes { add_draft, give_notice, sign_up, with_live_shop }
+import ./scenes { add_announced, add_draft, at_once, give_notice, sign_up, with_live_shop }
 
 with scenarios
 
@@ -31,7 +30,7 @@ test "a warning says what its change is from and to" {
   with_live_shop(mia => {
     ann = partner_calling("ann", "placeOrder")
     draft = edited(shop, `"zip": {"type": "string"}`, `"zip": {"type": "integer[]"}`)
-    _ = give_notice(mia, add_draft(mia, draft))
+    _ = add_announced(mia, draft)
     expect ann.get("/warnings").json_at("notices.0.changes")
       == `[{"kind":"input_type_changed","breaking":true,"type":"Address","member":"zip",`
         + `"before":"string","after":"integer[]","new_type":"integer[]",`
@@ -42,7 +41,7 @@ test "a warning says what its change is from and to" {
 test "a warning of a required string shows its type, and needs no definitions" {
   with_live_shop(mia => {
     ann = partner_calling("ann", "placeOrder")
-    _ = give_notice(mia, add_draft(mia, with_depot(shop, "string")))
+    _ = add_announced(mia, with_depot(shop, "string"))
     warnings = ann.get("/warnings")
     expect warnings.text_at("notices.0.changes.0.new_type") == "string"
     expect warnings.json_at("notices.0.types") == `{}`
@@ -72,7 +71,7 @@ fn type_names(page: scenarios.Reply) -> List<Text> {
 
 test "a warning has just the types that its own changes lead to" {
   with_live_shop(mia => {
-    _ = give_notice(mia, add_draft(mia, with_progress(with_depot_record(shop))))
+    _ = add_announced(mia, with_progress(with_depot_record(shop)))
     expect type_names(anonymous().get("/notices")) == ["Depot", "Progress", "Status"]
 
     warnings = partner_calling("ann", "getOrder").get("/warnings")
@@ -84,7 +83,7 @@ test "a warning has just the types that its own changes lead to" {
 
 test "warnings follow registrations that change after the notice" {
   with_live_shop(mia => {
-    _ = give_notice(mia, add_draft(mia, edited(shop, "getOrder", "showOrder")))
+    _ = add_announced(mia, edited(shop, "getOrder", "showOrder"))
     ann = partner_calling("ann", "getOrder")
     expect ann.get("/warnings").text_at("notices.0.changes.0.kind") == "operation_removed"
     expect ann.delete("/registrations/getOrder").status() == 204
@@ -95,7 +94,7 @@ test "warnings follow registrations that change after the notice" {
 test "pages of warnings skip the notices about other operations" {
   with_live_shop(mia => {
     for description in [without_zip(shop), edited(shop, "POST", "PUT"), without_zip(shop)] {
-      _ = give_notice(mia, add_draft(mia, description))
+      _ = add_announced(mia, description)
     }
 
     ann = partner_calling("ann", "getOrder")
@@ -126,8 +125,11 @@ test "an operation that's only drafted can't be registered" {
 
 test "registrations that are made at once are all kept" {
   with_live_shop(_ => {
-    (ann, names) = (sign_up("ann"), ["placeOrder", "getOrder"])
-    _ = simulate(only: [], () => tasks.map_index(2, i => ann.put("/registrations/{names[i]}", "")))
+    ann = sign_up("ann")
+    _ = at_once(
+      () => ann.put("/registrations/placeOrder", ""),
+      () => ann.put("/registrations/getOrder", ""),
+    )
     expect ann.get("/registrations").json_at("operations") == `["getOrder","placeOrder"]`
   })
 }

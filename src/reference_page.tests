@@ -1,7 +1,7 @@
 import server/scenarios { anonymous, kill, start }
 import ./samples { edited, shop, with_order_doc, without_zip }
 import ./scenes {
-  add_draft, give_notice, hire, publish_draft, publish_edition, restore_edition, with_live_shop,
+  add_announced, add_draft, give_notice, hire, publish_edition, restore_edition, with_live_shop,
   with_server,
 }
 
@@ -19,7 +19,7 @@ fn section_for(operation: Str) -> Text { section_with_id("operation-{operation}"
 
 test "the page links an operation to its types, and escapes what engineers wrote" {
   with_live_shop(mia => {
-    _ = publish_draft(mia, add_draft(mia, edited(shop, "Shows one order.", "<script>")))
+    publish_edition(mia, edited(shop, "Shows one order.", "<script>"))
     expect section_for("getOrder").contains("#type-Order")
     expect section_for("getOrder").contains("&lt;script&gt;")
   })
@@ -51,7 +51,7 @@ test "the page escapes a notice's message" {
 test "the page marks each operation that's under notice with its earliest date" {
   with_live_shop(mia => {
     _ = give_notice(mia, add_draft(mia, without_zip(shop)), days: 60)
-    _ = give_notice(mia, add_draft(mia, edited(shop, "POST", "PUT")))
+    _ = add_announced(mia, edited(shop, "POST", "PUT"))
     expect section_for("placeOrder").contains("from 2027-03-31")
     expect section_for("getOrder").contains("from 2027-04-30")
     expect not section_for("listCategories").contains("breaking")

@@ -8,10 +8,10 @@ import ./contradiction { contradicted }
 import ./model { Call, CallNumber, Edit, every_slot, Met, Plan, Record, Sketch, Slot, with_field }
 import ./samples { parse }
 import ./scenes {
-  add_draft, give_notice, hire, log_in, publish_draft, restore_edition, revise_draft, sign_up,
-  with_server,
+  add_draft, give_notice, hire, log_in, publish_draft, publish_edition, restore_edition,
+  revise_draft, sign_up, with_server,
 }
-import ./status { Status, readiness }
+import ./status { readiness, Status }
 import ./tracing { changes_in }
 
 with scenarios
@@ -66,16 +66,16 @@ fn World.new() -> World {
   }
 
   maintainer = hire("mia", "maintainer")
-  expect publish_draft(maintainer, draft_of(maintainer, live).path).status() == 201
+  publish_edition(maintainer, json.encode(live.description()))
   World {
     maintainer,
     partners: ["ann", "bo"].map(name => Partner { name, client: sign_up(name) }),
     live,
-    drafts: List.filled_by(2, _ => draft_of(maintainer, live)),
+    drafts: List.filled_by(2, _ => open_draft(maintainer, live)),
   }
 }
 
-fn draft_of(engineer: TestClient, sketch: Sketch) -> Drafted {
+fn open_draft(engineer: TestClient, sketch: Sketch) -> Drafted {
   Drafted { path: add_draft(engineer, json.encode(sketch.description())), sketch }
 }
 
@@ -173,7 +173,7 @@ fn World.publish(edit self, which: Which) {
   } else {
     @go_live(@drafts[which].sketch)
     expect reply.int_at("edition") == @edition
-    @drafts[which] = draft_of(@maintainer, @live)
+    @drafts[which] = open_draft(@maintainer, @live)
     @notices.retain(notice => notice.draft != which)
   }
 

@@ -1,13 +1,13 @@
-import tasks
 import server/scenarios { TestClient, anonymous, day, power_loss, start }
 import ./samples {
   edited, keyed_ring, moved_under, parse, ring, shop, with_city, with_depot, with_depot_record,
-  with_gift, with_order_doc, with_progress, with_total, with_type, without_address,
-  without_operation, without_zip,
+  with_gift, with_optional_depot, with_order_doc, with_progress, with_total, with_type,
+  without_address, without_operation, without_zip,
 }
 import ./scenes {
-  add_draft, give_notice, hire, let_pass, listed_draft, merge_draft, old_notices, publish_draft,
-  publish_edition, reviewed, revise_draft, status_of, with_live_shop, with_old_data, with_server,
+  add_announced, add_draft, at_once, give_notice, hire, let_pass, listed_draft, merge_draft,
+  old_notices, publish_after_notice, publish_draft, publish_edition, reviewed, revise_draft,
+  status_of, with_live_shop, with_old_data, with_server,
 }
 
 with scenarios
@@ -119,10 +119,10 @@ test "a draft that was revised after its review isn't published" {
 test "of two drafts that are published at once, the second has to be reviewed again" {
   with_live_shop(mia => {
     drafts = [add_draft(mia, shop), add_draft(mia, with_city(shop))]
-    statuses = simulate(only: [], () => {
-      tasks.map_index(2, i => mia.post("{drafts[i]}/publish", reviewed(1, 1)).status())
-    })
-
+    statuses = at_once(
+      () => mia.post("{drafts[0]}/publish", reviewed(1, 1)).status(),
+      () => mia.post("{drafts[1]}/publish", reviewed(1, 1)).status(),
+    )
     expect statuses.sorted() == [201, 409]
   })
 }
@@ -156,8 +156,7 @@ test "a breaking draft is published once its notice has run, even across a power
 
 test "a breaking change that's added after the notice needs a period of its own" {
   with_live_shop(mia => {
-    draft = add_draft(mia, without_zip(shop))
-    _ = give_notice(mia, draft)
+    draft = add_announced(mia, without_zip(shop))
     _ = revise_draft(mia, draft, 1, edited(without_zip(shop), "POST", "PUT"))
     later = let_pass(day * 30)
     expect publish_draft(later, draft).text_at("error") == "needs_notice"
@@ -170,9 +169,8 @@ test "a breaking change that's added after the notice needs a period of its own"
 
 test "a notice keeps running while safe editions are published" {
   with_live_shop(mia => {
-    draft = add_draft(mia, without_zip(shop))
-    _ = give_notice(mia, draft)
-    expect publish_draft(mia, add_draft(mia, with_city(shop))).status() == 201
+    draft = add_announced(mia, without_zip(shop))
+    publish_edition(mia, with_city(shop))
 
     // As it stands, the draft would now remove the city too.
     later = let_pass(day * 30)
@@ -214,8 +212,7 @@ test "a draft doesn't wait for a notice of the same field on another path" {
   with_live_shop(mia => {
     with_code = edited(shop, `"zip":`, `"depot": {"type": "string", "required": true}, "zip":`)
     _ = give_notice(mia, add_draft(mia, with_code), days: 365)
-    draft = add_draft(mia, with_depot(shop, "string"))
-    _ = give_notice(mia, draft)
+    draft = add_announced(mia, with_depot(shop, "string"))
     expect publish_draft(let_pass(day * 30), draft).status() == 201
   })
 }
@@ -223,11 +220,9 @@ test "a draft doesn't wait for a notice of the same field on another path" {
 test "a field that becomes required waits for another draft's notice that it's new" {
   with_live_shop(mia => {
     long = give_notice(mia, add_draft(mia, with_depot(shop, "string")), days: 365)
-    early = add_draft(mia, with_depot(shop, "string", is_required: false))
-    expect publish_draft(mia, early).status() == 201
+    publish_edition(mia, with_optional_depot(shop, "string"))
 
-    draft = add_draft(mia, with_depot(shop, "string"))
-    _ = give_notice(mia, draft)
+    draft = add_announced(mia, with_depot(shop, "string"))
     expect mia.get("{draft}/changes").text_at("ready_at") == long.text_at("ends_at")
   })
 }
@@ -237,7 +232,7 @@ test "a draft waits for a notice that's too much work to tell from its own" {
   set_time_limit(5m)
   with_server(() => {
     mia = hire("mia", "maintainer")
-    _ = publish_draft(mia, add_draft(mia, ring(1)))
+    publish_edition(mia, ring(1))
     (size, status) = each((4, "ready"), (1_000, "waiting"))
     (draft, other) =
       (add_draft(mia, keyed_at(ring(size), 0)), add_draft(mia, keyed_at(ring(size + 2), 1)))
@@ -258,14 +253,10 @@ test "of a notice and a publication that come at once, the notice holds if it ca
     (draft, twin) = (add_draft(mia, without_zip(shop)), add_draft(mia, without_zip(shop)))
     _ = give_notice(mia, draft)
     later = let_pass(day * 30)
-    requests = [
-      ("{draft}/publish", reviewed(1, 1)),
-      ("{twin}/notices", Text(`{"revision":1,"live_edition":1,"message":"Not yet."}`)),
-    ]
-
-    statuses = simulate(
-      only: [],
-      () => tasks.map_index(2, i => later.post(requests[i].0, requests[i].1).status()),
+    notice = `{"revision":1,"live_edition":1,"message":"Not yet."}`
+    statuses = at_once(
+      () => later.post("{draft}/publish", reviewed(1, 1)).status(),
+      () => later.post("{twin}/notices", notice).status(),
     )
     expect statuses.sorted() == [201, 409]
   })
@@ -284,7 +275,7 @@ test "a new notice lets a draft through when its old one is too much work to che
   set_time_limit(5m)
   with_server(() => {
     mia = hire("mia", "maintainer")
-    _ = publish_draft(mia, add_draft(mia, ring(1)))
+    publish_edition(mia, ring(1))
     draft = add_draft(mia, keyed_ring(500))
     _ = give_notice(mia, draft, days: 60)
     _ = revise_draft(mia, draft, 1, keyed_ring(501))
@@ -298,13 +289,6 @@ test "a new notice lets a draft through when its old one is too much work to che
 }
 
 // ## What holds a removal that a notice announces
-
-// Returns the path of a new draft, which has 30 days' notice.
-fn add_announced(maintainer: TestClient, description: Str) -> Text {
-  draft = add_draft(maintainer, description)
-  expect give_notice(maintainer, draft).status() == 201
-  draft
-}
 
 fn check_waits(maintainer: TestClient, draft: Str, notice: scenarios.Reply) {
   expect maintainer.get("{draft}/changes").text_at("ready_at") == notice.text_at("ends_at")
@@ -425,8 +409,7 @@ test "a review and an edition spell a change's new type as the draft does" {
 
 test "a new required input is published only with the type that was announced" {
   with_live_shop(mia => {
-    draft = add_draft(mia, with_depot(shop, "string"))
-    _ = give_notice(mia, draft)
+    draft = add_announced(mia, with_depot(shop, "string"))
     _ = revise_draft(mia, draft, 1, with_depot(shop, "Address[]"))
     later = let_pass(day * 30)
     refused = publish_draft(later, draft)
@@ -458,8 +441,7 @@ test "a notice outlasts a new name or an optional field in its type, but not a r
 test "a notice of an output's new type doesn't cover a value that's added inside it" {
   with_live_shop(mia => {
     announced = with_progress(with_depot_record(shop))
-    draft = add_draft(mia, announced)
-    _ = give_notice(mia, draft)
+    draft = add_announced(mia, announced)
     _ = revise_draft(mia, draft, 1, edited(announced, `"shipped"`, `"shipped", "lost"`))
     expect status_of(mia, draft) == "needs_notice"
   })
@@ -467,8 +449,7 @@ test "a notice of an output's new type doesn't cover a value that's added inside
 
 test "a later notice's type replaces an earlier one's, after a period of its own" {
   with_live_shop(mia => {
-    draft = add_draft(mia, with_depot(shop, "string"))
-    _ = give_notice(mia, draft)
+    draft = add_announced(mia, with_depot(shop, "string"))
     _ = revise_draft(mia, draft, 1, with_depot(shop, "integer"))
     _ = give_notice(let_pass(day * 20), draft)
     expect status_of(let_pass(day * 20), draft) == "waiting"
@@ -483,10 +464,9 @@ test "a later notice's type replaces an earlier one's, after a period of its own
 
 test "a breaking draft that makes an announced input optional still keeps to its type" {
   with_live_shop(mia => {
-    draft = add_draft(mia, with_depot(without_zip(shop), "string"))
-    _ = give_notice(mia, draft)
+    draft = add_announced(mia, with_depot(without_zip(shop), "string"))
     (type_name, status) = each(("string", "waiting"), ("integer", "contradicts_notice"))
-    _ = revise_draft(mia, draft, 1, with_depot(without_zip(shop), type_name, is_required: false))
+    _ = revise_draft(mia, draft, 1, with_optional_depot(without_zip(shop), type_name))
     expect status_of(mia, draft) == status
   })
 }
@@ -497,8 +477,7 @@ test "a notice of a required input keeps its date if the same type is first publ
     ends_at = give_notice(mia, draft).text_at("ends_at")
     type_name = each("integer", "number")
     later = let_pass(day * 10)
-    early = add_draft(later, with_depot(shop, type_name, is_required: false))
-    expect publish_draft(later, early).status() == 201
+    publish_edition(later, with_optional_depot(shop, type_name))
     _ = revise_draft(later, draft, 1, with_depot(shop, "integer"), base: 2)
     if type_name == "integer" {
       expect status_of(later, draft) == "waiting"
@@ -514,8 +493,7 @@ test "a notice of a required input keeps its date if the same type is first publ
 
 test "a draft can't go back to a route that its later notice replaced" {
   with_live_shop(mia => {
-    draft = add_draft(mia, moved_under(shop, "/v2"))
-    _ = give_notice(mia, draft)
+    draft = add_announced(mia, moved_under(shop, "/v2"))
     on_day_10 = let_pass(day * 10)
     _ = revise_draft(on_day_10, draft, 1, moved_under(shop, "/v3"))
     second = give_notice(on_day_10, draft).text_at("id")
@@ -534,8 +512,7 @@ test "a draft can't go back to a route that its later notice replaced" {
 
 test "a draft may drop a move that its later notice announced" {
   with_live_shop(mia => {
-    draft = add_draft(mia, moved_under(without_zip(shop), "/v2"))
-    _ = give_notice(mia, draft)
+    draft = add_announced(mia, moved_under(without_zip(shop), "/v2"))
     _ = revise_draft(mia, draft, 1, moved_under(shop, "/v3"))
     _ = give_notice(mia, draft)
     _ = revise_draft(mia, draft, 2, without_zip(shop))
@@ -544,10 +521,6 @@ test "a draft may drop a move that its later notice announced" {
 }
 
 // ## An optional input that a notice announces as required
-
-fn with_optional_depot(text: Str, type_name: Str) -> Text {
-  with_depot(text, type_name, is_required: false)
-}
 
 // Checks that both the review and the refusal to publish name this notice.
 fn check_contradicts(maintainer: TestClient, draft: Str, notice_id: Str) {
@@ -630,10 +603,8 @@ test "an optional input keeps to a notice's type when it comes back with all tha
   with_live_shop(mia => {
     with_code = edited(shop, `"zip":`, `"code": {"type": "integer", "required": true}, "zip":`)
     id = give_notice(mia, add_draft(mia, with_code)).text_at("id")
-    removal = add_draft(mia, each(without_address(shop), without_operation(shop, "placeOrder")))
-    _ = give_notice(mia, removal)
-    later = let_pass(day * 30)
-    expect publish_draft(later, removal).status() == 201
+    smaller = each(without_address(shop), without_operation(shop, "placeOrder"))
+    later = publish_after_notice(mia, smaller)
 
     optional = edited(shop, `"zip":`, `"code": {"type": "boolean"}, "zip":`)
     check_contradicts(later, add_draft(later, optional), id)
@@ -648,7 +619,7 @@ test "a draft contradicts a notice that's too much work to tell from it, and no 
     mia = hire("mia", "maintainer")
     publish_edition(mia, ring(1))
     size = each(4, 1_000)
-    _ = give_notice(mia, add_draft(mia, keyed_at(ring(size), 1).replace(`"key"`, `"lock"`)))
+    _ = add_announced(mia, keyed_at(ring(size), 1).replace(`"key"`, `"lock"`))
     id = give_notice(mia, add_draft(mia, keyed_at(ring(size), 1))).text_at("id")
     optional = edited(keyed_at(ring(size + 2), 0), `"string","required":true`, `"integer"`)
     draft = add_draft(mia, optional)
@@ -664,17 +635,12 @@ test "a draft contradicts a notice that's too much work to tell from it, and no 
 
 test "of a notice and a draft that contradicts it, which come at once, only one goes through" {
   with_live_shop(mia => {
-    requests = [
-      ("{add_draft(mia, with_optional_depot(shop, "integer"))}/publish", reviewed(1, 1)),
-      (
-        "{add_draft(mia, with_depot(shop, "string"))}/notices",
-        Text(`{"revision":1,"live_edition":1,"message":"Send one."}`),
-      ),
-    ]
-
-    statuses = simulate(
-      only: [],
-      () => tasks.map_index(2, i => mia.post(requests[i].0, requests[i].1).status()),
+    optional = add_draft(mia, with_optional_depot(shop, "integer"))
+    required = add_draft(mia, with_depot(shop, "string"))
+    notice = `{"revision":1,"live_edition":1,"message":"Send one."}`
+    statuses = at_once(
+      () => mia.post("{optional}/publish", reviewed(1, 1)).status(),
+      () => mia.post("{required}/notices", notice).status(),
     )
     expect statuses.sorted() == [201, 409]
   })
@@ -682,7 +648,7 @@ test "of a notice and a draft that contradicts it, which come at once, only one 
 
 test "a draft that's behind says so before it contradicts a notice" {
   with_live_shop(mia => {
-    _ = give_notice(mia, add_draft(mia, with_depot(shop, "string")))
+    _ = add_announced(mia, with_depot(shop, "string"))
     draft = add_draft(mia, with_optional_depot(shop, "integer"), base: 0)
     expect status_of(mia, draft) == "behind"
       and not mia.get("{draft}/changes").contains("notice_id")
@@ -755,16 +721,13 @@ test "an old notice reads as it did and keeps its date, but covers no change tha
 
 test "an old notice of a new input doesn't cover its becoming required" {
   with_old_data(mia => {
-    early = add_draft(mia, with_depot(shop, "string", is_required: false))
-    expect publish_draft(mia, early).status() == 201
+    publish_edition(mia, with_optional_depot(shop, "string"))
     expect status_of(mia, listed_draft(mia, 0)) == "needs_notice"
   })
 }
 
 test "an old notice binds no optional input to a type" {
-  with_old_data(mia => {
-    expect publish_draft(mia, add_draft(mia, with_optional_depot(shop, "integer"))).status() == 201
-  })
+  with_old_data(mia => { publish_edition(mia, with_optional_depot(shop, "integer")) })
 }
 
 test "a draft that removes what holds a field waits for an old notice's date" {

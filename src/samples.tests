@@ -1,11 +1,21 @@
 // Descriptions that several modules' tests use.
 import json
+import ./comparison { compare }
 import ./description { Description }
+import ./tracing { Change, changes_in, max_tracing_work }
 
 // Address is shared by inputs and outputs, and Category contains itself.
 pub const shop: Str = embed "../examples/shop.json"
 
 pub fn parse(text: Str) -> Description { json.decode<Description>(text) }
+
+pub fn changes_between(
+  live: Description,
+  draft: Description,
+  limit: Size = max_tracing_work,
+) -> List<Change> {
+  changes_in(compare(live, draft), draft, limit)
+}
 
 // Replaces the one place where `before` appears, so that a typo can't leave a test with no edit.
 pub fn edited(text: Str, before: Str, after: Str) -> Text {
@@ -63,8 +73,12 @@ pub fn with_order_field(text: Str, label: Str, type_name: Str, is_required: Bool
   edited(text, `"lines":`, "\"{label}\": {field}, \"lines\":")
 }
 
-pub fn with_depot(text: Str, type_name: Str, is_required: Bool = true) -> Text {
-  with_order_field(text, "depot", type_name, is_required)
+pub fn with_depot(text: Str, type_name: Str) -> Text {
+  with_order_field(text, "depot", type_name, is_required: true)
+}
+
+pub fn with_optional_depot(text: Str, type_name: Str) -> Text {
+  with_order_field(text, "depot", type_name, is_required: false)
 }
 
 pub fn with_type(text: Str, name: Str, definition: Str) -> Text {

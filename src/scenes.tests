@@ -1,6 +1,7 @@
 // Helpers for the tests that run the real server on a simulated network, disk and clock.
 import json
-import server/scenarios { Reply, TestClient, anonymous, as_user, move_clock }
+import tasks
+import server/scenarios { Reply, TestClient, anonymous, as_user, day, move_clock }
 import ./main
 import ./samples { shop }
 
@@ -132,6 +133,27 @@ pub fn give_notice(
     .put("message", message)
     .put("days", days)
   maintainer.post("{draft}/notices", body.finish())
+}
+
+// Returns the path of a new draft, which has the shortest notice.
+pub fn add_announced(maintainer: TestClient, description: Str) -> Text {
+  draft = add_draft(maintainer, description)
+  expect give_notice(maintainer, draft).status() == 201
+  draft
+}
+
+// Returns the maintainer's new session.
+pub fn publish_after_notice(maintainer: TestClient, description: Str) -> TestClient {
+  draft = add_announced(maintainer, description)
+  later = let_pass(day * 30)
+  expect publish_draft(later, draft).status() == 201
+  later
+}
+
+// Makes two requests at the same time, in each order that the simulation tries, and returns both
+// results.
+pub fn at_once<T>(first: concurrent fn() -> T, second: concurrent fn() -> T) -> List<T> {
+  simulate(only: [], () => tasks.map_index(2, i => if i == 0 { first() } else { second() }))
 }
 
 // Runs a scene with a maintainer, who has published the sample shop as edition 1.

@@ -1,8 +1,10 @@
 // These tests break each rule in `State.rules` on purpose. The routes never do, so nothing else
 // would notice if a rule were weakened or removed.
 import server/members
-import ./comparison { compare }
-import ./samples { edited, parse, shop, with_city, with_depot, with_order_doc, without_zip }
+import ./samples {
+  changes_between, edited, parse, shop, with_city, with_depot, with_optional_depot, with_order_doc,
+  without_zip,
+}
 
 // The first rule that an edit breaks. Rules overlap, so a test says which one it means.
 fn broken_rule(before: State, role: Role, make_edit: fn(edit State)) -> Text? {
@@ -16,10 +18,6 @@ fn is_allowed(before: State, role: Role, make_edit: fn(edit State)) -> Bool {
   broken_rule(before, role, make_edit) is none
 }
 
-fn changes_between(live: Str, draft: Str) -> List<Change> {
-  changes_in(compare(parse(live), parse(draft)), parse(draft))
-}
-
 fn edition_of(description: Str) -> Edition {
   Edition {
     draft_id: "d",
@@ -29,7 +27,7 @@ fn edition_of(description: Str) -> Edition {
   }
 }
 
-fn draft_of(description: Str) -> Draft {
+fn draft_row(description: Str) -> Draft {
   Draft { title: "Next", revision: 1, description: Frozen.of(parse(description)) }
 }
 
@@ -42,7 +40,7 @@ fn zip_notice(given_at: Moment = Moment.epoch()) -> Notice {
     given_at,
     days: 30,
     comparison: Frozen.of(compare(parse(shop), parse(without_zip(shop)))),
-    changes: Frozen.of(changes_between(shop, without_zip(shop))),
+    changes: Frozen.of(changes_between(parse(shop), parse(without_zip(shop)))),
     draft: Frozen.of(Description.empty()),
   }
 }
@@ -51,7 +49,7 @@ fn zip_notice(given_at: Moment = Moment.epoch()) -> Notice {
 fn live_shop(draft: Str) -> State {
   var state = State {}
   state.editions.insert(1, edition_of(shop))
-  state.drafts.insert("d", draft_of(draft))
+  state.drafts.insert("d", draft_row(draft))
   state
 }
 
@@ -134,7 +132,7 @@ test "a restored edition breaks nothing" {
 
 test "no edition contradicts an open notice" {
   (announced, type_name) = (with_depot(shop, "string"), each("string", "integer"))
-  next = with_depot(shop, type_name, is_required: false)
+  next = with_optional_depot(shop, type_name)
   var before = live_shop(next)
   before.editions.put(1, edition_of(next))
   before.editions.insert(2, edition_of(shop))
@@ -142,7 +140,7 @@ test "no edition contradicts an open notice" {
     ..zip_notice(),
     draft_id: "other",
     comparison: Frozen.of(compare(parse(shop), parse(announced))),
-    changes: Frozen.of(changes_between(shop, announced)),
+    changes: Frozen.of(changes_between(parse(shop), parse(announced))),
     draft: Frozen.of(parse(announced)),
   })
 
@@ -154,7 +152,7 @@ test "no edition contradicts an open notice" {
 test "a draft that's behind isn't published or announced" {
   base_edition: Int? = each(none, some(0), some(1), some(2))
   var before = live_shop(shop)
-  before.drafts.put("d", Draft { ..draft_of(shop), base_edition })
+  before.drafts.put("d", Draft { ..draft_row(shop), base_edition })
   rule: Text? = if base_edition is some(0 | 2) {
     "a draft that's behind isn't published or announced"
   } else {
@@ -167,13 +165,13 @@ test "a draft that's behind isn't published or announced" {
 
 test "a new edition lists just what it changes" {
   draft = without_zip(with_city(shop))
-  changes = changes_between(shop, draft)
+  changes = changes_between(parse(shop), parse(draft))
   listed = each(
     changes,
     List<Change>(),
     changes.filter(change => change.breaking),
     changes + changes,
-    changes_between(with_city(shop), draft),
+    changes_between(parse(with_city(shop)), parse(draft)),
   )
   edition = Edition { ..edition_of(draft), changes: Frozen.of(listed) }
   expect live_shop(draft).agrees_with_edition(edition) == (listed == changes)
@@ -182,11 +180,13 @@ test "a new edition lists just what it changes" {
 test "a new notice is about its own draft and the live edition, and shows just what breaks" {
   draft = with_depot(without_zip(with_city(shop)), "string")
   var before = live_shop(draft)
-  before.drafts.insert("other", draft_of(edited(shop, "POST", "PUT")))
+  before.drafts.insert("other", draft_row(edited(shop, "POST", "PUT")))
   notice = Notice {
     ..zip_notice(),
     comparison: Frozen.of(compare(parse(shop), parse(draft))),
-    changes: Frozen.of(changes_between(shop, draft).filter(change => change.breaking)),
+    changes: Frozen.of(
+      changes_between(parse(shop), parse(draft)).filter(change => change.breaking)
+    ),
     draft: Frozen.of(parse(draft)),
   }
 
@@ -201,7 +201,7 @@ test "a new notice is about its own draft and the live edition, and shows just w
       Notice { ..notice, draft: zip_notice().draft },
       Notice { ..notice, comparison: zip_notice().comparison },
       Notice { ..notice, changes: Frozen.of(copy notice.changes.value[1..]) },
-      Notice { ..notice, changes: Frozen.of(changes_between(shop, draft)) },
+      Notice { ..notice, changes: Frozen.of(changes_between(parse(shop), parse(draft))) },
     )
   )
 }
@@ -230,8 +230,8 @@ test "only maintainers publish editions and notices" {
 }
 
 test "only staff change drafts" {
-  expect is_allowed(State {}, :engineer, state => state.drafts.put("d", draft_of(shop)))
-  expect not is_allowed(State {}, :partner, state => state.drafts.put("d", draft_of(shop)))
+  expect is_allowed(State {}, :engineer, state => state.drafts.put("d", draft_row(shop)))
+  expect not is_allowed(State {}, :partner, state => state.drafts.put("d", draft_row(shop)))
 }
 
 test "a role is only set by an admin, for someone else" {
@@ -250,7 +250,7 @@ test "a role is only set by an admin, for someone else" {
 }
 
 test "there are at most 200 drafts" {
-  draft = draft_of(shop)
+  draft = draft_row(shop)
   count = each(200, 201)
   fits =
     is_allowed(State {}, :engineer, state => for i in 0..count { state.drafts.put("{i}", draft) })

@@ -26,7 +26,7 @@ pub data Change is Json {
 
 // A unit is a link that's followed, a byte of a path that's built, or about a byte of the result's
 // JSON. Searching can use them all, so a much smaller result may be refused. NOTES.md has examples.
-const max_tracing_work = 30_000_000
+pub const max_tracing_work = 30_000_000
 const bytes_per_change = 200
 const bytes_per_operation = 40
 

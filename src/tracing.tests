@@ -1,16 +1,7 @@
 import error
-import ./comparison { compare }
 import ./description { Label }
 import ./model { Between, differences_by_path, echo, Edit, every_slot, Met, Sketch, with_field }
-import ./samples { edited, parse, ring, shop, with_depot, without_zip }
-
-fn changes_between(
-  live: Description,
-  draft: Description,
-  limit: Size = max_tracing_work,
-) -> List<Change> {
-  changes_in(compare(live, draft), draft, limit)
-}
+import ./samples { changes_between, edited, parse, ring, shop, with_depot, without_zip }
 
 fn report(live: Str, draft: Str) -> List<Text> {
   changes_between(parse(live), parse(draft)).map(change => {
