@@ -21,6 +21,9 @@ pub type Value = one(Record) | many(Record, Wrapping) | bare(Leaf) | wrapped(Ite
 pub data Slot { value: Value, is_required: Bool }
 pub data Call { is_put: Bool = false, is_moved: Bool = false, input: Value, output: Value }
 
+pub fn optional(value: Value) -> Slot? { Slot { value, is_required: false } }
+pub fn required(value: Value) -> Slot? { Slot { value, is_required: true } }
+
 // Up to three operations, three records with up to two fields each, and the two enums in Leaf, with
 // up to two values each.
 pub data Sketch { calls: [Call?; 3], records: [[Slot?; 2]; 3], enums: [[Bool; 2]; 2] }

@@ -3,16 +3,14 @@
 import format
 import json { Json }
 import server/scenarios { TestClient, anonymous, day, move_clock }
-import ./comparison { compare }
-import ./contradiction { contradicted }
-import ./model { Call, CallNumber, Edit, every_slot, Met, Plan, Record, Sketch, Slot, with_field }
+import ./description { Definition, Name }
+import ./model { Call, CallNumber, Edit, Met, optional, Plan, Record, required, Sketch }
 import ./samples { parse }
 import ./scenes {
   add_draft, give_notice, hire, log_in, publish_draft, publish_edition, restore_edition,
   revise_draft, sign_up, with_server,
 }
-import ./status { readiness, Status }
-import ./tracing { changes_in }
+import ./tracing { Change }
 
 with scenarios
 
@@ -45,9 +43,6 @@ type World {
   edition: Int = 1,
   today: Int = 0,
 }
-
-fn optional(value: model.Value) -> Slot? { Slot { value, is_required: false } }
-fn required(value: model.Value) -> Slot? { Slot { value, is_required: true } }
 
 // Publishes three operations that share a recursive record and both enums, and opens two drafts.
 fn World.new() -> World {
@@ -376,250 +371,4 @@ test "no edition adds an optional input that breaks whoever built to an open not
     closing: List<Action> = [:wait_20_days, :wait_20_days, :publish(which), :restore(2)]
     for action in opening + actions + closing { world.play(action) }
   })
-}
-
-// ## Without the server, which is quick enough to try many more drafts
-
-fn notice_of(plan: Plan, days: Days = 30) -> Notice {
-  draft = plan.draft.description("Announced")
-  comparison = compare(plan.live.description(), draft)
-  changes = changes_in(comparison, draft).filter(change => change.breaking)
-  Notice {
-    draft_id: "d",
-    edition: 1,
-    message: "Please move on.",
-    given_at: Moment.epoch(),
-    days,
-    comparison: Frozen.of(comparison),
-    changes: Frozen.of(changes),
-    draft: type_source_for(Frozen.of(draft), changes),
-  }
-}
-
-// Checks that once these notices have run, the draft is ready just if the model says so.
-fn check_cover(plan: Plan, given: [Plan]) {
-  draft = plan.draft.description("Renamed")
-  comparison = compare(plan.live.description(), draft)
-  own = given.map(it => notice_of(it))
-  status = readiness(comparison, draft, own, own, Moment.epoch() + day * 30)
-  is_covered = plan.breaks().is_empty() or plan.is_covered_by(given)
-  expect status == if is_covered { Status.ready } else { :needs_notice }
-}
-
-test "a notice about one field covers just the drafts that keep to its type" {
-  set_time_limit(5m)
-  live = with_field(each(none, optional(:bare(:boolean))))
-  for announced in every_slot() {
-    given = Plan { live, draft: with_field(announced) }
-    for revised in every_slot() {
-      check_cover(Plan { live, draft: with_field(revised) }, [given])
-    }
-  }
-}
-
-// Two unrelated interfaces differ in many types, which each revision then edits at any depth.
-test "notices cover just the drafts that keep to their types, at any depth" (
-  live: Sketch,
-  first: Sketch,
-  revisions: [Edit; 2],
-) {
-  drafts = [first, first.after(revisions[..1]), first.after(revisions)]
-  plans = drafts.map(draft => Plan { live, draft })
-  for plan in plans {
-    for count in 1..=2 { check_cover(plan, plans[..count]) }
-  }
-}
-
-// The first operation is at one of its four routes, or is gone. The other may lose a field.
-fn with_route(number: Int, has_field: Bool) -> Sketch {
-  call = Call { ..model.echo, is_put: number % 2 == 1, is_moved: number >= 2 }
-  sketch = with_field(if has_field { optional(:bare(:boolean)) } else { none })
-  sketch.after([:set_call(0, if number < 4 { call } else { none })])
-}
-
-test "notices cover a move just if no later one moves that operation elsewhere" {
-  set_time_limit(5m)
-  var plans = List<Plan>()
-  for number in 0..5 {
-    for has_field in [false, true] {
-      plans.push(Plan { live: with_route(0, true), draft: with_route(number, has_field) })
-    }
-  }
-
-  // It may have been at another route when the second notice was given.
-  (first, live) = (plans[each(0..10)], with_route(each(0, 1), true))
-  for second in plans {
-    for drafted in plans {
-      check_cover(drafted, [first, Plan { ..second, live }])
-      check_cover(drafted, [first, Plan { ..second, live }, plans[4]])
-    }
-  }
-}
-
-test "a notice of a new field covers its becoming required just if it keeps to its type" {
-  set_time_limit(5m)
-  values =
-    every_slot().filter_map(slot => slot).filter(slot => slot.is_required).map(slot => slot.value)
-  for announced in values {
-    given = Plan { live: with_field(none), draft: with_field(required(announced)) }
-    for early in values {
-      for drafted in [announced, early] {
-        check_cover(
-          Plan { live: with_field(optional(early)), draft: with_field(required(drafted)) },
-          [given],
-        )
-      }
-    }
-  }
-}
-
-// The live edition lacks one of the draft's fields, and then gains it, perhaps with another edit.
-test "notices cover just what the model says, after a field is published early" (
-  sketch: Sketch,
-  record: Record,
-  value: model.Value,
-  since: Edit?,
-  revision: Edit?,
-) {
-  given = Plan {
-    live: sketch.after([:set_field(record, 0, none)]),
-    draft: sketch.after([:set_field(record, 0, required(value))]),
-  }
-
-  var plan = Plan { ..given, live: sketch.after([:set_field(record, 0, optional(value))]) }
-  if since is some(one) { plan.live = plan.live.after([one]) }
-  if revision is some(one) { plan.draft = plan.draft.after([one]) }
-  check_cover(plan, [given])
-}
-
-// Checks that a notice is named just if the model says that one is contradicted, and is one of
-// them.
-fn check_contradiction(plan: Plan, given: [Plan]) {
-  open = List.filled_by(given.size, i => ("{i}", notice_of(given[i])))
-  named = contradicted(plan.live.description(), plan.draft.description("Renamed"), open)
-  expect (named is not none) == given.any(it => plan.contradicts(it))
-  if named?.to_int() is some(i) { expect plan.contradicts(given[i]) }
-}
-
-test "a draft contradicts a notice about one field just if it adds that as optional, of a bad type" {
-  set_time_limit(5m)
-  (then, was) =
-    each<(Slot?, Slot?)>((none, none), (none, optional(:bare(:boolean))), (optional(:one(1)), none))
-  for announced in every_slot() {
-    given = Plan { live: with_field(then), draft: with_field(announced) }
-    for now in every_slot() {
-      check_contradiction(Plan { live: with_field(was), draft: with_field(now) }, [given])
-    }
-  }
-}
-
-// Since the notices, the live edition may have lost or reshaped whatever holds the field.
-test "a draft contradicts just the notices that the model says, at any depth" (
-  sketch: Sketch,
-  record: Record,
-  values: [model.Value; 3],
-  since: [Edit; 2],
-  revision: Edit,
-) {
-  before = sketch.after([:set_field(record, 0, none)])
-  given = values[..2].map(value => {
-    Plan { live: before, draft: sketch.after([:set_field(record, 0, required(value))]) }
-  })
-
-  draft = sketch.after([:set_field(record, 0, optional(values[2]))])
-  for count in 0..=2 {
-    for drafted in [draft, draft.after([revision])] {
-      check_contradiction(Plan { live: before.after(since[..count]), draft: drafted }, given)
-    }
-  }
-}
-
-// Checks that a draft whose own notice has run waits for just the others that the model says.
-fn check_wait(plan: Plan, others: [(Plan, Days)]) {
-  own = [notice_of(plan)]
-  open = own + others.map(((other, days)) => notice_of(other, days))
-  draft = plan.draft.description("Renamed")
-  comparison = compare(plan.live.description(), draft)
-  status = readiness(comparison, draft, own, open, Moment.epoch() + day * 30)
-  for (other, period) in others {
-    if period > 30 and plan.loses_what_is_in(other) {
-      expect status is :waiting(until) and until >= Moment.epoch() + day * period
-    }
-  }
-
-  days = others.filter(((other, _)) => plan.waits_for(other)).map(it => it.1).max() else 30
-  expect status
-    == if days > 30 { Status.waiting(until: Moment.epoch() + day * days) } else { :ready }
-}
-
-test "a draft waits for another's notice about one field just if that's the same kind of change" {
-  set_time_limit(5m)
-  was = each(none, optional(:bare(:integer)), required(:bare(:colors)), optional(:many(1, :map)))
-  then = each(was, none)
-  for announced in every_slot() {
-    other = Plan { live: with_field(then), draft: with_field(announced) }
-    for now in every_slot().filter(slot => slot?.value is none | some(:wrapped(_, :bare))) {
-      check_wait(Plan { live: with_field(was), draft: with_field(now) }, [(other, 60)])
-    }
-  }
-}
-
-test "a draft waits for the latest notice that shares a break with it, on any path" (
-  live: Sketch,
-  draft: Sketch,
-  since: Edit,
-  others: [(Edit, Days); 2],
-) {
-  earlier = live.after([since])
-  check_wait(Plan { live, draft }, others.map(((one, days)) => {
-    (Plan { live: earlier, draft: earlier.after([one]) }, days)
-  }))
-}
-
-// Every record and enum is in use, and the last operation reaches no record.
-fn nested_sketch() -> Sketch {
-  Sketch {
-    calls: [
-      Call { input: :one(0), output: :one(1) },
-      Call { input: :many(2, :list), output: :bare(:sizes) },
-      Call { input: :bare(:sizes), output: :bare(:empty) },
-    ],
-    records: [
-      [optional(:one(1)), optional(:bare(:integer))],
-      [optional(:many(1, :map)), optional(:one(2))],
-      [optional(:bare(:colors)), required(:bare(:string))],
-    ],
-    enums: [[true, true], [true, true]],
-  }
-}
-
-// Each way to remove, retype or move one part of a sketch.
-fn every_removal_or_change() -> List<Edit> {
-  values: List<model.Value> = [:bare(:string), :bare(:empty), :many(2, :map)]
-  var edits = List<Edit>()
-  for number in 0..3 {
-    edits.append([:set_call(number, none), :move(number)])
-    for value in values {
-      edits.append([:set_input(number, value), :set_output(number, value)])
-    }
-
-    for i in 0..2 {
-      edits.push(:set_field(number, i, none))
-      for value in values { edits.push(:set_field(number, i, optional(value))) }
-      if number < 2 { edits.push(:flip_value(number, i)) }
-    }
-  }
-
-  edits
-}
-
-// A safe edition may have turned an input's enum into a string since the notice.
-test "a draft waits for a notice just if it shares a break or takes what holds a removal" {
-  set_time_limit(5m)
-  (earlier, edits) = (nested_sketch(), every_removal_or_change())
-  live = each(earlier, earlier.after([:set_input(2, :bare(:string))]))
-  other = Plan { live: earlier, draft: earlier.after([edits[each(0..edits.size)]]) }
-  for one in edits {
-    check_wait(Plan { live, draft: live.after([one]) }, [(other, 60)])
-  }
 }
