@@ -134,6 +134,19 @@ test "a base that hasn't been published is refused" {
   })
 }
 
+test "a draft on an old base is behind until a PUT names the live one" {
+  with_live_shop(mia => {
+    publish_edition(mia, with_total(shop))
+    draft = add_draft(mia, shop, base: 1)
+    expect status_of(mia, draft) == "behind"
+    expect revise_draft(mia, draft, 1, shop).status() == 200
+    expect status_of(mia, draft) == "behind"
+    expect revise_draft(mia, draft, 2, shop, base: 3).status() == 400
+    expect revise_draft(mia, draft, 2, shop, base: 2).status() == 200
+    expect status_of(mia, draft) == "needs_notice"
+  })
+}
+
 test "an old draft has no base until a PUT names one" {
   with_old_data(mia => {
     draft = listed_draft(mia, 1)

@@ -67,6 +67,12 @@ pub fn keyed_ring(size: Int) -> Text {
   ring(size).replace(`{"next":`, `{"key":{"type":"string","required":true},"next":`)
 }
 
+// Only the type with this number requires a key.
+pub fn keyed_at(text: Str, number: Int) -> Text {
+  start_of_type = `"T#":{"fields":{`.replace("#", "{number}")
+  edited(text, start_of_type, start_of_type + `"key":{"type":"string","required":true},`)
+}
+
 // Adds a field to NewOrder, which only placeOrder's input has.
 pub fn with_order_field(text: Str, label: Str, type_name: Str, is_required: Bool) -> Text {
   field = json.object().put("type", type_name).put("required", is_required).finish()

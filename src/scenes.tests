@@ -164,3 +164,23 @@ pub fn with_live_shop(scene: fn(TestClient)) {
     scene(mia)
   })
 }
+
+// ## Checks of a draft's status
+
+// Checks that the draft waits until this notice ends.
+pub fn check_waits_for(maintainer: TestClient, draft: Str, notice: Reply) {
+  expect maintainer.get("{draft}/changes").text_at("ready_at") == notice.text_at("ends_at")
+  expect status_of(maintainer, draft) == "waiting"
+  expect publish_draft(maintainer, draft).text_at("error") == "waiting"
+}
+
+// Checks that both the review and the refusal to publish name this notice.
+pub fn check_contradicts(maintainer: TestClient, draft: Str, notice_id: Str) {
+  report = maintainer.get("{draft}/changes")
+  expect report.text_at("status") == "contradicts_notice" and not report.contains("ready_at")
+  expect report.text_at("notice_id") == notice_id
+
+  refused = publish_draft(maintainer, draft)
+  expect refused.status() == 409 and refused.text_at("error") == "contradicts_notice"
+  expect refused.text_at("message").contains(notice_id)
+}
