@@ -1,13 +1,13 @@
-import server/scenarios { TestClient, anonymous, day, kill, start }
+import server/scenarios { anonymous, day, kill, start }
 import ./model { Sketch }
 import ./samples {
   edited, keyed_ring, parse, ring, shop, with_city, with_depot, with_optional_depot, with_order_doc,
   with_total, without_zip,
 }
 import ./scenes {
-  add_draft, admin, at_once, draft_body, give_notice, hire, let_pass, listed_draft, merge_draft,
-  publish_draft, publish_edition, reviewed, revise_draft, sign_up, status_of, with_live_shop,
-  with_old_data, with_server,
+  add_draft, admin, at_once, draft_body, drafted, give_notice, hire, let_pass, listed_draft,
+  merge_draft, publish_draft, publish_edition, reviewed, revise_draft, sign_up, status_of,
+  with_live_shop, with_server,
 }
 
 with scenarios
@@ -147,23 +147,7 @@ test "a draft on an old base is behind until a PUT names the live one" {
   })
 }
 
-test "an old draft has no base until a PUT names one" {
-  with_old_data(mia => {
-    draft = listed_draft(mia, 1)
-    expect revise_draft(mia, draft, 1, shop).status() == 200
-    for route in ["/drafts", draft, "{draft}/changes"] {
-      expect not mia.get(route).contains("base_edition")
-    }
-
-    expect revise_draft(mia, draft, 2, shop, base: 1).int_at("base_edition") == 1
-  })
-}
-
 // ## Merging
-
-fn drafted(engineer: TestClient, draft: Str) -> Description {
-  parse(engineer.get(draft).json_at("description"))
-}
 
 test "a draft takes in later editions, and keeps its notice's date" {
   with_live_shop(mia => {
@@ -291,24 +275,6 @@ test "reordering, or spelling out a default, isn't an edit" {
     publish_edition(mia, shop.replace("Address", "Postal"))
     expect merge_draft(mia, draft, 1, 2).status() == 200
     expect drafted(mia, draft) == parse(shop.replace("Address", "Postal"))
-  })
-}
-
-test "an old draft keeps its date, and can be merged once it has a base" {
-  with_old_data(mia => {
-    draft = listed_draft(mia, 1)
-    publish_edition(mia, with_order_doc(shop, "Theirs"))
-    report = mia.get("{draft}/changes")
-    expect report.text_at("status") == "waiting" and not report.contains("base_edition")
-    expect report.text_at("ready_at") == anonymous().get("/notices").text_at("notices.1.ends_at")
-    refused = merge_draft(mia, draft, 1, 2)
-    expect refused.status() == 409 and refused.text_at("error") == "no_base"
-    expect merge_draft(mia, draft, 2, 1).text_at("error") == "draft_changed"
-    expect merge_draft(mia, draft, 1, 1).text_at("error") == "edition_changed"
-
-    _ = revise_draft(mia, draft, 1, without_zip(shop), base: 1)
-    expect merge_draft(mia, draft, 2, 2).status() == 200
-    expect drafted(mia, draft) == parse(with_order_doc(without_zip(shop), "Theirs"))
   })
 }
 

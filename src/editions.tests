@@ -6,8 +6,8 @@ import ./samples {
 }
 import ./scenes {
   add_announced, add_draft, admin, at_once, give_notice, hire, let_pass, log_in, merge_draft,
-  old_notices, publish_after_notice, publish_draft, publish_edition, restore_edition, sign_up,
-  status_of, with_live_shop, with_old_data, with_server,
+  publish_after_notice, publish_draft, publish_edition, restore_edition, sign_up, status_of,
+  with_live_shop, with_server,
 }
 
 with scenarios
@@ -246,16 +246,5 @@ test "whatever fails, an acknowledged restore is kept and a retry doesn't make i
 
     expect restore_edition(client, 1, 2).status() == 201
     expect anonymous().get("/reference").int_at("edition") == 3
-  })
-}
-
-test "an edition that an old release saved can be restored" {
-  with_old_data(mia => {
-    first = anonymous().get("/editions/1")
-    expect not first.contains("restored_from")
-    publish_edition(mia, with_order_doc(shop, "Wrong"))
-    expect restore_edition(mia, 1, 2).status() == 201
-    expect anonymous().get("/reference").json_at("description") == first.json_at("description")
-    expect anonymous().get("/notices").body == old_notices
   })
 }

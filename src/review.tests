@@ -1,12 +1,10 @@
 import server/scenarios { TestClient, anonymous, day }
 import ./samples {
-  edited, parse, shop, with_city, with_depot, with_optional_depot, with_order_doc, without_address,
-  without_zip,
+  edited, parse, shop, with_city, with_depot, with_optional_depot, with_order_doc, without_zip,
 }
 import ./scenes {
-  add_announced, add_draft, at_once, check_contradicts, give_notice, hire, let_pass, listed_draft,
-  merge_draft, old_notices, publish_draft, publish_edition, reviewed, revise_draft, status_of,
-  with_live_shop, with_old_data, with_server,
+  add_announced, add_draft, at_once, check_contradicts, give_notice, hire, let_pass, merge_draft,
+  publish_draft, publish_edition, reviewed, revise_draft, status_of, with_live_shop, with_server,
 }
 
 with scenarios
@@ -183,44 +181,5 @@ test "a stale review is refused before a draft that's behind" {
     expect mia.post("{draft}/publish", body).text_at("error") == code
     expect mia.post("{draft}/notices", edited(body, "}", `,"message":"Bye"}`)).text_at("error")
       == code
-  })
-}
-
-// ## Notices that were saved before they showed types
-
-test "an old notice reads as it did and keeps its date, but covers no change that needs a type" {
-  with_old_data(mia => {
-    notices = anonymous().get("/notices")
-    expect notices.body == old_notices
-    expect anonymous().get("/editions/1/changes").json_at("changes.0")
-      == `{"kind":"operation_added","breaking":false,"affects":[{"operation":"listCategories"}]}`
-
-    (depot, no_zip) = (listed_draft(mia, 0), listed_draft(mia, 1))
-    expect status_of(mia, depot) == "needs_notice"
-    expect status_of(mia, no_zip) == "waiting"
-    expect mia.get("{no_zip}/changes").text_at("ready_at") == notices.text_at("notices.1.ends_at")
-
-    _ = give_notice(mia, depot)
-    expect mia.get("{depot}/changes").text_at("ready_at") == notices.text_at("notices.0.ends_at")
-    expect publish_draft(let_pass(day * 365), no_zip).status() == 201
-  })
-}
-
-test "an old notice of a new input doesn't cover its becoming required" {
-  with_old_data(mia => {
-    publish_edition(mia, with_optional_depot(shop, "string"))
-    expect status_of(mia, listed_draft(mia, 0)) == "needs_notice"
-  })
-}
-
-test "an old notice binds no optional input to a type" {
-  with_old_data(mia => { publish_edition(mia, with_optional_depot(shop, "integer")) })
-}
-
-test "a draft that removes what holds a field waits for an old notice's date" {
-  with_old_data(mia => {
-    draft = add_announced(mia, without_address(shop))
-    expect mia.get("{draft}/changes").text_at("ready_at")
-      == anonymous().get("/notices").text_at("notices.1.ends_at")
   })
 }

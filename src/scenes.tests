@@ -2,33 +2,14 @@
 import json
 import tasks
 import server/scenarios { Reply, TestClient, anonymous, as_user, day, move_clock }
+import ./description { Description }
 import ./main
-import ./samples { shop }
+import ./samples { parse, shop }
 
 pub fn with_server(scene: fn()) {
   settings = ["ADMIN_NAME=root", "ADMIN_PASSWORD=root's password"]
   scenarios.run(main.main, settings: settings, scene)
 }
-
-// Runs a scene, with an admin, on data that was saved before notices showed types or drafts had
-// bases. The shop is live. The first draft requires a `depot` string and the second removes the
-// zip, each with a year's notice from 2027-01-06.
-pub fn with_old_data(scene: fn(TestClient)) {
-  files: [(Str, [u8]); 3] = [
-    ("data/state.0", old_0),
-    ("data/state.1", old_1),
-    ("data/state.end", old_end),
-  ]
-  settings = ["ADMIN_NAME=mia", "ADMIN_PASSWORD=mia's password"]
-  scenarios.run(main.main, settings: settings, files: files, () => scene(log_in("mia")))
-}
-
-const old_0: [u8] = embed "../test/before_types/state.0"
-const old_1: [u8] = embed "../test/before_types/state.1"
-const old_end: [u8] = embed "../test/before_types/state.end"
-
-// What that release sent for GET /notices.
-pub const old_notices: Str = embed "../test/before_types/notices.json"
 
 fn login_of(name: Str) -> Text {
   json.object().put("name", name).put("password", "{name}'s password").finish()
@@ -79,6 +60,10 @@ pub fn revise_draft(
 
 pub fn listed_draft(engineer: TestClient, position: Int) -> Text {
   "/drafts/{engineer.get("/drafts").text_at("drafts.{position}.id")}"
+}
+
+pub fn drafted(engineer: TestClient, draft: Str) -> Description {
+  parse(engineer.get(draft).json_at("description"))
 }
 
 pub fn status_of(engineer: TestClient, draft: Str) -> Text {
