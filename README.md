@@ -1,29 +1,32 @@
 # Interface Reference Publisher
 
-An HTTP service that publishes the description of a team's programming interface, and works out
-which drafted changes would break existing callers.
+This is an HTTP service for a team whose programming interface has outside callers. It publishes the
+reference for that one interface, and keeps a change from breaking those callers without warning.
 
-Engineers draft revisions, and see each difference from the live edition marked as safe or breaking
-and traced to the operations that it affects. A maintainer can publish a safe draft at once. A
-breaking one needs a retirement notice, and waits until that has run. Meanwhile, partners see
-warnings for the operations that they've registered. A draft that other editions have overtaken has
-to merge them first. A maintainer can restore an earlier edition in one call, if that breaks nobody.
+The reference is a *description* of the operations, and of the data that each accepts and returns.
+Each published version is a numbered *edition*, and the latest one is *live*. Engineers write
+*drafts* of the next one. The service compares a draft with the live edition, marks each change as
+safe or breaking, and traces it to the operations that it affects.
+
+A maintainer can publish a safe draft at once. For a breaking one, they first give a public
+*notice*, and the draft waits until that has run. Meanwhile, outside developers, who are called
+*partners*, see warnings for the operations that they've registered.
 
 ## Running it
 
     stet build
     ADMIN_NAME=root ADMIN_PASSWORD='a long password' tmp/main
 
-It serves http://127.0.0.1:8080 (set `HOST` and `PORT`), and keeps its data in data/ (set `DATA`).
-`NOTICE_DAYS` is the shortest notice period, which is 30 by default.
+| Variable | What it sets | Default |
+|-|-|-|
+| `ADMIN_NAME`, `ADMIN_PASSWORD` | An admin to add, if that name has never been used | None |
+| `HOST`, `PORT` | Where the server listens | 127.0.0.1 and 8080 |
+| `HOSTS` | The server's names, separated by commas. A request for any other name with a dot gets 421, but `localhost` and IP addresses still work | Any name |
+| `DATA` | The folder for its data | data/ |
+| `NOTICE_DAYS` | The shortest notice period | 30 |
 
-If no admin can be trusted, or none is left, restart the server with an `ADMIN_NAME` that has never
-been used and a new `ADMIN_PASSWORD`. That adds an admin. Log in, read `GET /staff`, and set the role
-of everyone there whom you don't trust to `partner`. Another admin could do the same to the new one,
-so keep the server on a `HOST` and `PORT` that they can't reach until `GET /staff` lists only those
-whom you trust.
-
-This publishes [a small interface](examples/shop.json), and then tries to remove a nested field:
+With a new server running, paste this into another shell in the same folder. It publishes
+[a small interface](examples/shop.json), and then tries to remove a nested field.
 
 ```sh
 api() { url=127.0.0.1:8080$1; shift; curl -s -w '\n' "$url" -H "Authorization: Bearer $token" "$@"; }
@@ -58,12 +61,13 @@ Whoever signs up is a partner, and each role may also do what those above it in 
 | | `GET /editions/:number`, `GET /editions/:number/changes` | Any edition, and what it changed |
 | | `GET /notices` | The open notices |
 | | `POST /join`, `POST /login` | Take `name` and `password`, and return a bearer `token` |
+| | `GET /healthz` | Answers `ok` while the server is up, for a monitor or a load balancer |
 | Partner | `GET /registrations`, `PUT` or `DELETE /registrations/:operation` | The operations that they call |
 | | `GET /warnings` | The open notices, narrowed to those operations |
 | | `POST /logout`, `DELETE /me` | End the session, or the account |
 | Engineer | `GET /drafts`, `POST /drafts` | A new draft has a `title`, a whole `description` and optionally a `base_edition` |
 | | `GET`, `PUT` or `DELETE /drafts/:id` | A PUT also names the `revision` that it replaces |
-| | `GET /drafts/:id/changes` | Its changes, and its `status`: `behind`, `contradicts_notice`, `ready`, `needs_notice`, or `waiting` until `ready_at` |
+| | `GET /drafts/:id/changes` | The draft's review, which has its changes and its `status` |
 | | `POST /drafts/:id/merge` | Takes in the editions since its base, with `choices` for any conflicts |
 | Maintainer | `POST /drafts/:id/notices` | Gives notice, with a `message` and optionally more `days` |
 | | `DELETE /notices/:id` | Withdraws a notice |
@@ -72,9 +76,8 @@ Whoever signs up is a partner, and each role may also do what those above it in 
 | Admin | `PUT /members/:name/role` | Sets `role` to `partner`, `engineer`, `maintainer` or `admin`, for anyone but themselves |
 | | `GET /staff` | The `name` and `role` of everyone but the partners, sorted by name in byte order |
 
-To merge, give notice or publish, send the `revision` and `live_edition` from the changes that you
-reviewed. You get 409 if either has moved on. Notices and warnings come in pages: pass a reply's
-`next` as `?from=`. An error is `{"error": code, "message": text}`.
+Notices and warnings come in pages of `?limit=` 1 to 200, or 50 by default. Pass a reply's `next` as
+`?from=` to get the next page. An error is `{"error": code, "message": text}`.
 
 ## Descriptions
 
@@ -96,13 +99,72 @@ own, followed by `[]` for a list or `{}` for a map. There are no unions or nulls
 Adding an operation is safe. Removing one, or changing its method or path, is breaking. Order, docs
 and the names of types make no difference.
 
+## Publishing a draft
+
+Read the draft's review at `GET /drafts/:id/changes`. To publish, give notice or merge, send the
+`revision` and `live_edition` from that review. You get 409 `draft_changed` or `edition_changed` if
+either has moved on, and should then review it again.
+
+The review's `status` is the first of these that applies. Publishing a draft that isn't `ready` gets
+409, with the status as its code.
+
+| Status | What it means | What to do |
+|-|-|-|
+| `behind` | The draft is an edit of an edition that's no longer live. Giving notice gets 409 `behind` too, but its notices keep running. | [Merge](#catching-up-with-later-editions) the later editions into it. |
+| `contradicts_notice` | It adds an [optional input](#optional-inputs) that would break whoever built to the open notice in `notice_id`. Even a safe draft can do that. | Keep to that notice's type, or have a maintainer withdraw the notice. |
+| `needs_notice` | It would break callers, and none of its own notices [covers it](#when-a-draft-needs-a-new-notice). | Give notice, or revise it to match a notice that it has. |
+| `waiting` | It's covered, but a notice that it [waits for](#how-long-a-draft-waits) runs until `ready_at`. | Wait until then. Withdrawing a notice lifts that one's date. |
+| `ready` | Nothing stands in its way. | Publish it. |
+
+A draft that's too much work to compare or to trace has no review, and gets 422 `too_complex`. Split
+it into smaller ones. [NOTES.md](NOTES.md) has that limit and the others.
+
+## Notices
+
+A notice tells partners what will break, and from what date. It lists the draft's breaking changes
+as they stood when it was given, and nothing else of the draft. It's open until it's withdrawn or
+its draft is published. It keeps running while the draft is revised and other editions come out.
+
+Partners need a type to build to, so a `required_input_added`, `input_type_changed` or
+`output_type_changed` change has a `new_type`, spelled as in the draft. The notice's `types` defines
+all the named types that those lead to, without docs. A warning has just the ones for its own
+changes.
+
+### When a draft needs a new notice
+
+One of a draft's own notices has to have announced all of its breaking changes, for every operation
+and path that they reach. The draft also has to keep to the routes and the types in that notice and
+in its later ones, since partners build to the newest that they see.
+
+Keeping to a route means moving the operation to the same method and path. Keeping to a type means
+having one that would be safe, at any depth, had the announced one been live. So a draft may rename
+a type or add an optional field to it. It may also drop a change altogether.
+
+### How long a draft waits
+
+A safe draft never waits. A breaking one waits for all of its own open notices, and for another
+draft's notice in two cases:
+- That notice announces one of this draft's breaking changes. This means the same kind of change to
+  the same member, by at least one same operation and path. A new required input counts as the same
+  as one that becomes required, and removing an operation as the same as moving it.
+- That notice announces the removal of a field or an enum's value, and this draft would take it away
+  early, by removing one of its *holders* or making a breaking change to a holder's type. A holder
+  is the operation, its input or output, or a field, on any path to what will be removed.
+
+### Optional inputs
+
+Once a new required input is announced, you can publish it as optional, so that partners can start
+to send it. The notice keeps its date, and covers that field becoming required.
+
+So any draft or restore that adds the input as optional has to keep to the announced type, or else
+it *contradicts* the notice. That goes for every open notice, of any draft, that announces the same
+member by at least one same operation and path. Here, a later notice doesn't replace an earlier one.
+
 ## Catching up with later editions
 
 A draft's `base_edition` is the edition that it's an edit of, from 0 (the empty description) to the
 live one. Unless they name one, POST takes the live edition and PUT keeps the base. So name the
-edition that you copied. A draft whose base isn't live is `behind`, and publishing it or giving
-notice gets 409 `behind`. Its notices keep running. A draft that was saved before there were bases
-has none, and merging it gets 409 `no_base` until a PUT names one.
+edition that you copied, or a stale copy may undo a later correction.
 
 A merge takes in what changed between the base and the live edition, which becomes the base, and
 adds one to the revision. A draft that isn't behind stays as it is.
@@ -139,81 +201,73 @@ and 409 `already_live` if the number is.
 back an operation, an output field or an optional input. It can't take away an operation, an output
 or an input that has been added since, which partners may rely on by now. Nor can it bring back a
 required input, or a value of an output's enum. For those, post the old description as a draft, give
-notice, and publish the draft. A restore that contradicts a notice, as below, gets 409
-`contradicts_notice`.
+notice, and publish the draft. A restore that [contradicts a notice](#optional-inputs)
+gets 409 `contradicts_notice`.
 
-## What a notice promises
+## If you lose control of the admins
 
-A `required_input_added`, `input_type_changed` or `output_type_changed` change has a `new_type`,
-spelled as in the draft. A notice's `types` has the draft's definitions of all the named types that
-those lead to, without docs. A warning has just the ones for its own changes.
-
-A breaking draft needs a new notice if its type would be breaking, at any depth, had the announced
-one been live. So it may rename a type or add an optional field. A notice of a new required input
-also covers that field becoming required, so you can publish it as optional meanwhile and keep the
-date.
-
-A notice doesn't cover a draft that moves an operation to another method or path than a later one of
-its notices does. The draft may still drop the move.
-
-Any draft that adds an optional input, safe or not, has to keep to the type in every open notice, of
-any draft, that announces it as a new required one. That's the same member, by at least one same
-operation and path, and no notice replaces another. Otherwise, or if it's too much work to tell, its
-status is `contradicts_notice`, and its review's `notice_id` names one such notice. Only `behind`
-comes before that. Publishing it gets 409 `contradicts_notice` until that notice is withdrawn.
-
-A breaking draft waits for its own notices, and for any other draft's that announces one of its
-breaking changes. That's the same kind of change to the same member, by at least one same operation
-and path, and a new required input is the same as one that becomes required, as is removing an
-operation and changing its route. It also waits for any notice that removes a field or an enum's
-value, if it removes what holds that, or makes a breaking change of type to it. A holder is the
-operation, its input or output, or a field, on any path that the notice's change reaches. `ready_at`
-is the latest of those dates. Withdrawing a notice lifts its date.
+If no admin can be trusted, or none is left, restart the server with an `ADMIN_NAME` that has never
+been used and a new `ADMIN_PASSWORD`. That adds an admin. Log in, read `GET /staff`, and set the role
+of everyone there whom you don't trust to `partner`. Another admin could do the same to the new one,
+so keep the server on a `HOST` and `PORT` that they can't reach until `GET /staff` lists only those
+whom you trust.
 
 ## What's proved, and what's tested
 
-Proved of finding changes, for any draft that isn't refused as too complex:
+What's proved holds for every input, and `stet prove` checks it. `stet test` runs the tests.
+
+### Proved
+
+The first four of these promises are about drafts that aren't refused as too complex.
+
+**A broken operation is never missed.**
 - If a draft drops a field from an operation's output, or newly requires one in a record that the
   operation already accepts, at least one breaking change names that operation. That holds at any
   depth, and through recursive types.
-- If no breaking change names an operation, it keeps its method and path. It accepts all that it
+- If no breaking change names an operation, it keeps its method and path, and accepts all that it
   did. Its replies keep their fields, the required ones stay required, and none can hold a new
   value, though fields may be added.
-- A draft that differs from the live edition only in order has no changes.
 - A change lists every operation from which a path leads to it in both descriptions, and no other.
   The path that it shows is such a path.
+- A draft that differs from the live edition only in order has no changes.
 
-So it's proved that no broken operation is missed, but **only tested that all of its changes are
-found.** Below, a "change" means one that was found.
+It's **only tested that all of a broken operation's changes are found.** Below, a "change" means one
+that was found.
 
-Proved of notices and publishing, for the same drafts:
-- A notice shows all of the breaking changes between its own draft and the edition that was live,
-  and no other change.
-- A new required input or a breaking change of type shows its type in the draft, and no other change
-  shows one. The definitions that go with such types are just those that they lead to, without docs.
-- A breaking draft is published only once all of its open notices have run. One of them has to have
+**Partners are told of a breaking change, and it doesn't come before its date.**
+- A notice has all of the breaking changes between its draft and the edition that was live, and no
+  other change. Narrowing it to a partner's operations keeps each change to one of those, whole. It
+  adds nothing, and names no other operation.
+- A breaking draft is published only once all of its open notices have run, and one of them has
   announced all of its breaking changes, for every operation and path that they reach. An input that
-  becomes required may have been announced as a new one. A notice that was saved without types never
-  covers a change that needs one.
-- A breaking draft keeps to the types in that notice, and in its later ones. At any depth, it
-  accepts all that they did, and its replies hold nothing new but added fields. It moves no
-  operation to another route than they do. Which notices are the later ones is only tested. A change
-  that the draft has dropped isn't held to its type or route.
-- While a notice shows a type for a new required input, no edition, whether it's a draft or a
-  restore, adds that input as optional unless it accepts all that the type did, at any depth.
+  becomes required may have been announced as a new one.
 - No breaking change is published before the date of any open notice that announces it, or that
   removes a field or a value whose holder the change removes or retypes.
-- A draft that a notice covers is never told that it needs another, unless that notice is too
-  complex to check, or the check of its notices' types and routes refuses it. Even then, it has a
-  status.
-- A new edition that isn't a restore has its draft's description. Every edition lists just its
-  changes from the one before.
-- No route changes a published edition, or edits or backdates a notice.
-- Narrowing a notice to a partner's operations keeps each change to one of those, whole. It adds
-  nothing, and names no other operation.
-- A partner's registrations are read and changed only for that partner.
+- A restore has no breaking change from the edition that was live.
 
-Proved of bases and merging, however complex the draft is:
+**Partners can build to what a notice shows.**
+- A new required input or a breaking change of type shows its type in the draft, and no other change
+  shows one. The definitions that go with those types are just the ones that they lead to, without
+  docs. A notice that was saved without types never covers a change that needs one.
+- A breaking draft keeps to the types in the notice that covers it, and in its later ones. At any
+  depth, it accepts all that they did, and its replies hold nothing new but added fields. It moves
+  no operation to another route than they do. A change that it has dropped isn't held to its type or
+  route. Which notices are the later ones is only tested.
+- While a notice shows a type for a new required input, no edition adds that input as optional
+  unless it accepts all that the type did, at any depth.
+
+**Maintainers aren't asked for the same notice twice.** A draft that a notice covers is never told
+that it needs another, unless that notice is too complex to check, or the check of its notices'
+routes and types refuses it. Even then, it has a status.
+
+**What's published is what was asked for, and it stays that way.**
+- A new edition has its draft's description. If it's a restore, it has exactly the description of
+  the edition that it names, with its docs and its order.
+- Every edition lists just its changes from the one before.
+- No route changes a published edition, or edits or backdates a notice.
+- A restore changes no draft, notice or registration, and a refused one changes nothing at all.
+
+**A merge loses nobody's work.**
 - No route publishes a draft, or gives notice of it, while it has a base that isn't live.
 - Each part of a merged draft is the draft's or the live edition's. Neither's edit since the base is
   lost, except by a choice at that part, or to keep a removed type that the result uses. That POST
@@ -221,42 +275,39 @@ Proved of bases and merging, however complex the draft is:
 - Merging two valid descriptions gives a valid one, which defines every type that it uses.
 - A merge changes nothing but its own draft, and a refused one changes nothing at all.
 
-Proved of a restore:
-- The new edition has exactly the description of the one that it names, with its docs and its order.
-- It has no breaking change from the edition that was live.
-- It changes no draft, notice or registration, and a refused one changes nothing at all.
+**Registrations are private.** A partner's are read and changed only for that partner.
 
 The proofs trust the server library's store and sign-in, and the machine's clock. They cover what's
 saved and what's worked out, but not a route's reply. Nor do they rule out a request that panics, or
 runs out of time or memory. Those about a notice's contents and an edition's list of changes hold
 only for what this code saves, since nothing checks those rows again as the server runs.
 
-Checked on every request, and tested: the roles, that only another admin sets one, the shortest
-notice period, the range of a base, a merged description's size, and the quotas.
+### Checked on every request, and tested
 
-Only tested:
-- That every difference is found, safe ones included, and that none is made up. So are its kind,
-  `member`, `before` and `after`, that what the table calls safe isn't reported as breaking, that a
-  path is a shortest one, and that nothing is listed twice. (If a draft splits a type, a change is
-  listed once for each of the new types that has it.) These are compared with a model that walks
-  every path, on drawn interfaces and on every change to one field.
-- What `/notices` and `/warnings` send, with their dates, types and pages, and that a draft which is
-  due does get published. Drawn histories run on the server and on a model.
-- That no reply to an outsider depends on a draft, or on the docs and safe changes in one that has a
-  notice, outside the types that it shows. Nor does a reply to anyone else depend on a partner's
-  registrations, or a reply to anyone but an admin on who else is staff.
-- That the check of a notice's types and routes refuses nothing safe, such as an added optional
-  field, a renamed type or a dropped move, and that a new notice can always be checked. So is that a
-  draft doesn't wait for a notice of some other change, and that it's `contradicts_notice` only when
-  it should be, with the right `notice_id`.
-- That callers keep whatever a notice says will be removed until its date, going by the descriptions
-  and not by the changes that were found. So is what `GET /staff` lists.
-- Which conflicts a merge lists, that it succeeds once they're settled, the order of its result, and
-  that removed types don't stay just because they use each other. These are compared with a model
-  on drawn descriptions. Bad choices and the `behind` status are tested by examples.
-- That a restore which breaks nothing goes through, which drawn histories compare with a model. The
-  order of its refusals, and where `restored_from` is shown, are tested by examples.
-- That data which was saved before notices showed types, drafts had bases or editions could be
-  restored still reads as it did.
-- Where the limits in NOTES.md fall, that a description can be sent back as it's shown, the web
-  page, and that data survives crashes.
+The server checks the caller's role, that only another admin sets one, the shortest notice period,
+the range of a base, a merged description's size, and the quotas.
+
+### Only tested
+
+- **Every difference is found, and none is made up.** A model that walks every path checks each
+  change's kind, `member`, `before` and `after`, on drawn interfaces and on every change to one
+  field. It also checks that what the table calls safe isn't reported as breaking, that a path is a
+  shortest one, and that nothing is listed twice.
+- **Nothing is refused or held up needlessly.** A draft that's due gets published, and a restore
+  that breaks nothing goes through. The check of routes and types refuses nothing safe, and a new
+  notice can always be checked. A draft doesn't wait for a notice of some other change, and it's
+  `contradicts_notice` only when it should be.
+- **Replies say the right thing.** Drawn histories run on the server and on a model, and compare
+  `/notices` and `/warnings` with their dates, types and pages, and a review's `ready_at` and
+  `notice_id`. Examples cover the order of statuses and refusals, `restored_from`, `GET /staff` and
+  the web page.
+- **Callers keep whatever a notice says will be removed until its date,** going by the descriptions
+  and not by the changes that were found.
+- **Secrets stay secret.** No reply to an outsider depends on a draft, or on the docs and safe
+  changes in one that has a notice, outside the types that it shows. No reply to anyone else depends
+  on a partner's registrations, and no reply to anyone but an admin depends on who else is staff.
+- **A merge lists the right conflicts,** and succeeds once they're settled. A model checks that, the
+  order of the result, and that removed types don't stay just because they use each other. Examples
+  cover bad choices.
+- **Data lasts.** It survives crashes, and what early releases saved still reads as it did.
+- **The limits fall where NOTES.md says,** and a description can be sent back as it's shown.
