@@ -234,7 +234,7 @@ The first four of these promises are about drafts that aren't refused as too com
 It's **only tested that all of a broken operation's changes are found.** Below, a "change" means one
 that was found.
 
-**Partners are told of a breaking change, and it doesn't come before its date.**
+**A breaking change is announced first, and doesn't come before its date.**
 - A notice has all of the breaking changes between its draft and the edition that was live, and no
   other change. Narrowing it to a partner's operations keeps each change to one of those, whole. It
   adds nothing, and names no other operation.
@@ -256,9 +256,9 @@ that was found.
 - While a notice shows a type for a new required input, no edition adds that input as optional
   unless it accepts all that the type did, at any depth.
 
-**Maintainers aren't asked for the same notice twice.** A draft that a notice covers is never told
-that it needs another, unless that notice is too complex to check, or the check of its notices'
-routes and types refuses it. Even then, it has a status.
+**A notice that was given counts.** A draft that a notice covers is never told that it needs
+another, unless that notice is too complex to check, or the check of its notices' routes and types
+refuses it. Even then, it has a status.
 
 **What's published is what was asked for, and it stays that way.**
 - A new edition has its draft's description. If it's a restore, it has exactly the description of
@@ -267,7 +267,7 @@ routes and types refuses it. Even then, it has a status.
 - No route changes a published edition, or edits or backdates a notice.
 - A restore changes no draft, notice or registration, and a refused one changes nothing at all.
 
-**A merge loses nobody's work.**
+**An overtaken draft has to catch up, and a merge keeps both sides' edits.**
 - No route publishes a draft, or gives notice of it, while it has a base that isn't live.
 - Each part of a merged draft is the draft's or the live edition's. Neither's edit since the base is
   lost, except by a choice at that part, or to keep a removed type that the result uses. That POST
